@@ -1,0 +1,68 @@
+// How a stone comes to rest on a bumpy floor.
+import ./outline { Outline }
+
+// A stone at rest, and the two columns in which it bears on the floor.
+pub data Rest { outline: Outline, left: Int, right: Int }
+
+// Lowers a stone onto a floor that has a height for every column, and lets it tip until it's caught
+// on both sides of its centre of gravity. A stone tips by sliding its columns up and down, which is
+// close to a true turn at the small angles that a wall has.
+pub fn rest_on(floor: [Int], stone: Outline) -> Rest {
+  require 0 <= stone.left and stone.right() <= floor.size
+  claim result.outline.left == stone.left and result.outline.thickness == stone.thickness
+  claim every column in stone.left..stone.right() { floor[column] <= result.outline.low_at(column) }
+  claim stone.left <= result.left <= stone.balance() < result.right < stone.right()
+  claim result.outline.low_at(result.left) == floor[result.left]
+  claim result.outline.low_at(result.right) == floor[result.right]
+
+  needed = List.filled_by(stone.width(), i => floor[stone.left + i] - stone.low[i])
+  (left, right) = find_bearings(needed, stone.balance() - stone.left)
+  low = List.filled_by(stone.width(), i => stone.low[i] + lift_at(needed, left, right, i))
+  Rest { outline: Outline { ..stone, low }, left: stone.left + left, right: stone.left + right }
+}
+
+// `needed` says how far each column has to be lifted to clear the floor. This finds a column on
+// each side of `balance` such that a straight line through the two lifts every column far enough.
+fn find_bearings(needed: [Int], balance: Int) -> (Int, Int) {
+  require 0 <= balance < needed.size - 1
+  claim 0 <= result.0 <= balance < result.1 < needed.size
+  claim every i in 0..needed.size { needed[i] <= lift_at(needed, result.0, result.1, i) }
+
+  var left = 0, right = needed.size - 1
+
+  // Each round raises the centre of gravity, so no pair of columns is tried twice.
+  loop {
+    invariant 0 <= left <= balance < right < needed.size
+
+    sunk = most_sunk(needed, left, right) else return (left, right)
+    if sunk <= balance { left = sunk } else { right = sunk }
+  }
+}
+
+// The column that would be deepest in the floor, if any would be.
+fn most_sunk(needed: [Int], left: Int, right: Int) -> Int? {
+  require 0 <= left < right < needed.size
+  claim if result is some(i) { 0 <= i < needed.size }
+  claim if result is none {
+    every i in 0..needed.size { needed[i] <= lift_at(needed, left, right, i) }
+  }
+
+  var found: Int? = none, deepest = 0
+  for i, mm in needed {
+    invariant if found is none {
+      deepest == 0 and every done in 0..i { needed[done] <= lift_at(needed, left, right, done) }
+    }
+
+    depth = mm - lift_at(needed, left, right, i)
+    if depth > deepest { (found, deepest) = (i, depth) }
+  }
+
+  found
+}
+
+fn lift_at(needed: [Int], left: Int, right: Int, i: Int) -> Int {
+  require 0 <= left < right < needed.size
+  claim if i == left or i == right { result == needed[i] }
+
+  needed[left] + ((needed[right] - needed[left]) * (i - left)).ceil_div(right - left)
+}

@@ -1,0 +1,123 @@
+// Stones that have been laid one after another on the ground. Walls, heaps and rubble are all
+// stacks, and `lay` is the only way to put a stone in one.
+import ./outline { Outline }
+import ./resting { rest_on }
+
+pub const field_columns = 400
+
+// A point at which a piece bears on the piece with the index `on`, or on the ground if that's none.
+pub data Contact { column: Int, on: Int? }
+
+// A stone, or the wedge beneath it.
+pub data Part { stone: Int, is_wedge: Bool = false }
+
+pub data Piece { part: Part, outline: Outline, left: Contact, right: Contact }
+
+pub type Stack {
+  pub readonly ground: List<Int>,
+  pub readonly pieces: List<Piece>,
+
+  // The height of whatever is uppermost in each column, and which piece that is.
+  pub readonly skyline: List<Int>,
+  pub readonly uppermost: List<Int?>,
+}
+  // No two pieces overlap, and none is sunk in the ground.
+  claim every later in 0..@pieces.size {
+    every earlier in 0..later {
+      @pieces[later].outline.is_clear_above(@pieces[earlier].outline)
+    }
+  }
+  claim every piece in @pieces { lies_between(piece.outline, @ground, @skyline) }
+  // No piece hangs. Each touches something beneath it on both sides of its centre of gravity.
+  claim every index in 0..@pieces.size { is_supported(@pieces, index, @ground) }
+  claim @skyline.size == @ground.size and @uppermost.size == @ground.size
+  claim every column in 0..@ground.size { @ground[column] <= @skyline[column] }
+  claim every column in 0..@ground.size {
+    is_surface(@pieces, @pieces.size, @ground, column, @uppermost[column], @skyline[column])
+  }
+
+spec fn lies_between(outline: Outline, floor: [Int], ceiling: [Int]) -> Bool {
+  0 <= outline.left
+    and outline.right() <= floor.size
+    and floor.size == ceiling.size
+    and every column in outline.left..outline.right() {
+      floor[column] <= outline.low_at(column) and outline.high_at(column) <= ceiling[column]
+    }
+}
+
+spec fn is_supported(pieces: [Piece], index: Int, ground: [Int]) -> Bool {
+  require 0 <= index < pieces.size
+
+  Piece { outline, left, right, .. } = pieces[index]
+  outline.left <= left.column <= outline.balance() < right.column < outline.right()
+    and is_surface(pieces, index, ground, left.column, left.on, outline.low_at(left.column))
+    and is_surface(pieces, index, ground, right.column, right.on, outline.low_at(right.column))
+}
+
+// Whether `on` is the ground or one of the first `count` pieces, and has its top at just this
+// point.
+spec fn is_surface(
+  pieces: [Piece],
+  count: Int,
+  ground: [Int],
+  column: Int,
+  on: Int?,
+  height: Int,
+) -> Bool {
+  index = on else return 0 <= column < ground.size and ground[column] == height
+  0 <= index < count <= pieces.size
+    and pieces[index].outline.covers(column)
+    and pieces[index].outline.high_at(column) == height
+}
+
+pub fn Stack.new(take ground: List<Int>) -> Stack {
+  claim result.pieces.is_empty() and result.ground == ground
+
+  Stack { skyline: ground, uppermost: List.filled(ground.size, none), pieces: [], ground }
+}
+
+pub fn level_ground() -> List<Int> { List.filled(field_columns, 0) }
+
+// Lowers a piece onto the stack in the columns that its outline has.
+pub fn Stack.lay(edit self, part: Part, outline: Outline) {
+  require 0 <= outline.left and outline.right() <= @ground.size
+  claim @ground == old @ground and @pieces.size == old @pieces.size + 1
+  claim @pieces[..old @pieces.size] == old @pieces
+  claim @pieces[old @pieces.size].part == part
+  claim @pieces[old @pieces.size].outline.thickness == outline.thickness
+
+  rest = rest_on(@skyline, outline)
+  left = Contact { column: rest.left, on: @uppermost[rest.left] }
+  right = Contact { column: rest.right, on: @uppermost[rest.right] }
+  cover(edit @skyline, edit @uppermost, rest.outline, @pieces.size)
+  @pieces.push(Piece { part, outline: rest.outline, left, right })
+}
+
+fn cover(edit skyline: [Int], edit uppermost: [Int?], outline: Outline, index: Int) {
+  require 0 <= outline.left and outline.right() <= skyline.size and uppermost.size == skyline.size
+  claim every column in 0..skyline.size {
+    if outline.covers(column) {
+      skyline[column] == outline.high_at(column) and uppermost[column] == index
+    } else {
+      skyline[column] == old skyline[column] and uppermost[column] == old uppermost[column]
+    }
+  }
+
+  for column in outline.left..outline.right() {
+    skyline[column] = outline.high_at(column)
+    uppermost[column] = index
+  }
+}
+
+// The same pieces in the same order and columns, as they settle on other ground.
+pub fn restack(pieces: [Piece], take ground: List<Int>) -> Stack {
+  var stack = Stack(ground)
+  for piece in pieces { stack.lay(piece.part, piece.outline) }
+  stack
+}
+
+pub fn Stack.index_of(self, stone: Int) -> Int? {
+  @pieces.find_where(piece => piece.part == Part { stone })
+}
+
+pub fn Stack.stone_count(self) -> Int { @pieces.count(piece => not piece.part.is_wedge) }
