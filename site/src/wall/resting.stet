@@ -66,3 +66,23 @@ fn lift_at(needed: [Int], left: Int, right: Int, i: Int) -> Int {
 
   needed[left] + ((needed[right] - needed[left]) * (i - left)).ceil_div(right - left)
 }
+
+// The narrowest gap beneath each end of a stone, which is how far that end could rock down.
+pub data Daylight { left: Int, right: Int }
+
+pub fn Daylight.total(self) -> Int { @left + @right }
+
+// An end is the outer quarter of a stone.
+pub fn daylight_under(floor: [Int], stone: Outline) -> Daylight {
+  end = max(1, stone.width() / 4)
+  Daylight {
+    left: narrowest_gap(floor, stone, stone.left, stone.left + end),
+    right: narrowest_gap(floor, stone, stone.right() - end, stone.right()),
+  }
+}
+
+fn narrowest_gap(floor: [Int], stone: Outline, from: Int, to: Int) -> Int {
+  var gap = stone.low_at(from) - floor[from]
+  for column in from..to { gap = min(gap, stone.low_at(column) - floor[column]) }
+  gap
+}

@@ -1,7 +1,7 @@
 // Stones that have been laid one after another on the ground. Walls, heaps and rubble are all
 // stacks, and `lay` is the only way to put a stone in one.
 import ./outline { Outline }
-import ./resting { rest_on }
+import ./resting { Daylight, daylight_under, rest_on }
 
 pub const field_columns = 400
 
@@ -11,7 +11,7 @@ pub data Contact { column: Int, on: Int? }
 // A stone, or the wedge beneath it.
 pub data Part { stone: Int, is_wedge: Bool = false }
 
-pub data Piece { part: Part, outline: Outline, left: Contact, right: Contact }
+pub data Piece { part: Part, outline: Outline, left: Contact, right: Contact, daylight: Daylight }
 
 pub type Stack {
   pub readonly ground: List<Int>,
@@ -89,8 +89,9 @@ pub fn Stack.lay(edit self, part: Part, outline: Outline) {
   rest = rest_on(@skyline, outline)
   left = Contact { column: rest.left, on: @uppermost[rest.left] }
   right = Contact { column: rest.right, on: @uppermost[rest.right] }
+  daylight = daylight_under(@skyline, rest.outline)
   cover(edit @skyline, edit @uppermost, rest.outline, @pieces.size)
-  @pieces.push(Piece { part, outline: rest.outline, left, right })
+  @pieces.push(Piece { part, outline: rest.outline, left, right, daylight })
 }
 
 fn cover(edit skyline: [Int], edit uppermost: [Int?], outline: Outline, index: Int) {

@@ -1,0 +1,17 @@
+import ./samples { brick, stack_of }
+
+test "a wedge fills the gap under an overhanging end, and takes weight" {
+  (step, stone) = (brick(0, 20, 30), brick(5, 24, 50))
+  expect stack_of([step, stone]).pieces[1].daylight.total() == 30
+
+  wedge = wedge_for(stack_of([step]).skyline, stone) else panic("there's room for one")
+  expect wedge == brick(22, 6, 32)
+
+  wedged = stack_of([step, wedge, stone]).pieces[2]
+  expect wedged.daylight.total() == 0 and wedged.right.on == 1
+}
+
+test "no wedge goes under a stone that sits tight, or into a chasm" {
+  expect wedge_for(stack_of([]).skyline, brick(5, 24, 50)) is none
+  expect wedge_for(stack_of([brick(0, 20, 200)]).skyline, brick(5, 24, 50)) is none
+}
