@@ -17,12 +17,15 @@ pub data Stone { key id: Int, kind: Kind, rock: Rock, shape: Outline, name: Text
 pub fn Stone.number(self) -> Int { @id + 1 }
 
 // One side of a stone, as the millimetres by which it falls short of flat.
-type Face { hump: F64, peak: F64, taper: F64, ripple: F64, phase: F64, corners: (F64, F64) }
+type Face { hump: F64, peak: F64, taper: F64, ripple: F64, phase: F64, corners: (Chip, Chip) }
+
+// A corner that has been knocked off.
+type Chip { mm: F64, columns: F64 }
 
 pub fn dig_up(edit rng: Rng, id: Int, kind: Kind, name: Str) -> Stone {
   shape = match kind {
     :walling =>
-      lump(edit rng, width: 16 + rng.below(18) + rng.below(18), height: 135 + rng.below(55))
+      lump(edit rng, width: 13 + rng.below(28) + rng.below(14), height: 135 + rng.below(55))
     :cope => lump(edit rng, width: 14 + rng.below(6), height: 205 + rng.below(70))
   }
 
@@ -45,13 +48,21 @@ fn random_face(edit rng: Rng, width: Int) -> Face {
     taper: F64(width) * (rng.float() - 0.5) * 0.5,
     ripple: 1.0 + rng.float() * 3.0,
     phase: rng.float() * 6.3,
-    corners: (10.0 + rng.float() * 32.0, 10.0 + rng.float() * 32.0),
+    corners: (random_chip(edit rng, width), random_chip(edit rng, width)),
   }
 }
 
 fn Face.shortfall(self, column: Int, width: Int) -> Int {
   across = 2.0 * F64(column) / F64(width - 1) - 1.0
-  worn = @corners.0 * 0.5.powi(column) + @corners.1 * 0.5.powi(width - 1 - column)
+  worn = @corners.0.shortfall(column) + @corners.1.shortfall(width - 1 - column)
   lumps = @hump * (across - @peak).abs().pow(1.4) + @ripple * (F64(column) * 0.45 + @phase).sin()
   (worn + lumps + @taper * across).round().to_int_clamped()
+}
+
+fn random_chip(edit rng: Rng, width: Int) -> Chip {
+  Chip { mm: 6.0 + rng.float() * 42.0, columns: 1.5 + rng.float() * F64(width) * 0.17 }
+}
+
+fn Chip.shortfall(self, from_end: Int) -> F64 {
+  @mm * max(0.0, 1.0 - F64(from_end) / @columns).pow(1.5) + 8.0 * 0.4.powi(from_end)
 }

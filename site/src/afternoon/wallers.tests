@@ -1,3 +1,4 @@
+import ../wall/stack { restack }
 import ./heap { tip_out }
 import ./moves { Job, wall_from }
 
@@ -31,4 +32,11 @@ test "every wedge that a move speaks of is in the wall" {
   expect not wedges.is_empty()
   expect wedges.map(piece => piece.part.stone)
     == turns.filter(turn => turn.move.is_wedged).map(turn => turn.move.stone)
+}
+
+test "a wall that's restacked on the same ground doesn't move at all" {
+  heap = tip_out(each(0..6))
+  wall = wall_from(heap.stones, build(heap, :brisk, 30))
+  again = restack(wall.pieces, level_ground())
+  expect again.pieces.map(piece => piece.outline) == wall.pieces.map(piece => piece.outline)
 }

@@ -64,7 +64,7 @@ fn lift_at(needed: [Int], left: Int, right: Int, i: Int) -> Int {
   require 0 <= left < right < needed.size
   claim if i == left or i == right { result == needed[i] }
 
-  needed[left] + ((needed[right] - needed[left]) * (i - left)).ceil_div(right - left)
+  needed[left] + ((needed[right] - needed[left]) * (i - left)).floor_div(right - left)
 }
 
 // The narrowest gap beneath each end of a stone, which is how far that end could rock down.
