@@ -122,3 +122,9 @@ pub fn Stack.index_of(self, stone: Int) -> Int? {
 }
 
 pub fn Stack.stone_count(self) -> Int { @pieces.count(piece => not piece.part.is_wedge) }
+
+// The other stones that a piece bears on.
+pub fn Stack.stones_under(self, piece: Piece) -> List<Int> {
+  stones = [piece.left, piece.right].filter_map(contact => some(@pieces[try contact.on].part.stone))
+  stones.filter(stone => stone != piece.part.stone)
+}
