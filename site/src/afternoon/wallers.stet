@@ -1,4 +1,5 @@
 // How a waller chooses stones. Both go by the same method, and differ only in how much they care.
+import ../wall/outline { Outline }
 import ../wall/resting { daylight_under, rest_on }
 import ../wall/stack { Stack, level_ground }
 import ../wall/wedges { wedge_for }
@@ -7,6 +8,7 @@ import ./moves { Move, Turn, courses, wall_end, wall_start }
 import ./stones { Kind, Stone }
 
 const course_mm = 148
+const steepest_percent = 25
 
 // A waller tries up to `patience` stones, stops at one whose fault is within `standard`, and wedges
 // a stone with more than `wedges_over` millimetres of daylight.
@@ -38,9 +40,13 @@ pub fn build(heap: Heap, temper: Temper, before_tea: Int) -> List<Turn> {
   var wall = Stack(level_ground()), taken = Set<Int>(), turns = List<Turn>()
   for course in 0..=courses {
     var gap = Gap { course, from: wall_start, to: wall_end }
-    loop {
+    while gap.width() > 10 {
       choices = by_eye(heap.within_reach(taken).map(id => heap.stones[id]), wall, gap)
-      if choices.is_empty() { break }
+      if choices.is_empty() {
+        // Nothing will sit here, so the waller tries a little further along.
+        gap.fill(2)
+        continue
+      }
 
       is_rushed = before_tea - temper.rushes <= turns.size < before_tea
       turn = if is_rushed { grab(choices, gap) } else { try_out(choices, heap, wall, gap, temper) }
@@ -58,11 +64,16 @@ pub fn build(heap: Heap, temper: Temper, before_tea: Int) -> List<Turn> {
 fn by_eye(in_reach: [Stone], wall: Stack, gap: Gap) -> List<Stone> {
   fitting =
     in_reach.filter(stone => stone.kind == gap.kind() and stone.shape.width() <= gap.width())
-  fitting.sorted_by(stone => {
+  sitting = fitting.filter(stone => sits(stone.shape.at_column(gap.column_for(stone)), wall))
+  sitting.sorted_by(stone => {
     off_the_line(stone, wall, gap)
       + 6 * columns_wasted(stone, fitting, gap)
       + (if runs_a_joint(stone, wall, gap) { 25 } else { 0 })
   })
+}
+
+fn sits(outline: Outline, wall: Stack) -> Bool {
+  rest_on(wall.skyline, outline).outline.slope().abs() <= steepest_percent
 }
 
 // How far the stone's top would be from the string line for its course.
@@ -95,7 +106,7 @@ fn try_out(choices: [Stone], heap: Heap, wall: Stack, gap: Gap, temper: Temper) 
     tried.push(stone.id)
     for is_flipped in [false, true] {
       move = Move { stone: stone.id, column: gap.column_for(stone), is_flipped }
-      trials.push((move, fault(move, heap, wall)))
+      if sits(move.outline(heap.stones), wall) { trials.push((move, fault(move, heap, wall))) }
     }
 
     if trials.any(trial => trial.1 <= temper.standard) { break }

@@ -40,3 +40,11 @@ test "a wall that's restacked on the same ground doesn't move at all" {
   again = restack(wall.pieces, level_ground())
   expect again.pieces.map(piece => piece.outline) == wall.pieces.map(piece => piece.outline)
 }
+
+test "no stone is left nose-diving into a hole" {
+  heap = tip_out(each(0..40))
+  wall = wall_from(heap.stones, build(heap, :brisk, 30))
+
+  // A wedge may tip its stone a little further than the waller would have laid it.
+  expect wall.pieces.all(piece => piece.part.is_wedge or piece.outline.slope().abs() <= 35)
+}

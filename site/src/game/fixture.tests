@@ -6,7 +6,7 @@ test "every micron that a stone moves is put down to some stone" {
 }
 
 test "a tumble's shares add up to how far its first stone had moved" {
-  century = Fixture(each(1, 13, 19, 27)).away.century
+  century = Fixture(each(1, 22, 29, 33)).away.century
   expect not century.tumbles.is_empty()
   for tumble in century.tumbles {
     first = tumble.falls[0].stone
@@ -18,7 +18,7 @@ test "a tumble's shares add up to how far its first stone had moved" {
 }
 
 test "the stones that survive a tumble stay exactly where they were" {
-  century = Fixture(each(1, 13, 19, 27)).away.century
+  century = Fixture(each(1, 22, 29, 33)).away.century
   falls = century.tumbles.flat_map(tumble => tumble.falls)
   survivors = century.walls[0].pieces.filter(piece => not has_fallen(falls, piece.part.stone))
   expect century.walls[100].pieces.map(piece => piece.outline)

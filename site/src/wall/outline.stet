@@ -29,11 +29,11 @@ pub fn Outline.middle_height(self) -> Int { (@low_at(@middle()) + @high_at(@midd
 pub fn Outline.middle_thickness(self) -> Int { @thickness[@width() / 2] }
 pub fn Outline.grams(self) -> Int { @thickness.sum(mm => Int(mm)) * grams_per_mm }
 
-// How much higher the stone's right end is than its left, as a percentage of its length.
+// How steeply the stone rises to the right, as a percentage. Its chipped ends are left out.
 pub fn Outline.slope(self) -> Int {
-  last = @right() - 1
-  rise = (@low_at(last) + @high_at(last) - @low_at(@left) - @high_at(@left)) / 2
-  rise * 100 / ((@width() - 1) * column_mm)
+  (first, last) = (@left + @width() / 4, @right() - 1 - @width() / 4)
+  rise = (@low_at(last) + @high_at(last) - @low_at(first) - @high_at(first)) / 2
+  rise * 100 / ((last - first) * column_mm)
 }
 
 // The stone's centre of gravity lies between this column and the next.

@@ -21,20 +21,20 @@ fn steady(years: Size, severity: Int, lean_kg: Int = 0) -> List<Winter> {
 }
 
 test "one winter moves a stone by its own rocking and its neighbours'" {
-  // The rocker feels 912 of its own, and 8, 8, 5 and 2 from the neighbours that carry weight.
+  // The rocker feels 910 of its own, and 8, 8, 5 and 2 from the neighbours that carry weight.
   tally = endure(towers(), 10, steady(1, 10, lean_kg: 60)).tallies[1][3]
-  expect (tally.by_frost, tally.by_sheep) == (935 * 4, 935 * 5)
+  expect (tally.by_frost, tally.by_sheep) == (933 * 4, 933 * 5)
 }
 
 test "the rocking stone goes first, and takes down what bore on it and nothing else" {
   century = endure(towers(), 10, steady(60, 10))
   [tumble] = century.tumbles else panic("there should be one tumble")
 
-  // It moves 4 × 935 microns a year, and so passes 180 mm in the 49th.
+  // It moves 4 × 933 microns a year, and so passes 180 mm in the 49th.
   expect tumble.year == 49
   expect tumble.falls.map(fall => (fall.stone, fall.after))
     == [(3, none), (4, some(3)), (5, some(4))]
-  expect tumble.shares[0] == Share { stone: 3, microns: 49 * 4 * 912 }
+  expect tumble.shares[0] == Share { stone: 3, microns: 49 * 4 * 910 }
   expect century.walls[48].stone_count() == 10 and century.walls[49].stone_count() == 7
 }
 
