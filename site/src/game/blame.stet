@@ -1,0 +1,56 @@
+// Following a tumble back to the stone that caused it. Every step is read from the century's
+// records.
+import ../winters/century { Century, Tumble }
+import ../winters/grip
+
+// `fallers` runs back from one fallen stone to the first that fell, each having borne on the next.
+// `draggers` goes on from there through touching stones, and ends at the culprit. It's empty if the
+// first to fall is itself the culprit.
+pub data Trail { fallers: List<Int>, draggers: List<Int> }
+
+// The stone whose rocking did most to walk the first faller out.
+pub fn culprit(tumble: Tumble) -> Int { tumble.shares[0].stone }
+
+pub fn percent_share(tumble: Tumble, stone: Int) -> Int {
+  own = tumble.shares.sum(share => if share.stone == stone { share.microns } else { 0 })
+  own * 100 / tumble.shares.sum(share => share.microns)
+}
+
+pub fn trail(century: Century, tumble: Tumble) -> Trail {
+  chains = tumble.falls.map(fall => fallers_from(tumble, fall.stone))
+  longest = chains.max_by(chain => chain.size) else panic("a tumble has a fall")
+  Trail { fallers: longest, draggers: draggers(century, tumble) }
+}
+
+fn fallers_from(tumble: Tumble, stone: Int) -> List<Int> {
+  fall = tumble.falls.first_where(other => other.stone == stone) else panic("it fell")
+  after = fall.after else return [stone]
+  [stone] + fallers_from(tumble, after)
+}
+
+// The culprit may have gone in an earlier tumble, so this looks back for the last winter in which
+// it had a grip.
+fn draggers(century: Century, tumble: Tumble) -> List<Int> {
+  first = tumble.falls[0].stone
+  for year in reverse 0..tumble.year {
+    neighbours = grip.neighbours(century.walls[year].value)
+    return path_to(culprit(tumble), neighbours.get(first) else continue) else continue
+  }
+
+  panic("only a neighbour can have a share")
+}
+
+fn path_to(stone: Int, neighbours: [grip.Neighbour]) -> List<Int>? {
+  near = try neighbours.first_where(other => other.stone == stone)
+  if near.touches == 0 { return some([]) }
+  (try path_to(near.via, neighbours)) + [stone]
+}
+
+// The winter in which a stone's rocking did the most harm, up to and including `last_year`.
+pub fn worst_winter(century: Century, stone: Int, last_year: Int) -> Int {
+  harm = List.filled_by(
+    last_year,
+    i => century.tallies[i + 1][stone].caused - century.tallies[i][stone].caused,
+  )
+  1 + (harm.find_max_by(microns => microns) else 0)
+}

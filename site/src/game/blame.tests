@@ -1,0 +1,35 @@
+import ../afternoon/clock
+import ./fixture { Fixture, Waller }
+import ./rounds { Round }
+
+test "the final is lost in year sixty, by a stone that was rushed just before tea" {
+  final = Fixture(Round.final.seed)
+  expect final.home.century.tumbles.is_empty()
+  [tumble] = final.away.century.tumbles else panic("there should be one tumble")
+  turn = final.away.turn_of(culprit(tumble)) else panic("the culprit was laid")
+  expect tumble.year == 60 and turn.is_rushed and clock.tea - 300 < turn.ends <= clock.tea
+}
+
+test "each step of a trail is between two stones that touch in the wall" {
+  century = Fixture(each(Round.all).seed).future_of(each(Waller.all)).century
+  for tumble in century.tumbles {
+    found = trail(century, tumble)
+    stones = found.fallers + found.draggers
+    expect stones.last() == culprit(tumble) and found.fallers.last() == tumble.falls[0].stone
+    expect tumble.shares.all(share => share.microns <= tumble.shares[0].microns)
+
+    wall = century.walls[0]
+    for i in 1..stones.size {
+      pair = [stones[i - 1], stones[i]]
+      expect wall.pieces.any(
+        piece => pair.has(piece.part.stone)
+          and wall.stones_under(piece).any(below => pair.has(below))
+      )
+    }
+  }
+}
+
+test "the first stone to fall isn't always the one to blame" {
+  century = Fixture(Round.semi_final.seed).away.century
+  expect not trail(century, century.tumbles[0]).draggers.is_empty()
+}
