@@ -22,6 +22,9 @@ pub data Turn {
   is_rushed: Bool,
   starts: Int = 0,
   ends: Int = 0,
+
+  // The stone that the waller chose, if a substitute came on in its place.
+  replaces: Int? = none,
 }
 
 pub fn Move.outline(self, stones: [Stone]) -> Outline {
@@ -45,10 +48,11 @@ pub fn wall_from(stones: [Stone], turns: [Turn]) -> Stack {
 }
 
 // A turn is made up of jobs, which take equal shares of its time.
-pub type Job = reject(stone: Int) | lay | wedge
+pub type Job = reject(stone: Int) | send_off(stone: Int) | lay | wedge
 
 pub fn Turn.jobs(self) -> List<Job> {
   var jobs = @rejected.map(stone => Job.reject(stone))
+  if @replaces is some(stone) { jobs.push(:send_off(stone)) }
   jobs.push(:lay)
   if @move.is_wedged { jobs.push(:wedge) }
   jobs

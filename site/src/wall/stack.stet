@@ -128,3 +128,7 @@ pub fn Stack.stones_under(self, piece: Piece) -> List<Int> {
   stones = [piece.left, piece.right].filter_map(contact => some(@pieces[try contact.on].part.stone))
   stones.filter(stone => stone != piece.part.stone)
 }
+
+pub fn Stack.has_wedge_under(self, stone: Int) -> Bool {
+  @pieces.any(piece => piece.part == Part { stone, is_wedge: true })
+}

@@ -1,0 +1,120 @@
+// The viewer's one substitution. A single move is changed, every other stone is laid where it was
+// laid before, and the new wall goes through the same winters.
+import ../afternoon/heap { Heap }
+import ../afternoon/moves { Move, Turn, wall_from }
+import ../wall/resting { daylight_under, rest_on }
+import ./fixture { Fixture, Future, Waller, play_out }
+
+const steepest_percent = 45
+
+pub type Change = flip | wedge | swap(stone: Int)
+pub data Substitution { waller: Waller, stone: Int, change: Change }
+
+pub table Refusal | reason: Str {
+  not_in_wall     | "It isn't in the wall."
+  already_wedged  | "It has a wedge already."
+  no_gap          | "There's no gap that would take a wedge."
+  wont_sit        | "The wall wouldn't sit together afterwards."
+}
+
+// This starts from the fixture's own wall every time, so substitutions can't be piled up.
+pub fn substitute(game: Fixture, substitution: Substitution) -> Future {
+  spec original = game.future_of(substitution.waller)
+  claim if succeeds { result.century.weather == game.weather }
+  claim if succeeds {
+    differ_only_at(original.turns, result.turns, substitution.stone)
+  }
+
+  play_out(game.heap, game.weather, substitution.waller, amended_turns(game, substitution))
+}
+
+spec fn differ_only_at(before: [Turn], after: [Turn], stone: Int) -> Bool {
+  after.size == before.size and any changed in 0..before.size {
+    before[changed].move.stone == stone
+      and every i in 0..before.size { i == changed or after[i] == before[i] }
+  }
+}
+
+// Why the substitution can't be made, if it can't.
+pub fn refusal(game: Fixture, substitution: Substitution) -> Refusal? {
+  _ = amended_turns(game, substitution) catch why { return why }
+  none
+}
+
+pub fn amended_turns(game: Fixture, substitution: Substitution) -> List<Turn> {
+  original = game.future_of(substitution.waller)
+  var turns = original.turns
+  index =
+    turns.find_where(turn => turn.move.stone == substitution.stone) else fail Refusal.not_in_wall
+  turns[index] = amended(game.heap, original.turns, index, substitution.change)
+  check_build(game.heap, original, turns, substitution)
+  turns
+}
+
+fn amended(heap: Heap, turns: [Turn], index: Int, change: Change) -> Turn {
+  turn = turns[index]
+  match change {
+    :flip => Turn { ..turn, move: Move { ..turn.move, is_flipped: not turn.move.is_flipped } }
+    :wedge => Turn { ..turn, move: Move { ..turn.move, is_wedged: true } }
+    :swap(stone) => Turn {
+      ..turn,
+      move: swapped(heap, turns[..index], turn.move, stone),
+      replaces: turn.move.stone,
+    }
+  }
+}
+
+// A substitute goes in the middle of the gap, whichever way up it sits better.
+fn swapped(heap: Heap, earlier: [Turn], move: Move, stone: Int) -> Move {
+  floor = wall_from(heap.stones, earlier).skyline
+  slack = heap.stones[move.stone].shape.width() - heap.stones[stone].shape.width()
+  ways = [false, true].map(is_flipped => Move {
+    ..move,
+    stone,
+    column: move.column + slack / 2,
+    is_flipped,
+  })
+
+  best = ways.min_by(
+    way => daylight_under(floor, rest_on(floor, way.outline(heap.stones)).outline).total()
+  )
+  best else panic("there are two ways up")
+}
+
+fn check_build(heap: Heap, original: Future, turns: [Turn], substitution: Substitution) {
+  wall = wall_from(heap.stones, turns)
+  if substitution.change == :wedge {
+    if original.built().has_wedge_under(substitution.stone) { fail Refusal.already_wedged }
+    if not wall.has_wedge_under(substitution.stone) { fail Refusal.no_gap }
+  }
+
+  for piece in wall.pieces {
+    if not piece.part.is_wedge and piece.outline.slope().abs() > steepest_percent {
+      fail Refusal.wont_sit
+    }
+  }
+}
+
+// The three stones on the bench that would best fill this one's gap.
+pub fn understudies(heap: Heap, stone: Int) -> List<Int> {
+  (kind, shape) = (heap.stones[stone].kind, heap.stones[stone].shape)
+  fitting = heap.bench.filter(
+    id => heap.stones[id].kind == kind and heap.stones[id].shape.width() <= shape.width()
+  )
+  closest = fitting.sorted_by(id => {
+    spare = heap.stones[id].shape
+    4 * (shape.width() - spare.width())
+      + (shape.middle_thickness() - spare.middle_thickness()).abs()
+  })
+
+  closest.first_items(3).list()
+}
+
+pub fn changes_for(heap: Heap, stone: Int) -> List<Change> {
+  [Change.flip, Change.wedge].list() + understudies(heap, stone).map(id => Change.swap(id))
+}
+
+// The stone that's in the wall once the substitution has been made.
+pub fn Substitution.stone_played(self) -> Int {
+  if @change is :swap(stone) { stone } else { @stone }
+}

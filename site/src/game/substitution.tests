@@ -1,0 +1,42 @@
+import ./blame
+import ./rounds { Round }
+
+fn on_culprit(game: Fixture, change: Change) -> Substitution {
+  Substitution { waller: :derek, stone: blame.culprit(game.away.century.tumbles[0]), change }
+}
+
+test "a substitution leaves the weather, the other moves and the wall beneath it as they were" {
+  game = Fixture(Round.final.seed)
+  stone = on_culprit(game, :flip).stone
+  index = game.away.built().index_of(stone) else panic("the culprit was laid")
+  for change in changes_for(game.heap, stone) {
+    future = substitute(game, on_culprit(game, change))
+    expect future.century.weather == game.away.century.weather
+    expect future.turns.count(turn => not game.away.turns.has(turn)) == 1
+    expect future.built().pieces[..index] == game.away.built().pieces[..index]
+    expect future.built().pieces[index] != game.away.built().pieces[index]
+  }
+}
+
+test "each wall's first tumble can be put off by mending the stone that was accused" {
+  game = Fixture(each(Round.all).seed)
+  waller = each(Waller.all)
+  tumble = game.future_of(waller).century.tumbles.first() else return
+  stone = blame.culprit(tumble)
+  expect changes_for(game.heap, stone).any(change => {
+    future = substitute(game, Substitution { waller, stone, change }) catch _ { return false }
+    future.century.walls[tumble.year].index_of(tumble.falls[tumble.falls.size - 1].stone)
+      is not none
+  })
+}
+
+test "a substitution that can't be made is refused, with the reason" {
+  game = Fixture(Round.final.seed)
+  wall = game.away.built()
+  wedge = wall.pieces.first_where(piece => piece.part.is_wedge) else panic("there are wedges")
+  tight = wall.pieces.first_where(piece => piece.daylight.total() < 3) else panic("some sit tight")
+  reasons = [wedge.part.stone, tight.part.stone, game.heap.bench[0]].map(
+    stone => refusal(game, Substitution { waller: :derek, stone, change: :wedge })
+  )
+  expect reasons == [some(Refusal.already_wedged), some(Refusal.no_gap), some(Refusal.not_in_wall)]
+}
