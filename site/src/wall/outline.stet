@@ -62,7 +62,7 @@ pub spec fn Outline.is_clear_above(self, other: Outline) -> Bool {
 
 pub fn Outline.at_column(self, left: Int) -> Outline { Outline { ..self, left } }
 
-pub fn Outline.raised(self, mm: Int) -> Outline {
+pub fn Outline.raised(take self, mm: Int) -> Outline {
   Outline { ..self, low: @low.map(height => height + mm) }
 }
 
