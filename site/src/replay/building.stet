@@ -1,0 +1,193 @@
+// The afternoon as it's seen at any second: the heap, the wall so far, and the stone in hand.
+import ../afternoon/clock
+import ../afternoon/heap { Heap }
+import ../afternoon/moves { Job, Turn }
+import ../game/fixture { Future }
+import ../wall/stack { Part }
+import ./scene { Scene, Solid }
+import ./ticks { ease, mix, ramp }
+
+pub data Spot { column: Int, height: Int, out: Int }
+
+pub type Activity = walling | hammering | drinking_tea | standing
+pub data Pose { hands: Spot, activity: Activity }
+
+const by_the_gatepost = Spot { column: 52, height: 950, out: 500 }
+const touchline = Spot { column: -60, height: 950, out: 700 }
+const carrying_height = 900
+
+fn Spot.toward(self, other: Spot, part: F64) -> Spot {
+  Spot {
+    column: mix(@column, other.column, part),
+    height: mix(@height, other.height, part),
+    out: mix(@out, other.out, part),
+  }
+}
+
+fn spot_of(solid: Solid) -> Spot {
+  Spot { column: solid.outline.middle(), height: solid.outline.middle_height(), out: solid.out }
+}
+
+// A job that's under way, and how far along it is, from 0 to 1.
+pub data Work { turn: Turn, job: Job, starts: Int, progress: F64 }
+
+pub fn work_at(future: Future, tick: Int) -> Work? {
+  turn = try future.turns.first_where(each_turn => each_turn.starts <= tick < each_turn.ends)
+  (jobs, length) = (turn.jobs(), turn.ends - turn.starts)
+  index = (tick - turn.starts) * jobs.size / length
+  Work {
+    turn,
+    job: jobs[index],
+    starts: turn.starts + (index * length).ceil_div(jobs.size),
+    progress: F64((tick - turn.starts) * jobs.size % length) / F64(length),
+  }
+}
+
+pub fn Work.stone(self) -> Int {
+  match @job {
+    :reject(stone) | :send_off(stone) => stone
+    :lay | :wedge => @turn.move.stone
+  }
+}
+
+pub fn scene_at(heap: Heap, future: Future, tick: Int) -> Scene {
+  work = work_at(future, tick)
+  var laid = Set<Int>(), gone = Set<Int>(), scene = Scene()
+  for turn in future.turns {
+    is_current = work?.turn == turn
+    if turn.ends <= tick or (is_current and work?.job == Job.wedge) { laid.add(turn.move.stone) }
+    is_sent_off = laid.has(turn.move.stone) or (is_current and work?.job == Job.lay)
+    if is_sent_off and turn.replaces is some(stone) { gone.add(stone) }
+  }
+
+  for piece in future.built().pieces {
+    if not laid.has(piece.part.stone) { break }
+    scene.add(Solid {
+      part: piece.part,
+      outline: piece.outline,
+      out: left_to_drive(piece.part, work),
+      whereabouts: :wall,
+    })
+  }
+
+  for solid in heaped(heap) {
+    stone = solid.part.stone
+    if not laid.has(stone) and not gone.has(stone) and work?.stone() != stone { scene.add(solid) }
+  }
+
+  if work is some(current) and current.job != :wedge { scene.add(in_hand(heap, future, current)) }
+  scene
+}
+
+// A wedge goes home in three blows.
+fn left_to_drive(part: Part, work: Work?) -> Int {
+  current = work else return 0
+  if not part.is_wedge or part.stone != current.stone() { return 0 }
+  50 * [0.4, 0.6, 0.8].count(blow => current.progress < blow)
+}
+
+fn heaped(heap: Heap) -> List<Solid> {
+  var solids = List<Solid>()
+  for row, stack in heap.rows {
+    for piece in stack.pieces {
+      solids.push(Solid {
+        part: piece.part,
+        outline: piece.outline,
+        out: 1350 + 400 * row,
+        whereabouts: :heap,
+      })
+    }
+  }
+
+  solids
+}
+
+// Where a stone waits to be picked up. The bench is just out of the picture.
+fn waiting(heap: Heap, stone: Int) -> Solid {
+  if heaped(heap).first_where(solid => solid.part.stone == stone) is some(found) { return found }
+  outline = heap.stones[stone].shape.centred_on(touchline.column, touchline.height)
+  Solid { part: Part { stone }, outline, out: touchline.out, whereabouts: :hands }
+}
+
+fn in_wall(future: Future, part: Part) -> Solid? {
+  piece = try future.built().pieces.first_where(each_piece => each_piece.part == part)
+  Solid { part, outline: piece.outline, out: 0, whereabouts: :wall }
+}
+
+fn slot_for(future: Future, turn: Turn) -> Solid {
+  in_wall(future, Part { stone: turn.move.stone }) else panic("every turn lays its stone")
+}
+
+// The stone waits while the waller walks over. Then it's lifted, carried to the wall and turned,
+// and at last it's set down or taken away.
+fn in_hand(heap: Heap, future: Future, work: Work) -> Solid {
+  (home, slot, progress) = (waiting(heap, work.stone()), slot_for(future, work.turn), work.progress)
+  if progress < 0.16 { return home }
+
+  target = match work.job {
+    :reject(_) => spot_of(home)
+    :send_off(_) => touchline
+    else => spot_of(slot)
+  }
+
+  offered = Spot { ..spot_of(slot), height: max(700, spot_of(slot).height + 120), out: 480 }
+  spot = spot_of(home)
+    .toward(Spot { ..spot_of(home), height: carrying_height }, ease(progress, 0.16, 0.24))
+    .toward(offered, ease(progress, 0.24, 0.42))
+    .toward(
+      Spot {
+        ..target,
+        height: if work.job == :lay { target.height + 120 } else { carrying_height },
+      },
+      ease(progress, 0.72, 0.88),
+    )
+    .toward(target, ease(progress, 0.88, 0.97))
+
+  turned = ease(progress, 0.42, 0.72)
+  outline = if 0.0 < turned < 1.0 {
+    home.outline.turned(turned * degrees_turned(work))
+  } else if turned == 1.0 and work.job == :lay {
+    slot.outline
+  } else {
+    home.outline
+  }
+
+  Solid {
+    part: home.part,
+    outline: outline.centred_on(spot.column, spot.height),
+    out: spot.out,
+    whereabouts: :hands,
+  }
+}
+
+fn degrees_turned(work: Work) -> F64 {
+  if work.job == :lay and work.turn.move.is_flipped { return 180.0 }
+  if work.turn.is_rushed { 0.0 } else { 360.0 }
+}
+
+pub fn pose_at(heap: Heap, future: Future, tick: Int) -> Pose {
+  work = work_at(future, tick) else return resting_pose(heap, future, tick)
+  before = work_at(future, work.starts - 1).map(last => hands_for(heap, future, last))
+  hands = (before else by_the_gatepost).toward(
+    hands_for(heap, future, work),
+    ease(work.progress, 0.0, 0.16),
+  )
+  Pose { hands, activity: if work.job == :wedge { :hammering } else { :walling } }
+}
+
+fn resting_pose(heap: Heap, future: Future, tick: Int) -> Pose {
+  stopped = future.turns.last_where(turn => turn.ends <= tick)?.ends else 0
+  before = work_at(future, stopped - 1).map(last => hands_for(heap, future, last))
+  hands =
+    (before else by_the_gatepost).toward(by_the_gatepost, ramp(F64(tick - stopped), 0.0, 60.0))
+  Pose { hands, activity: if tick < clock.after_tea { :drinking_tea } else { :standing } }
+}
+
+fn hands_for(heap: Heap, future: Future, work: Work) -> Spot {
+  if work.job != :wedge { return spot_of(in_hand(heap, future, work)) }
+
+  wedge =
+    in_wall(future, Part { stone: work.stone(), is_wedge: true }) else slot_for(future, work.turn)
+  swing = (work.progress * 900.0).to_radians().sin().abs()
+  Spot { ..spot_of(wedge), height: spot_of(wedge).height + mix(120, 300, swing), out: 400 }
+}
