@@ -15,7 +15,12 @@ pub table Waller | first_name: Str | surname: Str | temper: Temper | minutes_spa
 // One wall, from its first stone to its hundredth winter.
 pub data Future { waller: Waller, turns: List<Turn>, century: Century }
 
-pub data Fixture { heap: Heap, weather: List<Winter>, home: Frozen<Future>, away: Frozen<Future> }
+pub data Fixture {
+  heap: Frozen<Heap>,
+  weather: List<Winter>,
+  home: Frozen<Future>,
+  away: Frozen<Future>,
+}
 
 pub fn Fixture.new(seed: Int) -> Fixture {
   // Both walls meet the same frost and the same sheep.
@@ -25,7 +30,7 @@ pub fn Fixture.new(seed: Int) -> Fixture {
   (heap, weather, before_tea) = (tip_out(seed), forecast(seed), 33 + seed.floor_mod(9))
   home = play_out(heap, weather, :morag, afternoon_of(:morag, heap, before_tea))
   away = play_out(heap, weather, :derek, afternoon_of(:derek, heap, before_tea))
-  Fixture { heap, weather, home: Frozen.of(home), away: Frozen.of(away) }
+  Fixture { heap: Frozen.of(heap), weather, home: Frozen.of(home), away: Frozen.of(away) }
 }
 
 fn afternoon_of(waller: Waller, heap: Heap, before_tea: Int) -> List<Turn> {

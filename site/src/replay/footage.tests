@@ -1,0 +1,36 @@
+import ../game/fixture { Fixture, Waller }
+import ../game/rounds { Round }
+
+fn footage_of(round: Round, waller: Waller) -> Footage {
+  game = Fixture(round.seed)
+  Footage(game.heap, game.future_of(waller))
+}
+
+fn shows_its_wall(footage: Footage, tick: Int) -> Bool {
+  shown = footage.scene_at(tick).solids.filter(solid => solid.whereabouts == :wall)
+  shown.map(solid => solid.outline) == footage.wall_at(tick).pieces.map(piece => piece.outline)
+}
+
+test "the wall that's shown is always a stack, and no frost tips a stone on end" {
+  footage = footage_of(each(Round.all), each(Waller.all))
+  for tick in 0..=ticks.full_time by 173 {
+    expect shows_its_wall(footage, tick)
+    expect footage.wall_at(tick).pieces
+      .all(piece => piece.part.is_wedge or piece.outline.slope().abs() < 60)
+  }
+}
+
+test "a tumble loses no stone, disturbs none that stays, and ends with the rest on the grass" {
+  footage = footage_of(each(Round.all), each(Waller.all))
+  for tumble in footage.future.century.tumbles {
+    for tick in tumble_starts(tumble.year)..=tumble_ends(tumble.year) {
+      expect shows_its_wall(footage, tick)
+      expect footage.scene_at(tick).solids.size == footage.future.built().pieces.size
+    }
+
+    down =
+      footage.scene_at(tumble_ends(tumble.year)).solids.filter(solid => solid.whereabouts != :wall)
+    landed = footage.landings.value.filter(landing => landing.year <= tumble.year)
+    expect down == landed.map(landing => landing.at_rest())
+  }
+}
