@@ -3,6 +3,7 @@ import ../afternoon/clock
 import ../afternoon/heap { Heap }
 import ../afternoon/moves { Job, Turn }
 import ../game/fixture { Future }
+import ../wall/outline { depth_mm }
 import ../wall/stack { Part }
 import ./scene { Scene, Solid }
 import ./ticks { ease, mix, ramp }
@@ -93,7 +94,7 @@ fn heaped(heap: Heap) -> List<Solid> {
       solids.push(Solid {
         part: piece.part,
         outline: piece.outline,
-        out: 1350 + 400 * row,
+        out: 1700 + depth_mm * row,
         whereabouts: :heap,
       })
     }

@@ -1,0 +1,9 @@
+.screen { position: relative; overflow: hidden; border-radius: var(--radius); aspect-ratio: 10 / 7; container-type: inline-size }
+.picture { display: block; width: 100%; height: 100%; user-select: none }
+
+.caption {
+  position: absolute; top: 10px; left: 0; margin: 0; padding: 3px 18px 3px 10px;
+  border-left: 6px solid var(--team); background: #0b1220e6; color: white;
+  font-size: clamp(0.7rem, 2.3cqw, 1rem); font-weight: 800; letter-spacing: 0.05em; text-transform: uppercase;
+  clip-path: polygon(0 0, 100% 0, calc(100% - 8px) 100%, 0 100%);
+}

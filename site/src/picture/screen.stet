@@ -1,0 +1,53 @@
+// One of the two television pictures.
+import ../afternoon/clock
+import ../replay/footage { Footage }
+import ../replay/scene { Solid }
+import ../replay/ticks { Season, is_afternoon, ramp, year_of }
+import ../studio
+import ./masonry { Boulder, WallCore }
+import ./scenery { Fells, Pitch }
+
+pub view Screen(side: Int) {
+  live feed = studio.feeds[side]
+  live tick = studio.tick
+  live scene = @feed.scene_at(@tick)
+  live wall = @feed.wall_at(@tick)
+  live severity = F64(@feed.winter_at(@tick)?.frost.severity else 0)
+  live chill = Season.frost.strength(@tick) * @severity / 10.0
+  live snow = ramp(@chill, 0.15, 0.9)
+  live dusk = if is_afternoon(@tick) {
+    ramp(F64(@tick), F64(clock.after_tea), F64(clock.tools_down))
+  } else {
+    0.0
+  }
+
+  live name = @feed.future.waller.first_name
+
+  <section class="screen" id="screen-{side}" aria-label="{@name}'s wall">
+    <svg
+      class="picture"
+      viewBox="0 -1850 4000 2800"
+      role="img"
+      aria-label="{@name}'s wall, {ticks.label(@tick)}"
+    >
+      <Fells dusk={@dusk} chill={@chill} snow={@snow}/>
+      <WallCore wall={@wall} snow={@snow}/>
+      <Pitch ground={@wall.ground} snow={@snow}/>
+      <Boulders feed={@feed} solids={back_to_front(@scene.solids)}/>
+    </svg>
+    <h2 class="caption">"{@name} {@feed.future.waller.surname}"</h2>
+  </section>
+}
+
+// Stones that are still within the wall's thickness keep the order in which they were laid.
+fn back_to_front(solids: [Solid]) -> List<Solid> {
+  solids.sorted_by(solid => if solid.out < 300 { 0 } else { max(solid.out, 620) })
+}
+
+view Boulders(feed: Footage, solids: List<Solid>) {
+  live year = year_of(studio.tick)
+
+  for solid in solids key (solid.part.stone, solid.part.is_wedge) {
+    <Boulder solid={solid} stone={feed.heap.stones[solid.part.stone]} year={@year}/>
+  }
+}

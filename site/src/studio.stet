@@ -1,0 +1,60 @@
+// What the viewer has chosen. Everything on the screens is worked out from these few vars.
+import ./game/fixture { Fixture }
+import ./game/rounds { Round }
+import ./replay/footage { Footage }
+import ./replay/reel { Reel, frames_a_second }
+
+pub table Speed | label: Str | factor: F64 {
+  slow          | "¼×"       | 0.25
+  normal        | "1×"       | 1.0
+  fast          | "4×"       | 4.0
+}
+
+pub var round = Round.final
+pub var frame = 0
+pub var is_playing = false
+pub var speed = Speed.normal
+
+pub live game = Fixture(@round.seed)
+
+// What the left screen and the right screen show.
+pub live feeds: List<Footage> = [Footage(@game.heap, @game.home), Footage(@game.heap, @game.away)]
+
+pub live film =
+  Reel(@feeds.flat_map(feed => feed.future.century.tumbles.map(tumble => tumble.year)))
+
+pub live tick = @film.ticks[min(@frame, @film.last_frame())]
+
+pub fn choose_round(chosen: Round) {
+  @round = chosen
+  scrub_to(0)
+}
+
+pub fn scrub_to(wanted: Int) {
+  @is_playing = false
+  @frame = wanted.clamp(0, @film.last_frame())
+}
+
+pub fn set_speed(chosen: Speed) { @speed = chosen }
+
+pub fn play_or_pause() {
+  if not @is_playing and @frame == @film.last_frame() { @frame = 0 }
+  @is_playing = not @is_playing
+}
+
+task roll {
+  run while @is_playing
+
+  var shown_at = await Window.next_frame(), frames_due = 0.0
+  while @frame < @film.last_frame() {
+    now = await Window.next_frame()
+
+    // A hidden tab gets no frames, so a long gap counts as a short one.
+    frames_due += min(now - shown_at, 250.0) / 1000.0 * F64(frames_a_second) * @speed.factor
+    shown_at = now
+    @frame = min(@frame + frames_due.to_int_clamped(), @film.last_frame())
+    frames_due -= frames_due.floor()
+  }
+
+  @is_playing = false
+}
