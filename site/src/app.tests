@@ -1,5 +1,7 @@
 import test_tabs { css, open_tab, wait }
+import ./afternoon/clock
 import ./viewer { clock_text, scrub }
+import ./winters/weather { forecast }
 
 with test_tabs
 
@@ -41,4 +43,18 @@ test "another match starts from its kick-off" {
   scrub(tab, ticks.full_time)
   tab.type("Match", "The Great Upset")
   expect clock_text(tab) == "1:00 pm"
+}
+
+test "both wallers stop for tea, and the same sheep lean on both walls" {
+  tab = open_tab("/")
+  scrub(tab, clock.tea + 300)
+  expect tab.count(css(".doing-drinking_tea")) == 2 and tab.count(css(".ewe")) == 0
+
+  weather = forecast(Round.final.seed)
+  for year in 1..=12 {
+    scrub(tab, ticks.Season.grazing.middle(year))
+    leaning = weather[year - 1].ewes.count(ewe => ewe.lean_kg > 0)
+    expect tab.count(css("#screen-0 .leaning")) == leaning
+    expect tab.count(css("#screen-1 .leaning")) == leaning
+  }
 }

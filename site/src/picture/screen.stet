@@ -1,16 +1,27 @@
 // One of the two television pictures.
 import ../afternoon/clock
+import ../replay/building
 import ../replay/footage { Footage }
 import ../replay/scene { Solid }
 import ../replay/ticks { Season, is_afternoon, ramp, year_of }
 import ../studio
+import ./flock { Flock }
 import ./masonry { Boulder, WallCore }
 import ./scenery { Fells, Pitch }
+import ./waller { Figure }
 
 pub view Screen(side: Int) {
   live feed = studio.feeds[side]
   live tick = studio.tick
-  live scene = @feed.scene_at(@tick)
+  live solids = back_to_front(@feed.scene_at(@tick).solids)
+  live pose = if is_afternoon(@tick) {
+    some(building.pose_at(@feed.heap, @feed.future, @tick))
+  } else {
+    none
+  }
+
+  // Stones are drawn behind or in front of the waller and the sheep, by how far out they are.
+  live figures_out = max(300, @pose?.hands.out else 600)
   live wall = @feed.wall_at(@tick)
   live severity = F64(@feed.winter_at(@tick)?.frost.severity else 0)
   live chill = Season.frost.strength(@tick) * @severity / 10.0
@@ -33,7 +44,10 @@ pub view Screen(side: Int) {
       <Fells dusk={@dusk} chill={@chill} snow={@snow}/>
       <WallCore wall={@wall} snow={@snow}/>
       <Pitch ground={@wall.ground} snow={@snow}/>
-      <Boulders feed={@feed} solids={back_to_front(@scene.solids)}/>
+      <Boulders feed={@feed} solids={@solids.filter(solid => solid.out < @figures_out)}/>
+      if @pose is some(pose) { <Figure waller={@feed.future.waller} pose={pose}/> }
+      <Flock weather={@feed.future.century.weather} tick={@tick}/>
+      <Boulders feed={@feed} solids={@solids.filter(solid => solid.out >= @figures_out)}/>
     </svg>
     <h2 class="caption">"{@name} {@feed.future.waller.surname}"</h2>
   </section>

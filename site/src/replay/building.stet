@@ -13,7 +13,7 @@ pub data Spot { column: Int, height: Int, out: Int }
 pub type Activity = walling | hammering | drinking_tea | standing
 pub data Pose { hands: Spot, activity: Activity }
 
-const by_the_gatepost = Spot { column: 52, height: 950, out: 500 }
+const by_the_gatepost = Spot { column: 105, height: 950, out: 500 }
 const touchline = Spot { column: -60, height: 950, out: 700 }
 const carrying_height = 900
 

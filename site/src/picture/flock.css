@@ -1,0 +1,9 @@
+.ewe { pointer-events: none; stroke-linecap: round }
+.shadow { fill: #0003 }
+.legs { stroke: #2a2624; stroke-width: 38 }
+.fleece { fill: #f6f1e4; stroke: #b4ab97; stroke-width: 10 }
+.raddle { fill: #d9486888 }
+.head { fill: #2a2624 }
+.eye { fill: white }
+.shove { stroke-width: 20 }
+.leaning .shove { stroke: white }
