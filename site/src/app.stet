@@ -1,10 +1,10 @@
 // Dry Stone Action Replay: an afternoon of walling and a century of winters, covered like a cup
 // final.
 import ./game/rounds { Round }
+import ./panels/scoreboard { MatchStatistics, ScoreBug }
 import ./panels/transport { Transport }
 import ./picture/masonry { RockPaints }
 import ./picture/screen { Screen }
-import ./replay/ticks
 import ./studio
 
 view Page() {
@@ -12,7 +12,7 @@ view Page() {
     <RockPaints/>
     <header class="masthead">
       <h1>"Dry Stone " <em>"Action Replay"</em></h1>
-      <p id="clock">{ticks.label(studio.tick)}</p>
+      <ScoreBug/>
       <select aria-label="Match" value={studio.round} on.change={studio.choose_round(value)}>
         for round in Round.all { <option value={round.name}>{round.title}</option> }
       </select>
@@ -29,5 +29,6 @@ view Page() {
       on.input={studio.scrub_to(value)}
     />
     <Transport/>
+    <MatchStatistics/>
   </main>
 }

@@ -1,5 +1,6 @@
 import test_tabs { css, open_tab, wait }
 import ./afternoon/clock
+import ./replay/ticks
 import ./viewer { clock_text, scrub }
 import ./winters/weather { forecast }
 

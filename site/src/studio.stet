@@ -1,4 +1,5 @@
 // What the viewer has chosen. Everything on the screens is worked out from these few vars.
+import ./analysis/figures { figures_at }
 import ./game/fixture { Fixture }
 import ./game/rounds { Round }
 import ./replay/footage { Footage }
@@ -24,6 +25,9 @@ pub live film =
   Reel(@feeds.flat_map(feed => feed.future.century.tumbles.map(tumble => tumble.year)))
 
 pub live tick = @film.ticks[min(@frame, @film.last_frame())]
+
+pub live names: List<Text> = @feeds.map(feed => "{feed.future.waller.first_name}")
+pub live counts = @feeds.map(feed => figures_at(feed, @tick))
 
 pub fn choose_round(chosen: Round) {
   @round = chosen

@@ -1,10 +1,12 @@
 // One of the two television pictures.
 import ../afternoon/clock
+import ../analysis/figures { trouble_column }
 import ../replay/building
 import ../replay/footage { Footage }
 import ../replay/scene { Solid }
 import ../replay/ticks { Season, is_afternoon, ramp, year_of }
 import ../studio
+import ./end_on { EndOn }
 import ./flock { Flock }
 import ./masonry { Boulder, WallCore }
 import ./scenery { Fells, Pitch }
@@ -49,6 +51,9 @@ pub view Screen(side: Int) {
       <Flock weather={@feed.future.century.weather} tick={@tick}/>
       <Boulders feed={@feed} solids={@solids.filter(solid => solid.out >= @figures_out)}/>
     </svg>
+    if not is_afternoon(@tick) {
+      <EndOn solids={@solids} column={trouble_column(@feed, @tick)}/>
+    }
     <h2 class="caption">"{@name} {@feed.future.waller.surname}"</h2>
   </section>
 }

@@ -1,0 +1,46 @@
+import test_tabs { css, open_tab }
+import ../afternoon/clock
+import ../game/fixture { Fixture }
+import ../game/rounds { Round }
+import ../viewer { scrub }
+
+with test_tabs
+
+test "the score at tea is the number of stones in each wall" {
+  tab = open_tab("/")
+  expect tab.texts(css(".score")) == ["0", "0"]
+  scrub(tab, clock.tea)
+  expect tab.texts(css(".score")) == ["33", "33"]
+  expect tab.count(css("#screen-1 .in-wall:not(.wedge)")) == 33
+}
+
+test "the statistics at full time are those of the walls that are left" {
+  (tab, game) = (open_tab("/"), Fixture(Round.final.seed))
+  scrub(tab, ticks.full_time)
+  for side, future in [game.home, game.away] {
+    (pieces, lost) = (future.century.walls[100].pieces, 19 * side)
+    grams = pieces.sum(piece => piece.outline.grams())
+    microns =
+      pieces.map(piece => future.century.tallies[100][piece.part.stone].moved()).max() else 0
+    expect tab.texts(css("#statistics .side-{side} b")) == [
+      "{future.turns.size - lost}",
+      "{future.turns.flat_map(turn => turn.rejected).size}",
+      "{tab.count(css("#screen-{side} .in-wall.wedge"))}",
+      "{(F64(grams) / 1000.0).round().to_int_clamped().with_commas()} kg",
+      "{microns / 1000} mm",
+      "{lost}",
+    ]
+    expect tab.texts(css(".score"))[side]
+      == "{100 * (future.turns.size - lost) / future.turns.size}%"
+  }
+}
+
+test "the belly cam is on the stone that's about to fall" {
+  (tab, century) = (open_tab("/"), Fixture(Round.final.seed).away.century)
+  first = century.tumbles[0].falls[0].stone
+  for year in [20, 60] {
+    scrub(tab, ticks.Season.spring.starts(year))
+    expect tab.texts(css("#screen-1 .end-on b"))
+      == ["{century.tallies[year][first].moved() / 1000} mm"]
+  }
+}
