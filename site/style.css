@@ -24,7 +24,7 @@ main {
 .side-1 { --team: #ff9450 }
 
 .masthead { display: grid; grid-template-columns: 1fr auto 1fr; align-items: center; gap: 8px 16px }
-.masthead > :last-child { justify-self: end; width: auto }
+.choices { display: flex; justify-self: end; gap: 6px }
 h1 { margin: 0; font-size: 1.2rem; font-weight: 900; font-style: italic; line-height: 1.1; text-transform: uppercase }
 h1 em { color: var(--pen); white-space: nowrap }
 

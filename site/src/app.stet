@@ -1,34 +1,48 @@
 // Dry Stone Action Replay: an afternoon of walling and a century of winters, covered like a cup
 // final.
+import icons { Icon }
+import widgets/shortcuts
 import ./game/rounds { Round }
+import ./panels/keys { Help }
 import ./panels/scoreboard { MatchStatistics, ScoreBug }
+import ./panels/timeline { Timeline }
 import ./panels/transport { Transport }
 import ./picture/masonry { RockPaints }
 import ./picture/screen { Screen }
 import ./studio
 
 view Page() {
-  <main class="dark">
+  var listener = shortcuts.Listener()
+
+  <main
+    class="dark"
+    on.keydown={if @listener.press(event, keys.commands) is some(chosen) { keys.perform(chosen) }}
+  >
     <RockPaints/>
-    <header class="masthead">
-      <h1>"Dry Stone " <em>"Action Replay"</em></h1>
-      <ScoreBug/>
-      <select aria-label="Match" value={studio.round} on.change={studio.choose_round(value)}>
-        for round in Round.all { <option value={round.name}>{round.title}</option> }
-      </select>
-    </header>
+    <Masthead/>
     <div class="screens">
       for side in 0..2 { <div class="side-{side}"><Screen side={side}/></div> }
     </div>
-    <input
-      type="range"
-      aria-label="Timeline"
-      min="0"
-      max={studio.film.last_frame()}
-      value={studio.frame}
-      on.input={studio.scrub_to(value)}
-    />
+    <Timeline/>
     <Transport/>
     <MatchStatistics/>
   </main>
+}
+
+view Masthead() {
+  var shows_help = false
+
+  <header class="masthead">
+    <h1>"Dry Stone " <em>"Action Replay"</em></h1>
+    <ScoreBug/>
+    <div class="choices">
+      <select aria-label="Match" value={studio.round} on.change={studio.choose_round(value)}>
+        for round in Round.all { <option value={round.name}>{round.title}</option> }
+      </select>
+      <button class="icon" aria-label="Help" on.click={@shows_help = true}>
+        <Icon name={icons.info}/>
+      </button>
+    </div>
+  </header>
+  if @shows_help { <Help on.close={@shows_help = false}/> }
 }

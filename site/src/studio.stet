@@ -1,5 +1,6 @@
 // What the viewer has chosen. Everything on the screens is worked out from these few vars.
 import ./analysis/figures { figures_at }
+import ./analysis/highlights { tumble_years }
 import ./game/fixture { Fixture }
 import ./game/rounds { Round }
 import ./replay/footage { Footage }
@@ -21,9 +22,7 @@ pub live game = Fixture(@round.seed)
 // What the left screen and the right screen show.
 pub live feeds: List<Footage> = [Footage(@game.heap, @game.home), Footage(@game.heap, @game.away)]
 
-pub live film =
-  Reel(@feeds.flat_map(feed => feed.future.century.tumbles.map(tumble => tumble.year)))
-
+pub live film = Reel(tumble_years(@feeds))
 pub live tick = @film.ticks[min(@frame, @film.last_frame())]
 
 pub live names: List<Text> = @feeds.map(feed => "{feed.future.waller.first_name}")
@@ -37,6 +36,13 @@ pub fn choose_round(chosen: Round) {
 pub fn scrub_to(wanted: Int) {
   @is_playing = false
   @frame = wanted.clamp(0, @film.last_frame())
+}
+
+pub fn go_to(wanted: Int) { scrub_to(@film.frame_of(wanted)) }
+
+pub fn play_from(wanted: Int) {
+  go_to(wanted)
+  @is_playing = true
 }
 
 pub fn set_speed(chosen: Speed) { @speed = chosen }

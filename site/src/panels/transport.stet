@@ -1,5 +1,6 @@
 // The buttons that play and step the replay.
 import icons { Icon }
+import ../analysis/highlights { highlights }
 import ../studio { Speed }
 
 pub const step_frames = 4
@@ -36,5 +37,43 @@ pub view Transport() {
         </button>
       }
     </div>
+    <JogWheel/>
+    <nav aria-label="Highlights">
+      for highlight in highlights(studio.feeds) {
+        <button
+          class="ghost small"
+          class.alarming={highlight.is_tumble}
+          on.click={
+            if highlight.is_tumble {
+              studio.play_from(highlight.tick)
+            } else {
+              studio.go_to(highlight.tick)
+            }
+          }
+        >
+          {highlight.label}
+        </button>
+      }
+    </nav>
+  </div>
+}
+
+// The timeline is too coarse to follow one stone, so this moves a frame for every two pixels.
+view JogWheel() {
+  // Where the pointer went down, and which frame was showing then.
+  var grip: (F64, Int)? = none
+
+  <div
+    class="jog"
+    aria-hidden="true"
+    on.pointerdown={@grip = (event.x, studio.frame)}
+    on.pointermove={
+      (x, frame) = @grip else return
+      studio.scrub_to(frame + ((event.x - x) / 2.0).round().to_int_clamped())
+    }
+    on.pointerup={@grip = none}
+    on.pointercancel={@grip = none}
+  >
+    <span>"◂ Jog ▸"</span>
   </div>
 }
