@@ -16,6 +16,8 @@ pub var round = Round.final
 pub var frame = 0
 pub var is_playing = false
 pub var speed = Speed.normal
+pub var wants_pen = true
+var is_dragging = false
 
 pub live game = Fixture(@round.seed)
 
@@ -27,6 +29,8 @@ pub live tick = @film.ticks[min(@frame, @film.last_frame())]
 
 pub live names: List<Text> = @feeds.map(feed => "{feed.future.waller.first_name}")
 pub live counts = @feeds.map(feed => figures_at(feed, @tick))
+
+pub live shows_pen = @wants_pen and not @is_playing and not @is_dragging
 
 pub fn choose_round(chosen: Round) {
   @round = chosen
@@ -46,6 +50,8 @@ pub fn play_from(wanted: Int) {
 }
 
 pub fn set_speed(chosen: Speed) { @speed = chosen }
+pub fn toggle_pen() { @wants_pen = not @wants_pen }
+pub fn set_dragging(is_held: Bool) { @is_dragging = is_held }
 
 pub fn play_or_pause() {
   if not @is_playing and @frame == @film.last_frame() { @frame = 0 }

@@ -6,7 +6,7 @@ import ./transport { step_frames }
 
 const leap_frames = 200
 
-pub type Action = play | back | forward | leap_back | leap_forward
+pub type Action = play | back | forward | leap_back | leap_forward | pen
 
 pub const commands: List<Command<Action>> = [
   Command { id: :play, label: "Play or pause", keys: "k" },
@@ -14,6 +14,7 @@ pub const commands: List<Command<Action>> = [
   Command { id: :forward, label: "Step forward", keys: "right" },
   Command { id: :leap_back, label: "Leap back", keys: "j" },
   Command { id: :leap_forward, label: "Leap forward", keys: "l" },
+  Command { id: :pen, label: "Pen on or off", keys: "p" },
 ]
 
 pub fn perform(chosen: Action) {
@@ -23,6 +24,7 @@ pub fn perform(chosen: Action) {
     :forward => studio.scrub_to(studio.frame + step_frames)
     :leap_back => studio.scrub_to(studio.frame - leap_frames)
     :leap_forward => studio.scrub_to(studio.frame + leap_frames)
+    :pen => studio.toggle_pen()
   }
 }
 

@@ -55,6 +55,10 @@ pub view Timeline() {
       max={studio.film.last_frame()}
       value={studio.frame}
       on.input={studio.scrub_to(value)}
+      on.pointerdown={studio.set_dragging(true)}
+      on.pointerup={studio.set_dragging(false)}
+      on.pointercancel={studio.set_dragging(false)}
+      on.blur={studio.set_dragging(false)}
     />
   </div>
 }

@@ -38,6 +38,9 @@ pub view Transport() {
       }
     </div>
     <JogWheel/>
+    <button aria-pressed={studio.wants_pen} on.click={studio.toggle_pen()}>
+      <Icon name={icons.pen_line}/>"Pen"
+    </button>
     <nav aria-label="Highlights">
       for highlight in highlights(studio.feeds) {
         <button

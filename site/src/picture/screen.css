@@ -7,3 +7,7 @@
   font-size: clamp(0.7rem, 2.3cqw, 1rem); font-weight: 800; letter-spacing: 0.05em; text-transform: uppercase;
   clip-path: polygon(0 0, 100% 0, calc(100% - 8px) 100%, 0 100%);
 }
+
+/* The pen draws on the wall, so whoever is standing in front of it fades. */
+.penned :global(.ewe) { opacity: 0.55 }
+.penned :global(.waller) { opacity: 0.8 }

@@ -6,9 +6,11 @@ import ../replay/footage { Footage }
 import ../replay/scene { Solid }
 import ../replay/ticks { Season, is_afternoon, ramp, year_of }
 import ../studio
+import ../wall/loads { all_loads }
 import ./end_on { EndOn }
 import ./flock { Flock }
 import ./masonry { Boulder, WallCore }
+import ./pen { Pen }
 import ./scenery { Fells, Pitch }
 import ./waller { Figure }
 
@@ -39,6 +41,7 @@ pub view Screen(side: Int) {
   <section class="screen" id="screen-{side}" aria-label="{@name}'s wall">
     <svg
       class="picture"
+      class.penned={studio.shows_pen and not @wall.pieces.is_empty()}
       viewBox="0 -1850 4000 2800"
       role="img"
       aria-label="{@name}'s wall, {ticks.label(@tick)}"
@@ -50,6 +53,10 @@ pub view Screen(side: Int) {
       if @pose is some(pose) { <Figure waller={@feed.future.waller} pose={pose}/> }
       <Flock weather={@feed.future.century.weather} tick={@tick}/>
       <Boulders feed={@feed} solids={@solids.filter(solid => solid.out >= @figures_out)}/>
+      if studio.shows_pen {
+        outs = @wall.pieces.map(piece => @feed.tally_at(piece.part.stone, @tick).moved() / 1000)
+        <Pen wall={@wall} outs={outs} loads={all_loads(@wall)}/>
+      }
     </svg>
     if not is_afternoon(@tick) {
       <EndOn solids={@solids} column={trouble_column(@feed, @tick)}/>

@@ -1,0 +1,57 @@
+// The commentator's pen. Each stroke runs from a stone's centre of gravity, through one of its
+// contact points, to the stone beneath, and is thicker for a greater weight.
+import ../analysis/figures { kilograms }
+import ../wall/loads { Load }
+import ../wall/stack { Stack }
+import ./paths { screen_x, screen_y }
+
+// `outs` says how far each of the wall's pieces has crept forward.
+pub view Pen(wall: Stack, outs: List<Int>, loads: List<Load>) {
+  live heaviest = F64(loads.map(load => load.grams).max() else 1)
+
+  <g class="pen">
+    for i, load in loads key i {
+      share = F64(load.grams) / @heaviest
+      (x, y) = contact_point(wall, outs, load)
+      <g opacity={min(1.0, 0.3 + 3.0 * share).round_to(2)}>
+        <path d={stroke(wall, outs, load)} stroke-width={(5.0 + 36.0 * share).round()}/>
+        <circle cx={x} cy={y} r={(9.0 + 18.0 * share).round()}/>
+      </g>
+    }
+    for i, (x, grams) in footings(wall, loads) key i {
+      y = 100 + i % 2 * 95
+      <path class="leader" d="M{x} 15V{y - 65}"/>
+      <text x={x} y={y}>"{kilograms(grams)} kg"</text>
+    }
+  </g>
+}
+
+fn contact_point(wall: Stack, outs: [Int], load: Load) -> (Int, Int) {
+  height = wall.pieces[load.piece].outline.low_at(load.contact.column)
+  (screen_x(load.contact.column), screen_y(height, outs[load.piece]))
+}
+
+fn centre(wall: Stack, outs: [Int], index: Int) -> (Int, Int) {
+  outline = wall.pieces[index].outline
+  (screen_x(outline.balance()), screen_y(outline.middle_height(), outs[index]))
+}
+
+fn stroke(wall: Stack, outs: [Int], load: Load) -> Text {
+  (from_x, from_y) = centre(wall, outs, load.piece)
+  (x, y) = contact_point(wall, outs, load)
+  down_to_contact = "M{from_x} {from_y}Q{x} {from_y + 15} {x} {y}"
+  below = load.contact.on else return down_to_contact
+  (to_x, to_y) = centre(wall, outs, below)
+  "{down_to_contact}Q{x} {to_y - 15} {to_x} {to_y}"
+}
+
+// Where each stone that's on the ground is, from left to right, and what weight it hands over.
+fn footings(wall: Stack, loads: [Load]) -> List<(Int, Int)> {
+  var grams_at = Map<Int, Int>()
+  for load in loads {
+    x = screen_x(wall.pieces[load.piece].outline.middle())
+    if load.contact.on is none { grams_at.get_or_insert(x, 0) += load.grams }
+  }
+
+  grams_at.map((x, grams) => (x, grams)).sorted()
+}

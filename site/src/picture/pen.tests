@@ -1,0 +1,44 @@
+import test_tabs { css, open_tab }
+import ../game/fixture { Fixture }
+import ../game/rounds { Round }
+import ../replay/ticks
+import ../viewer { scrub }
+import ../wall/samples { brick, stack_of }
+
+test "a stroke passes through its contact, and moves forward with its stones" {
+  wall = stack_of([brick(0, 21, 100), brick(5, 11, 60)])
+  expect stroke(wall, [0, 30], loads.all_loads(wall)[0])
+    == "M100 -120Q50 -105 50 -90Q50 -65 100 -50"
+}
+
+test "the pen marks every contact, and its weights add up to the wall's" with test_tabs {
+  (tab, wall) = (open_tab("/"), Fixture(Round.final.seed).away.century.walls[100])
+  scrub(tab, ticks.full_time)
+  expect tab.count(css("#screen-1 .pen circle")) == 2 * wall.pieces.size
+
+  labels = tab.texts(css("#screen-1 .pen text"))
+  drawn_kg = labels.sum(label => label.cut(' ').0.to_int() else panic("it's a number"))
+  rounding = drawn_kg * 1000 - wall.pieces.sum(piece => piece.outline.grams())
+  expect rounding.abs() <= 500 * labels.size
+}
+
+test "the pen is lifted during play, or if it's switched off" with test_tabs {
+  tab = open_tab("/")
+  scrub(tab, 5000)
+  tab.click("Play")
+  expect tab.count(css(".pen")) == 0
+  tab.click("Pause")
+  expect tab.count(css(".pen")) == 2
+  tab.click("Pen")
+  expect tab.count(css(".pen")) == 0
+}
+
+test "dragging the timeline keeps the picture clear until it's let go" with test_tabs {
+  tab = open_tab("/")
+  tab.point_at("Timeline", 100.0, 30.0)
+  tab.pointer_down()
+  tab.point_at("Timeline", 400.0, 30.0)
+  expect tab.count(css(".pen")) == 0 and tab.count(css("#screen-0 .in-wall")) > 40
+  tab.pointer_up()
+  expect tab.count(css(".pen")) == 2
+}
