@@ -2,9 +2,12 @@
 // final.
 import icons { Icon }
 import widgets/shortcuts
+import widgets/tabs
 import ./game/rounds { Round }
+import ./panels/desk { Desk }
 import ./panels/keys { Help }
 import ./panels/scoreboard { MatchStatistics, ScoreBug }
+import ./panels/team_sheet { TeamSheet }
 import ./panels/timeline { Timeline }
 import ./panels/transport { Transport }
 import ./picture/masonry { RockPaints }
@@ -20,12 +23,18 @@ view Page() {
   >
     <RockPaints/>
     <Masthead/>
-    <div class="screens">
-      for side in 0..2 { <div class="side-{side}"><Screen side={side}/></div> }
+    <div class="screens" id="screens">
+      for side in 0..2 {
+        if studio.picked is some(pick) and pick.side != side {
+          <div class="analysis"><Desk pick={pick}/></div>
+        } else {
+          <div class="side-{side}"><Screen side={side}/></div>
+        }
+      }
     </div>
     <Timeline/>
     <Transport/>
-    <MatchStatistics/>
+    <BackPages/>
   </main>
 }
 
@@ -45,4 +54,29 @@ view Masthead() {
     </div>
   </header>
   if @shows_help { <Help on.close={@shows_help = false}/> }
+}
+
+table BackPage | title: Str {
+  numbers      | "The numbers"
+  team_sheet   | "Team sheet"
+}
+
+view BackPages() {
+  var open = BackPage.numbers
+
+  <tabs.Tabs
+    id="back-pages"
+    aria-label="More analysis"
+    items={BackPage.all}
+    selected={@open}
+    on.select={@open = value}
+  >
+    view label(back_page) { {back_page.title} }
+  </tabs.Tabs>
+  <tabs.Panel id="back-pages">
+    match @open {
+      :numbers => <MatchStatistics/>
+      :team_sheet => <TeamSheet/>
+    }
+  </tabs.Panel>
 }

@@ -1,5 +1,7 @@
 // Steps that the page tests share.
 import test_tabs { BrowserTab, css }
+import ./game/fixture { Fixture }
+import ./game/rounds { Round }
 import ./replay/reel { Reel }
 
 // The reel has slow motion for each tumble on the screens, and the final's one tumble is in
@@ -9,3 +11,13 @@ pub fn scrub(tab: BrowserTab, tick: Int, tumble_years: [Int] = [60]) {
 }
 
 pub fn clock_text(tab: BrowserTab) -> Text { tab.texts(css("#clock")).join("") }
+
+// The stone that loses the final.
+pub fn pebble() -> Int {
+  Fixture(Round.final.seed).heap.stones.find_where(stone => stone.name == "Pebblé")
+    else panic("he's playing")
+}
+
+pub fn pick(tab: BrowserTab, side: Int, stone: Int) {
+  tab.click(css("#screen-{side} .boulder[data-stone='{stone + 1}']:not(.wedge)"))
+}

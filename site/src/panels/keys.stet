@@ -6,7 +6,7 @@ import ./transport { step_frames }
 
 const leap_frames = 200
 
-pub type Action = play | back | forward | leap_back | leap_forward | pen
+pub type Action = play | back | forward | leap_back | leap_forward | pen | close
 
 pub const commands: List<Command<Action>> = [
   Command { id: :play, label: "Play or pause", keys: "k" },
@@ -15,6 +15,7 @@ pub const commands: List<Command<Action>> = [
   Command { id: :leap_back, label: "Leap back", keys: "j" },
   Command { id: :leap_forward, label: "Leap forward", keys: "l" },
   Command { id: :pen, label: "Pen on or off", keys: "p" },
+  Command { id: :close, label: "Put the card away", keys: "escape" },
 ]
 
 pub fn perform(chosen: Action) {
@@ -25,6 +26,7 @@ pub fn perform(chosen: Action) {
     :leap_back => studio.scrub_to(studio.frame - leap_frames)
     :leap_forward => studio.scrub_to(studio.frame + leap_frames)
     :pen => studio.toggle_pen()
+    :close => studio.clear_desk()
   }
 }
 

@@ -23,3 +23,6 @@
 .lichen-2 { fill: #5d7a3c99 }
 .overhang { fill: #000a }
 .bulge { fill: #ff3b2470 }
+.portrait { display: block; width: 100% }
+.boulder { cursor: pointer }
+.boulder:hover .face { stroke: white; stroke-width: 12 }

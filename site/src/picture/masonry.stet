@@ -100,3 +100,11 @@ view Markings(outline: Outline, id: Int, year: Int) {
     }
   </g>
 }
+
+// A stone by itself. All portraits are to the same scale.
+pub view Portrait(outline: Outline, stone: Stone) {
+  <svg class="portrait" viewBox="-290 -170 580 340" aria-hidden="true">
+    <Face outline={outline.centred_on(0, 0)} stone={stone}/>
+    <Markings outline={outline.centred_on(0, 0)} id={stone.id} year={0}/>
+  </svg>
+}

@@ -1,6 +1,7 @@
 // The commentator's pen. Each stroke runs from a stone's centre of gravity, through one of its
 // contact points, to the stone beneath, and is thicker for a greater weight.
 import ../analysis/figures { kilograms }
+import ../replay/scene { Solid }
 import ../wall/loads { Load }
 import ../wall/stack { Stack }
 import ./paths { screen_x, screen_y }
@@ -54,4 +55,14 @@ fn footings(wall: Stack, loads: [Load]) -> List<(Int, Int)> {
   }
 
   grams_at.map((x, grams) => (x, grams)).sorted()
+}
+
+// The ring that's drawn round the stone under discussion.
+pub view Ring(solid: Solid, name: Str) {
+  live x = screen_x(solid.outline.middle()).clamp(350, 3650)
+
+  <g class="ring" transform="translate(0 {screen_y(0, solid.out)})">
+    <path d={paths.face(solid.outline)}/>
+    <text x={@x} y={-solid.outline.high_at(solid.outline.middle()) - 45}>{name}</text>
+  </g>
 }

@@ -2,15 +2,15 @@
 import ../afternoon/clock
 import ../analysis/figures { trouble_column }
 import ../replay/building
-import ../replay/footage { Footage }
 import ../replay/scene { Solid }
 import ../replay/ticks { Season, is_afternoon, ramp, year_of }
-import ../studio
-import ../wall/loads { all_loads }
+import ../studio { Pick }
+import ../wall/loads { all_loads, loads_through }
+import ../wall/stack { Part }
 import ./end_on { EndOn }
 import ./flock { Flock }
 import ./masonry { Boulder, WallCore }
-import ./pen { Pen }
+import ./pen { Pen, Ring }
 import ./scenery { Fells, Pitch }
 import ./waller { Figure }
 
@@ -36,6 +36,8 @@ pub view Screen(side: Int) {
     0.0
   }
 
+  live picked = if studio.picked?.side == side { studio.picked?.stone } else { none }
+  live picked_index = if @picked is some(stone) { @wall.index_of(stone) } else { none }
   live name = @feed.future.waller.first_name
 
   <section class="screen" id="screen-{side}" aria-label="{@name}'s wall">
@@ -49,13 +51,27 @@ pub view Screen(side: Int) {
       <Fells dusk={@dusk} chill={@chill} snow={@snow}/>
       <WallCore wall={@wall} snow={@snow}/>
       <Pitch ground={@wall.ground} snow={@snow}/>
-      <Boulders feed={@feed} solids={@solids.filter(solid => solid.out < @figures_out)}/>
+      <Boulders side={side} solids={@solids.filter(solid => solid.out < @figures_out)}/>
       if @pose is some(pose) { <Figure waller={@feed.future.waller} pose={pose}/> }
       <Flock weather={@feed.future.century.weather} tick={@tick}/>
-      <Boulders feed={@feed} solids={@solids.filter(solid => solid.out >= @figures_out)}/>
+      <Boulders side={side} solids={@solids.filter(solid => solid.out >= @figures_out)}/>
       if studio.shows_pen {
         outs = @wall.pieces.map(piece => @feed.tally_at(piece.part.stone, @tick).moved() / 1000)
-        <Pen wall={@wall} outs={outs} loads={all_loads(@wall)}/>
+        <Pen
+          wall={@wall}
+          outs={outs}
+          loads={
+            if @picked_index is some(index) {
+              loads_through(@wall, index)
+            } else {
+              all_loads(@wall)
+            }
+          }
+        />
+      }
+      if @picked is some(stone)
+          and @solids.first_where(solid => solid.part == Part { stone }) is some(solid) {
+        <Ring solid={solid} name={@feed.heap.stones[stone].name}/>
       }
     </svg>
     if not is_afternoon(@tick) {
@@ -70,10 +86,15 @@ fn back_to_front(solids: [Solid]) -> List<Solid> {
   solids.sorted_by(solid => if solid.out < 300 { 0 } else { max(solid.out, 620) })
 }
 
-view Boulders(feed: Footage, solids: List<Solid>) {
+view Boulders(side: Int, solids: List<Solid>) {
   live year = year_of(studio.tick)
 
   for solid in solids key (solid.part.stone, solid.part.is_wedge) {
-    <Boulder solid={solid} stone={feed.heap.stones[solid.part.stone]} year={@year}/>
+    <Boulder
+      solid={solid}
+      stone={studio.game.heap.stones[solid.part.stone]}
+      year={@year}
+      on.click={studio.show_card(Pick { side, stone: solid.part.stone })}
+    />
   }
 }

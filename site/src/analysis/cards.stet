@@ -1,0 +1,76 @@
+// A stone's player card, as it stands at one moment.
+import ../afternoon/clock { time_of_day }
+import ../afternoon/moves { Turn, courses }
+import ../replay/footage { Footage }
+import ../wall/loads { all_loads, grams_through }
+import ../winters/century { has_fallen }
+import ./figures { kilograms }
+
+// A stone that isn't in the wall has no load or daylight to speak of.
+pub data Card {
+  status: Text,
+  story: Text,
+  carrying_kg: Int?,
+  daylight_mm: Int?,
+  moved_mm: Int,
+  caused_mm: Int,
+}
+
+pub fn card_at(feed: Footage, stone: Int, tick: Int) -> Card {
+  (wall, tally) = (feed.wall_at(tick), feed.tally_at(stone, tick))
+  index = wall.index_of(stone)
+  tumble = feed.tumbles_by(tick).first_where(found => has_fallen(found.falls, stone))
+  turn = if index is none and tumble is none { none } else { feed.future.turn_of(stone) }
+  snubs = feed.future.turns.count(other => other.ends <= tick and other.rejected.has(stone))
+  Card {
+    status: if tumble is some(fall) {
+      "Fell in year {fall.year}"
+    } else {
+      turn.map(position) else "Not in the wall"
+    },
+    story: story(turn, snubs, feed.future.built().has_wedge_under(stone)),
+    carrying_kg: index.map(
+      i => kilograms(grams_through(all_loads(wall), i) - wall.pieces[i].outline.grams())
+    ),
+    daylight_mm: index.map(i => wall.pieces[i].daylight.total()),
+    moved_mm: tally.moved() / 1000,
+    caused_mm: tally.caused / 1000,
+  }
+}
+
+// A stone starts on ten, and is down to five once its rocking has caused 300 mm of movement.
+pub fn rating(caused_mm: Int) -> F64 { F64(30_000 / (300 + caused_mm)) / 10.0 }
+
+pub fn position(turn: Turn) -> Text {
+  if turn.course == 0 { return "Footing" }
+  if turn.course == courses { "Cope" } else { "Course {turn.course + 1}" }
+}
+
+fn story(laid: Turn?, snubs: Int, is_wedged: Bool) -> Text {
+  var sentences = List<Text>()
+  if snubs > 0 {
+    sentences.push("Tried and rejected {snubs.with_noun("time", "times")}.")
+  }
+
+  if laid is some(turn) {
+    how = if turn.replaces is not none {
+      "Came off the bench"
+    } else if turn.move.is_flipped {
+      "Turned over and laid"
+    } else {
+      "Laid"
+    }
+
+    sentences.push(
+      "{how} at {time_of_day(laid_at(turn))}{if turn.is_rushed { ", in the rush for tea" } else { "" }}."
+    )
+    if is_wedged { sentences.push("Wedged home.") }
+  }
+
+  if sentences.is_empty() { "Hasn't had a look-in." } else { sentences.join(" ") }
+}
+
+// The last second of a turn.
+pub fn laid_at(turn: Turn) -> Int { turn.ends - 1 }
+
+expect [0, 300, 2700].map(rating) == [10.0, 5.0, 1.0]

@@ -1,0 +1,54 @@
+// A stone's player card. Its figures follow the timeline.
+import ../analysis/cards { card_at, rating }
+import ../analysis/figures { kilograms }
+import ../picture/masonry { Portrait }
+import ../studio { Pick }
+import ../wall/outline { column_mm }
+
+pub view PlayerCard(pick: Pick) {
+  live feed = studio.feeds[pick.side]
+  live stone = @feed.heap.stones[pick.stone]
+  live turn = @feed.future.turn_of(pick.stone)
+  live card = card_at(@feed, pick.stone, studio.tick)
+
+  <div class="player side-{pick.side}">
+    <div class="sticker">
+      <span class="shirt">"No. {@stone.number()}"</span>
+      <span class="rating"><b>{rating(@card.caused_mm).to_fixed(1)}</b>" rating"</span>
+      <div class="photo">
+        <Portrait
+          outline={@turn?.move.outline(@feed.heap.stones) else @stone.shape}
+          stone={@stone}
+        />
+      </div>
+      <span class="rock">{@stone.rock.label}</span>
+    </div>
+    <div>
+      <h3>{@stone.name}</h3>
+      <p class="standing">"{studio.names[pick.side]} · {@card.status}"</p>
+      <p class="story">
+        "{@card.story} "
+        if @turn is some(turn) {
+          <button class="link" on.click={studio.show_turn(turn)}>"Watch it being laid"</button>
+        }
+      </p>
+      <dl>
+        <Reading label="Weight" amount={kilograms(@stone.shape.grams())} unit="kg"/>
+        <Reading label="Length" amount={@stone.shape.width() * column_mm} unit="mm"/>
+        <Reading label="Carrying" amount={@card.carrying_kg} unit="kg"/>
+        <Reading label="Daylight beneath" amount={@card.daylight_mm} unit="mm"/>
+        <Reading label="Crept outward" amount={@card.moved_mm} unit="mm"/>
+        <Reading label="Creep it has caused" amount={@card.caused_mm} unit="mm"/>
+      </dl>
+    </div>
+  </div>
+}
+
+view Reading(label: Str, amount: Int?, unit: Str) {
+  <div>
+    <dt>{label}</dt>
+    <dd>
+      if amount is some(known) { "{known.with_commas()} {unit}" } else { "–" }
+    </dd>
+  </div>
+}

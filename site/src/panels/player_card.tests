@@ -1,0 +1,64 @@
+import test_tabs { css, open_tab, wait }
+import ../game/fixture { Fixture }
+import ../game/rounds { Round }
+import ../replay/ticks { Season }
+import ../viewer { clock_text, pebble, pick, scrub }
+import ../wall/loads { all_loads }
+
+with test_tabs
+
+test "a stone's card has its own figures, for the moment on the screen" {
+  (tab, century) = (open_tab("/"), Fixture(Round.final.seed).away.century)
+  index = century.walls[40].index_of(pebble()) else panic("he's standing")
+  (piece, tally) = (century.walls[40].pieces[index], century.tallies[40][pebble()])
+  on_top = all_loads(century.walls[40].value)
+    .filter(load => load.contact.on == index)
+    .sum(load => load.grams)
+
+  scrub(tab, Season.spring.middle(40))
+  pick(tab, 1, pebble())
+  expect tab.texts(css("#desk h3")).first() == "Pebblé"
+  expect tab.has_text(css(".story"), "Laid at 2:59 pm, in the rush for tea.")
+  expect tab.texts(css("#desk dd")) == [
+    "{(piece.outline.grams() + 500) / 1000} kg",
+    "{piece.outline.width()}0 mm",
+    "{(on_top + 500) / 1000} kg",
+    "{piece.daylight.left + piece.daylight.right} mm",
+    "{(tally.by_frost + tally.by_sheep) / 1000} mm",
+    "{(tally.caused / 1000).with_commas()} mm",
+  ]
+}
+
+test "a card follows its stone from the heap to the grass" {
+  tab = open_tab("/")
+  pick(tab, 1, pebble())
+  expect tab.texts(css(".standing")) == ["Derek · Not in the wall"]
+  tab.click("Tools down")
+  expect tab.texts(css(".standing")) == ["Derek · Course 4"]
+  tab.click("Result")
+  expect tab.texts(css(".standing")) == ["Derek · Fell in year 60"]
+  expect tab.texts(css("#desk dd"))[2..4] == ["–", "–"]
+
+  tab.set_frame_rate(5)
+  tab.click("Watch it being laid")
+  wait(10s)
+  expect clock_text(tab) == "3:00 pm" and tab.texts(css(".standing")) == ["Derek · Course 4"]
+}
+
+test "a card is put away by Escape, or by changing the match" {
+  tab = open_tab("/")
+  pick(tab, 1, pebble())
+  expect tab.count(css(".screen")) == 1
+  if each(true, false) { tab.press("escape") } else { tab.type("Match", "The Semi-Final") }
+  expect tab.count(css(".screen")) == 2 and tab.count(css("#desk")) == 0
+}
+
+test "the team sheet begins with the stone that did the most harm" {
+  (tab, century) = (open_tab("/"), Fixture(Round.final.seed).away.century)
+  caused = century.tallies[100][pebble()].caused / 1000
+  tab.click("Team sheet")
+  expect tab.texts(css("#team-sheet tbody td")).filter(cell => cell != "")[..5]
+    == ["Pebblé", "Derek", "Course 4", caused.with_commas(), "1.9"]
+  tab.click("Pebblé, Derek")
+  expect tab.texts(css(".standing")) == ["Derek · Not in the wall"]
+}

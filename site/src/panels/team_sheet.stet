@@ -1,0 +1,81 @@
+// Every stone in both walls, with how it had done by full time.
+import fields
+import extra/data_table { DataTable }
+import ../analysis/cards { position, rating }
+import ../replay/footage { Footage }
+import ../replay/ticks { full_time }
+import ../studio { Pick }
+
+pub data Player {
+  side: Int,
+  stone: Int,
+  name: Text,
+  wall: Text,
+  position: Text,
+  caused: Int,
+  rating: F64,
+}
+
+pub Player is fields.Fields
+
+fn players(feed: Footage, side: Int, wall: Str) -> List<Player> {
+  feed.heap.stones.map(stone => {
+    caused = feed.tally_at(stone.id, full_time).caused / 1000
+    Player {
+      side,
+      stone: stone.id,
+      name: stone.name,
+      wall,
+      position: feed.future.turn_of(stone.id).map(position) else "Unused",
+      caused,
+      rating: rating(caused),
+    }
+  })
+}
+
+pub view TeamSheet() {
+  live rows = [0, 1].flat_map(side => players(studio.feeds[side], side, studio.names[side]))
+  live columns = [
+    data_table.column("name", "Stone"),
+    data_table.column("wall", "Wall"),
+    data_table.column("position", "Position"),
+    data_table.column("caused", "Creep caused (mm)", numeric: true),
+    data_table.column("rating", "Rating", numeric: true),
+  ]
+  live table = data_table.table(
+    @rows,
+    player => "{player.side}-{player.stone}",
+    @columns,
+    default_sort: "-caused",
+    is_paged: false,
+  )
+
+  <section class="panel" id="team-sheet">
+    <h2>"Team sheet, at full time"</h2>
+    <data_table.Search table={@table} label="Find a stone"/>
+    <data_table.Table
+      table={@table}
+      label="Team sheet"
+      style.max-height="22rem"
+      style.margin-top="8px"
+    >
+      view cell(player, field) {
+        match field {
+          "name" => <button
+            class="link"
+            aria-label="{player.name}, {player.wall}"
+            on.click={
+              studio.show_card(Pick { side: player.side, stone: player.stone })
+              Window.scroll_into_view("screens")
+            }
+          >
+            {player.name}
+          </button>
+          "caused" => "{player.caused.with_commas()}"
+          "rating" => "{player.rating.to_fixed(1)}"
+          else => "{@table.cell_text(player, field)}"
+        }
+      }
+    </data_table.Table>
+  </section>
+}
