@@ -12,7 +12,7 @@ pub data Figures {
 }
 
 pub fn figures_at(feed: Footage, tick: Int) -> Figures {
-  wall = feed.wall_at(tick)
+  wall = feed.unheaved_wall_at(tick)
   Figures {
     standing: wall.stone_count(),
     lost: feed.tumbles_by(tick).sum(tumble => Int(tumble.falls.size)),

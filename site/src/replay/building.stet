@@ -51,16 +51,30 @@ pub fn Work.stone(self) -> Int {
   }
 }
 
-pub fn scene_at(heap: Heap, future: Future, tick: Int) -> Scene {
-  work = work_at(future, tick)
-  var laid = Set<Int>(), gone = Set<Int>(), scene = Scene()
+// A stone counts as laid while its wedge is still being driven.
+pub fn stones_laid(future: Future, tick: Int) -> Set<Int> {
+  var laid = Set<Int>()
   for turn in future.turns {
-    is_current = work?.turn == turn
-    if turn.ends <= tick or (is_current and work?.job == Job.wedge) { laid.add(turn.move.stone) }
-    is_sent_off = laid.has(turn.move.stone) or (is_current and work?.job == Job.lay)
-    if is_sent_off and turn.replaces is some(stone) { gone.add(stone) }
+    if turn.ends <= tick { laid.add(turn.move.stone) }
   }
 
+  if work_at(future, tick) is some(work) and work.job == :wedge { laid.add(work.stone()) }
+  laid
+}
+
+// The stone that has been carried off to make way for a substitute.
+fn sent_off(future: Future, tick: Int) -> Int? {
+  turn = try future.turns.first_where(found => found.replaces is not none and found.starts <= tick)
+  if turn.ends <= tick or work_at(future, tick)?.stone() == turn.move.stone {
+    turn.replaces
+  } else {
+    none
+  }
+}
+
+pub fn scene_at(heap: Heap, future: Future, tick: Int) -> Scene {
+  (work, laid, gone) = (work_at(future, tick), stones_laid(future, tick), sent_off(future, tick))
+  var scene = Scene()
   for piece in future.built().pieces {
     if not laid.has(piece.part.stone) { break }
     scene.add(Solid {
@@ -73,7 +87,7 @@ pub fn scene_at(heap: Heap, future: Future, tick: Int) -> Scene {
 
   for solid in heaped(heap) {
     stone = solid.part.stone
-    if not laid.has(stone) and not gone.has(stone) and work?.stone() != stone { scene.add(solid) }
+    if not laid.has(stone) and gone != stone and work?.stone() != stone { scene.add(solid) }
   }
 
   if work is some(current) and current.job != :wedge { scene.add(in_hand(heap, future, current)) }

@@ -53,15 +53,25 @@ pub fn Footage.tally_at(self, stone: Int, tick: Int) -> Tally {
 }
 
 // The stones that are standing in the wall, and how they bear on one another.
-pub fn Footage.wall_at(self, tick: Int) -> Stack {
+pub fn Footage.wall_at(self, tick: Int) -> Stack { @heaved(@unheaved_wall_at(tick), tick) }
+
+// This has the same stones, and is quicker for code that only counts them.
+pub fn Footage.unheaved_wall_at(self, tick: Int) -> Stack {
   if is_afternoon(tick) {
-    laid = @scene_at(tick).solids.count(solid => solid.whereabouts == :wall)
-    return restack(@future.built().pieces[..laid], level_ground())
+    laid = building.stones_laid(@future, tick)
+    return restack(
+      @future.built().pieces.filter(piece => laid.has(piece.part.stone)),
+      level_ground(),
+    )
   }
 
   year = year_of(tick)
-  if tick > tumble_starts(year) { return @future.century.walls[year].value }
-  restack(@future.century.walls[year - 1].pieces, @ground_at(tick))
+  @future.century.walls[if tick > tumble_starts(year) { year } else { year - 1 }].value
+}
+
+fn Footage.heaved(self, wall: Stack, tick: Int) -> Stack {
+  ground = @ground_at(tick)
+  if ground == wall.ground { wall } else { restack(wall.pieces, ground) }
 }
 
 pub fn Footage.scene_at(self, tick: Int) -> Scene {
@@ -75,7 +85,7 @@ pub fn Footage.scene_at(self, tick: Int) -> Scene {
 
   fallen = ramp(F64(tick), F64(tumble_starts(year)), F64(tumble_ends(year)))
   falling = @landings.value.filter(landing => landing.year == year and fallen > 0.0)
-  for piece in restack(@future.century.walls[year - 1].pieces, @ground_at(tick)).pieces {
+  for piece in @heaved(@future.century.walls[year - 1], tick).pieces {
     out = @tally_at(piece.part.stone, tick).moved() / 1000
     standing = Solid { part: piece.part, outline: piece.outline, out, whereabouts: :wall }
     if falling.first_where(found => found.part == piece.part) is some(landing) {
