@@ -26,7 +26,7 @@ view Page() {
     <div class="screens" id="screens">
       for side in 0..2 {
         if studio.picked is some(pick) and pick.side != side {
-          <div class="analysis"><Desk pick={pick}/></div>
+          <div class="analysis"><Desk/></div>
         } else {
           <div class="side-{side}"><Screen side={side}/></div>
         }

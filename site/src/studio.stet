@@ -2,10 +2,12 @@
 import ./afternoon/moves { Turn }
 import ./analysis/figures { figures_at }
 import ./analysis/highlights { tumble_years }
+import ./analysis/inquiry { Exhibit, exhibits }
 import ./game/fixture { Fixture }
 import ./game/rounds { Round }
 import ./replay/footage { Footage }
 import ./replay/reel { Reel, frames_a_second }
+import ./replay/ticks { ease, full_time, mix }
 
 pub table Speed | label: Str | factor: F64 {
   slow          | "¼×"       | 0.25
@@ -16,13 +18,21 @@ pub table Speed | label: Str | factor: F64 {
 // A stone on one of the two screens.
 pub data Pick { side: Int, stone: Int }
 
+// An exhibit in the inquiry into one of a screen's tumbles.
+pub data Inquiry { side: Int, tumble: Int, step: Int = 0 }
+
+// What the analysis desk is showing.
+pub type Topic = card(Pick) | inquiry(Inquiry)
+
+const winding_ms = 1200.0
+
 pub var round = Round.final
 pub var frame = 0
 pub var is_playing = false
 pub var speed = Speed.normal
 pub var wants_pen = true
 var is_dragging = false
-pub var picked: Pick? = none
+pub var topic: Topic? = none
 
 // A clip stops at this tick, where ordinary play would go on to full time.
 var clip_ends: Int? = none
@@ -40,7 +50,27 @@ pub live counts = @feeds.map(feed => figures_at(feed, @tick))
 
 pub live shows_pen = @wants_pen and not @is_playing and not @is_dragging
 
-live stop_frame = @clip_ends.map(ends => @film.frame_of(ends - 1) + 1) else @film.last_frame()
+pub live evidence: List<Exhibit> = if @topic is some(:inquiry(open)) {
+  exhibits(@feeds[open.side], @feeds[open.side].future.century.tumbles[open.tumble])
+} else {
+  []
+}
+
+// The stones that the pen joins with arrows.
+pub live trail: List<Int> = if @topic is some(:inquiry(open)) {
+  @evidence[open.step].trail
+} else {
+  []
+}
+
+// The stone that's under discussion.
+pub live picked: Pick? = match @topic {
+  some(:card(pick)) => pick
+  some(:inquiry(open)) => @trail.last().map(stone => Pick { side: open.side, stone })
+  none => none
+}
+
+live stop_frame = @clip_ends.map(ends => @film.frame_from(ends)) else @film.last_frame()
 live pace = if @clip_ends is none { @speed.factor } else { 0.5 }
 
 pub fn choose_round(chosen: Round) {
@@ -49,9 +79,14 @@ pub fn choose_round(chosen: Round) {
   scrub_to(0)
 }
 
-pub fn scrub_to(wanted: Int) {
+fn pause() {
+  wind_to.stop()
   @is_playing = false
   @clip_ends = none
+}
+
+pub fn scrub_to(wanted: Int) {
+  pause()
   @frame = wanted.clamp(0, @film.last_frame())
 }
 
@@ -67,17 +102,36 @@ pub fn show_turn(turn: Turn) {
   @clip_ends = turn.ends
 }
 
-pub fn show_card(pick: Pick) { @picked = pick }
-pub fn clear_desk() { @picked = none }
+pub fn show_card(pick: Pick) { @topic = :card(pick) }
+pub fn clear_desk() { @topic = none }
+
+pub fn inquire(inquiry: Inquiry) {
+  @topic = :inquiry(inquiry)
+  pause()
+  wind_to(@film.frame_from(@evidence[inquiry.step].tick))
+}
+
+// The tape is seen to wind, so that a tumble leaps back into the wall.
+action wind_to(target: Int) {
+  restart if running
+
+  (from, started) = (@frame, await Window.next_frame())
+  while @frame != target {
+    now = await Window.next_frame()
+    @frame = mix(from, target, ease(now - started, 0.0, winding_ms))
+  }
+}
 
 pub fn set_speed(chosen: Speed) { @speed = chosen }
 pub fn toggle_pen() { @wants_pen = not @wants_pen }
 pub fn set_dragging(is_held: Bool) { @is_dragging = is_held }
 
 pub fn play_or_pause() {
-  if not @is_playing and @frame == @film.last_frame() { @frame = 0 }
-  @is_playing = not @is_playing
-  @clip_ends = none
+  if @is_playing {
+    pause()
+  } else {
+    play_from(if @tick == full_time { 0 } else { @tick })
+  }
 }
 
 task roll {

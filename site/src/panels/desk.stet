@@ -1,14 +1,24 @@
 // The analysis desk, which takes over whichever screen isn't being talked about.
 import icons { Icon }
-import ../studio { Pick }
+import ../studio
 import ./player_card { PlayerCard }
+import ./review { Review }
 
-pub view Desk(pick: Pick) {
+pub view Desk() {
   <section class="panel desk" id="desk" aria-label="Analysis" tabindex="-1" autofocus>
     <button class="icon ghost close" aria-label="Close" on.click={studio.clear_desk()}>
       <Icon name={icons.x}/>
     </button>
-    <h2>"Player card"</h2>
-    <PlayerCard pick={pick}/>
+    match studio.topic {
+      some(:card(pick)) => {
+        <h2>"Player card"</h2>
+        <PlayerCard pick={pick}/>
+      }
+      some(:inquiry(inquiry)) => {
+        <h2>"The inquiry"</h2>
+        <Review inquiry={inquiry}/>
+      }
+      none => {}
+    }
   </section>
 }

@@ -7,3 +7,6 @@ text { fill: var(--pen); stroke: var(--night); stroke-width: 20; stroke-linejoin
 .ring { pointer-events: none }
 .ring path { fill: #fff2; stroke: white; stroke-width: 16; stroke-linejoin: round }
 .ring text { fill: white }
+
+.trail { pointer-events: none; filter: drop-shadow(0 0 8px black) }
+.trail path { stroke-width: 24; stroke-linejoin: round }

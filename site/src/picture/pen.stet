@@ -63,6 +63,24 @@ pub view Ring(solid: Solid, name: Str) {
 
   <g class="ring" transform="translate(0 {screen_y(0, solid.out)})">
     <path d={paths.face(solid.outline)}/>
-    <text x={@x} y={-solid.outline.high_at(solid.outline.middle()) - 45}>{name}</text>
+    <text x={@x} y={85 - solid.outline.low_at(solid.outline.middle())}>{name}</text>
+  </g>
+}
+
+// Arrows that lead from each of these stones to the next.
+pub view Trail(solids: List<Solid>) {
+  live points = solids.map(
+    solid => (screen_x(solid.outline.middle()), screen_y(solid.outline.middle_height(), solid.out))
+  )
+
+  <g class="trail">
+    for i in 1..@points.size {
+      (from_x, from_y) = @points[i - 1]
+      (across, down) = (F64(@points[i].0 - from_x), F64(@points[i].1 - from_y))
+      <path
+        transform="translate({from_x} {from_y}) rotate({down.atan2(across).to_degrees()})"
+        d="M15 0H{across.hypot(down) - 25.0}m-45 -38l45 38l-45 38"
+      />
+    }
   </g>
 }

@@ -11,3 +11,6 @@
 /* The pen draws on the wall, so whoever is standing in front of it fades. */
 .penned :global(.ewe) { opacity: 0.55 }
 .penned :global(.waller) { opacity: 0.8 }
+
+.inquiries { position: absolute; right: 10px; bottom: 10px; display: grid; gap: 4px }
+.inquiries button { border: 0; background: #d21f35; color: white; font-weight: 800; box-shadow: 0 2px 10px #0008 }

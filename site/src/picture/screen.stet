@@ -1,89 +1,83 @@
 // One of the two television pictures.
+import icons { Icon }
 import ../afternoon/clock
 import ../analysis/figures { trouble_column }
 import ../replay/building
-import ../replay/scene { Solid }
+import ../replay/scene { Scene, Solid }
 import ../replay/ticks { Season, is_afternoon, ramp, year_of }
-import ../studio { Pick }
+import ../studio { Inquiry, Pick }
 import ../wall/loads { all_loads, loads_through }
-import ../wall/stack { Part }
+import ../wall/stack { Stack }
+import ./camera
 import ./end_on { EndOn }
 import ./flock { Flock }
 import ./masonry { Boulder, WallCore }
-import ./pen { Pen, Ring }
+import ./pen { Pen, Ring, Trail }
 import ./scenery { Fells, Pitch }
 import ./waller { Figure }
 
 pub view Screen(side: Int) {
   live feed = studio.feeds[side]
-  live tick = studio.tick
-  live solids = back_to_front(@feed.scene_at(@tick).solids)
-  live pose = if is_afternoon(@tick) {
-    some(building.pose_at(@feed.heap, @feed.future, @tick))
+  live scene = @feed.scene_at(studio.tick)
+  live wall = @feed.wall_at(studio.tick)
+
+  // While a stone is under discussion, only its own screen is showing.
+  live picked_piece = if studio.picked is some(pick) { @wall.index_of(pick.stone) } else { none }
+  live shot = match @picked_piece {
+    some(index) => camera.close_on(@wall.pieces[index].outline.middle())
+    none => camera.directed([@feed], studio.tick)
+  }
+
+  <section class="screen" id="screen-{side}">
+    <h2 class="caption">"{@feed.future.waller.first_name} {@feed.future.waller.surname}"</h2>
+    <svg
+      class="picture"
+      class.penned={studio.shows_pen and not @wall.pieces.is_empty()}
+      viewBox={@shot.view_box()}
+      role="img"
+      aria-label="{@feed.future.waller.first_name}'s wall, {ticks.label(studio.tick)}"
+    >
+      <Backdrop side={side} wall={@wall}/>
+      <Cast side={side} scene={@scene}/>
+      <Drawings side={side} scene={@scene} wall={@wall} picked_piece={@picked_piece}/>
+    </svg>
+    if not is_afternoon(studio.tick) and @picked_piece is none {
+      <EndOn solids={@scene.solids} column={trouble_column(@feed, studio.tick)}/>
+    }
+    if studio.topic is none { <Inquiries side={side}/> }
+  </section>
+}
+
+view Backdrop(side: Int, wall: Stack) {
+  live severity = F64(studio.feeds[side].winter_at(studio.tick)?.frost.severity else 0)
+  live chill = Season.frost.strength(studio.tick) * @severity / 10.0
+  live snow = ramp(@chill, 0.15, 0.9)
+  live dusk = ramp(F64(studio.tick), F64(clock.after_tea), F64(clock.tools_down))
+
+  <Fells dusk={if is_afternoon(studio.tick) { @dusk } else { 0.0 }} chill={@chill} snow={@snow}/>
+  <WallCore wall={wall} snow={@snow}/>
+  <Pitch ground={wall.ground} snow={@snow}/>
+}
+
+// The stones, the waller and the sheep, from the back to the front.
+view Cast(side: Int, scene: Scene) {
+  live feed = studio.feeds[side]
+  live pose = if is_afternoon(studio.tick) {
+    some(building.pose_at(@feed.heap, @feed.future, studio.tick))
   } else {
     none
   }
 
-  // Stones are drawn behind or in front of the waller and the sheep, by how far out they are.
+  // Stones that are still within the wall's thickness keep the order in which they were laid, and
+  // so do those that are toppling out of it together.
+  live solids =
+    scene.solids.sorted_by(solid => if solid.out < 300 { 0 } else { max(solid.out, 620) })
   live figures_out = max(300, @pose?.hands.out else 600)
-  live wall = @feed.wall_at(@tick)
-  live severity = F64(@feed.winter_at(@tick)?.frost.severity else 0)
-  live chill = Season.frost.strength(@tick) * @severity / 10.0
-  live snow = ramp(@chill, 0.15, 0.9)
-  live dusk = if is_afternoon(@tick) {
-    ramp(F64(@tick), F64(clock.after_tea), F64(clock.tools_down))
-  } else {
-    0.0
-  }
 
-  live picked = if studio.picked?.side == side { studio.picked?.stone } else { none }
-  live picked_index = if @picked is some(stone) { @wall.index_of(stone) } else { none }
-  live name = @feed.future.waller.first_name
-
-  <section class="screen" id="screen-{side}" aria-label="{@name}'s wall">
-    <svg
-      class="picture"
-      class.penned={studio.shows_pen and not @wall.pieces.is_empty()}
-      viewBox="0 -1850 4000 2800"
-      role="img"
-      aria-label="{@name}'s wall, {ticks.label(@tick)}"
-    >
-      <Fells dusk={@dusk} chill={@chill} snow={@snow}/>
-      <WallCore wall={@wall} snow={@snow}/>
-      <Pitch ground={@wall.ground} snow={@snow}/>
-      <Boulders side={side} solids={@solids.filter(solid => solid.out < @figures_out)}/>
-      if @pose is some(pose) { <Figure waller={@feed.future.waller} pose={pose}/> }
-      <Flock weather={@feed.future.century.weather} tick={@tick}/>
-      <Boulders side={side} solids={@solids.filter(solid => solid.out >= @figures_out)}/>
-      if studio.shows_pen {
-        outs = @wall.pieces.map(piece => @feed.tally_at(piece.part.stone, @tick).moved() / 1000)
-        <Pen
-          wall={@wall}
-          outs={outs}
-          loads={
-            if @picked_index is some(index) {
-              loads_through(@wall, index)
-            } else {
-              all_loads(@wall)
-            }
-          }
-        />
-      }
-      if @picked is some(stone)
-          and @solids.first_where(solid => solid.part == Part { stone }) is some(solid) {
-        <Ring solid={solid} name={@feed.heap.stones[stone].name}/>
-      }
-    </svg>
-    if not is_afternoon(@tick) {
-      <EndOn solids={@solids} column={trouble_column(@feed, @tick)}/>
-    }
-    <h2 class="caption">"{@name} {@feed.future.waller.surname}"</h2>
-  </section>
-}
-
-// Stones that are still within the wall's thickness keep the order in which they were laid.
-fn back_to_front(solids: [Solid]) -> List<Solid> {
-  solids.sorted_by(solid => if solid.out < 300 { 0 } else { max(solid.out, 620) })
+  <Boulders side={side} solids={@solids.filter(solid => solid.out < @figures_out)}/>
+  if @pose is some(pose) { <Figure waller={@feed.future.waller} pose={pose}/> }
+  <Flock weather={@feed.future.century.weather} tick={studio.tick}/>
+  <Boulders side={side} solids={@solids.filter(solid => solid.out >= @figures_out)}/>
 }
 
 view Boulders(side: Int, solids: List<Solid>) {
@@ -97,4 +91,36 @@ view Boulders(side: Int, solids: List<Solid>) {
       on.click={studio.show_card(Pick { side, stone: solid.part.stone })}
     />
   }
+}
+
+// What the commentator draws over the picture.
+view Drawings(side: Int, scene: Scene, wall: Stack, picked_piece: Int?) {
+  live feed = studio.feeds[side]
+
+  if studio.trail.size > 1 {
+    <Trail solids={studio.trail.filter_map(stone => scene.find(stone))}/>
+  } else if studio.shows_pen and (studio.picked is none or picked_piece is not none) {
+    outs = wall.pieces.map(piece => @feed.tally_at(piece.part.stone, studio.tick).moved() / 1000)
+    <Pen
+      wall={wall}
+      outs={outs}
+      loads={picked_piece.map(index => loads_through(wall, index)) else all_loads(wall)}
+    />
+  }
+  if studio.picked is some(pick) and scene.find(pick.stone) is some(solid) {
+    <Ring solid={solid} name={@feed.name_of(pick.stone)}/>
+  }
+}
+
+view Inquiries(side: Int) {
+  live years = studio.feeds[side].tumbles_by(studio.tick).map(tumble => tumble.year)
+
+  <div class="inquiries">
+    for tumble, year in @years key tumble {
+      <button on.click={studio.inquire(Inquiry { side, tumble })}>
+        <Icon name={icons.rewind}/>
+        "Follow the blame: year {year}"
+      </button>
+    }
+  </div>
 }

@@ -97,3 +97,5 @@ pub fn Footage.scene_at(self, tick: Int) -> Scene {
 
   scene
 }
+
+pub fn Footage.name_of(self, stone: Int) -> Text { @heap.stones[stone].name }

@@ -42,6 +42,11 @@ pub fn Reel.frame_of(self, tick: Int) -> Int {
   max(0, @ticks.partition_point(shown => shown <= tick) - 1)
 }
 
+// The first frame that isn't earlier than the tick.
+pub fn Reel.frame_from(self, tick: Int) -> Int {
+  min(@last_frame(), @ticks.partition_point(shown => shown < tick))
+}
+
 test "a tumble gets a frame for every tick" {
   (plain, slowed, falls) = (Reel([]), Reel([60]), tumble_starts(60))
   expect plain.frame_of(falls + 192) - plain.frame_of(falls) == 8

@@ -1,0 +1,90 @@
+// The inquiry into a tumble, as a run of exhibits that go back in time from the rubble to the
+// moment when the culprit was laid.
+import ../afternoon/clock { time_of_day }
+import ../game/blame { culprit, percent_share }
+import ../replay/footage { Footage, tumble_ends, tumble_starts }
+import ../replay/ticks { Season }
+import ../winters/century { Tumble, tipping_mm }
+import ./cards { card_at, laid_at }
+import ./figures { kilograms }
+
+// The pen draws arrows from each stone in `trail` to the next, and rings the last.
+pub data Exhibit { tick: Int, when: Text, heading: Text, finding: Text, trail: List<Int> }
+
+pub fn exhibits(feed: Footage, tumble: Tumble) -> List<Exhibit> {
+  trail = blame.trail(feed.future.century, tumble)
+  [
+    the_damage(feed, tumble, trail.fallers[0]),
+    the_chain(feed, tumble, trail.fallers),
+    the_rocking(feed, tumble, trail.draggers),
+    the_choice(feed, culprit(tumble)),
+  ]
+}
+
+fn the_damage(feed: Footage, tumble: Tumble, last: Int) -> Exhibit {
+  kg = kilograms(tumble.falls.sum(fall => feed.heap.stones[fall.stone].shape.grams()))
+  Exhibit {
+    tick: tumble_ends(tumble.year),
+    when: "Year {tumble.year}",
+    heading: "The damage",
+    finding: "That's {tumble.falls.size.with_noun("stone", "stones")} on the grass, {kg.with_commas()} kg in all."
+      + " Keep your eye on {feed.name_of(last)}, and we'll wind it back.",
+    trail: [last],
+  }
+}
+
+fn the_chain(feed: Footage, tumble: Tumble, fallers: [Int]) -> Exhibit {
+  (first, tick) = (tumble.falls[0].stone, tumble_starts(tumble.year))
+  names = fallers.map(stone => feed.name_of(stone))
+  chain = if names.size > 1 {
+    "{names[0]} is standing on {names[1..].join(", who's on ")}. "
+  } else {
+    ""
+  }
+
+  Exhibit {
+    tick,
+    when: "Just before",
+    heading: "Who went first?",
+    finding: "{chain}{feed.name_of(first)} has crept out {feed.tally_at(first, tick).moved() / 1000} mm,"
+      + " and at {tipping_mm} a stone's middle is past the footings.",
+    trail: fallers,
+  }
+}
+
+fn the_rocking(feed: Footage, tumble: Tumble, draggers: [Int]) -> Exhibit {
+  (first, stone) = (tumble.falls[0].stone, culprit(tumble))
+  year = blame.worst_winter(feed.future.century, stone, tumble.year)
+  tick = Season.frost.middle(year)
+  card = card_at(feed, stone, tick)
+  whose = if stone == first { "its own rocking" } else { "the rocking of {feed.name_of(stone)}" }
+  Exhibit {
+    tick,
+    when: "Winter {year}",
+    heading: "Who moved it?",
+    finding: "{percent_share(tumble, stone)}% of {feed.name_of(first)}'s creep came from {whose}."
+      + " This was the worst year of it, with {card.carrying_kg else 0} kg on top"
+      + " and {card.daylight_mm else 0} mm of daylight beneath.",
+    trail: [first] + draggers.list(),
+  }
+}
+
+fn the_choice(feed: Footage, stone: Int) -> Exhibit {
+  turn = feed.future.turn_of(stone) else panic("the culprit was laid")
+  (waller, name) = (feed.future.waller.first_name, feed.name_of(stone))
+  choice = if turn.is_rushed {
+    "The kettle's on, and {waller} grabs {name}. It isn't tried, it isn't turned, and it isn't wedged."
+  } else if turn.rejected.is_empty() {
+    "{waller} lays {name} without trying any other stone."
+  } else {
+    "{waller} rejects {turn.rejected.size.with_noun("stone", "stones")}, and settles for {name}."
+  }
+
+  Exhibit {
+    tick: turn.ends,
+    when: time_of_day(laid_at(turn)),
+    heading: "The choice",
+    finding: "{choice} That leaves {card_at(feed, stone, turn.ends).daylight_mm else 0} mm of daylight for the frost to work on.",
+    trail: [stone],
+  }
+}

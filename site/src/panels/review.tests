@@ -1,0 +1,58 @@
+import test_tabs { css, open_tab, wait }
+import ../game/fixture { Fixture }
+import ../game/rounds { Round }
+import ../replay/footage { tumble_starts }
+import ../viewer { clock_text, pebble, scrub }
+
+with test_tabs
+
+test "the blame for year sixty leads back to one stone just before tea" {
+  (tab, game) = (open_tab("/"), Fixture(Round.final.seed))
+  tumble = game.away.century.tumbles[0]
+  moved = game.away.century.tallies[60][pebble()].moved()
+  tab.set_frame_rate(4)
+  tab.click("Result")
+  tab.click("Follow the blame: year 60")
+  wait(2s)
+  expect clock_text(tab) == "Year 60" and tab.has_text(css(".finding"), "That's 19 stones")
+
+  tab.click("Wind it back")
+  wait(2s)
+  expect tab.has_text(css(".finding"), "who's on Pebblé. Pebblé has crept out {moved / 1000} mm")
+  expect tab.count(css(".in-grass")) == 0
+  expect tab.count(css(".trail path")) == blame.trail(game.away.century, tumble).fallers.size - 1
+
+  tab.click("Wind it back")
+  expect tab.texts(css(".suspects span")).first() == "Pebblé"
+  expect tab.texts(css(".suspects b")).first() == "{tumble.shares[0].microns * 100 / moved}%"
+
+  tab.click("Wind it back")
+  wait(2s)
+  laid = game.away.built().pieces[game.away.built().index_of(pebble()) else panic("he was laid")]
+  expect clock_text(tab) == "3:00 pm" and tab.texts(css(".ring text")) == ["Pebblé"]
+  expect tab.has_text(css(".finding"), "The kettle's on, and Derek grabs Pebblé.")
+  expect tab.has_text(css(".finding"), "That leaves {laid.daylight.total()} mm of daylight")
+
+  tab.click("Deal with Pebblé")
+  expect tab.texts(css(".standing")) == ["Derek · Course 4"]
+}
+
+test "there's no blame to follow until something has fallen" {
+  tab = open_tab("/")
+  scrub(tab, tumble_starts(60))
+  expect not tab.is_visible("Follow the blame: year 60")
+  tab.click("Step forward")
+  expect tab.is_visible("Follow the blame: year 60")
+}
+
+test "taking hold of the timeline stops the tape from winding" {
+  tab = open_tab("/")
+  tab.set_frame_rate(4)
+  tab.click("Result")
+  tab.click("Follow the blame: year 60")
+  tab.click("The choice")
+  wait(600ms)
+  scrub(tab, tumble_starts(80))
+  wait(3s)
+  expect clock_text(tab) == "Year 80"
+}

@@ -1,0 +1,62 @@
+// The director's camera. A shot depends only on the moment and on the stone that's under
+// discussion.
+import ../afternoon/clock
+import ../replay/footage { Footage, tumble_ends, tumble_starts }
+import ../replay/reel { rush_starts }
+import ../replay/ticks { ease, mix }
+import ./paths { screen_x }
+
+const field_width = 4000
+
+// `x` is the middle of the shot, and `bottom` is its lower edge.
+pub data Shot { x: Int, bottom: Int, width: Int }
+
+const wide = Shot { x: field_width / 2, bottom: 950, width: field_width }
+
+fn Shot.toward(self, other: Shot, part: F64) -> Shot {
+  Shot {
+    x: mix(@x, other.x, part),
+    bottom: mix(@bottom, other.bottom, part),
+    width: mix(@width, other.width, part),
+  }
+}
+
+pub fn Shot.view_box(self) -> Text {
+  height = @width * 7 / 10
+  "{(@x - @width / 2).clamp(0, field_width - @width)} {@bottom - height} {@width} {height}"
+}
+
+// This is as close as the camera can go with the whole height of a wall in view.
+pub fn close_on(column: Int) -> Shot { Shot { x: screen_x(column), bottom: 260, width: 2600 } }
+
+// The camera moves in for the rush before tea, and for each tumble in any of these feeds.
+pub fn directed(feeds: [Footage], tick: Int) -> Shot {
+  var shot = wide
+  if feeds[0].future.turns.last_where(turn => turn.is_rushed) is some(turn) {
+    shot = shot.toward(close_on(turn.move.column), attention(tick, rush_starts, clock.tea, 150))
+  }
+
+  for feed in feeds {
+    for tumble in feed.future.century.tumbles {
+      turn = feed.future.turn_of(tumble.falls[0].stone) else continue
+      closer = Shot { x: screen_x(turn.move.column), bottom: 780, width: 3300 }
+      shot = shot.toward(
+        closer,
+        attention(tick, tumble_starts(tumble.year), tumble_ends(tumble.year), 1800),
+      )
+    }
+  }
+
+  shot
+}
+
+// This is 1 between two ticks, and fades to 0 over `fade` ticks on each side.
+fn attention(tick: Int, from: Int, to: Int, fade: Int) -> F64 {
+  ease(F64(max(from - tick, tick - to)), F64(fade), 0.0)
+}
+
+expect wide.view_box() == "0 -1850 4000 2800"
+expect close_on(390).view_box() == "1400 -1560 2600 1820"
+
+expect [0, 95, 100, 200, 210].map(tick => attention(tick, 100, 200, 10))
+  == [0.0, 0.5, 1.0, 1.0, 0.0]
