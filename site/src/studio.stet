@@ -3,8 +3,9 @@ import ./afternoon/moves { Turn }
 import ./analysis/figures { figures_at }
 import ./analysis/highlights { tumble_years }
 import ./analysis/inquiry { Exhibit, exhibits }
-import ./game/fixture { Fixture }
+import ./game/fixture { Fixture, Future }
 import ./game/rounds { Round }
+import ./game/substitution { Substitution, substitute }
 import ./replay/footage { Footage }
 import ./replay/reel { Reel, frames_a_second }
 import ./replay/ticks { ease, full_time, mix }
@@ -24,6 +25,9 @@ pub data Inquiry { side: Int, tumble: Int, step: Int = 0 }
 // What the analysis desk is showing.
 pub type Topic = card(Pick) | inquiry(Inquiry)
 
+// The future that the viewer's substitution leads to.
+pub data Rematch { summary: Text, future: Frozen<Future> }
+
 const winding_ms = 1200.0
 
 pub var round = Round.final
@@ -33,6 +37,7 @@ pub var speed = Speed.normal
 pub var wants_pen = true
 var is_dragging = false
 pub var topic: Topic? = none
+pub var rematch: Rematch? = none
 
 // A clip stops at this tick, where ordinary play would go on to full time.
 var clip_ends: Int? = none
@@ -40,12 +45,23 @@ var clip_ends: Int? = none
 pub live game = Fixture(@round.seed)
 
 // What the left screen and the right screen show.
-pub live feeds: List<Footage> = [Footage(@game.heap, @game.home), Footage(@game.heap, @game.away)]
+pub live feeds: List<Footage> = match @rematch {
+  some(made) => [
+    Footage(@game.heap, @game.future_of(made.future.waller)),
+    Footage(@game.heap, made.future),
+  ]
+  none => [Footage(@game.heap, @game.home), Footage(@game.heap, @game.away)]
+}
 
 pub live film = Reel(tumble_years(@feeds))
 pub live tick = @film.ticks[min(@frame, @film.last_frame())]
 
-pub live names: List<Text> = @feeds.map(feed => "{feed.future.waller.first_name}")
+pub live names: List<Text> = if @rematch is none {
+  @feeds.map(feed => "{feed.future.waller.first_name}")
+} else {
+  ["As built", "Your sub"]
+}
+
 pub live counts = @feeds.map(feed => figures_at(feed, @tick))
 
 pub live shows_pen = @wants_pen and not @is_playing and not @is_dragging
@@ -75,6 +91,7 @@ live pace = if @clip_ends is none { @speed.factor } else { 0.5 }
 
 pub fn choose_round(chosen: Round) {
   clear_desk()
+  @rematch = none
   @round = chosen
   scrub_to(0)
 }
@@ -120,6 +137,25 @@ action wind_to(target: Int) {
     now = await Window.next_frame()
     @frame = mix(from, target, ease(now - started, 0.0, winding_ms))
   }
+}
+
+pub fn make_substitution(offer: Substitution) {
+  if @rematch is not none { return }
+
+  // The bench disables a substitution that would be refused.
+  future = substitute(@game, offer) catch _ { return }
+  turn = @game.future_of(offer.waller).turn_of(offer.stone) else return
+  clear_desk()
+  @rematch = Rematch { summary: offer.summary(@game.heap), future: Frozen.of(future) }
+  show_turn(turn)
+}
+
+// The reel's slow motion changes with the tumbles, so the same moment may now be another frame.
+pub fn take_back() {
+  moment = @tick
+  clear_desk()
+  @rematch = none
+  go_to(moment)
 }
 
 pub fn set_speed(chosen: Speed) { @speed = chosen }

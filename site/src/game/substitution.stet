@@ -114,7 +114,11 @@ pub fn changes_for(heap: Heap, stone: Int) -> List<Change> {
   [Change.flip, Change.wedge].list() + understudies(heap, stone).map(id => Change.swap(id))
 }
 
-// The stone that's in the wall once the substitution has been made.
-pub fn Substitution.stone_played(self) -> Int {
-  if @change is :swap(stone) { stone } else { @stone }
+pub fn Substitution.summary(self, heap: Heap) -> Text {
+  name = heap.stones[@stone].name
+  match @change {
+    :flip => "{name} flipped"
+    :wedge => "{name} wedged"
+    :swap(stone) => "{heap.stones[stone].name} on for {name}"
+  }
 }

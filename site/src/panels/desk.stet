@@ -1,6 +1,7 @@
 // The analysis desk, which takes over whichever screen isn't being talked about.
 import icons { Icon }
 import ../studio
+import ./bench { Bench }
 import ./player_card { PlayerCard }
 import ./review { Review }
 
@@ -13,6 +14,7 @@ pub view Desk() {
       some(:card(pick)) => {
         <h2>"Player card"</h2>
         <PlayerCard pick={pick}/>
+        <Bench pick={pick}/>
       }
       some(:inquiry(inquiry)) => {
         <h2>"The inquiry"</h2>

@@ -14,3 +14,4 @@
 
 .inquiries { position: absolute; right: 10px; bottom: 10px; display: grid; gap: 4px }
 .inquiries button { border: 0; background: #d21f35; color: white; font-weight: 800; box-shadow: 0 2px 10px #0008 }
+.corner { position: absolute; top: 8px; right: 8px }

@@ -2,6 +2,7 @@
 import icons { Icon }
 import ../afternoon/clock
 import ../analysis/figures { trouble_column }
+import ../panels/bench { TakeItBack }
 import ../replay/building
 import ../replay/scene { Scene, Solid }
 import ../replay/ticks { Season, is_afternoon, ramp, year_of }
@@ -25,17 +26,18 @@ pub view Screen(side: Int) {
   live picked_piece = if studio.picked is some(pick) { @wall.index_of(pick.stone) } else { none }
   live shot = match @picked_piece {
     some(index) => camera.close_on(@wall.pieces[index].outline.middle())
-    none => camera.directed([@feed], studio.tick)
+    none =>
+      camera.directed(if studio.rematch is none { [@feed] } else { studio.feeds }, studio.tick)
   }
 
   <section class="screen" id="screen-{side}">
-    <h2 class="caption">"{@feed.future.waller.first_name} {@feed.future.waller.surname}"</h2>
+    <h2 class="caption">{caption(side)}</h2>
     <svg
       class="picture"
       class.penned={studio.shows_pen and not @wall.pieces.is_empty()}
       viewBox={@shot.view_box()}
       role="img"
-      aria-label="{@feed.future.waller.first_name}'s wall, {ticks.label(studio.tick)}"
+      aria-label="The wall: {caption(side)},  {ticks.label(studio.tick)}"
     >
       <Backdrop side={side} wall={@wall}/>
       <Cast side={side} scene={@scene}/>
@@ -45,7 +47,16 @@ pub view Screen(side: Int) {
       <EndOn solids={@scene.solids} column={trouble_column(@feed, studio.tick)}/>
     }
     if studio.topic is none { <Inquiries side={side}/> }
+    if studio.topic is none and studio.rematch is not none and side == 1 {
+      <div class="corner"><TakeItBack/></div>
+    }
   </section>
+}
+
+fn caption(side: Int) -> Text {
+  builder = studio.feeds[side].future.waller
+  made = studio.rematch else return "{builder.first_name} {builder.surname}"
+  if side == 0 { "As {builder.first_name} built it" } else { made.summary }
 }
 
 view Backdrop(side: Int, wall: Stack) {

@@ -1,0 +1,66 @@
+import test_tabs { BrowserTab, css, open_tab }
+import ../game/fixture { Fixture }
+import ../game/rounds { Round }
+import ../viewer { clock_text, pebble, pick }
+
+with test_tabs
+
+fn open_pebbles_card() -> BrowserTab {
+  tab = open_tab("/")
+  tab.click("Tools down")
+  pick(tab, 1, pebble())
+  tab
+}
+
+test "a wedge under the culprit saves the wall, and both futures are shown" {
+  tab = open_pebbles_card()
+  tab.click("Wedge it")
+  expect tab.texts(css(".caption")) == ["As Derek built it", "Pebblé wedged"]
+  expect clock_text(tab) == "2:57 pm"
+  tab.click("Result")
+  expect tab.texts(css(".score")) == ["78%", "100%"]
+  expect [0, 1].map(side => tab.count(css("#screen-{side} .in-grass:not(.wedge)"))) == [19, 0]
+}
+
+test "a flip only puts the tumble off, and that one can be followed too" {
+  tab = open_pebbles_card()
+  tab.click("Flip it")
+  tab.click("Result")
+  tab.click("Follow the blame: year 85")
+  expect tab.has_text(css(".finding"), "That's 6 stones")
+}
+
+test "a swap takes one stone out of the wall and puts the substitute in" {
+  (tab, heap) = (open_pebbles_card(), Fixture(Round.final.seed).heap)
+  spare = heap.stones[substitution.understudies(heap, pebble())[1]]
+  tab.click("Swap for {spare.name}")
+  tab.click("Tools down")
+  for (stone, counts) in [(pebble(), [1, 0]), (spare.id, [0, 1])] {
+    expect [0, 1].map(side => tab.count(css("#screen-{side} [data-stone='{stone + 1}']"))) == counts
+  }
+}
+
+test "there's no second substitution until the first is taken back" {
+  tab = open_pebbles_card()
+  tab.click("Flip it")
+  tab.click("Year 85 tumble")
+  tab.click("Pause")
+  pick(tab, 0, pebble())
+  expect tab.count(css(".option")) == 0 and tab.has_text(css(".bench"), "Pebblé flipped")
+
+  tab.click("Take it back")
+  expect tab.texts(css(".caption")) == ["Morag Tweedie", "Derek Haigh"]
+  expect clock_text(tab) == "Year 85"
+  pick(tab, 1, pebble())
+  expect tab.count(css(".option")) == 5
+}
+
+test "a stone that has a wedge can't be given another" {
+  (tab, turns) = (open_tab("/"), Fixture(Round.final.seed).home.turns)
+  pick(
+    tab,
+    0,
+    turns.first_where(turn => turn.move.is_wedged)?.move.stone else panic("some are wedged"),
+  )
+  expect tab.has_text(css(".option:disabled", showing: "Wedge it"), "It has a wedge already.")
+}
