@@ -28,7 +28,7 @@ main {
 h1 { margin: 0; font-size: 1.2rem; font-weight: 900; font-style: italic; line-height: 1.1; text-transform: uppercase }
 h1 em { color: var(--pen); white-space: nowrap }
 
-.screens { display: grid; grid-template-columns: repeat(2, minmax(0, 1fr)); gap: 10px }
+.pair { display: grid; grid-template-columns: repeat(2, minmax(0, 1fr)); gap: 10px }
 
 .panel { padding: 16px; border: 1px solid var(--line); border-radius: var(--radius); background: var(--panel) }
 .panel h2 { margin: 0 0 12px; color: var(--pen); font-size: 0.85rem; font-weight: 800; letter-spacing: 0.08em; text-transform: uppercase }

@@ -7,6 +7,7 @@ import ./game/rounds { Round }
 import ./panels/desk { Desk }
 import ./panels/keys { Help }
 import ./panels/scoreboard { MatchStatistics, ScoreBug }
+import ./panels/sofa { PetTheories }
 import ./panels/team_sheet { TeamSheet }
 import ./panels/timeline { Timeline }
 import ./panels/transport { Transport }
@@ -23,7 +24,7 @@ view Page() {
   >
     <RockPaints/>
     <Masthead/>
-    <div class="screens" id="screens">
+    <div class="pair" id="screens">
       for side in 0..2 {
         if studio.picked is some(pick) and pick.side != side {
           <div class="analysis"><Desk/></div>
@@ -75,7 +76,7 @@ view BackPages() {
   </tabs.Tabs>
   <tabs.Panel id="back-pages">
     match @open {
-      :numbers => <MatchStatistics/>
+      :numbers => <div class="pair"><MatchStatistics/><PetTheories/></div>
       :team_sheet => <TeamSheet/>
     }
   </tabs.Panel>
