@@ -7,7 +7,7 @@ import ./game/rounds { Round }
 import ./panels/desk { Desk }
 import ./panels/keys { Help }
 import ./panels/scoreboard { MatchStatistics, ScoreBug }
-import ./panels/sofa { PetTheories }
+import ./panels/sofa { Commentary, PetTheories }
 import ./panels/team_sheet { TeamSheet }
 import ./panels/timeline { Timeline }
 import ./panels/transport { Transport }
@@ -35,6 +35,7 @@ view Page() {
     </div>
     <Timeline/>
     <Transport/>
+    <Commentary/>
     <BackPages/>
   </main>
 }

@@ -107,7 +107,7 @@ pub fn scrub_to(wanted: Int) {
   @frame = wanted.clamp(0, @film.last_frame())
 }
 
-pub fn go_to(wanted: Int) { scrub_to(@film.frame_of(wanted)) }
+pub fn go_to(wanted: Int) { scrub_to(@film.frame_from(wanted)) }
 
 pub fn play_from(wanted: Int) {
   go_to(wanted)

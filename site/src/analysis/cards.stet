@@ -19,12 +19,12 @@ pub data Card {
 pub fn card_at(feed: Footage, stone: Int, tick: Int) -> Card {
   (wall, tally) = (feed.wall_at(tick), feed.tally_at(stone, tick))
   index = wall.index_of(stone)
-  tumble = feed.tumbles_by(tick).first_where(found => has_fallen(found.falls, stone))
-  turn = if index is none and tumble is none { none } else { feed.future.turn_of(stone) }
+  fell = feed.tumbles_by(tick).first_where(found => has_fallen(found.falls, stone))?.year
+  turn = if index is none and fell is none { none } else { feed.future.turn_of(stone) }
   snubs = feed.future.turns.count(other => other.ends <= tick and other.rejected.has(stone))
   Card {
-    status: if tumble is some(fall) {
-      "Fell in year {fall.year}"
+    status: if fell is some(year) {
+      "Fell in year {year}"
     } else {
       turn.map(position) else "Not in the wall"
     },
@@ -48,9 +48,8 @@ pub fn position(turn: Turn) -> Text {
 
 fn story(laid: Turn?, snubs: Int, is_wedged: Bool) -> Text {
   var sentences = List<Text>()
-  if snubs > 0 {
-    sentences.push("Tried and rejected {snubs.with_noun("time", "times")}.")
-  }
+  if snubs == 1 { sentences.push("Tried and rejected once.") }
+  if snubs > 1 { sentences.push("Tried and rejected {snubs} times.") }
 
   if laid is some(turn) {
     how = if turn.replaces is not none {

@@ -57,15 +57,12 @@ pub fn bellies(feed: Footage) -> List<Int> {
 
 // The column in which the wall is next to give way, or else did last, or else bulges most.
 pub fn trouble_column(feed: Footage, tick: Int) -> Int {
-  (century, wall) = (feed.future.century, feed.future.built())
-  tumble = century.tumbles.first_where(next => tick < Season.spring.ends(next.year))
-    else century.tumbles.last()
-  worst = wall.pieces.max_by(
-    piece => (
-      tumble?.falls[0].stone == piece.part.stone,
-      not piece.part.is_wedge,
-      feed.tally_at(piece.part.stone, full_time).moved(),
-    )
-  )
-  worst?.outline.middle() else 0
+  tumbles = feed.future.century.tumbles
+  next =
+    tumbles.find_where(tumble => tick < Season.spring.ends(tumble.year)) else (tumbles.size - 1)
+  first_to_fall = tumbles.get(next)?.falls[0].stone
+  worst = feed.future.turns.max_by(
+    turn => (first_to_fall == turn.move.stone, feed.tally_at(turn.move.stone, full_time).moved())
+  )?.move
+  worst?.outline(feed.heap.stones).middle() else 0
 }

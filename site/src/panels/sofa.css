@@ -17,3 +17,5 @@ p { max-width: none; margin: 0; font-size: 0.98rem; line-height: 1.25 }
 .evidence { color: var(--quiet); font-size: 0.85rem }
 .evidence b { color: var(--alarm) }
 .evidence .holds { color: #6fe0a0 }
+
+.commentary .quote { min-height: 66px; padding: 4px 10px; border-radius: var(--radius); background: var(--panel) }

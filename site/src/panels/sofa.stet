@@ -1,7 +1,19 @@
 // The pundits, and what they have to say.
+import ../analysis/commentary { script }
 import ../analysis/pundits { Pundit, evidence }
 import ../replay/ticks { Season, years_done }
 import ../studio
+
+pub view Commentary() {
+  live exchanges = script(studio.feeds, studio.rematch?.summary, studio.film)
+
+  exchange = @exchanges.last_where(spoken => spoken.tick <= studio.tick) else return
+
+  <section class="commentary pair" aria-label="Commentary">
+    <Quote pundit={:john} words={exchange.call} aside=" · {ticks.label(exchange.tick)}"/>
+    <Quote pundit={exchange.pundit} words={exchange.reply}/>
+  </section>
+}
 
 pub view PetTheories() {
   live years = years_done(studio.tick)

@@ -56,6 +56,7 @@ pub view Boulder(solid: Solid, stone: Stone, year: Int, ...g) {
   <g
     class="boulder {stone.rock.name} in-{solid.whereabouts.name}"
     class.wedge={solid.part.is_wedge}
+    role="presentation"
     data-stone={stone.number()}
     transform="translate(0 {screen_y(0, solid.out)})"
     ...

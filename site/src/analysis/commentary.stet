@@ -1,0 +1,144 @@
+// The commentary is written out in full before the match is shown, so a moment always has the same
+// words. Its big moments are here, and the patter between them is in patter.stet.
+import ../afternoon/clock
+import ../replay/footage { Footage, tumble_starts }
+import ../replay/reel { Reel, frames_a_second, rush_starts }
+import ../replay/ticks { first_winter, full_time }
+import ./figures { figures_at, winner }
+import ./highlights { tumble_years }
+import ./patter
+import ./pundits { Pundit }
+
+// John makes the call, and a pundit replies.
+pub data Exchange { tick: Int, call: Text, pundit: Pundit, reply: Text }
+
+// A wall, and what the commentators call it at the start of a sentence.
+pub data Subject { feed: Footage, title: Text }
+
+const frames_to_read = 5 * frames_a_second
+
+// `substitution` is the summary of the viewer's change, if the feeds are its two futures.
+pub fn script(feeds: [Footage], substitution: Str?, reel: Reel) -> List<Exchange> {
+  subjects = List.filled_by(2, side => {
+    title = if substitution is not none and side == 1 {
+      "Your wall"
+    } else {
+      "{feeds[side].future.waller.first_name}'s wall"
+    }
+
+    Subject { feed: feeds[side], title }
+  })
+
+  var kept = afternoon(subjects) + tumble_years(feeds).map(year => tumble(subjects, year))
+  kept.push(final_whistle(subjects, winner(feeds), substitution is not none))
+  if substitution is some(summary) { kept.push(change(feeds, summary)) }
+
+  // Patter goes wherever there's time to read it.
+  for remark in patter.remarks(subjects) {
+    frame = reel.frame_of(remark.tick)
+    if kept.all(other => (reel.frame_of(other.tick) - frame).abs() >= frames_to_read) {
+      kept.push(remark)
+    }
+  }
+
+  kept.sorted_by(exchange => exchange.tick)
+}
+
+fn afternoon(subjects: [Subject]) -> List<Exchange> {
+  heaped = subjects[0].feed.heap.rows.sum(row => row.stone_count())
+  at_tea = subjects.map(subject => figures_at(subject.feed, clock.tea))
+  at_close = subjects.map(subject => figures_at(subject.feed, clock.tools_down))
+  [
+    Exchange {
+      tick: 0,
+      call: "Good afternoon! Two identical heaps of {heaped} stones, five hours to build, and a hundred winters of extra time.",
+      pundit: :alan,
+      reply: "I'll say it now, John. You win nothing with ironstone.",
+    },
+    Exchange {
+      tick: rush_starts,
+      call: "That's the kettle. And {subjects[1].feed.future.waller.first_name} has heard it.",
+      pundit: :gabby,
+      reply: "Concentration's everything in these last few minutes. Let's slow it right down.",
+    },
+    Exchange {
+      tick: clock.tea + 60,
+      call: "And that's tea, with {at_tea[0].standing} stones in each wall.",
+      pundit: :gabby,
+      reply: "{at_tea[0].rejected} rejected on the left, and {at_tea[1].rejected} on the right. Is that parkin?",
+    },
+    Exchange {
+      tick: clock.tools_down,
+      call: "Tools down! {subjects[0].title} has {at_close[0].standing} stones. {subjects[1].title} has {at_close[1].standing}.",
+      pundit: :alan,
+      reply: "Anything looks good on the day. Can they do it on a cold, wet century?",
+    },
+    Exchange {
+      tick: first_winter,
+      call: "The spare stone's been carted off, and here come the winters. The same frosts at both ends.",
+      pundit: :gabby,
+      reply: "And the same sheep. Watch for stones turning red, because those are creeping out.",
+    },
+  ]
+}
+
+fn tumble(subjects: [Subject], year: Int) -> Exchange {
+  losses = subjects.filter_map(subject => {
+    walls = subject.feed.future.century.walls
+    lost = walls[year - 1].stone_count() - walls[year].stone_count()
+    if lost == 0 {
+      none
+    } else {
+      some("{subject.title} has lost {lost.with_noun("stone", "stones")}!")
+    }
+  })
+
+  Exchange {
+    tick: tumble_starts(year) + 1,
+    call: "Some stones are on the pitch! They think it's wall over! {losses.join(" ")}",
+    pundit: :alan,
+    reply: "Diabolical. And that wasn't lost in year {year}, it was lost on the afternoon. Follow the blame.",
+  }
+}
+
+fn change(feeds: [Footage], summary: Str) -> Exchange {
+  turn = feeds[1].future.turns.first_where(found => not feeds[0].future.turns.has(found))
+    else panic("a substitution changes a turn")
+  Exchange {
+    tick: turn.starts,
+    call: "The board's gone up! It's a substitution: {summary}.",
+    pundit: :gabby,
+    reply: "Same frosts, same sheep. Drag on through the winters, and any difference is your doing.",
+  }
+}
+
+fn final_whistle(subjects: [Subject], won: Int?, is_rematch: Bool) -> Exchange {
+  side = won else return Exchange {
+    tick: full_time,
+    call: "A hundred years, and it's a draw.",
+    pundit: :alan,
+    reply: "Not a millimetre in it.",
+  }
+
+  (best, other) =
+    (figures_at(subjects[side].feed, full_time), figures_at(subjects[1 - side].feed, full_time))
+  margin = if best.percent_standing() == other.percent_standing() {
+    "on belly difference, {best.belly_mm} mm to {other.belly_mm}"
+  } else {
+    "with {best.percent_standing()}% standing to {other.percent_standing()}%"
+  }
+
+  Exchange {
+    tick: full_time,
+    call: "It's all over! {subjects[side].title} wins, {margin}.",
+    pundit: :alan,
+    reply: last_word(is_rematch, side, best.lost),
+  }
+}
+
+table last_word(is_rematch: Bool, winning_side: Int, winner_lost: Int) -> Str {
+  false | _ | _ => "One stone can change a match, John. Follow the blame, and use your substitution."
+  true  | 1 | 0 => "Not one stone lost. That's the finest substitution I have ever seen."
+  true  | 1 | _ => "Better, but there's still stone on the grass. You could take it back and try another."
+  true  | _ | _ => "You've made it worse. Take it back, before anybody sees."
+}

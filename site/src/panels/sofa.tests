@@ -1,0 +1,41 @@
+import test_tabs { BrowserTab, css, open_tab }
+import ../game/fixture { Fixture }
+import ../game/rounds { Round }
+import ../viewer { pebble, pick, scrub }
+
+with test_tabs
+
+fn call(tab: BrowserTab) -> Text { tab.texts(css(".commentary p"))[0] }
+
+test "the commentary calls the belly, the tumble and the result" {
+  (tab, century) = (open_tab("/"), Fixture(Round.final.seed).away.century)
+  expect call(tab).contains("heaps of {tab.count(css("#screen-0 .boulder"))} stones")
+
+  year = century.tallies.find_where(tallies => tallies[pebble()].moved() >= 110_000)
+    else panic("it bellies")
+  scrub(tab, Season.spring.middle(year))
+  expect call(tab)
+    == "Derek's wall has a belly on it now, of {century.tallies[year][pebble()].moved() / 1000} mm."
+
+  scrub(tab, Season.spring.middle(60))
+  expect call(tab).ends_with("wall over! Derek's wall has lost 19 stones!")
+  tab.click("Result")
+  expect call(tab) == "It's all over! Morag's wall wins, with 100% standing to 78%."
+}
+
+test "a substitution is announced, and judged at full time" {
+  tab = open_tab("/")
+  pick(tab, 1, pebble())
+  tab.click("Flip it")
+  expect call(tab).ends_with("Pebblé flipped.")
+  tab.click("Result")
+  expect call(tab) == "It's all over! Your wall wins, with 93% standing to 78%."
+  expect tab.has_text(css(".commentary"), "there's still stone on the grass")
+}
+
+test "the pet theories wait for the winters" {
+  tab = open_tab("/")
+  expect tab.count(css(".evidence b")) == 0
+  tab.click("Result")
+  expect tab.is_visible("Pet theories, after 100 winters") and tab.count(css(".evidence b")) == 3
+}
