@@ -1,6 +1,7 @@
 // The inquiry's panel, which steps back through its exhibits.
 import icons { Icon }
 import ../game/blame { culprit, percent_share }
+import ../picture/masonry { Portrait }
 import ../studio { Inquiry, Pick }
 
 pub view Review(inquiry: Inquiry) {
@@ -24,18 +25,6 @@ pub view Review(inquiry: Inquiry) {
     }
   </ol>
   <p class="finding" role="status">{studio.evidence[inquiry.step].finding}</p>
-  if inquiry.step >= 2 {
-    <ul class="suspects" aria-label="Shares of the blame">
-      for share in @tumble.shares.first_items(3) key share.stone {
-        percent = percent_share(@tumble, share.stone)
-        <li>
-          <span>{@feed.name_of(share.stone)}</span>
-          <i style.width="{percent}%"></i>
-          <b>"{percent}%"</b>
-        </li>
-      }
-    </ul>
-  }
   <button
     class="primary onward"
     on.click={
@@ -53,4 +42,25 @@ pub view Review(inquiry: Inquiry) {
       "Wind it back"
     }
   </button>
+  if inquiry.step < 2 {
+    <ul class="line-up" aria-label="The chain of falls">
+      for stone in blame.trail(@feed.future.century, @tumble).fallers { <Suspect stone={stone}/> }
+    </ul>
+  } else {
+    <ul class="line-up suspects" aria-label="Shares of the blame">
+      for share in @tumble.shares.first_items(5) key share.stone {
+        <Suspect stone={share.stone} percent={percent_share(@tumble, share.stone)}/>
+      }
+    </ul>
+  }
+}
+
+view Suspect(stone: Int, percent: Int? = none) {
+  live player = studio.game.heap.stones[stone]
+
+  <li>
+    if percent is some(share) { <b>"{share}%"</b> }
+    <Portrait outline={@player.shape} stone={@player}/>
+    <span>{@player.name}</span>
+  </li>
 }

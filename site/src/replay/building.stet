@@ -195,7 +195,7 @@ fn resting_pose(heap: Heap, future: Future, tick: Int) -> Pose {
   before = work_at(future, stopped - 1).map(last => hands_for(heap, future, last))
   hands =
     (before else by_the_gatepost).toward(by_the_gatepost, ramp(F64(tick - stopped), 0.0, 60.0))
-  Pose { hands, activity: if tick < clock.after_tea { :drinking_tea } else { :standing } }
+  Pose { hands, activity: if stopped + 60 <= tick < clock.after_tea { :drinking_tea } else { :standing } }
 }
 
 fn hands_for(heap: Heap, future: Future, work: Work) -> Spot {
