@@ -32,12 +32,24 @@ view Page() {
           <div class="side-{side}"><Screen side={side}/></div>
         }
       }
+      if studio.frame == 0 and not studio.is_playing and studio.topic is none { <Welcome/> }
     </div>
     <Timeline/>
     <Transport/>
     <Commentary/>
     <BackPages/>
   </main>
+}
+
+view Welcome() {
+  <div class="welcome">
+    <h2>{studio.round.title}</h2>
+    <p>"Two wallers. One afternoon. A hundred winters. Find the stone that lost the match."</p>
+    <button class="primary" on.click={studio.play_or_pause()}>
+      <Icon name={icons.play}/>"Kick off"
+    </button>
+    <small>"or drag along the timeline"</small>
+  </div>
 }
 
 view Masthead() {

@@ -59,3 +59,25 @@ test "both wallers stop for tea, and the same sheep lean on both walls" {
     expect tab.count(css("#screen-1 .leaning")) == leaning
   }
 }
+
+test "the first screen says what to do" {
+  tab = open_tab("/")
+  tab.click("Kick off")
+  expect tab.is_visible("Pause") and not tab.is_visible("Kick off")
+}
+
+test "the page fits a phone" {
+  tab = open_tab("/")
+  tab.resize(360, 740)
+  for control in [
+    "Result",
+    "Follow the blame: year 60",
+    "The choice",
+    "Deal with Pebblé",
+    "Flip it",
+    "Team sheet",
+  ] {
+    tab.click(control)
+    expect not tab.overflows_horizontally(css("html"))
+  }
+}

@@ -38,7 +38,7 @@ pub view PlayerCard(pick: Pick) {
         <Reading label="Carrying" amount={@card.carrying_kg} unit="kg"/>
         <Reading label="Daylight beneath" amount={@card.daylight_mm} unit="mm"/>
         <Reading label="Crept outward" amount={@card.moved_mm} unit="mm"/>
-        <Reading label="Creep it has caused" amount={@card.caused_mm} unit="mm"/>
+        <Reading label="Creep caused" amount={@card.caused_mm} unit="mm"/>
       </dl>
     </div>
   </div>

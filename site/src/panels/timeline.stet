@@ -55,6 +55,7 @@ pub view Timeline() {
       max={studio.film.last_frame()}
       value={studio.frame}
       on.input={studio.scrub_to(value)}
+      on.keydown.space.prevent={studio.play_or_pause()}
       on.pointerdown={studio.set_dragging(true)}
       on.pointerup={studio.set_dragging(false)}
       on.pointercancel={studio.set_dragging(false)}

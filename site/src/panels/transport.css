@@ -9,3 +9,10 @@ nav { display: flex; flex-wrap: wrap; gap: 2px; margin-left: auto }
   font-size: 0.75rem; cursor: ew-resize; touch-action: none; user-select: none;
 }
 .jog span { padding: 0 6px; border-radius: 4px; background: var(--night); pointer-events: none }
+
+@media (max-width: 640px) {
+  .jog { flex: 1 0 50% }
+  .play { flex: 1 }
+  nav { flex-wrap: nowrap; overflow-x: auto; margin-left: 0 }
+  nav button { flex: none; padding-inline: 6px }
+}

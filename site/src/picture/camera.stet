@@ -33,7 +33,8 @@ pub fn close_on(column: Int) -> Shot { Shot { x: screen_x(column), bottom: 260, 
 pub fn directed(feeds: [Footage], tick: Int) -> Shot {
   var shot = wide
   if feeds[0].future.turns.last_where(turn => turn.is_rushed) is some(turn) {
-    shot = shot.toward(close_on(turn.move.column), attention(tick, rush_starts, clock.tea, 150))
+    closer = Shot { x: screen_x(turn.move.column), bottom: 650, width: 3000 }
+    shot = shot.toward(closer, attention(tick, rush_starts, clock.tea, 150))
   }
 
   for feed in feeds {

@@ -14,3 +14,7 @@
 .gatepost { fill: #86806f; stroke: #2b2824; stroke-width: 6 }
 .tooling { stroke: #0002; stroke-width: 9; stroke-linecap: round }
 .tuft { stroke: #47792f; stroke-width: 16; stroke-linecap: round }
+
+@media (prefers-reduced-motion: reduce) {
+  .snow, .overcast { fill-opacity: 0.2 }
+}

@@ -30,9 +30,8 @@ pub view Fells(dusk: F64, chill: F64, snow: F64) {
 
 // The turf follows the ground as the frost lifts it.
 pub view Pitch(ground: List<Int>, snow: F64) {
-  live turf = paths.under(ground, 0, 1000)
+  live turf = paths.under(ground + [0], 0, 1000)
 
-  <rect class="turf" width="4000" height="1000"/>
   <path class="turf" d={@turf}/>
   <path class="mown" d="M0 130h4000v130H0ZM0 420h4000v190H0ZM0 820h4000v180H0Z"/>
   <path class="snow" d={@turf} opacity={snow * 0.7}/>

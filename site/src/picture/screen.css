@@ -1,8 +1,8 @@
-.screen { position: relative; overflow: hidden; border-radius: var(--radius); aspect-ratio: 10 / 7; container-type: inline-size }
-.picture { display: block; width: 100%; height: 100%; user-select: none }
+.screen { position: relative; overflow: hidden; border-radius: var(--radius); width: 100%; min-height: 100%; aspect-ratio: 10 / 7; container-type: inline-size }
+.picture { position: absolute; width: 100%; height: 100%; user-select: none }
 
 .caption {
-  position: absolute; top: 10px; left: 0; margin: 0; padding: 3px 18px 3px 10px;
+  position: absolute; z-index: 1; top: 10px; left: 0; margin: 0; padding: 3px 18px 3px 10px;
   border-left: 6px solid var(--team); background: #0b1220e6; color: white;
   font-size: clamp(0.7rem, 2.3cqw, 1rem); font-weight: 800; letter-spacing: 0.05em; text-transform: uppercase;
   clip-path: polygon(0 0, 100% 0, calc(100% - 8px) 100%, 0 100%);
@@ -15,3 +15,4 @@
 .inquiries { position: absolute; right: 10px; bottom: 10px; display: grid; gap: 4px }
 .inquiries button { border: 0; background: #d21f35; color: white; font-weight: 800; box-shadow: 0 2px 10px #0008 }
 .corner { position: absolute; top: 8px; right: 8px }
+.hint { max-width: 48%; margin: 2px 0; padding: 2px 8px; border-radius: 4px; background: #0b1220b3; font-size: clamp(0.6rem, 1.8cqw, 0.8rem); line-height: 1.25; pointer-events: none }

@@ -36,6 +36,7 @@ pub view Screen(side: Int) {
       class="picture"
       class.penned={studio.shows_pen and not @wall.pieces.is_empty()}
       viewBox={@shot.view_box()}
+      preserveAspectRatio="xMidYMid slice"
       role="img"
       aria-label="The wall: {caption(side)},  {ticks.label(studio.tick)}"
     >
@@ -45,6 +46,9 @@ pub view Screen(side: Int) {
     </svg>
     if not is_afternoon(studio.tick) and @picked_piece is none {
       <EndOn solids={@scene.solids} column={trouble_column(@feed, studio.tick)}/>
+    }
+    if side == 0 and studio.shows_pen and studio.topic is none and studio.frame > 0 {
+      <p class="corner hint">"Yellow lines show the weight. Pick a stone for its card."</p>
     }
     if studio.topic is none { <Inquiries side={side}/> }
     if studio.topic is none and studio.rematch is not none and side == 1 {
@@ -62,7 +66,7 @@ fn caption(side: Int) -> Text {
 view Backdrop(side: Int, wall: Stack) {
   live severity = F64(studio.feeds[side].winter_at(studio.tick)?.frost.severity else 0)
   live chill = Season.frost.strength(studio.tick) * @severity / 10.0
-  live snow = ramp(@chill, 0.15, 0.9)
+  live snow = ramp(@chill, 0.35, 0.9)
   live dusk = ramp(F64(studio.tick), F64(clock.after_tea), F64(clock.tools_down))
 
   <Fells dusk={if is_afternoon(studio.tick) { @dusk } else { 0.0 }} chill={@chill} snow={@snow}/>

@@ -13,7 +13,7 @@ pub data Spot { column: Int, height: Int, out: Int }
 pub type Activity = walling | hammering | drinking_tea | standing
 pub data Pose { hands: Spot, activity: Activity }
 
-const by_the_gatepost = Spot { column: 105, height: 950, out: 500 }
+const centre_spot = Spot { column: 175, height: 950, out: 500 }
 const touchline = Spot { column: -60, height: 950, out: 700 }
 const carrying_height = 900
 
@@ -183,7 +183,7 @@ fn degrees_turned(work: Work) -> F64 {
 pub fn pose_at(heap: Heap, future: Future, tick: Int) -> Pose {
   work = work_at(future, tick) else return resting_pose(heap, future, tick)
   before = work_at(future, work.starts - 1).map(last => hands_for(heap, future, last))
-  hands = (before else by_the_gatepost).toward(
+  hands = (before else centre_spot).toward(
     hands_for(heap, future, work),
     ease(work.progress, 0.0, 0.16),
   )
@@ -194,7 +194,7 @@ fn resting_pose(heap: Heap, future: Future, tick: Int) -> Pose {
   stopped = future.turns.last_where(turn => turn.ends <= tick)?.ends else 0
   before = work_at(future, stopped - 1).map(last => hands_for(heap, future, last))
   hands =
-    (before else by_the_gatepost).toward(by_the_gatepost, ramp(F64(tick - stopped), 0.0, 60.0))
+    (before else centre_spot).toward(centre_spot, ramp(F64(tick - stopped), 0.0, 60.0))
   Pose { hands, activity: if stopped + 60 <= tick < clock.after_tea { :drinking_tea } else { :standing } }
 }
 
