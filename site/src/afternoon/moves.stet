@@ -22,6 +22,7 @@ pub data Turn {
   is_rushed: Bool,
   starts: Int = 0,
   ends: Int = 0,
+  is_substitution: Bool = false,
 
   // The stone that the waller chose, if a substitute came on in its place.
   replaces: Int? = none,

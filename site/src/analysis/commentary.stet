@@ -102,7 +102,7 @@ fn tumble(subjects: [Subject], year: Int) -> Exchange {
 }
 
 fn change(feeds: [Footage], summary: Str) -> Exchange {
-  turn = feeds[1].future.turns.first_where(found => not feeds[0].future.turns.has(found))
+  turn = feeds[1].future.turns.first_where(found => found.is_substitution)
     else panic("a substitution changes a turn")
   Exchange {
     tick: turn.starts,
@@ -132,13 +132,14 @@ fn final_whistle(subjects: [Subject], won: Int?, is_rematch: Bool) -> Exchange {
     tick: full_time,
     call: "It's all over! {subjects[side].title} wins, {margin}.",
     pundit: :alan,
-    reply: last_word(is_rematch, side, best.lost),
+    reply: last_word(is_rematch, side, best.lost, other.lost),
   }
 }
 
-table last_word(is_rematch: Bool, winning_side: Int, winner_lost: Int) -> Str {
-  false | _ | _ => "One stone can change a match, John. Follow the blame, and use your substitution."
-  true  | 1 | 0 => "Not one stone lost. That's the finest substitution I have ever seen."
-  true  | 1 | _ => "Better, but there's still stone on the grass. You could take it back and try another."
-  true  | _ | _ => "You've made it worse. Take it back, before anybody sees."
+table last_word(is_rematch: Bool, winning_side: Int, winner_lost: Int, loser_lost: Int) -> Str {
+  false | _ | _ | _ => "One stone can change a match. Follow the blame, and use your sub."
+  true  | _ | 0 | 0 => "It was never going to fall down anyway, John."
+  true  | 1 | 0 | _ => "Not one stone lost. That's the finest substitution I've ever seen."
+  true  | 1 | _ | _ => "Better, but there's still stone on the grass. You could try another."
+  true  | _ | _ | _ => "You've made it worse. Take it back, before anybody sees."
 }

@@ -72,7 +72,9 @@ fn the_rocking(feed: Footage, tumble: Tumble, draggers: [Int]) -> Exhibit {
 fn the_choice(feed: Footage, stone: Int) -> Exhibit {
   turn = feed.future.turn_of(stone) else panic("the culprit was laid")
   (waller, name) = (feed.future.waller.first_name, feed.name_of(stone))
-  choice = if turn.is_rushed {
+  choice = if turn.is_substitution {
+    "This one's yours, I'm afraid. {name} is where you made your substitution."
+  } else if turn.is_rushed {
     "The kettle's on, and {waller} grabs {name}. It isn't tried, it isn't turned, and it isn't wedged."
   } else if turn.rejected.is_empty() {
     "{waller} lays {name} without trying any other stone."

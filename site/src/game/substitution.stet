@@ -52,7 +52,7 @@ pub fn amended_turns(game: Fixture, substitution: Substitution) -> List<Turn> {
 }
 
 fn amended(heap: Heap, turns: [Turn], index: Int, change: Change) -> Turn {
-  turn = turns[index]
+  turn = Turn { ..turns[index], is_substitution: true }
   match change {
     :flip => Turn { ..turn, move: Move { ..turn.move, is_flipped: not turn.move.is_flipped } }
     :wedge => Turn { ..turn, move: Move { ..turn.move, is_wedged: true } }

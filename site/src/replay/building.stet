@@ -183,19 +183,19 @@ fn degrees_turned(work: Work) -> F64 {
 pub fn pose_at(heap: Heap, future: Future, tick: Int) -> Pose {
   work = work_at(future, tick) else return resting_pose(heap, future, tick)
   before = work_at(future, work.starts - 1).map(last => hands_for(heap, future, last))
-  hands = (before else centre_spot).toward(
-    hands_for(heap, future, work),
-    ease(work.progress, 0.0, 0.16),
-  )
+  hands =
+    (before else centre_spot).toward(hands_for(heap, future, work), ease(work.progress, 0.0, 0.16))
   Pose { hands, activity: if work.job == :wedge { :hammering } else { :walling } }
 }
 
 fn resting_pose(heap: Heap, future: Future, tick: Int) -> Pose {
   stopped = future.turns.last_where(turn => turn.ends <= tick)?.ends else 0
   before = work_at(future, stopped - 1).map(last => hands_for(heap, future, last))
-  hands =
-    (before else centre_spot).toward(centre_spot, ramp(F64(tick - stopped), 0.0, 60.0))
-  Pose { hands, activity: if stopped + 60 <= tick < clock.after_tea { :drinking_tea } else { :standing } }
+  hands = (before else centre_spot).toward(centre_spot, ramp(F64(tick - stopped), 0.0, 60.0))
+  Pose {
+    hands,
+    activity: if stopped + 60 <= tick < clock.after_tea { :drinking_tea } else { :standing },
+  }
 }
 
 fn hands_for(heap: Heap, future: Future, work: Work) -> Spot {
