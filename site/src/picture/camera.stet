@@ -40,7 +40,7 @@ pub fn directed(feeds: [Footage], tick: Int) -> Shot {
   for feed in feeds {
     for tumble in feed.future.century.tumbles {
       turn = feed.future.turn_of(tumble.falls[0].stone) else continue
-      closer = Shot { x: screen_x(turn.move.column), bottom: 780, width: 3300 }
+      closer = Shot { x: screen_x(turn.move.column), bottom: 910, width: 3500 }
       shot = shot.toward(
         closer,
         attention(tick, tumble_starts(tumble.year), tumble_ends(tumble.year), 1800),

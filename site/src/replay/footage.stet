@@ -89,7 +89,7 @@ pub fn Footage.scene_at(self, tick: Int) -> Scene {
     out = @tally_at(piece.part.stone, tick).moved() / 1000
     standing = Solid { part: piece.part, outline: piece.outline, out, whereabouts: :wall }
     if falling.first_where(found => found.part == piece.part) is some(landing) {
-      scene.add(landing.in_flight(standing, fallen))
+      scene.add(landing.falling(fallen))
     } else {
       scene.add(standing)
     }

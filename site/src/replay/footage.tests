@@ -34,3 +34,13 @@ test "a tumble loses no stone, disturbs none that stays, and ends with the rest 
     expect down == landed.map(landing => landing.at_rest())
   }
 }
+
+test "no stone in the final's tumble jumps from one frame to the next" {
+  footage = footage_of(:final, :derek)
+  for tick in tumble_starts(60)..tumble_ends(60) {
+    next = footage.scene_at(tick + 1).solids
+    for i, solid in footage.scene_at(tick).solids {
+      expect (next[i].outline.middle_height() - solid.outline.middle_height()).abs() < 50
+    }
+  }
+}

@@ -25,6 +25,14 @@ pub fn Scene.new() -> Scene { Scene { solids: [] } }
 
 // A stone that would run into one that's already here rides up over it.
 pub fn Scene.add(edit self, take solid: Solid) {
+  lift = @lift_to_clear(solid)
+  if lift > 0 { solid.outline = solid.outline.raised(lift) }
+  @solids.push(solid)
+}
+
+pub fn Scene.lift_to_clear(self, solid: Solid) -> Int {
+  claim result >= 0 and every earlier in @solids { clears(solid, result, earlier) }
+
   var lift = 0
   for i, earlier in @solids {
     invariant lift >= 0 and every done in 0..i { clears(solid, lift, @solids[done]) }
@@ -34,8 +42,7 @@ pub fn Scene.add(edit self, take solid: Solid) {
     }
   }
 
-  if lift > 0 { solid.outline = solid.outline.raised(lift) }
-  @solids.push(solid)
+  lift
 }
 
 spec fn clears(solid: Solid, lift: Int, earlier: Solid) -> Bool {
