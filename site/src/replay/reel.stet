@@ -17,6 +17,9 @@ pub type Reel { pub readonly ticks: List<Int> }
 pub fn Reel.new(tumble_years: [Int]) -> Reel {
   var frames: List<Int> = [0], tick = 0
   while tick < full_time {
+    invariant frames.size >= 1 and frames[0] == 0 and frames[frames.size - 1] == tick <= full_time
+    invariant every frame in 1..frames.size { frames[frame - 1] < frames[frame] }
+
     tick = min(full_time, tick + stride(tick, tumble_years))
     frames.push(tick)
   }
