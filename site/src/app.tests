@@ -81,3 +81,17 @@ test "the page fits a phone" {
     expect not tab.overflows_horizontally(css("html"))
   }
 }
+
+test "the arrow keys move between the tabs without moving the replay" {
+  tab = open_tab("/")
+  tab.press_in("The numbers", "right")
+  expect tab.is_visible("Team sheet, at full time") and tab.value("Timeline") == "0"
+}
+
+test "the page stands up to random use" {
+  set_time_limit(180s)
+  tab = open_tab("/")
+  tab.set_frame_rate(2)
+  tab.click("Result")
+  tab.run_random_steps(30)
+}

@@ -40,3 +40,8 @@ test "a substitution that can't be made is refused, with the reason" {
   )
   expect reasons == [some(Refusal.already_wedged), some(Refusal.no_gap), some(Refusal.not_in_wall)]
 }
+
+test "a replay with no move changed comes out exactly the same" {
+  game = Fixture(each(Round.all).seed)
+  expect play_out(game.heap, game.weather, :derek, game.away.turns) == game.away.value
+}
