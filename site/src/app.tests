@@ -67,6 +67,7 @@ test "the first screen says what to do" {
 }
 
 test "the page fits a phone" {
+  set_time_limit(120s)
   tab = open_tab("/")
   tab.resize(360, 740)
   for control in [

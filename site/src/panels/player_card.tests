@@ -27,6 +27,11 @@ test "a stone's card has its own figures, for the moment on the screen" {
     "{(tally.by_frost + tally.by_sheep) / 1000} mm",
     "{(tally.caused / 1000).with_commas()} mm",
   ]
+
+  // The pen follows just this stone's load to the ground.
+  labels = tab.texts(css(".pen text"))
+  drawn_kg = labels.sum(label => label.cut(' ').0.to_int() else panic("it's a number"))
+  expect (drawn_kg * 1000 - on_top - piece.outline.grams()).abs() <= 500 * labels.size
 }
 
 test "a card follows its stone from the heap to the grass" {

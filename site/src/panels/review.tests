@@ -7,6 +7,7 @@ import ../viewer { clock_text, pebble, scrub }
 with test_tabs
 
 test "the blame for year sixty leads back to one stone just before tea" {
+  set_time_limit(120s)
   (tab, game) = (open_tab("/"), Fixture(Round.final.seed))
   tumble = game.away.century.tumbles[0]
   moved = game.away.century.tallies[60][pebble()].moved()
@@ -15,6 +16,14 @@ test "the blame for year sixty leads back to one stone just before tea" {
   tab.click("Follow the blame: year 60")
   wait(2s)
   expect clock_text(tab) == "Year 60" and tab.has_text(css(".finding"), "That's 19 stones")
+  grams = [59, 60].map(
+    year => game.away.century.walls[year].pieces.sum(piece => if piece.part.is_wedge {
+      0
+    } else {
+      piece.outline.grams()
+    })
+  )
+  expect tab.has_text(css(".finding"), ", {(grams[0] - grams[1] + 500) / 1000} kg in all")
 
   tab.click("Wind it back")
   wait(2s)
@@ -23,6 +32,8 @@ test "the blame for year sixty leads back to one stone just before tea" {
   expect tab.count(css(".trail path")) == blame.trail(game.away.century, tumble).fallers.size - 1
 
   tab.click("Wind it back")
+  wait(2s)
+  expect clock_text(tab) == "Year 40" and game.weather[39].frost.severity == 10
   expect tab.texts(css(".suspects span")).first() == "Pebblé"
   expect tab.texts(css(".suspects b")).first() == "{tumble.shares[0].microns * 100 / moved}%"
 

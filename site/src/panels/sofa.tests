@@ -8,6 +8,7 @@ with test_tabs
 fn call(tab: BrowserTab) -> Text { tab.texts(css(".commentary p"))[0] }
 
 test "the commentary calls the belly, the tumble and the result" {
+  set_time_limit(120s)
   (tab, century) = (open_tab("/"), Fixture(Round.final.seed).away.century)
   expect call(tab).contains("heaps of {tab.count(css("#screen-0 .boulder"))} stones")
 

@@ -16,6 +16,11 @@ test "the chart has each wall's stones, belly and tumbles, where the slider find
   belly_mm = century.tallies[60][century.tumbles[0].falls[0].stone].moved() / 1000
   curve = tab.attribute(css(".side-1 .belly"), "d") else ""
   expect curve.contains("L{falls_at} -{F64(belly_mm) / 10.0}L")
+
+  frost_at = Reel([60]).frame_of(Season.frost.middle(40))
+  expect tab.count(css(".frost[d='M{frost_at} 64v-{game.weather[39].frost.severity}']")) == 1
+  expect tab.count(css(".sheep"))
+    == game.weather.count(winter => winter.ewes.sum(ewe => ewe.lean_kg) > 0)
 }
 
 test "a highlight jumps to its moment, and a tumble's plays it" {
