@@ -31,7 +31,11 @@ pub fn script(feeds: [Footage], substitution: Str?, reel: Reel) -> List<Exchange
 
   var kept = afternoon(subjects) + tumble_years(feeds).map(year => tumble(subjects, year))
   kept.push(final_whistle(subjects, winner(feeds), substitution is not none))
-  if substitution is some(summary) { kept.push(change(feeds, summary)) }
+  if substitution is some(summary) {
+    // The kettle is old news by now, and mustn't talk over the substitution.
+    kept.retain(exchange => exchange.tick != rush_starts)
+    kept.push(change(feeds, summary))
+  }
 
   // Patter goes wherever there's time to read it.
   for remark in patter.remarks(subjects) {
@@ -65,7 +69,7 @@ fn afternoon(subjects: [Subject]) -> List<Exchange> {
       tick: clock.tea + 60,
       call: "And that's tea, with {at_tea[0].standing} stones in each wall.",
       pundit: :gabby,
-      reply: "{at_tea[0].rejected} rejected on the left, and {at_tea[1].rejected} on the right. Is that parkin?",
+      reply: "It's {at_tea[0].rejected}–{at_tea[1].rejected} on stones rejected. Ooh, is that parkin?",
     },
     Exchange {
       tick: clock.tools_down,

@@ -1,4 +1,4 @@
-import test_tabs { BrowserTab, css, open_tab }
+import test_tabs { BrowserTab, becomes_true, css, open_tab }
 import ../game/fixture { Fixture }
 import ../game/rounds { Round }
 import ../viewer { pebble, pick, scrub }
@@ -39,4 +39,18 @@ test "the pet theories wait for the winters" {
   expect tab.count(css(".evidence b")) == 0
   tab.click("Result")
   expect tab.is_visible("Pet theories, after 100 winters") and tab.count(css(".evidence b")) == 3
+}
+
+test "the substitution is still the talking point when its clip ends" {
+  set_time_limit(120s)
+  (tab, game) = (open_tab("/"), Fixture(Round.final.seed))
+  tab.set_frame_rate(4)
+  pick(
+    tab,
+    1,
+    game.away.turns.first_where(turn => turn.is_rushed)?.move.stone else panic("he rushes"),
+  )
+  tab.click("Flip it")
+  expect becomes_true(10s, () => tab.is_visible("Play"))
+  expect call(tab).starts_with("The board's gone up!")
 }
