@@ -18,6 +18,8 @@ pub fn Reel.new(tumble_years: [Int]) -> Reel {
   var frames: List<Int> = [0], tick = 0
   while tick < full_time {
     invariant frames.size >= 1 and frames[0] == 0 and frames[frames.size - 1] == tick <= full_time
+
+    // Every stride is at least one tick, so the frames stay in order.
     invariant every frame in 1..frames.size { frames[frame - 1] < frames[frame] }
 
     tick = min(full_time, tick + stride(tick, tumble_years))

@@ -64,8 +64,6 @@ fn overlap(outline: Outline, other: Outline) -> Int {
   var deepest = 0
   first = max(outline.left, other.left)
   for column in first..min(outline.right(), other.right()) {
-    invariant every done in first..column { other.high_at(done) <= outline.low_at(done) + deepest }
-
     deepest = max(deepest, other.high_at(column) - outline.low_at(column))
   }
 

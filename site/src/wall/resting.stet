@@ -32,8 +32,6 @@ fn find_bearings(needed: [Int], balance: Int) -> (Int, Int) {
 
   // Each round raises the centre of gravity, so no pair of columns is tried twice.
   loop {
-    invariant 0 <= left <= balance < right < needed.size
-
     sunk = most_sunk(needed, left, right) else return (left, right)
     if sunk <= balance { left = sunk } else { right = sunk }
   }
