@@ -27,7 +27,7 @@ It's a toy model, and not engineering. Stones tip by shearing, friction always h
 | Stones never overlap | In any scene, no two stones share space, whether at rest, in hand or in the air. A nearer stone can still hide a further one. | That the SVG shows each stone where the scene has it. |
 | Stones never hang unsupported | Each stone in a wall, a heap or a row of rubble touches the ground or another stone on both sides of its balance point, as seen from the front. | Finding that point. That scenes show resting stones where their stacks have them, that none is taken from under another, and that none creeps out past what it bears on. |
 | A moment looks the same from any direction | The timeline's frames run in order from kick-off to full time. | That playing, jumping and stepping back give the same picture and words. A scene is a plain function of the match and the moment. |
-| Every statistic and accusation comes from the wall | The weight that reaches the ground is exactly the weight of the wall. | How it's shared between contacts, and the pen's labels. The cards, the score and the main calls of the commentary. That the shares of blame add up, that a trail joins stones that touch, and that mending the stone accused of a wall's first tumble puts that tumble off. |
+| Every statistic and accusation comes from the wall | The weight that reaches the ground is exactly the weight of the wall. | How it's shared between contacts, and the pen's labels. The cards, the score and the main calls of the commentary. That the shares of blame add up, that a trail joins stones that touch, and that some substitution for the stone accused of a wall's first tumble puts that tumble off. |
 | Both futures get the same weather and sheep | Both walls, and any substituted one, hold the match's one list of winters. A substitution leaves every move but one as it was. | What those winters do to a wall, and that a replay with no change comes out the same. |
 
 ## The code
