@@ -1,7 +1,7 @@
 // What a waller does with a stone, and when.
 import ../wall/outline { Outline }
 import ../wall/stack { Part, Stack, level_ground }
-import ../wall/wedges { wedge_for }
+import ../wall/wedges { wedge_regardless }
 import ./stones { Stone }
 
 // The wall fills the columns between two gateposts.
@@ -35,8 +35,8 @@ pub fn Move.outline(self, stones: [Stone]) -> Outline {
 
 pub fn Move.play(self, stones: [Stone], edit wall: Stack) {
   outline = @outline(stones)
-  if @is_wedged and wedge_for(wall.skyline, outline) is some(wedge) {
-    wall.lay(Part { stone: @stone, is_wedge: true }, wedge)
+  if @is_wedged {
+    wall.lay(Part { stone: @stone, is_wedge: true }, wedge_regardless(wall.skyline, outline))
   }
 
   wall.lay(Part { stone: @stone }, outline)

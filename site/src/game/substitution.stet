@@ -3,6 +3,7 @@
 import ../afternoon/heap { Heap }
 import ../afternoon/moves { Move, Turn, wall_from }
 import ../wall/resting { daylight_under, rest_on }
+import ../wall/wedges { wedge_for }
 import ./fixture { Fixture, Future, Waller, play_out }
 
 const steepest_percent = 45
@@ -46,8 +47,13 @@ pub fn amended_turns(game: Fixture, substitution: Substitution) -> List<Turn> {
   var turns = original.turns
   index =
     turns.find_where(turn => turn.move.stone == substitution.stone) else fail Refusal.not_in_wall
+  if substitution.change == :wedge {
+    if turns[index].move.is_wedged { fail Refusal.already_wedged }
+    if not has_gap(game.heap, turns, index) { fail Refusal.no_gap }
+  }
+
   turns[index] = amended(game.heap, original.turns, index, substitution.change)
-  check_build(game.heap, original, turns, substitution)
+  if not sits_together(game.heap, turns) { fail Refusal.wont_sit }
   turns
 }
 
@@ -81,18 +87,14 @@ fn swapped(heap: Heap, earlier: [Turn], move: Move, stone: Int) -> Move {
   best else panic("there are two ways up")
 }
 
-fn check_build(heap: Heap, original: Future, turns: [Turn], substitution: Substitution) {
-  wall = wall_from(heap.stones, turns)
-  if substitution.change == :wedge {
-    if original.built().has_wedge_under(substitution.stone) { fail Refusal.already_wedged }
-    if not wall.has_wedge_under(substitution.stone) { fail Refusal.no_gap }
-  }
+fn has_gap(heap: Heap, turns: [Turn], index: Int) -> Bool {
+  floor = wall_from(heap.stones, turns[..index]).skyline
+  wedge_for(floor, turns[index].move.outline(heap.stones)) is not none
+}
 
-  for piece in wall.pieces {
-    if not piece.part.is_wedge and piece.outline.slope().abs() > steepest_percent {
-      fail Refusal.wont_sit
-    }
-  }
+fn sits_together(heap: Heap, turns: [Turn]) -> Bool {
+  wall_from(heap.stones, turns).pieces
+    .all(piece => piece.part.is_wedge or piece.outline.slope().abs() <= steepest_percent)
 }
 
 // The three stones on the bench that would best fill this one's gap.

@@ -45,3 +45,14 @@ test "a replay with no move changed comes out exactly the same" {
   game = Fixture(each(Round.all).seed)
   expect play_out(game.heap, game.weather, :derek, game.away.turns) == game.away.value
 }
+
+fn named(game: Fixture, name: Str) -> Int {
+  game.heap.stones.find_where(stone => stone.name == name) else panic("it's playing")
+}
+
+test "Grumpy Clive keeps his wedge when Lucky Ron comes on for Pebblé" {
+  game = Fixture(Round.final.seed)
+  clive = named(game, "Grumpy Clive")
+  future = substitute(game, on_culprit(game, :swap(named(game, "Lucky Ron"))))
+  expect game.away.built().has_wedge_under(clive) and future.built().has_wedge_under(clive)
+}

@@ -201,8 +201,8 @@ fn resting_pose(heap: Heap, future: Future, tick: Int) -> Pose {
 fn hands_for(heap: Heap, future: Future, work: Work) -> Spot {
   if work.job != :wedge { return spot_of(in_hand(heap, future, work)) }
 
-  wedge =
-    in_wall(future, Part { stone: work.stone(), is_wedge: true }) else slot_for(future, work.turn)
+  wedge = in_wall(future, Part { stone: work.stone(), is_wedge: true })
+    else panic("a wedged move lays its wedge")
   swing = (work.progress * 900.0).to_radians().sin().abs()
   Spot { ..spot_of(wedge), height: spot_of(wedge).height + mix(120, 300, swing), out: 400 }
 }

@@ -14,18 +14,36 @@ pub fn wedge_for(floor: [Int], stone: Outline) -> Outline? {
   daylight = daylight_under(floor, seated)
   if max(daylight.left, daylight.right) < thinnest_mm { return none }
 
-  width = max(2, stone.width() / 4)
-  from = if daylight.left > daylight.right { stone.left + 1 } else { stone.right() - 1 - width }
+  wedge_at_end(floor, seated, daylight.left > daylight.right)
+}
+
+// The wedge for a stone that has to have one. A substitution lower down can close the gap that a
+// wedge was meant for, or open a joint there. It's then driven in regardless, at the other end if
+// need be, or failing that just where the stone bears.
+pub fn wedge_regardless(floor: [Int], stone: Outline) -> Outline {
+  rest = rest_on(floor, stone)
+  daylight = daylight_under(floor, rest.outline)
+  is_left = daylight.left > daylight.right
+  wedge_at_end(floor, rest.outline, is_left)
+    else wedge_at_end(floor, rest.outline, not is_left)
+    else knapped(floor, rest.outline, [rest.left, rest.left + 1])
+}
+
+fn wedge_at_end(floor: [Int], seated: Outline, is_left: Bool) -> Outline? {
+  width = max(2, seated.width() / 4)
+  from = if is_left { seated.left + 1 } else { seated.right() - 1 - width }
   columns = List.filled_by(width, i => from + i)
 
   // An open joint beneath the stone would swallow the wedge, so it goes to one side of that.
   runs = columns.split_where(column => seated.low_at(column) - floor[column] > thickest_mm)
   run = try runs.max_by(found => found.size)
-  if run.size < 3 { return none }
+  if run.size < 3 { none } else { knapped(floor, seated, run) }
+}
 
+fn knapped(floor: [Int], seated: Outline, columns: [Int]) -> Outline {
   Outline {
-    left: run[0],
-    low: run.map(column => floor[column]),
-    thickness: run.map(column => Size(seated.low_at(column) - floor[column] + driven_mm)),
+    left: columns[0],
+    low: columns.map(column => floor[column]),
+    thickness: columns.map(column => Size(seated.low_at(column) - floor[column] + driven_mm)),
   }
 }

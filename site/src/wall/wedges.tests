@@ -15,3 +15,17 @@ test "no wedge goes under a stone that sits tight, or into a chasm" {
   expect wedge_for(stack_of([]).skyline, brick(5, 24, 50)) is none
   expect wedge_for(stack_of([brick(0, 20, 200)]).skyline, brick(5, 24, 50)) is none
 }
+
+test "a stone that has to have a wedge gets the usual one, if that goes in" {
+  (floor, stone) = (stack_of([brick(0, 20, 30)]).skyline, brick(5, 24, 50))
+  expect wedge_for(floor, stone) == wedge_regardless(floor, stone)
+}
+
+test "otherwise it's driven into a tight joint, or at the other end, or where the stone bears" {
+  stone = brick(5, 24, 50)
+  expect wedge_regardless(stack_of([]).skyline, stone) == brick(22, 6, 2)
+  expect wedge_regardless(stack_of([brick(0, 20, 200)]).skyline, stone)
+    == brick(6, 6, 2).raised(200)
+  expect wedge_regardless(stack_of([brick(13, 8, 200)]).skyline, stone)
+    == brick(13, 2, 2).raised(200)
+}
