@@ -1,6 +1,6 @@
 // What a waller does with a stone, and when.
 import ../wall/outline { Outline }
-import ../wall/stack { Part, Stack, level_ground }
+import ../wall/stack { Part, Piece, Stack, level_ground }
 import ../wall/wedges { wedge_regardless }
 import ./stones { Stone }
 
@@ -33,7 +33,25 @@ pub fn Move.outline(self, stones: [Stone]) -> Outline {
   if @is_flipped { shape.flipped() } else { shape }
 }
 
+// What a move puts in the wall.
+pub spec fn Move.parts(self) -> [Part] {
+  stone = Part { stone: @stone }
+  if @is_wedged { [Part { ..stone, is_wedge: true }, stone] } else { [stone] }
+}
+
+// Whether a piece is this move's stone, in its columns and the right way round.
+pub spec fn Move.is_carried_out_by(self, piece: Piece, stones: [Stone]) -> Bool {
+  shape = stones.get(@stone)?.shape else return false
+  piece.part == Part { stone: @stone }
+    and piece.outline.left == @column
+    and piece.outline.thickness == if @is_flipped { shape.thickness.reversed() } else { shape.thickness }
+}
+
 pub fn Move.play(self, stones: [Stone], edit wall: Stack) {
+  claim wall.pieces.map(piece => piece.part) == (old wall.pieces).map(piece => piece.part) + @parts()
+  claim wall.pieces.size > old wall.pieces.size and wall.pieces[..old wall.pieces.size] == old wall.pieces
+  claim @is_carried_out_by(wall.pieces[wall.pieces.size - 1], stones)
+
   outline = @outline(stones)
   if @is_wedged {
     wall.lay(Part { stone: @stone, is_wedge: true }, wedge_regardless(wall.skyline, outline))
@@ -43,8 +61,22 @@ pub fn Move.play(self, stones: [Stone], edit wall: Stack) {
 }
 
 pub fn wall_from(stones: [Stone], turns: [Turn]) -> Stack {
+  // The wall has each turn's stone, a wedge for each turn that drives one, and nothing else.
+  claim result.pieces.map(piece => piece.part) == turns.flat_map(turn => turn.move.parts())
+  claim every turn in turns {
+    any piece in result.pieces { turn.move.is_carried_out_by(piece, stones) }
+  }
+
   var wall = Stack(level_ground())
-  for turn in turns { turn.move.play(stones, edit wall) }
+  for done, turn in turns {
+    invariant wall.pieces.map(piece => piece.part) == turns[..done].flat_map(played => played.move.parts())
+    invariant every played in turns[..done] {
+      any piece in wall.pieces { played.move.is_carried_out_by(piece, stones) }
+    }
+
+    turn.move.play(stones, edit wall)
+  }
+
   wall
 }
 

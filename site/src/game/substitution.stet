@@ -23,17 +23,34 @@ pub fn substitute(game: Fixture, substitution: Substitution) -> Future {
   spec original = game.future_of(substitution.waller)
   claim if succeeds { result.century.weather == game.weather }
   claim if succeeds {
-    differ_only_at(original.turns, result.turns, substitution.stone)
+    result.waller == substitution.waller
+      and is_only_difference(substitution, original.turns, result.turns)
   }
 
   play_out(game.heap, game.weather, substitution.waller, amended_turns(game, substitution))
 }
 
-spec fn differ_only_at(before: [Turn], after: [Turn], stone: Int) -> Bool {
+// The turn that laid the chosen stone has the chosen change, and every other turn is as it was.
+spec fn is_only_difference(substitution: Substitution, before: [Turn], after: [Turn]) -> Bool {
   after.size == before.size and any changed in 0..before.size {
-    before[changed].move.stone == stone
+    before[changed].move.stone == substitution.stone
+      and is_made(substitution.change, before[changed], after[changed])
       and every i in 0..before.size { i == changed or after[i] == before[i] }
   }
+}
+
+spec fn is_made(change: Change, before: Turn, after: Turn) -> Bool {
+  (was, now) = (before.move, after.move)
+  is_same_stone =
+    now.stone == was.stone and now.column == was.column and after.replaces == before.replaces
+  after == Turn { ..before, move: now, is_substitution: true, replaces: after.replaces }
+    and match change {
+      :flip => is_same_stone and now.is_flipped != was.is_flipped and now.is_wedged == was.is_wedged
+      :wedge =>
+        is_same_stone and now.is_flipped == was.is_flipped and now.is_wedged and not was.is_wedged
+      :swap(spare) =>
+        now.stone == spare and after.replaces == was.stone and now.is_wedged == was.is_wedged
+    }
 }
 
 // Why the substitution can't be made, if it can't.
@@ -43,6 +60,10 @@ pub fn refusal(game: Fixture, substitution: Substitution) -> Refusal? {
 }
 
 pub fn amended_turns(game: Fixture, substitution: Substitution) -> List<Turn> {
+  claim if succeeds {
+    is_only_difference(substitution, game.future_of(substitution.waller).turns, result)
+  }
+
   original = game.future_of(substitution.waller)
   var turns = original.turns
   index =
@@ -72,6 +93,13 @@ fn amended(heap: Heap, turns: [Turn], index: Int, change: Change) -> Turn {
 
 // A substitute goes in the middle of the gap, whichever way up it sits better.
 fn swapped(heap: Heap, earlier: [Turn], move: Move, stone: Int) -> Move {
+  spec gap = heap.stones[move.stone].shape.width()
+  spec width = heap.stones[stone].shape.width()
+  claim result.stone == stone and result.is_wedged == move.is_wedged
+  claim if width <= gap {
+    move.column <= result.column and result.column + width <= move.column + gap
+  }
+
   floor = wall_from(heap.stones, earlier).skyline
   slack = heap.stones[move.stone].shape.width() - heap.stones[stone].shape.width()
   ways = [false, true].map(is_flipped => Move {
@@ -99,6 +127,8 @@ fn sits_together(heap: Heap, turns: [Turn]) -> Bool {
 
 // The three stones on the bench that would best fill this one's gap.
 pub fn understudies(heap: Heap, stone: Int) -> List<Int> {
+  claim every spare in result { heap.bench.has(spare) }
+
   (kind, shape) = (heap.stones[stone].kind, heap.stones[stone].shape)
   fitting = heap.bench.filter(
     id => heap.stones[id].kind == kind and heap.stones[id].shape.width() <= shape.width()

@@ -1,3 +1,5 @@
+import ../viewer { named }
+import ../wall/stack { Stack }
 import ./blame
 import ./rounds { Round }
 
@@ -46,13 +48,52 @@ test "a replay with no move changed comes out exactly the same" {
   expect play_out(game.heap, game.weather, :derek, game.away.turns) == game.away.value
 }
 
-fn named(game: Fixture, name: Str) -> Int {
-  game.heap.stones.find_where(stone => stone.name == name) else panic("it's playing")
-}
-
 test "Grumpy Clive keeps his wedge when Lucky Ron comes on for Pebblé" {
   game = Fixture(Round.final.seed)
-  clive = named(game, "Grumpy Clive")
-  future = substitute(game, on_culprit(game, :swap(named(game, "Lucky Ron"))))
+  clive = named("Grumpy Clive")
+  future = substitute(game, on_culprit(game, :swap(named("Lucky Ron"))))
   expect game.away.built().has_wedge_under(clive) and future.built().has_wedge_under(clive)
+}
+
+fn steepest(wall: Stack) -> Int {
+  stones = wall.pieces.filter(piece => not piece.part.is_wedge)
+  stones.map(piece => piece.outline.slope().abs()).max() else panic("it has stones")
+}
+
+test "a flip is refused just when it would leave some stone steeper than 45 in 100" {
+  game = Fixture(Round.final.seed)
+  var refused = 0
+  for index, turn in game.away.turns {
+    var flipped = copy game.away.turns
+    flipped[index].move.is_flipped = not turn.move.is_flipped
+    offer = Substitution { waller: :derek, stone: turn.move.stone, change: :flip }
+    if steepest(wall_from(game.heap.stones, flipped)) > 45 {
+      expect refusal(game, offer) == :wont_sit
+      expect substitute(game, offer) fails :wont_sit
+      refused += 1
+    } else {
+      expect refusal(game, offer) is none
+    }
+  }
+
+  expect refused > 0
+}
+
+test "each substitution that's allowed changes its stone, keeps all the wedges and sits together" {
+  (game, waller) = (Fixture(Round.final.seed), each(Waller.all))
+  original = game.future_of(waller)
+  for index in 0..original.turns.size by 3 {
+    stone = original.turns[index].move.stone
+    for change in changes_for(game.heap, stone) {
+      turns = amended_turns(game, Substitution { waller, stone, change }) catch _ { continue }
+      wall = wall_from(game.heap.stones, turns)
+      expect wall != original.built().value and steepest(wall) <= 45
+      for i, turn in turns {
+        had_wedge = original.built().has_wedge_under(original.turns[i].move.stone)
+        expect wall.has_wedge_under(turn.move.stone)
+          == (had_wedge or (i == index and change == :wedge))
+        expect wall.has_wedge_under(turn.move.stone) == turn.jobs().has(:wedge)
+      }
+    }
+  }
 }

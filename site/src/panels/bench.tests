@@ -1,7 +1,7 @@
 import test_tabs { BrowserTab, css, open_tab }
 import ../game/fixture { Fixture }
 import ../game/rounds { Round }
-import ../viewer { clock_text, pebble, pick }
+import ../viewer { clock_text, named, pebble, pick }
 
 with test_tabs
 
@@ -63,4 +63,13 @@ test "a stone that has a wedge can't be given another" {
     turns.first_where(turn => turn.move.is_wedged)?.move.stone else panic("some are wedged"),
   )
   expect tab.has_text(css(".option:disabled", showing: "Wedge it"), "It has a wedge already.")
+}
+
+test "a flip that the wall wouldn't sit on can't be made" {
+  tab = open_tab("/")
+  pick(tab, 1, named("Alan Shearzone"))
+  expect tab.has_text(
+    css(".option:disabled", showing: "Flip it"),
+    "The wall wouldn't sit together afterwards.",
+  )
 }

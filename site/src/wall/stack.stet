@@ -84,6 +84,7 @@ pub fn Stack.lay(edit self, part: Part, outline: Outline) {
   claim @ground == old @ground and @pieces.size == old @pieces.size + 1
   claim @pieces[..old @pieces.size] == old @pieces
   claim @pieces[old @pieces.size].part == part
+  claim @pieces[old @pieces.size].outline.left == outline.left
   claim @pieces[old @pieces.size].outline.thickness == outline.thickness
 
   rest = rest_on(@skyline, outline)
