@@ -14,7 +14,8 @@ pub fn clock_text(tab: BrowserTab) -> Text { tab.texts(css("#clock")).join("") }
 
 // The stone that has this name in the final.
 pub fn named(name: Str) -> Int {
-  tip_out(Round.final.seed).stones.find_where(stone => stone.name == name) else panic("it's playing")
+  tip_out(Round.final.seed).stones.find_where(stone => stone.name == name)
+    else panic("it's playing")
 }
 
 // The stone that loses the final.

@@ -44,12 +44,15 @@ pub spec fn Move.is_carried_out_by(self, piece: Piece, stones: [Stone]) -> Bool 
   shape = stones.get(@stone)?.shape else return false
   piece.part == Part { stone: @stone }
     and piece.outline.left == @column
-    and piece.outline.thickness == if @is_flipped { shape.thickness.reversed() } else { shape.thickness }
+    and piece.outline.thickness
+      == if @is_flipped { shape.thickness.reversed() } else { shape.thickness }
 }
 
 pub fn Move.play(self, stones: [Stone], edit wall: Stack) {
-  claim wall.pieces.map(piece => piece.part) == (old wall.pieces).map(piece => piece.part) + @parts()
-  claim wall.pieces.size > old wall.pieces.size and wall.pieces[..old wall.pieces.size] == old wall.pieces
+  claim wall.pieces.map(piece => piece.part)
+    == (old wall.pieces).map(piece => piece.part) + @parts()
+  claim wall.pieces.size > old wall.pieces.size
+    and wall.pieces[..old wall.pieces.size] == old wall.pieces
   claim @is_carried_out_by(wall.pieces[wall.pieces.size - 1], stones)
 
   outline = @outline(stones)
@@ -69,7 +72,8 @@ pub fn wall_from(stones: [Stone], turns: [Turn]) -> Stack {
 
   var wall = Stack(level_ground())
   for done, turn in turns {
-    invariant wall.pieces.map(piece => piece.part) == turns[..done].flat_map(played => played.move.parts())
+    invariant wall.pieces.map(piece => piece.part)
+      == turns[..done].flat_map(played => played.move.parts())
     invariant every played in turns[..done] {
       any piece in wall.pieces { played.move.is_carried_out_by(piece, stones) }
     }

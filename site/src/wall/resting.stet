@@ -14,11 +14,48 @@ pub fn rest_on(floor: [Int], stone: Outline) -> Rest {
   claim stone.left <= result.left <= stone.balance() < result.right < stone.right()
   claim result.outline.low_at(result.left) == floor[result.left]
   claim result.outline.low_at(result.right) == floor[result.right]
+  claim if is_at_rest_on(floor, stone) { result.outline == stone }
 
   needed = List.filled_by(stone.width(), i => floor[stone.left + i] - stone.low[i])
   (left, right) = find_bearings(needed, stone.balance() - stone.left)
+  prove if is_at_rest_on(floor, stone) { needed[left] == 0 and needed[right] == 0 } by {
+    prove every column in stone.left..stone.right() {
+      needed[column - stone.left] == floor[column] - stone.low_at(column)
+    }
+
+    needs_no_lift(needed, stone.balance() - stone.left, left, right)
+  }
+
   low = List.filled_by(stone.width(), i => stone.low[i] + lift_at(needed, left, right, i))
   Rest { outline: Outline { ..stone, low }, left: stone.left + left, right: stone.left + right }
+}
+
+// Whether a stone is nowhere in the floor, and touches it on both sides of its centre of gravity.
+pub spec fn is_at_rest_on(floor: [Int], stone: Outline) -> Bool {
+  0 <= stone.left
+    and stone.right() <= floor.size
+    and (every column in stone.left..stone.right() { floor[column] <= stone.low_at(column) })
+    and (any column in stone.left..stone.balance() + 1 { floor[column] == stone.low_at(column) })
+    and (any column in stone.balance() + 1..stone.right() { floor[column] == stone.low_at(column) })
+}
+
+// A stone that already touches on both sides of its balance isn't lifted, whichever bearings are
+// found.
+proof fn needs_no_lift(needed: [Int], balance: Int, left: Int, right: Int) {
+  require 0 <= left <= balance < right < needed.size and needed[left] <= 0 and needed[right] <= 0
+  require every i in 0..needed.size { needed[i] <= line_at(needed, left, right, i) }
+  require any i in 0..balance + 1 { needed[i] == 0 }
+  require any i in balance + 1..needed.size { needed[i] == 0 }
+  claim needed[left] == 0 and needed[right] == 0
+
+  // Otherwise the line would be below zero all along its lower side, where the stone touches too.
+  prove if needed[left] < needed[right] {
+    every i in 0..right { line_at(needed, left, right, i) < needed[right] }
+  }
+
+  prove if needed[left] > needed[right] {
+    every i in left + 1..needed.size { line_at(needed, left, right, i) < needed[left] }
+  }
 }
 
 // `needed` says how far each column has to be lifted to clear the floor. This finds a column on
@@ -26,7 +63,7 @@ pub fn rest_on(floor: [Int], stone: Outline) -> Rest {
 fn find_bearings(needed: [Int], balance: Int) -> (Int, Int) {
   require 0 <= balance < needed.size - 1
   claim 0 <= result.0 <= balance < result.1 < needed.size
-  claim every i in 0..needed.size { needed[i] <= lift_at(needed, result.0, result.1, i) }
+  claim every i in 0..needed.size { needed[i] <= line_at(needed, result.0, result.1, i) }
 
   var left = 0, right = needed.size - 1
 
@@ -42,13 +79,13 @@ fn most_sunk(needed: [Int], left: Int, right: Int) -> Int? {
   require 0 <= left < right < needed.size
   claim if result is some(i) { 0 <= i < needed.size }
   claim if result is none {
-    every i in 0..needed.size { needed[i] <= lift_at(needed, left, right, i) }
+    every i in 0..needed.size { needed[i] <= line_at(needed, left, right, i) }
   }
 
   var found: Int? = none, deepest = 0
   for i, mm in needed {
     invariant if found is none {
-      deepest == 0 and every done in 0..i { needed[done] <= lift_at(needed, left, right, done) }
+      deepest == 0 and every done in 0..i { needed[done] <= line_at(needed, left, right, done) }
     }
 
     depth = mm - lift_at(needed, left, right, i)
@@ -58,8 +95,16 @@ fn most_sunk(needed: [Int], left: Int, right: Int) -> Int? {
   found
 }
 
+// The height at `i` of the straight line through two columns' needs.
+spec fn line_at(needed: [Int], left: Int, right: Int, i: Int) -> Int {
+  require 0 <= left < right < needed.size
+
+  needed[left] + ((needed[right] - needed[left]) * (i - left)).floor_div(right - left)
+}
+
 fn lift_at(needed: [Int], left: Int, right: Int, i: Int) -> Int {
   require 0 <= left < right < needed.size
+  claim result == line_at(needed, left, right, i)
   claim if i == left or i == right { result == needed[i] }
 
   needed[left] + ((needed[right] - needed[left]) * (i - left)).floor_div(right - left)

@@ -1,7 +1,7 @@
 // Stones that have been laid one after another on the ground. Walls, heaps and rubble are all
 // stacks, and `lay` is the only way to put a stone in one.
 import ./outline { Outline }
-import ./resting { Daylight, daylight_under, rest_on }
+import ./resting { Daylight, daylight_under, is_at_rest_on, rest_on }
 
 pub const field_columns = 400
 
@@ -86,6 +86,7 @@ pub fn Stack.lay(edit self, part: Part, outline: Outline) {
   claim @pieces[old @pieces.size].part == part
   claim @pieces[old @pieces.size].outline.left == outline.left
   claim @pieces[old @pieces.size].outline.thickness == outline.thickness
+  claim if is_at_rest_on(old @skyline, outline) { @pieces[old @pieces.size].outline == outline }
 
   rest = rest_on(@skyline, outline)
   left = Contact { column: rest.left, on: @uppermost[rest.left] }
@@ -113,9 +114,77 @@ fn cover(edit skyline: [Int], edit uppermost: [Int?], outline: Outline, index: I
 
 // The same pieces in the same order and columns, as they settle on other ground.
 pub fn restack(pieces: [Piece], take ground: List<Int>) -> Stack {
+  claim result.ground == old ground and are_same_pieces(result.pieces, pieces)
+
+  // Nothing moves unless its support has.
+  claim if are_at_rest(pieces, old ground) {
+    every i in 0..pieces.size { result.pieces[i].outline == pieces[i].outline }
+  }
+
   var stack = Stack(ground)
-  for piece in pieces { stack.lay(piece.part, piece.outline) }
+  for done, piece in pieces {
+    invariant stack.ground == old ground and are_same_pieces(stack.pieces, pieces[..done])
+    invariant if are_at_rest(pieces, old ground) {
+      every i in 0..done { stack.pieces[i].outline == pieces[i].outline }
+    }
+
+    prove if are_at_rest(pieces, old ground) { is_at_rest_on(stack.skyline, piece.outline) } by {
+      next_is_at_rest(stack, pieces)
+    }
+
+    stack.lay(piece.part, piece.outline)
+  }
+
   stack
+}
+
+// The same stones and wedges, in the same order and the same columns, and each as thick as it was.
+pub spec fn are_same_pieces(these: [Piece], those: [Piece]) -> Bool {
+  these.size == those.size and every i in 0..these.size {
+    these[i].part == those[i].part
+      and these[i].outline.left == those[i].outline.left
+      and these[i].outline.thickness == those[i].outline.thickness
+  }
+}
+
+// Whether each piece is clear of the ground and the pieces before it, and touches one of them at
+// each of its contacts.
+pub spec fn are_at_rest(pieces: [Piece], ground: [Int]) -> Bool {
+  every index, piece in pieces {
+    0
+        <= piece.outline.left
+        <= piece.left.column
+        <= piece.outline.balance()
+        < piece.right.column
+        < piece.outline.right()
+        <= ground.size
+      and (every column in piece.outline.left..piece.outline.right() {
+        ground[column] <= piece.outline.low_at(column)
+      })
+      and (every earlier in 0..index { piece.outline.is_clear_above(pieces[earlier].outline) })
+      and is_touched(pieces, index, ground, piece.left.column)
+      and is_touched(pieces, index, ground, piece.right.column)
+  }
+}
+
+spec fn is_touched(pieces: [Piece], index: Int, ground: [Int], column: Int) -> Bool {
+  require 0 <= index < pieces.size
+    and 0 <= column < ground.size
+    and pieces[index].outline.covers(column)
+
+  height = pieces[index].outline.low_at(column)
+  ground[column] == height or any earlier in 0..index {
+    pieces[earlier].outline.covers(column) and pieces[earlier].outline.high_at(column) == height
+  }
+}
+
+// So a wall that's restacked on its own ground doesn't move at all.
+pub proof fn stack_is_at_rest(stack: Stack) { claim are_at_rest(stack.pieces, stack.ground) }
+
+proof fn next_is_at_rest(stack: Stack, pieces: [Piece]) {
+  require stack.pieces.size < pieces.size and are_at_rest(pieces, stack.ground)
+  require every i in 0..stack.pieces.size { stack.pieces[i].outline == pieces[i].outline }
+  claim is_at_rest_on(stack.skyline, pieces[stack.pieces.size].outline)
 }
 
 pub fn Stack.index_of(self, stone: Int) -> Int? {
