@@ -15,18 +15,21 @@ pub table Waller | first_name: Str | surname: Str | temper: Temper | minutes_spa
 // One wall, from its first stone to its hundredth winter.
 pub data Future { waller: Waller, turns: List<Turn>, century: Century }
 
-pub data Fixture {
-  heap: Frozen<Heap>,
-  weather: List<Winter>,
-  home: Frozen<Future>,
-  away: Frozen<Future>,
+// Whether the wall is the one that its turns build from this heap, and is aged by these winters.
+pub spec fn Future.comes_from(self, heap: Heap, weather: [Winter]) -> Bool {
+  @century.is_aged_by(weather) and @century.walls[0].value == wall_from(heap.stones, @turns)
 }
 
-pub fn Fixture.new(seed: Int) -> Fixture {
-  // Both walls meet the same frost and the same sheep.
-  claim result.home.century.weather == result.weather
-  claim result.away.century.weather == result.weather
+pub type Fixture {
+  pub readonly heap: Frozen<Heap>,
+  pub readonly weather: List<Winter>,
+  pub readonly home: Frozen<Future>,
+  pub readonly away: Frozen<Future>,
+}
+  // Both walls are built from the same heap, and aged by the same frost and the same sheep.
+  claim @home.comes_from(@heap.value, @weather) and @away.comes_from(@heap.value, @weather)
 
+pub fn Fixture.new(seed: Int) -> Fixture {
   (heap, weather, before_tea) = (tip_out(seed), forecast(seed), 33 + seed.floor_mod(9))
   home = play_out(heap, weather, :morag, afternoon_of(:morag, heap, before_tea))
   away = play_out(heap, weather, :derek, afternoon_of(:derek, heap, before_tea))
@@ -38,7 +41,7 @@ fn afternoon_of(waller: Waller, heap: Heap, before_tea: Int) -> List<Turn> {
 }
 
 pub fn play_out(heap: Heap, weather: [Winter], waller: Waller, take turns: List<Turn>) -> Future {
-  claim result.century.weather == weather and result.turns == old turns and result.waller == waller
+  claim result.comes_from(heap, weather) and result.turns == old turns and result.waller == waller
 
   Future {
     waller,

@@ -21,7 +21,7 @@ pub table Refusal | reason: Str {
 // This starts from the fixture's own wall every time, so substitutions can't be piled up.
 pub fn substitute(game: Fixture, substitution: Substitution) -> Future {
   spec original = game.future_of(substitution.waller)
-  claim if succeeds { result.century.weather == game.weather }
+  claim if succeeds { result.comes_from(game.heap.value, game.weather) }
   claim if succeeds {
     result.waller == substitution.waller
       and is_only_difference(substitution, original.turns, result.turns)

@@ -1,12 +1,8 @@
-// What a hundred winters do to a wall.
-//
-// Each frost heaves the ground, and the wall settles on it afresh. A stone with daylight under it
-// and weight on it then rocks, and so walks itself and its neighbours out from the face of the
-// wall. A leaning sheep does the same. Once a stone's middle is out past the footings, it falls,
-// and so does everything that bears on it.
-import ../wall/loads { all_loads }
+// What a hundred winters do to a wall. Its stones creep outward, and once one's middle is out past
+// the footings, it falls, and so does everything that bears on it.
 import ../wall/outline { depth_mm }
 import ../wall/stack { Piece, Stack, level_ground, restack }
+import ./creep { Nudge, nudges }
 import ./grip { Neighbour }
 import ./weather { Winter }
 
@@ -36,6 +32,26 @@ pub data Century {
   tumbles: List<Tumble>,
 }
 
+// Whether the stones start unmoved, and then move each year by just what that year's winter does to
+// the wall that it finds standing.
+pub spec fn Century.is_aged_by(self, weather: [Winter]) -> Bool {
+  @weather == weather and are_aged_by(weather, @walls, @tallies)
+}
+
+spec fn are_aged_by(weather: [Winter], walls: [Frozen<Stack>], tallies: [List<Tally>]) -> Bool {
+  walls.size == weather.size + 1
+    and tallies.size == weather.size + 1
+    and (every tally in tallies[0] { tally == Tally {} })
+    and every year, winter in weather {
+      is_work_of(winter, walls[year].value, tallies[year], tallies[year + 1])
+    }
+}
+
+spec fn is_work_of(winter: Winter, wall: Stack, before: [Tally], after: [Tally]) -> Bool {
+  stone_count = Size.of(before.size) else return false
+  are_booked(nudges(wall, grip.neighbours(wall), winter, stone_count), before, after)
+}
+
 // A wall partway through the century. `owed[a][b]` is how far stone a has been moved by stone b.
 type Ageing {
   wall: Frozen<Stack>,
@@ -43,9 +59,10 @@ type Ageing {
   tallies: List<Tally>,
   owed: List<List<Int>>,
 }
+  claim identical(@neighbours, grip.neighbours(@wall.value))
 
 pub fn endure(wall: Stack, stone_count: Size, weather: [Winter]) -> Century {
-  claim result.weather == weather
+  claim result.is_aged_by(weather) and result.walls[0].value == wall
 
   var ageing = Ageing {
     wall: Frozen.of(wall),
@@ -57,7 +74,10 @@ pub fn endure(wall: Stack, stone_count: Size, weather: [Winter]) -> Century {
   var walls = List.filled(1, ageing.wall), tallies = List.filled(1, ageing.tallies)
   var tumbles = List<Tumble>()
   for index, winter in weather {
-    ageing.creep(winter)
+    invariant are_aged_by(weather[..index], walls, tallies) and walls[0].value == wall
+    invariant identical(walls[index], ageing.wall) and tallies[index] == ageing.tallies
+
+    ageing.book(nudges(ageing.wall.value, ageing.neighbours, winter, ageing.tallies.size))
     while ageing.first_past_tipping() is some(stone) {
       tumbles.push(ageing.topple(stone, index + 1))
     }
@@ -69,45 +89,33 @@ pub fn endure(wall: Stack, stone_count: Size, weather: [Winter]) -> Century {
   Century { weather, walls, tallies, tumbles }
 }
 
-fn Ageing.creep(edit self, winter: Winter) {
-  rocking = rocking_in(restack(@wall.pieces, winter.frost.ground(100)), @tallies.size)
-  for piece in @wall.pieces {
-    if piece.part.is_wedge { continue }
+fn Ageing.book(edit self, nudged: [Nudge]) {
+  claim identical(@wall, old @wall) and are_booked(nudged, old @tallies, @tallies)
 
-    stone = piece.part.stone
-    lean_kg = winter.lean_at(piece.outline.middle())
-    freedom = freedom_at(piece.outline.middle_height())
-    for neighbour in @neighbours.get(stone) else [] {
-      felt = rocking[neighbour.stone] * neighbour.percent() * freedom / 100
-      (by_frost, by_sheep) = (felt * winter.frost.severity / 250, felt * lean_kg / 1200)
-      @tallies[stone].by_frost += by_frost
-      @tallies[stone].by_sheep += by_sheep
-      @tallies[neighbour.stone].caused += by_frost + by_sheep
-      @owed[stone][neighbour.stone] += by_frost + by_sheep
-    }
+  for done, nudge in nudged {
+    invariant are_booked(nudged[..done], old @tallies, @tallies)
+
+    @tallies[nudge.stone].by_frost += nudge.by_frost
+    @tallies[nudge.stone].by_sheep += nudge.by_sheep
+    @tallies[nudge.rocker].caused += nudge.by_frost + nudge.by_sheep
+    @owed[nudge.stone][nudge.rocker] += nudge.by_frost + nudge.by_sheep
   }
 }
 
-// How hard each stone rocks. A little daylight is nearly harmless, and past 45 mm more is no worse.
-// It takes 60 kg on top of a stone to rock it fully.
-fn rocking_in(wall: Stack, stone_count: Size) -> List<Int> {
-  var grams_on = List.filled(wall.pieces.size, 0), rocking = List.filled(stone_count, 0)
-  for load in all_loads(wall) {
-    if load.contact.on is some(below) { grams_on[below] += load.grams }
+// Whether the tallies have grown by these nudges, and by nothing else.
+spec fn are_booked(nudged: [Nudge], before: [Tally], after: [Tally]) -> Bool {
+  after.size == before.size and every stone, was in before {
+    after[stone].by_frost - was.by_frost
+        == nudged.sum(nudge => if nudge.stone == stone { Int(nudge.by_frost) } else { 0 })
+      and after[stone].by_sheep - was.by_sheep
+        == nudged.sum(nudge => if nudge.stone == stone { Int(nudge.by_sheep) } else { 0 })
+      and after[stone].caused - was.caused == nudged.sum(nudge => if nudge.rocker == stone {
+        nudge.by_frost + nudge.by_sheep
+      } else {
+        0
+      })
   }
-
-  for index, piece in wall.pieces {
-    if piece.part.is_wedge { continue }
-    looseness = 10 + min(piece.daylight.total(), 45).pow(2) + piece.outline.slope().pow(2) / 4
-    rocking[piece.part.stone] = looseness * min(grams_on[index], 60_000) / 60_000
-  }
-
-  rocking
 }
-
-// How freely a stone at this height moves, as a percentage. The ground holds the foot of a wall,
-// and there's little to squeeze the top, so it's the waist that gives.
-fn freedom_at(height: Int) -> Int { max(0, 100 - (height - 720).pow(2) / 4500) }
 
 fn Ageing.first_past_tipping(self) -> Int? {
   piece = try @wall.pieces.first_where(
@@ -117,6 +125,8 @@ fn Ageing.first_past_tipping(self) -> Int? {
 }
 
 fn Ageing.topple(edit self, first: Int, year: Int) -> Tumble {
+  claim @tallies == old @tallies
+
   falls = falls_after(@wall.value, first)
   var shares = List.filled_by(@owed.size, stone => Share { stone, microns: @owed[first][stone] })
   shares.retain(share => share.microns > 0)

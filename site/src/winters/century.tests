@@ -41,3 +41,9 @@ test "the rocking stone goes first, and takes down what bore on it and nothing e
 test "without frost or sheep, nothing moves" {
   expect endure(towers(), 10, steady(100, 0)).tallies[100].all(tally => tally == Tally {})
 }
+
+test "each year has its own winter" {
+  weather = steady(1, 10) + steady(1, 0) + steady(1, 0, lean_kg: 60)
+  expect endure(towers(), 10, weather).tallies.map(year => (year[3].by_frost, year[3].by_sheep))
+    == [(0, 0), (933 * 4, 0), (933 * 4, 0), (933 * 4, 933 * 5)]
+}

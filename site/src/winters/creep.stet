@@ -1,0 +1,68 @@
+// What one winter does to a wall.
+//
+// The frost heaves the ground, and the wall settles on it afresh. A stone with daylight under it
+// and weight on it then rocks, and so walks itself and its neighbours out from the face of the
+// wall. A leaning sheep does the same.
+import ../wall/loads { all_loads }
+import ../wall/stack { Stack, restack }
+import ./grip { Neighbour }
+import ./weather { Winter }
+
+// How many microns a stone is moved by the rocking of `rocker`, which may be itself.
+pub data Nudge { stone: Int, rocker: Int, by_frost: Size, by_sheep: Size }
+
+pub fn nudges(
+  wall: Stack,
+  neighbours: Map<Int, List<Neighbour>>,
+  winter: Winter,
+  stone_count: Size,
+) -> List<Nudge> {
+  // Nothing is put down to a frost that never came, or to sheep that never leaned.
+  claim every nudge in result { has_a_cause(nudge, winter) }
+
+  rocking = rocking_in(restack(wall.pieces, winter.frost.ground(100)), stone_count)
+  var found = List<Nudge>()
+  for piece in wall.pieces {
+    if piece.part.is_wedge { continue }
+
+    lean_kg = winter.lean_at(piece.outline.middle())
+    freedom = freedom_at(piece.outline.middle_height())
+    for neighbour in neighbours.get(piece.part.stone) else [] {
+      felt = rocking[neighbour.stone] * neighbour.percent() * freedom / 100
+      found.push(Nudge {
+        stone: piece.part.stone,
+        rocker: neighbour.stone,
+        by_frost: felt * winter.frost.severity / 250,
+        by_sheep: felt * lean_kg / 1200,
+      })
+    }
+  }
+
+  found
+}
+
+spec fn has_a_cause(nudge: Nudge, winter: Winter) -> Bool {
+  (nudge.by_frost == 0 or winter.frost.severity != 0)
+    and (nudge.by_sheep == 0 or any ewe in winter.ewes { ewe.lean_kg != 0 })
+}
+
+// How hard each stone rocks. A little daylight is nearly harmless, and past 45 mm more is no worse.
+// It takes 60 kg on top of a stone to rock it fully.
+fn rocking_in(wall: Stack, stone_count: Size) -> List<Int> {
+  var grams_on = List.filled(wall.pieces.size, 0), rocking = List.filled(stone_count, 0)
+  for load in all_loads(wall) {
+    if load.contact.on is some(below) { grams_on[below] += load.grams }
+  }
+
+  for index, piece in wall.pieces {
+    if piece.part.is_wedge { continue }
+    looseness = 10 + min(piece.daylight.total(), 45).pow(2) + piece.outline.slope().pow(2) / 4
+    rocking[piece.part.stone] = looseness * min(grams_on[index], 60_000) / 60_000
+  }
+
+  rocking
+}
+
+// How freely a stone at this height moves, as a percentage. The ground holds the foot of a wall,
+// and there's little to squeeze the top, so it's the waist that gives.
+fn freedom_at(height: Int) -> Int { max(0, 100 - (height - 720).pow(2) / 4500) }
