@@ -3,7 +3,7 @@ import ../afternoon/clock { time_of_day }
 import ../afternoon/moves { Turn, courses }
 import ../replay/footage { Footage }
 import ../wall/loads { all_loads, grams_through }
-import ../winters/century { has_fallen }
+import ../winters/tumbles { has_fallen }
 import ./figures { kilograms }
 
 // A stone that isn't in the wall has no load or daylight to speak of.

@@ -4,7 +4,8 @@ import ../afternoon/clock { time_of_day }
 import ../game/blame { culprit, percent_share }
 import ../replay/footage { Footage, tumble_ends, tumble_starts }
 import ../replay/ticks { Season }
-import ../winters/century { Tumble, tipping_mm }
+import ../winters/century { tipping_mm }
+import ../winters/tumbles { Tumble }
 import ./cards { card_at, laid_at }
 import ./figures { kilograms }
 

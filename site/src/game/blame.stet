@@ -1,6 +1,7 @@
 // Following a tumble back to the stone that caused it. Every step is read from the century's
 // records.
-import ../winters/century { Century, Tumble }
+import ../winters/century { Century }
+import ../winters/tumbles { Tumble }
 import ../winters/grip
 
 // `fallers` runs back from one fallen stone to the first that fell, each having borne on the next.

@@ -1,4 +1,5 @@
-import ../winters/century { has_fallen, tipping_mm }
+import ../winters/century { tipping_mm }
+import ../winters/tumbles { has_fallen }
 
 test "every micron that a stone moves is put down to some stone" {
   tallies = Fixture(each(0..8)).away.century.tallies[100]

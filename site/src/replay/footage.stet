@@ -3,7 +3,8 @@
 import ../afternoon/heap { Heap }
 import ../game/fixture { Future }
 import ../wall/stack { Stack, level_ground, restack }
-import ../winters/century { Tally, Tumble }
+import ../winters/century { Tally }
+import ../winters/tumbles { Tumble }
 import ../winters/weather { Winter }
 import ./building
 import ./rubble { Landing }

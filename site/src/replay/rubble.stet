@@ -2,7 +2,8 @@
 import ../wall/outline { Outline, depth_mm }
 import ../wall/resting { rest_on }
 import ../wall/stack { Part, Piece, Stack, field_columns, level_ground }
-import ../winters/century { Century, has_fallen }
+import ../winters/century { Century }
+import ../winters/tumbles { has_fallen }
 import ./scene { Scene, Solid }
 import ./ticks { ease, mix, ramp }
 

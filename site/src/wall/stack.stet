@@ -193,8 +193,18 @@ pub fn Stack.index_of(self, stone: Int) -> Int? {
 
 pub fn Stack.stone_count(self) -> Int { @pieces.count(piece => not piece.part.is_wedge) }
 
+// Whether either of a piece's contacts is on this stone, or on its wedge.
+pub spec fn Stack.bears_on(self, piece: Piece, stone: Int) -> Bool {
+  (piece.left.on is some(i) and 0 <= i < @pieces.size and @pieces[i].part.stone == stone)
+    or (piece.right.on is some(j) and 0 <= j < @pieces.size and @pieces[j].part.stone == stone)
+}
+
 // The other stones that a piece bears on.
 pub fn Stack.stones_under(self, piece: Piece) -> List<Int> {
+  claim every stone: Int {
+    result.has(stone) == (stone != piece.part.stone and @bears_on(piece, stone))
+  }
+
   stones = [piece.left, piece.right].filter_map(contact => some(@pieces[try contact.on].part.stone))
   stones.filter(stone => stone != piece.part.stone)
 }

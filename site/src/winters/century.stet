@@ -4,6 +4,7 @@ import ../wall/outline { depth_mm }
 import ../wall/stack { Piece, Stack, level_ground, restack }
 import ./creep { Nudge, nudges }
 import ./grip { Neighbour }
+import ./tumbles { Tumble, are_shares_of, has_fallen, is_collapse_of }
 import ./weather { Winter }
 
 pub const tipping_mm = depth_mm / 2
@@ -12,16 +13,6 @@ pub const tipping_mm = depth_mm / 2
 pub data Tally { by_frost: Int = 0, by_sheep: Int = 0, caused: Int = 0 }
 
 pub fn Tally.moved(self) -> Int { @by_frost + @by_sheep }
-
-// A stone fell because it bore on the stone `after`, or else it was the first to go.
-pub data Fall { stone: Int, after: Int? }
-
-// How many microns of the first faller's walk were one stone's doing.
-pub data Share { stone: Int, microns: Int }
-
-// The falls are in the order that the stones were laid, so the first is the one that began it. The
-// largest share comes first.
-pub data Tumble { year: Int, falls: List<Fall>, shares: List<Share> }
 
 // The walls and the tallies are as they stand after each number of winters, from none to all of
 // them. A year's tallies are in order of the stones' ids.
@@ -57,9 +48,17 @@ type Ageing {
   wall: Frozen<Stack>,
   neighbours: Map<Int, List<Neighbour>>,
   tallies: List<Tally>,
-  owed: List<List<Int>>,
+  owed: List<List<Size>>,
 }
   claim identical(@neighbours, grip.neighbours(@wall.value))
+  // Every micron that a stone has moved is put down to some stone.
+  claim are_accounted_for(@tallies, @owed)
+
+spec fn are_accounted_for(tallies: [Tally], owed: [List<Size>]) -> Bool {
+  owed.size == tallies.size and every stone, tally in tallies {
+    owed[stone].sum(microns => Int(microns)) == tally.by_frost + tally.by_sheep
+  }
+}
 
 pub fn endure(wall: Stack, stone_count: Size, weather: [Winter]) -> Century {
   claim result.is_aged_by(weather) and result.walls[0].value == wall
@@ -68,7 +67,7 @@ pub fn endure(wall: Stack, stone_count: Size, weather: [Winter]) -> Century {
     wall: Frozen.of(wall),
     neighbours: grip.neighbours(wall),
     tallies: List.filled(stone_count, Tally {}),
-    owed: List.filled(stone_count, List.filled(stone_count, 0)),
+    owed: List.filled(stone_count, List.filled(stone_count, Size(0))),
   }
 
   var walls = List.filled(1, ageing.wall), tallies = List.filled(1, ageing.tallies)
@@ -91,9 +90,11 @@ pub fn endure(wall: Stack, stone_count: Size, weather: [Winter]) -> Century {
 
 fn Ageing.book(edit self, nudged: [Nudge]) {
   claim identical(@wall, old @wall) and are_booked(nudged, old @tallies, @tallies)
+  claim are_charged(nudged, old @owed, @owed)
 
   for done, nudge in nudged {
     invariant are_booked(nudged[..done], old @tallies, @tallies)
+    invariant are_charged(nudged[..done], old @owed, @owed) and are_accounted_for(@tallies, @owed)
 
     @tallies[nudge.stone].by_frost += nudge.by_frost
     @tallies[nudge.stone].by_sheep += nudge.by_sheep
@@ -105,15 +106,18 @@ fn Ageing.book(edit self, nudged: [Nudge]) {
 // Whether the tallies have grown by these nudges, and by nothing else.
 spec fn are_booked(nudged: [Nudge], before: [Tally], after: [Tally]) -> Bool {
   after.size == before.size and every stone, was in before {
-    after[stone].by_frost - was.by_frost
-        == nudged.sum(nudge => if nudge.stone == stone { Int(nudge.by_frost) } else { 0 })
-      and after[stone].by_sheep - was.by_sheep
-        == nudged.sum(nudge => if nudge.stone == stone { Int(nudge.by_sheep) } else { 0 })
-      and after[stone].caused - was.caused == nudged.sum(nudge => if nudge.rocker == stone {
-        nudge.by_frost + nudge.by_sheep
-      } else {
-        0
-      })
+    after[stone].by_frost - was.by_frost == nudged.sum(nudge => nudge.frost_on(stone))
+      and after[stone].by_sheep - was.by_sheep == nudged.sum(nudge => nudge.sheep_on(stone))
+      and after[stone].caused - was.caused == nudged.sum(nudge => nudge.between(nudge.stone, stone))
+  }
+}
+
+// Whether each nudge has been put down to the stone whose rocking caused it.
+spec fn are_charged(nudged: [Nudge], before: [List<Size>], after: [List<Size>]) -> Bool {
+  after.size == before.size and every stone, row in before {
+    after[stone].size == row.size and every rocker, was in row {
+      after[stone][rocker] - was == nudged.sum(nudge => nudge.between(stone, rocker))
+    }
   }
 }
 
@@ -125,29 +129,14 @@ fn Ageing.first_past_tipping(self) -> Int? {
 }
 
 fn Ageing.topple(edit self, first: Int, year: Int) -> Tumble {
-  claim @tallies == old @tallies
+  proved require 0 <= first < @tallies.size and @tallies[first].moved() > 0
+  claim @tallies == old @tallies and result.year == year
+  claim is_collapse_of(old @wall.value, first, result.falls)
+    and are_shares_of(@owed[first], result.shares)
 
-  falls = falls_after(@wall.value, first)
-  var shares = List.filled_by(@owed.size, stone => Share { stone, microns: @owed[first][stone] })
-  shares.retain(share => share.microns > 0)
-  shares.sort_by(share => -share.microns)
-
-  standing = @wall.pieces.filter(piece => not has_fallen(falls, piece.part.stone))
+  tumble = Tumble(year, @wall.value, first, @owed[first])
+  standing = @wall.pieces.filter(piece => not has_fallen(tumble.falls, piece.part.stone))
   @wall = Frozen.of(restack(standing, level_ground()))
   @neighbours = grip.neighbours(@wall.value)
-  Tumble { year, falls, shares }
+  tumble
 }
-
-fn falls_after(wall: Stack, first: Int) -> List<Fall> {
-  var falls: List<Fall> = [Fall { stone: first, after: none }]
-  for piece in wall.pieces {
-    if has_fallen(falls, piece.part.stone) { continue }
-    if wall.stones_under(piece).first_where(below => has_fallen(falls, below)) is some(after) {
-      falls.push(Fall { stone: piece.part.stone, after })
-    }
-  }
-
-  falls
-}
-
-pub fn has_fallen(falls: [Fall], stone: Int) -> Bool { falls.any(fall => fall.stone == stone) }

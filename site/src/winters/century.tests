@@ -1,5 +1,6 @@
 import ../wall/outline { Outline }
 import ../wall/samples { brick, stack_of }
+import ./tumbles { Share }
 import ./weather { Ewe, Frost }
 
 // Two towers of bricks. Stone 3, at the waist of the first, has 30 mm of daylight under one end.

@@ -11,6 +11,18 @@ import ./weather { Winter }
 // How many microns a stone is moved by the rocking of `rocker`, which may be itself.
 pub data Nudge { stone: Int, rocker: Int, by_frost: Size, by_sheep: Size }
 
+pub spec fn Nudge.frost_on(self, stone: Int) -> Int {
+  if @stone == stone { @by_frost } else { 0 }
+}
+
+pub spec fn Nudge.sheep_on(self, stone: Int) -> Int {
+  if @stone == stone { @by_sheep } else { 0 }
+}
+
+pub spec fn Nudge.between(self, stone: Int, rocker: Int) -> Int {
+  if @stone == stone and @rocker == rocker { @by_frost + @by_sheep } else { 0 }
+}
+
 pub fn nudges(
   wall: Stack,
   neighbours: Map<Int, List<Neighbour>>,
