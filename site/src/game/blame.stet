@@ -10,9 +10,22 @@ import ../winters/grip
 pub data Trail { fallers: List<Int>, draggers: List<Int> }
 
 // The stone whose rocking did most to walk the first faller out.
-pub fn culprit(tumble: Tumble) -> Int { tumble.shares[0].stone }
+pub fn culprit(tumble: Tumble) -> Int {
+  claim any accused in tumble.shares {
+    accused.stone == result
+      and every other in tumble.shares { 0 < other.microns <= accused.microns }
+  }
+
+  tumble.shares[0].stone
+}
 
 pub fn percent_share(tumble: Tumble, stone: Int) -> Int {
+  spec whole = tumble.shares.sum(share => share.microns)
+  claim 0 <= result <= 100
+  claim every share in tumble.shares {
+    if share.stone == stone { result == share.microns * 100 / whole }
+  }
+
   own = tumble.shares.sum(share => if share.stone == stone { share.microns } else { 0 })
   own * 100 / tumble.shares.sum(share => share.microns)
 }

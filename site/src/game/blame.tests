@@ -1,4 +1,5 @@
 import ../afternoon/clock
+import ../winters/creep { nudges }
 import ./fixture { Fixture, Waller }
 import ./rounds { Round }
 
@@ -32,4 +33,28 @@ test "each step of a trail is between two stones that touch in the wall" {
 test "the first stone to fall isn't always the one to blame" {
   century = Fixture(Round.semi_final.seed).away.century
   expect not trail(century, century.tumbles[0]).draggers.is_empty()
+}
+
+test "a stone's share is all that its rocking did to the first faller, winter by winter" {
+  game = Fixture(each(Round.all).seed)
+  century = game.future_of(each(Waller.all)).century
+  for tumble in century.tumbles {
+    var owed = Map<Int, Int>()
+    for year, winter in game.weather[..tumble.year] {
+      wall = century.walls[year].value
+      for nudge in nudges(wall, grip.neighbours(wall), winter, game.heap.stones.size) {
+        microns = nudge.by_frost + nudge.by_sheep
+        if nudge.stone == tumble.falls[0].stone and microns > 0 {
+          owed.get_or_insert(nudge.rocker, 0) += microns
+        }
+      }
+    }
+
+    expect Map.of(tumble.shares, share => (share.stone, share.microns)) == owed
+    expect owed.get(culprit(tumble)) == owed.values().max()
+
+    // Each percentage is rounded down.
+    percents = game.heap.stones.sum(stone => percent_share(tumble, stone.id))
+    expect 100 - owed.size < percents <= 100
+  }
 }

@@ -187,6 +187,10 @@ proof fn next_is_at_rest(stack: Stack, pieces: [Piece]) {
   claim is_at_rest_on(stack.skyline, pieces[stack.pieces.size].outline)
 }
 
+pub spec fn Stack.has(self, part: Part) -> Bool {
+  any piece in @pieces { piece.part == part }
+}
+
 pub fn Stack.index_of(self, stone: Int) -> Int? {
   @pieces.find_where(piece => piece.part == Part { stone })
 }

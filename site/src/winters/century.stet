@@ -1,10 +1,10 @@
 // What a hundred winters do to a wall. Its stones creep outward, and once one's middle is out past
 // the footings, it falls, and so does everything that bears on it.
 import ../wall/outline { depth_mm }
-import ../wall/stack { Piece, Stack, level_ground, restack }
+import ../wall/stack { Part, Stack }
 import ./creep { Nudge, nudges }
 import ./grip { Neighbour }
-import ./tumbles { Tumble, are_shares_of, has_fallen, is_collapse_of }
+import ./tumbles { Tumble, are_shares_of, has_fallen, is_collapse_of, left_standing }
 import ./weather { Winter }
 
 pub const tipping_mm = depth_mm / 2
@@ -43,6 +43,32 @@ spec fn is_work_of(winter: Winter, wall: Stack, before: [Tally], after: [Tally])
   are_booked(nudges(wall, grip.neighbours(wall), winter, stone_count), before, after)
 }
 
+// Whether a tumble began with a stone that was past the footings, and its shares add up to just how
+// far that stone had moved.
+spec fn was_due(tumble: Tumble, tallies: [Tally]) -> Bool {
+  tally = tallies.get(tumble.falls[0].stone) else return false
+  tumble.shares.sum(share => share.microns) == tally.by_frost + tally.by_sheep >= tipping_mm * 1000
+}
+
+spec fn is_short_of_tipping(wall: Stack, tallies: [Tally]) -> Bool {
+  every piece in wall.pieces {
+    tallies.get(piece.part.stone) is some(tally)
+      and tally.by_frost + tally.by_sheep < tipping_mm * 1000
+  }
+}
+
+// Whether `after` has all that `before` had, but for the stones in this year's tumbles and their
+// wedges.
+spec fn has_lost_just(tumbles: [Tumble], year: Int, before: Stack, after: Stack) -> Bool {
+  every part: Part {
+    after.has(part) == (before.has(part) and not falls_in(tumbles, year, part.stone))
+  }
+}
+
+spec fn falls_in(tumbles: [Tumble], year: Int, stone: Int) -> Bool {
+  any tumble in tumbles { tumble.year == year and has_fallen(tumble.falls, stone) }
+}
+
 // A wall partway through the century. `owed[a][b]` is how far stone a has been moved by stone b.
 type Ageing {
   wall: Frozen<Stack>,
@@ -62,6 +88,19 @@ spec fn are_accounted_for(tallies: [Tally], owed: [List<Size>]) -> Bool {
 
 pub fn endure(wall: Stack, stone_count: Size, weather: [Winter]) -> Century {
   claim result.is_aged_by(weather) and result.walls[0].value == wall
+  claim every tumble in result.tumbles {
+    1 <= tumble.year <= weather.size and was_due(tumble, result.tallies[tumble.year])
+  }
+
+  claim every year in 1..=weather.size {
+    is_short_of_tipping(result.walls[year].value, result.tallies[year])
+      and has_lost_just(
+        result.tumbles,
+        year,
+        result.walls[year - 1].value,
+        result.walls[year].value,
+      )
+  }
 
   var ageing = Ageing {
     wall: Frozen.of(wall),
@@ -75,12 +114,17 @@ pub fn endure(wall: Stack, stone_count: Size, weather: [Winter]) -> Century {
   for index, winter in weather {
     invariant are_aged_by(weather[..index], walls, tallies) and walls[0].value == wall
     invariant identical(walls[index], ageing.wall) and tallies[index] == ageing.tallies
-
-    ageing.book(nudges(ageing.wall.value, ageing.neighbours, winter, ageing.tallies.size))
-    while ageing.first_past_tipping() is some(stone) {
-      tumbles.push(ageing.topple(stone, index + 1))
+    invariant every tumble in tumbles {
+      1 <= tumble.year <= index and was_due(tumble, tallies[tumble.year])
     }
 
+    invariant every year in 1..=index { is_short_of_tipping(walls[year].value, tallies[year]) }
+    invariant every year in 1..=index {
+      has_lost_just(tumbles, year, walls[year - 1].value, walls[year].value)
+    }
+
+    ageing.book(nudges(ageing.wall.value, ageing.neighbours, winter, ageing.tallies.size))
+    tumbles.append(ageing.shed(index + 1))
     walls.push(ageing.wall)
     tallies.push(ageing.tallies)
   }
@@ -121,6 +165,24 @@ spec fn are_charged(nudged: [Nudge], before: [List<Size>], after: [List<Size>]) 
   }
 }
 
+// Brings down all that's ready to fall.
+fn Ageing.shed(edit self, year: Int) -> List<Tumble> {
+  claim @tallies == old @tallies and is_short_of_tipping(@wall.value, @tallies)
+  claim every tumble in result { tumble.year == year and was_due(tumble, @tallies) }
+  claim has_lost_just(result, year, old @wall.value, @wall.value)
+
+  var tumbles = List<Tumble>()
+  while @first_past_tipping() is some(stone) {
+    invariant @tallies == old @tallies
+    invariant every tumble in tumbles { tumble.year == year and was_due(tumble, @tallies) }
+    invariant has_lost_just(tumbles, year, old @wall.value, @wall.value)
+
+    tumbles.push(@topple(stone, year))
+  }
+
+  tumbles
+}
+
 fn Ageing.first_past_tipping(self) -> Int? {
   piece = try @wall.pieces.first_where(
     each_piece => @tallies[each_piece.part.stone].moved() >= tipping_mm * 1000
@@ -133,10 +195,12 @@ fn Ageing.topple(edit self, first: Int, year: Int) -> Tumble {
   claim @tallies == old @tallies and result.year == year
   claim is_collapse_of(old @wall.value, first, result.falls)
     and are_shares_of(@owed[first], result.shares)
+  claim every part: Part {
+    @wall.has(part) == (old @wall.has(part) and not has_fallen(result.falls, part.stone))
+  }
 
   tumble = Tumble(year, @wall.value, first, @owed[first])
-  standing = @wall.pieces.filter(piece => not has_fallen(tumble.falls, piece.part.stone))
-  @wall = Frozen.of(restack(standing, level_ground()))
+  @wall = Frozen.of(left_standing(@wall.value, tumble.falls))
   @neighbours = grip.neighbours(@wall.value)
   tumble
 }

@@ -1,5 +1,5 @@
 // Which stones come down in a tumble, and whose doing it was.
-import ../wall/stack { Stack }
+import ../wall/stack { Part, Piece, Stack, are_at_rest, restack, stack_is_at_rest }
 
 // A stone fell because it bore on the stone `after`, or else it was the first to go.
 pub data Fall { stone: Int, after: Int? }
@@ -13,11 +13,17 @@ pub type Tumble {
   pub readonly falls: List<Fall>,
   pub readonly shares: List<Share>,
 }
-  // Something fell, some stone is to blame, and the largest share comes first.
-  claim not @falls.is_empty() and not @shares.is_empty()
-  claim every i, share in @shares {
-    share.microns > 0 and every earlier in 0..i { @shares[earlier].microns >= share.microns }
+  // Something fell, and some stone is to blame.
+  claim not @falls.is_empty() and not @shares.is_empty() and are_ranked(@shares)
+
+// The largest share comes first, and no stone has two.
+spec fn are_ranked(shares: [Share]) -> Bool {
+  every i, share in shares {
+    share.microns > 0 and every earlier in 0..i {
+      shares[earlier].microns >= share.microns and shares[earlier].stone != share.stone
+    }
   }
+}
 
 // `owed` says how far each stone has moved the first to fall.
 pub fn Tumble.new(year: Int, wall: Stack, first: Int, owed: [Size]) -> Tumble {
@@ -31,7 +37,11 @@ pub fn Tumble.new(year: Int, wall: Stack, first: Int, owed: [Size]) -> Tumble {
 // `first` goes first. Every other faller bore on an earlier one, and none falls twice. Nothing
 // that's left standing bore on a stone that fell.
 pub spec fn is_collapse_of(wall: Stack, first: Int, falls: [Fall]) -> Bool {
-  are_brought_down_by(wall, first, falls) and every piece in wall.pieces {
+  are_brought_down_by(wall, first, falls) and leave_none_hanging(wall, falls)
+}
+
+spec fn leave_none_hanging(wall: Stack, falls: [Fall]) -> Bool {
+  every piece in wall.pieces {
     every fall in falls {
       if wall.bears_on(piece, fall.stone) { has_fallen(falls, piece.part.stone) }
     }
@@ -73,13 +83,7 @@ fn next_fall(wall: Stack, falls: [Fall]) -> Fall? {
       }
   }
 
-  claim if result is none {
-    every piece in wall.pieces {
-      every fall in falls {
-        if wall.bears_on(piece, fall.stone) { has_fallen(falls, piece.part.stone) }
-      }
-    }
-  }
+  claim if result is none { leave_none_hanging(wall, falls) }
 
   for piece in wall.pieces {
     if has_fallen(falls, piece.part.stone) { continue }
@@ -89,6 +93,37 @@ fn next_fall(wall: Stack, falls: [Fall]) -> Fall? {
   }
 
   none
+}
+
+pub fn left_standing(wall: Stack, falls: [Fall]) -> Stack {
+  proved require leave_none_hanging(wall, falls)
+  claim every part: Part {
+    result.has(part) == (wall.has(part) and not has_fallen(falls, part.stone))
+  }
+
+  // The stones that survive stay exactly where they were.
+  claim every piece in result.pieces {
+    any before in wall.pieces {
+      piece.part == before.part and piece.outline == before.outline
+    }
+  }
+
+  var standing = List<Piece>()
+  for done, piece in wall.pieces {
+    invariant every kept in standing {
+      not has_fallen(falls, kept.part.stone) and any i in 0..done { wall.pieces[i] == kept }
+    }
+
+    invariant every i in 0..done {
+      has_fallen(falls, wall.pieces[i].part.stone) or standing.has(wall.pieces[i])
+    }
+
+    invariant are_at_rest(standing, wall.ground)
+
+    if not has_fallen(falls, piece.part.stone) { standing.push(piece) }
+  }
+
+  restack(standing, copy wall.ground)
 }
 
 pub fn has_fallen(falls: [Fall], stone: Int) -> Bool {
@@ -107,14 +142,14 @@ pub spec fn are_shares_of(owed: [Size], shares: [Share]) -> Bool {
 }
 
 fn shares_of(owed: [Size]) -> List<Share> {
-  claim are_shares_of(owed, result)
-  claim every i, share in result {
-    share.microns > 0 and every earlier in 0..i { result[earlier].microns >= share.microns }
-  }
+  claim are_shares_of(owed, result) and are_ranked(result)
 
   var shares = List<Share>()
   for stone, microns in owed {
     invariant are_shares_of(owed[..stone], shares) and every share in shares { share.microns > 0 }
+    invariant every i, share in shares {
+      every earlier in 0..i { shares[earlier].stone != share.stone }
+    }
 
     if microns > 0 { shares.push(Share { stone, microns }) }
   }
