@@ -44,3 +44,13 @@ test "no stone in the final's tumble jumps from one frame to the next" {
     }
   }
 }
+
+// Honest Trevor once went 24 mm under it, in the Derby's tumble of year 86.
+test "no falling stone goes under the turf" {
+  footage = footage_of(each(Round.all), each(Waller.all))
+  for tumble in footage.future.century.tumbles {
+    for tick in tumble_starts(tumble.year)..=tumble_ends(tumble.year) {
+      expect footage.scene_at(tick).solids.all(solid => solid.outline.low.all(mm => mm >= 0))
+    }
+  }
+}

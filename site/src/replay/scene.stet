@@ -14,6 +14,7 @@ pub type Scene { pub readonly solids: List<Solid> }
   claim every later in 0..@solids.size {
     every earlier in 0..later { is_clear_of(@solids[later], @solids[earlier]) }
   }
+  claim every solid in @solids { solid.outline.is_above_turf() }
 
 spec fn is_clear_of(solid: Solid, earlier: Solid) -> Bool {
   solid.out - earlier.out >= depth_mm
@@ -23,7 +24,7 @@ spec fn is_clear_of(solid: Solid, earlier: Solid) -> Bool {
 
 pub fn Scene.new() -> Scene { Scene { solids: [] } }
 
-// A stone that would run into one that's already here rides up over it.
+// A stone that would run into the turf, or into a stone that's already here, rides up over it.
 pub fn Scene.add(edit self, take solid: Solid) {
   lift = @lift_to_clear(solid)
   if lift > 0 { solid.outline = solid.outline.raised(lift) }
@@ -32,8 +33,9 @@ pub fn Scene.add(edit self, take solid: Solid) {
 
 pub fn Scene.lift_to_clear(self, solid: Solid) -> Int {
   claim result >= 0 and every earlier in @solids { clears(solid, result, earlier) }
+  claim every height in solid.outline.low { height + result >= 0 }
 
-  var lift = 0
+  var lift = max(0, -solid.outline.lowest())
   for i, earlier in @solids {
     invariant lift >= 0 and every done in 0..i { clears(solid, lift, @solids[done]) }
 

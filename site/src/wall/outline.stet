@@ -25,6 +25,7 @@ pub fn Outline.high_at(self, column: Int) -> Int {
   @low[column - @left] + @thickness[column - @left]
 }
 
+pub fn Outline.lowest(self) -> Int { @low.min() else panic("an outline has columns") }
 pub fn Outline.middle_height(self) -> Int { (@low_at(@middle()) + @high_at(@middle())) / 2 }
 pub fn Outline.middle_thickness(self) -> Int { @thickness[@width() / 2] }
 pub fn Outline.grams(self) -> Int { @thickness.sum(mm => Int(mm)) * grams_per_mm }
@@ -58,6 +59,10 @@ pub spec fn Outline.is_clear_above(self, other: Outline) -> Bool {
   every column in @left..@right() {
     if other.covers(column) { other.high_at(column) <= @low_at(column) }
   }
+}
+
+pub spec fn Outline.is_above_turf(self) -> Bool {
+  every height in @low { height >= 0 }
 }
 
 pub fn Outline.at_column(self, left: Int) -> Outline { Outline { ..self, left } }
