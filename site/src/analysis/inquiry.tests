@@ -2,6 +2,7 @@ import ../game/fixture { Fixture, Waller }
 import ../game/rounds { Round }
 import ../game/substitution { Substitution, changes_for, substitute }
 import ../replay/reel { Reel }
+import ../replay/referee { foul_at }
 import ./commentary
 import ./highlights { tumble_years }
 
@@ -31,6 +32,7 @@ fn check_rematch(game: Fixture, waller: Waller, turn: Int, option: Int) {
       standing = feed.scene_at(tick).solids.filter(solid => solid.whereabouts == :wall)
       expect standing.map(solid => solid.outline)
         == feed.wall_at(tick).pieces.map(piece => piece.outline)
+      expect foul_at(feed, tick) is none
     }
   }
 }

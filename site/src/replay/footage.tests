@@ -1,5 +1,6 @@
 import ../game/fixture { Fixture, Waller }
 import ../game/rounds { Round }
+import ./referee { foul_at }
 
 fn footage_of(round: Round, waller: Waller) -> Footage {
   game = Fixture(round.seed)
@@ -45,12 +46,22 @@ test "no stone in the final's tumble jumps from one frame to the next" {
   }
 }
 
-// Honest Trevor once went 24 mm under it, in the Derby's tumble of year 86.
-test "no falling stone goes under the turf" {
+// Honest Trevor once went 24 mm under, in the Derby's tumble of year 86.
+test "in no frame of any tumble does a stone overlap, hang or go under the turf" {
+  set_time_limit(120s)
   footage = footage_of(each(Round.all), each(Waller.all))
   for tumble in footage.future.century.tumbles {
     for tick in tumble_starts(tumble.year)..=tumble_ends(tumble.year) {
-      expect footage.scene_at(tick).solids.all(solid => solid.outline.low.all(mm => mm >= 0))
+      expect foul_at(footage, tick) is none
     }
+  }
+}
+
+test "nor does one as the heap is picked over, or as the frost heaves" {
+  set_time_limit(120s)
+  footage = footage_of(each(Round.all), each(Waller.all))
+  for tick in 0..ticks.first_winter by 53 { expect foul_at(footage, tick) is none }
+  for year in 1..=100 {
+    expect foul_at(footage, Season.frost.starts(year) + 5 * year) is none
   }
 }
