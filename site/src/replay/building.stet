@@ -5,7 +5,7 @@ import ../afternoon/moves { Job, Turn }
 import ../game/fixture { Future }
 import ../wall/outline { depth_mm }
 import ../wall/stack { Part }
-import ./scene { Scene, Solid }
+import ./scene { Scene, Solid, are_apart }
 import ./ticks { ease, mix, ramp }
 
 pub data Spot { column: Int, height: Int, out: Int }
@@ -16,6 +16,8 @@ pub data Pose { hands: Spot, activity: Activity }
 const centre_spot = Spot { column: 175, height: 950, out: 500 }
 const touchline = Spot { column: -60, height: 950, out: 700 }
 const carrying_height = 900
+const heap_out_mm = 1700
+const blow_mm = 50
 
 fn Spot.toward(self, other: Spot, part: F64) -> Spot {
   Spot {
@@ -73,9 +75,18 @@ fn sent_off(future: Future, tick: Int) -> Int? {
 }
 
 pub fn scene_at(heap: Heap, future: Future, tick: Int) -> Scene {
+  claim every solid in result.solids { is_in_its_place(solid, heap, future) }
+
   (work, laid, gone) = (work_at(future, tick), stones_laid(future, tick), sent_off(future, tick))
+  wall = future.built()
   var scene = Scene()
-  for piece in future.built().pieces {
+  for done, piece in wall.pieces {
+    invariant every solid in scene.solids {
+      solid.whereabouts == :wall
+        and solid.out <= 3 * blow_mm
+        and solid.is_one_of(wall.pieces[..done])
+    }
+
     if not laid.has(piece.part.stone) { break }
     scene.add(Solid {
       part: piece.part,
@@ -85,32 +96,78 @@ pub fn scene_at(heap: Heap, future: Future, tick: Int) -> Scene {
     })
   }
 
-  for solid in heaped(heap) {
+  (in_heap, held) = (heaped(heap), picked_up(heap, future, work))
+  for done, solid in in_heap {
+    invariant every earlier in scene.solids {
+      is_in_its_place(earlier, heap, future)
+        and (earlier.out <= 3 * blow_mm or in_heap[..done].has(earlier))
+    }
+
     stone = solid.part.stone
-    if not laid.has(stone) and gone != stone and work?.stone() != stone { scene.add(solid) }
+    if not laid.has(stone) and gone != stone and held?.part.stone != stone { scene.add(solid) }
   }
 
-  if work is some(current) and current.job != :wedge { scene.add(in_hand(heap, future, current)) }
+  if held is some(solid) { scene.add(solid) }
   scene
+}
+
+// Whether a stone is in the waller's hands, or else just where the wall or the heap has it.
+pub spec fn is_in_its_place(solid: Solid, heap: Heap, future: Future) -> Bool {
+  match solid.whereabouts {
+    :wall => solid.is_one_of(future.built().pieces)
+    :heap => any row in heap.rows { solid.is_one_of(row.pieces) }
+    else => solid.whereabouts == :hands
+  }
+}
+
+// A stone stays in the heap until the waller has walked over to it.
+fn picked_up(heap: Heap, future: Future, work: Work?) -> Solid? {
+  claim if result is some(solid) { solid.whereabouts == :hands }
+
+  current = try work
+  if current.job == :wedge { return none }
+  solid = in_hand(heap, future, current)
+  if solid.whereabouts == :hands { solid } else { none }
 }
 
 // A wedge goes home in three blows.
 fn left_to_drive(part: Part, work: Work?) -> Int {
   current = work else return 0
   if not part.is_wedge or part.stone != current.stone() { return 0 }
-  50 * [0.4, 0.6, 0.8].count(blow => current.progress < blow)
+  blow_mm * [0.4, 0.6, 0.8].count(blow => current.progress < blow)
 }
 
 fn heaped(heap: Heap) -> List<Solid> {
+  claim are_apart(result)
+  claim every solid in result {
+    solid.whereabouts == :heap
+      and solid.out >= heap_out_mm
+      and any row in heap.rows { solid.is_one_of(row.pieces) }
+  }
+
   var solids = List<Solid>()
   for row, stack in heap.rows {
-    for piece in stack.pieces {
-      solids.push(Solid {
-        part: piece.part,
-        outline: piece.outline,
-        out: 1700 + depth_mm * row,
-        whereabouts: :heap,
-      })
+    invariant are_apart(solids)
+    invariant every solid in solids {
+      solid.whereabouts == :heap
+        and heap_out_mm <= solid.out <= heap_out_mm + depth_mm * (row - 1)
+        and any other in heap.rows { solid.is_one_of(other.pieces) }
+    }
+
+    out = heap_out_mm + depth_mm * row
+    for done, piece in stack.pieces {
+      invariant are_apart(solids)
+      invariant every solid in solids {
+        solid.whereabouts == :heap
+          and heap_out_mm <= solid.out
+          and any other in heap.rows { solid.is_one_of(other.pieces) }
+      }
+
+      invariant every solid in solids {
+        solid.out <= out - depth_mm or (solid.out == out and solid.is_one_of(stack.pieces[..done]))
+      }
+
+      solids.push(Solid { part: piece.part, outline: piece.outline, out, whereabouts: :heap })
     }
   }
 

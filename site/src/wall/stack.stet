@@ -31,7 +31,7 @@ pub type Stack {
   // No piece hangs. Each touches something beneath it on both sides of its centre of gravity.
   claim every index in 0..@pieces.size { is_supported(@pieces, index, @ground) }
   claim @skyline.size == @ground.size and @uppermost.size == @ground.size
-  claim every column in 0..@ground.size { @ground[column] <= @skyline[column] }
+  claim every column in 0..@ground.size { 0 <= @ground[column] <= @skyline[column] }
   claim every column in 0..@ground.size {
     is_surface(@pieces, @pieces.size, @ground, column, @uppermost[column], @skyline[column])
   }
@@ -71,6 +71,7 @@ spec fn is_surface(
 }
 
 pub fn Stack.new(take ground: List<Int>) -> Stack {
+  proved require every height in ground { height >= 0 }
   claim result.pieces.is_empty() and result.ground == ground
 
   Stack { skyline: ground, uppermost: List.filled(ground.size, none), pieces: [], ground }
@@ -114,6 +115,7 @@ fn cover(edit skyline: [Int], edit uppermost: [Int?], outline: Outline, index: I
 
 // The same pieces in the same order and columns, as they settle on other ground.
 pub fn restack(pieces: [Piece], take ground: List<Int>) -> Stack {
+  proved require every height in ground { height >= 0 }
   claim result.ground == old ground and are_same_pieces(result.pieces, pieces)
 
   // Nothing moves unless its support has.

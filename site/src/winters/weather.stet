@@ -45,9 +45,12 @@ pub fn Frost.heave_mm(self) -> Int { @severity * 3 }
 
 // The height of the ground in each column, when the frost is at `percent` of its worst.
 pub fn Frost.ground(self, percent: Int) -> List<Int> {
+  claim every height in result { height >= 0 }
+
   List.filled_by(field_columns, column => {
     away = min(1.0, F64((column - @column).abs()) / F64(@reach))
-    (F64(@heave_mm() * percent) / 100.0 * (1.0 - away * away).powi(2)).round().to_int_clamped()
+    (F64(@heave_mm() * percent) / 100.0 * (1.0 - away * away).powi(2)).round()
+      .to_int_clamped(0, Int.max_value())
   })
 }
 
