@@ -2,18 +2,23 @@
 // tick and nothing else, so it's the same however the tick was reached.
 import ../afternoon/heap { Heap }
 import ../game/fixture { Future }
-import ../wall/stack { Stack, level_ground, restack }
+import ../wall/stack { Piece, Stack, level_ground, restack }
 import ../winters/century { Tally }
 import ../winters/tumbles { Tumble }
 import ../winters/weather { Winter }
 import ./building
-import ./rubble { Landing }
+import ./rubble { Landing, clear_of_wall_mm, first_row_mm, is_in_flight, worst_belly_mm }
 import ./scene { Scene, Solid }
 import ./ticks { Season, is_afternoon, mix, ramp, year_of }
 
 const ticks_to_fall = 200
 
-pub data Footage { heap: Frozen<Heap>, future: Frozen<Future>, landings: Frozen<List<Landing>> }
+pub type Footage {
+  pub readonly heap: Frozen<Heap>,
+  pub readonly future: Frozen<Future>,
+  landings: Frozen<List<Landing>>,
+}
+  claim rubble.lie_at_rest(@landings.value)
 
 pub fn Footage.new(heap: Frozen<Heap>, future: Frozen<Future>) -> Footage {
   Footage { heap, future, landings: Frozen.of(rubble.landings(future.century)) }
@@ -76,24 +81,71 @@ fn Footage.heaved(self, wall: Stack, tick: Int) -> Stack {
 }
 
 pub fn Footage.scene_at(self, tick: Int) -> Scene {
-  if is_afternoon(tick) { return building.scene_at(@heap.value, @future.value, tick) }
+  if is_afternoon(tick) {
+    building.scene_at(@heap.value, @future.value, tick)
+  } else {
+    @winter_scene(tick)
+  }
+}
+
+fn Footage.winter_scene(self, tick: Int) -> Scene {
+  spec heaved = @heaved(@future.century.walls[year_of(tick) - 1], tick)
+  require 0 < year_of(tick) <= @future.century.walls.size
+  claim every solid in result.solids { @is_in_its_place(solid, heaved.pieces) }
 
   year = year_of(tick)
-  var scene = Scene()
-  for landing in @landings.value {
-    if landing.year < year { scene.add(landing.at_rest()) }
-  }
-
   fallen = ramp(F64(tick), F64(tumble_starts(year)), F64(tumble_ends(year)))
   falling = @landings.value.filter(landing => landing.year == year and fallen > 0.0)
-  for piece in @heaved(@future.century.walls[year - 1], tick).pieces {
-    out = @tally_at(piece.part.stone, tick).moved() / 1000
-    standing = Solid { part: piece.part, outline: piece.outline, out, whereabouts: :wall }
-    if falling.first_where(found => found.part == piece.part) is some(landing) {
-      scene.add(landing.falling(fallen))
-    } else {
-      scene.add(standing)
+  wall = @heaved(@future.century.walls[year - 1], tick)
+  var scene = @rubble_by(if fallen == 1.0 { year } else { year - 1 })
+  for done, piece in wall.pieces {
+    invariant every solid in scene.solids {
+      @is_in_its_place(solid, wall.pieces)
+        and leaves_room(solid, wall.pieces[..done], is_in_flight(fallen))
     }
+
+    out = min(@tally_at(piece.part.stone, tick).moved() / 1000, worst_belly_mm)
+    standing = Solid { part: piece.part, outline: piece.outline, out, whereabouts: :wall }
+    match falling.first_where(found => found.part == piece.part) {
+      none => scene.add(standing)
+      some(landing) => if fallen < 1.0 { scene.add(landing.falling(standing, fallen)) }
+    }
+  }
+
+  scene
+}
+
+// Whether a stone is in the air, or else just where the wall or the rubble has it.
+spec fn Footage.is_in_its_place(self, solid: Solid, wall: [Piece]) -> Bool {
+  match solid.whereabouts {
+    :wall => solid.is_one_of(wall)
+    :grass => any landing in @landings.value { landing.at_rest() == solid }
+    else => solid.whereabouts == :air
+  }
+}
+
+// A stone can't be in the way of a standing one if it's where the wall had it, or is well out in
+// front. Until the fallers are in flight, that has to be in front of them too.
+spec fn leaves_room(solid: Solid, beneath: [Piece], are_in_flight: Bool) -> Bool {
+  if are_in_flight {
+    solid.out >= clear_of_wall_mm or solid.is_one_of(beneath)
+  } else {
+    solid.out >= first_row_mm or (solid.out <= clear_of_wall_mm and solid.is_one_of(beneath))
+  }
+}
+
+fn Footage.rubble_by(self, last_year: Int) -> Scene {
+  claim every solid in result.solids {
+    any landing in @landings.value { landing.at_rest() == solid }
+  }
+
+  var scene = Scene()
+  for done, landing in @landings.value {
+    invariant every solid in scene.solids {
+      any i in 0..done { @landings.value[i].at_rest() == solid }
+    }
+
+    if landing.year <= last_year { scene.add(landing.at_rest()) }
   }
 
   scene

@@ -36,14 +36,22 @@ test "a tumble loses no stone, disturbs none that stays, and ends with the rest 
   }
 }
 
-test "no stone in the final's tumble jumps from one frame to the next" {
-  footage = footage_of(:final, :derek)
-  for tick in tumble_starts(60)..tumble_ends(60) {
+// The furthest that any stone rises or drops from one frame of a tumble to the next.
+fn worst_jump(footage: Footage, year: Int) -> Int {
+  var worst = 0
+  for tick in tumble_starts(year)..tumble_ends(year) {
     next = footage.scene_at(tick + 1).solids
-    for i, solid in footage.scene_at(tick).solids {
-      expect (next[i].outline.middle_height() - solid.outline.middle_height()).abs() < 50
+    for solid in footage.scene_at(tick).solids {
+      after = next.first_where(other => other.part == solid.part) else panic("it's still there")
+      worst = max(worst, (after.outline.middle_height() - solid.outline.middle_height()).abs())
     }
   }
+
+  worst
+}
+
+test "no stone in the final's tumble jumps from one frame to the next" {
+  expect worst_jump(footage_of(:final, :derek), 60) < 50
 }
 
 // Honest Trevor once went 24 mm under, in the Derby's tumble of year 86.

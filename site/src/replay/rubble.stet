@@ -4,18 +4,26 @@ import ../wall/resting { rest_on }
 import ../wall/stack { Part, Piece, Stack, field_columns, level_ground }
 import ../winters/century { Century }
 import ../winters/tumbles { has_fallen }
-import ./scene { Scene, Solid }
+import ./scene { Scene, Solid, is_clear_of }
 import ./ticks { ease, mix, ramp }
 
-// Rubble lies in rows on the grass, each of which is a stack.
-const rows = 5
-const first_row_mm = 900
-const row_mm = depth_mm + 80
+// No stone is shown further out than this while it's in the wall. The furthest that any gets in
+// these matches, just before it falls, is about 200 mm.
+pub const worst_belly_mm = 260
 
 // A stone has to be this far out to have cleared the worst of bellies.
-const clear_of_wall_mm = 620
+pub const clear_of_wall_mm = worst_belly_mm + depth_mm
 
-const flight_steps = 32
+// Rubble lies in rows on the grass, each of which is a stack. It's out of the way of any stone
+// that's still being shoved from the wall.
+const rows = 5
+pub const first_row_mm = clear_of_wall_mm + depth_mm
+const row_mm = depth_mm + 60
+
+// How much of a tumble goes by before its stones are clear of the wall.
+const shoving_part = 0.35
+
+const flight_steps = 64
 
 // A stone goes from its place in the wall to `outline` and `out`. On the way it turns through
 // `degrees`, fans out by some columns, and bounces by some millimetres at each step of its flight.
@@ -30,8 +38,55 @@ pub data Landing {
   bounce: List<Int>,
 }
 
+// The fallen stones, and the rows that they lie in.
+type Rubble { grass: List<Stack>, landed: List<Landing> }
+  claim @grass.size == rows and every row in @grass {
+    every height in row.ground { height == 0 }
+  }
+  claim every landing in @landed {
+    any row in 0..rows {
+      landing.out == first_row_mm + row * row_mm and landing.at_rest().is_one_of(@grass[row].pieces)
+    }
+  }
+  claim every row in 0..rows {
+    every piece in @grass[row].pieces {
+      any landing in @landed {
+        landing.out == first_row_mm + row * row_mm and landing.outline == piece.outline
+      }
+    }
+  }
+  claim lie_at_rest(@landed)
+
+// Whether each stone is clear of those that fell before it, and touches one of them or the grass on
+// both sides of its centre of gravity.
+pub spec fn lie_at_rest(landed: [Landing]) -> Bool {
+  every later, landing in landed {
+    outline = landing.outline
+    landing.out >= first_row_mm
+      and outline.is_above_turf()
+      and (every earlier in 0..later { is_clear_of(landing.at_rest(), landed[earlier].at_rest()) })
+      and (any column in outline.left..=outline.balance() {
+        landing.is_held_at(column, landed[..later])
+      })
+      and (any column in outline.balance() + 1..outline.right() {
+        landing.is_held_at(column, landed[..later])
+      })
+  }
+}
+
+spec fn Landing.is_held_at(self, column: Int, earlier: [Landing]) -> Bool {
+  if not @outline.covers(column) { return false }
+  @outline.low_at(column) == 0 or any other in earlier {
+    other.out == @out
+      and other.outline.covers(column)
+      and other.outline.high_at(column) == @outline.low_at(column)
+  }
+}
+
 pub fn landings(century: Century) -> List<Landing> {
-  var grass = List.filled(rows, Stack(level_ground())), landed = List<Landing>()
+  claim lie_at_rest(result)
+
+  var rubble = Rubble { grass: List.filled(rows, Stack(level_ground())), landed: [] }
   for year in 1..century.walls.size {
     falls = century.tumbles.filter(tumble => tumble.year == year).flat_map(tumble => tumble.falls)
     fallers = century.walls[year - 1].pieces.filter(piece => has_fallen(falls, piece.part.stone))
@@ -40,18 +95,16 @@ pub fn landings(century: Century) -> List<Landing> {
     for piece in fallers {
       out = century.tallies[year][piece.part.stone].moved() / 1000
       from = Solid { part: piece.part, outline: piece.outline, out, whereabouts: :wall }
-      var landing = land(edit grass, from, centre, year)
-      landing.plan_bounce(edit air)
-      landed.push(landing)
+      rubble.land(from, centre, year, edit air)
     }
   }
 
-  landed
+  rubble.landed
 }
 
 // Stones fan out from the centre of the gap, and those from higher up go further. Each comes down
 // on a broad side, and rolls to the easiest place nearby.
-fn land(edit grass: List<Stack>, piece: Solid, centre: Int, year: Int) -> Landing {
+fn Rubble.land(edit self, piece: Solid, centre: Int, year: Int, edit air: List<Scene>) {
   is_upright = piece.outline.middle_thickness() > piece.outline.width() * outline.column_mm
   away = piece.outline.middle() - centre
   degrees = (if is_upright { 90.0 } else { 180.0 }) * (if away < 0 { 1.0 } else { -1.0 })
@@ -63,7 +116,7 @@ fn land(edit grass: List<Stack>, piece: Solid, centre: Int, year: Int) -> Landin
     for roll in -40..=40 by 5 {
       place =
         shape.at_column((shape.left + away / 2 + roll).clamp(4, field_columns - 4 - shape.width()))
-      seated = rest_on(grass[row].skyline, place).outline
+      seated = rest_on(@grass[row].skyline, place).outline
       effort = 2 * seated.middle_height()
         + 4 * seated.slope().abs()
         + 3 * roll.abs()
@@ -73,9 +126,9 @@ fn land(edit grass: List<Stack>, piece: Solid, centre: Int, year: Int) -> Landin
   }
 
   (row, place, _) = places.min_by(tried => tried.2) else panic("there are places")
-  grass[row].lay(piece.part, place)
-  rested = grass[row].pieces[grass[row].pieces.size - 1].outline
-  Landing {
+  @grass[row].lay(piece.part, place)
+  rested = @grass[row].pieces[@grass[row].pieces.size - 1].outline
+  var landing = Landing {
     year,
     part: piece.part,
     from: piece,
@@ -85,19 +138,35 @@ fn land(edit grass: List<Stack>, piece: Solid, centre: Int, year: Int) -> Landin
     fan: away / 2,
     bounce: List.filled(flight_steps + 1, 0),
   }
+
+  landing.plan_bounce(edit air)
+  @landed.push(landing)
 }
 
 pub fn Landing.at_rest(self) -> Solid {
   Solid { part: @part, outline: @outline, out: @out, whereabouts: :grass }
 }
 
-// A stone is shoved clear of the wall, and only then starts to spin and drop.
-pub fn Landing.falling(self, progress: F64) -> Solid {
-  if progress == 1.0 { return @at_rest() }
-  if progress > 0.35 { return @in_flight(ramp(progress, 0.35, 1.0)) }
+pub fn is_in_flight(progress: F64) -> Bool { progress > shoving_part }
 
-  shove = ramp(progress, 0.0, 0.35)
-  Solid { ..@from, out: mix(@from.out, clear_of_wall_mm, shove * shove), whereabouts: :air }
+// A stone is shoved clear of the wall, and only then starts to spin and drop.
+pub fn Landing.falling(self, standing: Solid, progress: F64) -> Solid {
+  claim result.whereabouts == :air and result.part == @part
+  claim if is_in_flight(progress) {
+    result.out >= clear_of_wall_mm
+  } else {
+    result.out <= clear_of_wall_mm and result.outline == standing.outline
+  }
+
+  if is_in_flight(progress) { return @in_flight(ramp(progress, shoving_part, 1.0)) }
+
+  shove = ramp(progress, 0.0, shoving_part)
+  Solid {
+    part: @part,
+    outline: standing.outline,
+    out: min(clear_of_wall_mm, mix(standing.out, clear_of_wall_mm, shove * shove)),
+    whereabouts: :air,
+  }
 }
 
 // The stones spread apart before they turn, which gives them room to do it.
@@ -110,7 +179,7 @@ fn Landing.in_flight(self, flight: F64) -> Solid {
   Solid {
     part: @part,
     outline: start.turned(@degrees * ease(flight, 0.15, 0.95)).centred_on(column, height),
-    out: mix(clear_of_wall_mm, @out, 1.0 - ramp(flight, 0.6, 0.0).powi(2)),
+    out: max(clear_of_wall_mm, mix(clear_of_wall_mm, @out, 1.0 - ramp(flight, 0.6, 0.0).powi(2))),
     whereabouts: :air,
   }
 }
@@ -124,15 +193,17 @@ fn Landing.bounce_at(self, flight: F64) -> Int {
 // A scene would jerk a stone up over any other that it met. So this looks ahead through the stones
 // that are already in the air, and has the new one rise to clear them in good time.
 fn Landing.plan_bounce(edit self, edit air: List<Scene>) {
-  needed = List.filled_by(
-    air.size,
-    step => air[step].lift_to_clear(@in_flight(F64(step) / F64(flight_steps))),
-  )
+  claim identical(self, Landing { ..old self, bounce: @bounce })
+
+  path = List.filled_by(air.size, step => @in_flight(F64(step) / F64(flight_steps)))
+  needed = List.filled_by(air.size, step => air[step].lift_to_clear(path[step]))
   for step in 1..flight_steps {
     for other, lift in needed {
-      @bounce[step] = max(@bounce[step], lift - 5 * (other - step).pow(2))
+      @bounce[step] = max(@bounce[step], lift - 5 * (other - step).pow(2) / 4)
     }
   }
 
-  for step in 0..air.size { air[step].add(@in_flight(F64(step) / F64(flight_steps))) }
+  for step, solid in path {
+    air[step].add(Solid { ..solid, outline: solid.outline.raised(@bounce[step]) })
+  }
 }

@@ -39,6 +39,8 @@ pub spec fn Scene.has_room_for(self, solid: Solid) -> Bool {
 
 // A stone that would run into the turf, or into a stone that's already here, rides up over it.
 pub fn Scene.add(edit self, take solid: Solid) {
+  // A stone at rest would hang if it were lifted, so every caller has to prove that it has room.
+  proved require (solid.whereabouts is :hands | :air) or @has_room_for(solid)
   claim if old @has_room_for(old solid) { @solids == old @solids + [old solid] }
 
   // Otherwise it's added all the same, and has only gone straight up.
