@@ -35,7 +35,10 @@ test "the blame for year sixty leads back to one stone just before tea" {
   wait(2s)
   expect clock_text(tab) == "Year 40" and game.weather[39].frost.severity == 10
   expect tab.texts(css(".suspects span")).first() == "Pebblé"
-  expect tab.texts(css(".suspects b")).first() == "{tumble.shares[0].microns * 100 / moved}%"
+  suspects = tumble.shares.first_items(5)
+  expect tab.texts(css(".suspects span"))
+    == suspects.map(share => game.heap.stones[share.stone].name)
+  expect tab.texts(css(".suspects b")) == suspects.map(share => "{share.microns * 100 / moved}%")
 
   tab.click("Wind it back")
   wait(2s)

@@ -1,7 +1,7 @@
 import test_tabs { BrowserTab, becomes_true, css, open_tab }
 import ../game/fixture { Fixture }
 import ../game/rounds { Round }
-import ../viewer { pebble, pick, scrub }
+import ../viewer { named, pebble, pick, scrub }
 
 with test_tabs
 
@@ -32,6 +32,16 @@ test "a substitution is announced, and judged at full time" {
   tab.click("Result")
   expect call(tab) == "It's all over! Your wall wins, with 93% standing to 78%."
   expect tab.has_text(css(".commentary"), "there's still stone on the grass")
+}
+
+test "a substitution that makes things worse, or no better, is told so" {
+  tab = open_tab("/")
+  (name, verdict) =
+    each(("Dusty Keith", "You've made it worse."), ("Tuff Summerbee", "it's a draw."))
+  pick(tab, 0, named(name))
+  tab.click("Flip it")
+  tab.click("Result")
+  expect tab.has_text(css(".commentary"), verdict)
 }
 
 test "the pet theories wait for the winters" {

@@ -1,0 +1,77 @@
+import ../game/fixture { Fixture, Waller }
+import ../game/rounds { Round }
+import ../game/substitution { Change, Substitution, substitute }
+import ../viewer { named }
+
+fn script_of(game: Fixture) -> List<Exchange> {
+  feeds = [Footage(game.heap, game.home), Footage(game.heap, game.away)]
+  script(feeds, none, Reel(tumble_years(feeds)))
+}
+
+fn said_at(exchanges: [Exchange], tick: Int) -> Text {
+  exchanges.filter(said => said.tick == tick).map(said => "{said.call} {said.reply}").join("\n")
+}
+
+// What's said at full time in the final, after a substitution.
+fn verdict_on(waller: Waller, name: Str, change: Change) -> Text {
+  (game, offer) = (Fixture(Round.final.seed), Substitution { waller, stone: named(name), change })
+  future = substitute(game, offer) catch _ { panic("it's allowed") }
+  feeds = [Footage(game.heap, game.future_of(waller)), Footage(game.heap, Frozen.of(future))]
+  said_at(script(feeds, offer.summary(game.heap), Reel(tumble_years(feeds))), full_time)
+}
+
+test "a substitution that makes no difference is a draw" {
+  expect verdict_on(:morag, "Tuff Summerbee", :flip)
+    == "A hundred years, and it's a draw. Not a millimetre in it."
+}
+
+test "a substitution that brings down a sound wall, or more of a bad one, has made it worse" {
+  scolding = "You've made it worse. Take it back, before anybody sees."
+  expect verdict_on(:morag, "Dusty Keith", :flip)
+    == "It's all over! Morag's wall wins, with 100% standing to 86%. {scolding}"
+  expect verdict_on(:derek, "Tor André", :flip)
+    == "It's all over! Derek's wall wins, with 78% standing to 70%. {scolding}"
+}
+
+test "a substitution that saves every stone is the finest" {
+  expect verdict_on(:derek, "Pebblé", :wedge)
+    == "It's all over! Your wall wins, with 100% standing to 78%."
+      + " Not one stone lost. That's the finest substitution I've ever seen."
+}
+
+test "when neither future loses a stone, it goes to belly difference either way" {
+  shrug = "It was never going to fall down anyway, John."
+  expect verdict_on(:morag, "Honest Des", :flip)
+    == "It's all over! Your wall wins, on belly difference, 105 mm to 108. {shrug}"
+  expect verdict_on(:morag, "Old Keith", :flip)
+    == "It's all over! Morag's wall wins, on belly difference, 108 mm to 132. {shrug}"
+}
+
+test "the counts at tea, at tools down and at each tumble are the walls' own" {
+  game = Fixture(each(Round.all).seed)
+  (exchanges, futures) = (script_of(game), [game.home, game.away])
+  by_tea = futures.map(future => future.turns.filter(turn => turn.ends <= clock.tea))
+  rejected = by_tea.map(turns => turns.flat_map(turn => turn.rejected).size)
+  for turns in by_tea {
+    expect said_at(exchanges, clock.tea + 60)
+      .contains("with {turns.size} stones in each wall. It's {rejected[0]}–{rejected[1]} on")
+  }
+
+  expect said_at(exchanges, clock.tools_down).contains(
+    "Morag's wall has {game.home.turns.size} stones. Derek's wall has {game.away.turns.size}."
+  )
+  for future in futures {
+    for year in 1..=100 {
+      lost = future.century.tumbles
+        .filter(tumble => tumble.year == year)
+        .flat_map(tumble => tumble.falls).size
+      (said, has_lost) =
+        (said_at(exchanges, tumble_starts(year) + 1), "{future.waller.first_name}'s wall has lost")
+      expect if lost == 0 {
+        not said.contains(has_lost)
+      } else {
+        said.contains("{has_lost} {lost} stone")
+      }
+    }
+  }
+}
