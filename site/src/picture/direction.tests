@@ -1,0 +1,192 @@
+// A moment looks the same however it's reached. Each test takes a still of it, and then comes at it
+// by other ways. They run in Chromium, which can say where every shape is drawn.
+import test_tabs { BoundingBox, BrowserTab, css, open_tab, wait }
+import ../afternoon/clock
+import ../analysis/highlights { tumble_years }
+import ../game/fixture { Fixture }
+import ../game/rounds { Round }
+import ../replay/footage { Footage, tumble_starts }
+import ../replay/ticks { Season }
+import ../viewer { pebble, pick, scrub }
+
+with test_tabs
+
+// `paint` has a selector for each part of the two pictures, which matches only while that part is
+// painted as it was. It would still match if the part gained a class, so `marked` counts those that
+// come and go.
+data Still { frame: Int, words: Text, shapes: List<BoundingBox>, paint: List<Text>, marked: Int }
+
+fn shapes_on(tab: BrowserTab) -> List<BoundingBox> {
+  tab.bounding_boxes(css("#screens svg *, .timeline svg *"))
+}
+
+fn paint_on(tab: BrowserTab, side: Int) -> List<Text> {
+  var selectors = List<Text>()
+  for child in 1..=tab.count(css("#screen-{side} .picture > *")) {
+    part = "#screen-{side} .picture > :nth-child({child})"
+    selectors.push(pinned(tab, part, ["class", "fill", "opacity"]))
+    if tab.count(css("{part} .bulge")) > 0 {
+      selectors.push(pinned(tab, "{part} .bulge", ["opacity"]))
+    }
+  }
+
+  selectors
+}
+
+fn pinned(tab: BrowserTab, selector: Str, names: [Text]) -> Text {
+  pins = names.map(name => match tab.attribute(css(selector), name) {
+    // An element's classes can come in any order.
+    some(value) if name == "class" => ".{value.replace(" ", ".")}"
+    some(value) => "[{name}='{value}']"
+    none => ":not([{name}])"
+  })
+
+  "{selector}{pins.join("")}"
+}
+
+fn still_of(tab: BrowserTab) -> Still {
+  Still {
+    frame: tab.value("Timeline").to_int() else panic("it's a slider"),
+    words: tab.screen(),
+    shapes: shapes_on(tab),
+    paint: paint_on(tab, 0) + paint_on(tab, 1),
+    marked: tab.count(css(".leaning, .penned")),
+  }
+}
+
+fn expect_to_see(tab: BrowserTab, still: Still) {
+  expect tab.screen() == still.words
+  expect shapes_on(tab) == still.shapes
+  expect tab.count(css(still.paint.join(", "))) == still.paint.size
+  expect tab.count(css(".leaning, .penned")) == still.marked
+}
+
+// The window is too tall to scroll, which would move every shape.
+fn tune_in() -> BrowserTab {
+  tab = open_tab("/")
+  tab.resize(1280, 1800)
+  tab.set_frame_rate(5)
+  tab
+}
+
+fn jump(tab: BrowserTab, frame: Int) { tab.type("Timeline", "{frame}") }
+
+fn play_a_second(tab: BrowserTab) {
+  tab.click("Play")
+  wait(1s)
+  tab.click("Pause")
+}
+
+// Something has to be moving at this moment, so that a nearby frame would look different.
+fn step_back_to(tab: BrowserTab, still: Still) {
+  tab.click("Result")
+  jump(tab, still.frame + 4)
+  expect shapes_on(tab) != still.shapes
+  tab.click("Step back")
+}
+
+fn substitute_pebble(tab: BrowserTab, option: Str) {
+  tab.click("Tools down")
+  pick(tab, 1, pebble())
+  tab.click(option)
+}
+
+test "both screens look the same played up to, stepped back to, or jumped to from another match" {
+  set_time_limit(180s)
+  (round, tick) = each(
+    (Round.final, clock.tea - 85),
+    (Round.semi_final, Season.frost.starts(39) + 120),
+    (Round.quarter_final, Season.frost.starts(82) + 400),
+    (Round.derby, tumble_starts(86) + 70),
+    (Round.upset, 4 * 3600),
+  )
+  (tab, game) = (tune_in(), Fixture(round.seed))
+  tab.type("Match", round.title)
+  scrub(tab, tick, tumble_years([Footage(game.heap, game.home), Footage(game.heap, game.away)]))
+  play_a_second(tab)
+  played = still_of(tab)
+
+  step_back_to(tab, played)
+  expect_to_see(tab, played)
+
+  for chosen in [Round.all[(Int(round) + 1) % Round.all.size], round] {
+    tab.type("Match", chosen.title)
+    jump(tab, played.frame)
+  }
+
+  expect_to_see(tab, played)
+}
+
+test "so does the split screen, whatever substitution was tried before" {
+  set_time_limit(180s)
+  tab = tune_in()
+  substitute_pebble(tab, "Flip it")
+  scrub(tab, each(clock.tea - 130, tumble_starts(85) + 70), [60, 85])
+  play_a_second(tab)
+  played = still_of(tab)
+
+  step_back_to(tab, played)
+  expect_to_see(tab, played)
+
+  for option in ["Wedge it", "Flip it"] {
+    tab.click("Take it back")
+    substitute_pebble(tab, option)
+    jump(tab, played.frame)
+  }
+
+  expect_to_see(tab, played)
+}
+
+test "a substitution that's taken back leaves the same moment, and no trace of itself" {
+  set_time_limit(180s)
+
+  // The later one is another frame while the flip's tumble is on the reel.
+  (tab, tick) = (tune_in(), each(tumble_starts(60) + 130, Season.frost.middle(90)))
+  scrub(tab, tick)
+  untouched = still_of(tab)
+
+  substitute_pebble(tab, "Flip it")
+  scrub(tab, tick, [60, 85])
+  tab.click("Take it back")
+  expect_to_see(tab, untouched)
+}
+
+test "an exhibit looks the same wound back to, wound on to, wound to in mid-wind, or jumped to" {
+  set_time_limit(180s)
+  (tab, exhibit) = (tune_in(), each("The damage", "Who went first?", "Who moved it?", "The choice"))
+  tab.click("Result")
+  tab.click("Follow the blame: year 60")
+  tab.click(exhibit)
+  wait(2s)
+  wound = still_of(tab)
+
+  jump(tab, 0)
+  tab.click(exhibit)
+  wait(2s)
+  expect_to_see(tab, wound)
+
+  tab.click(if exhibit == "The choice" { "The damage" } else { "The choice" })
+  wait(800ms)
+  expect tab.value("Timeline") != "{wound.frame}"
+  tab.click(exhibit)
+  wait(2s)
+  expect_to_see(tab, wound)
+
+  tab.click("Result")
+  jump(tab, wound.frame)
+  expect_to_see(tab, wound)
+}
+
+test "an inquiry that's put away leaves what a new visitor would see" {
+  set_time_limit(180s)
+  tab = tune_in()
+  scrub(tab, tumble_starts(60))
+  fresh = still_of(tab)
+
+  tab.click("Result")
+  tab.click("Follow the blame: year 60")
+  tab.click("Who went first?")
+  wait(2s)
+  tab.press("escape")
+  expect_to_see(tab, fresh)
+}
