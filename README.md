@@ -20,15 +20,43 @@ A stone is lowered until it's caught on both sides of its centre of gravity. One
 
 It's a toy model, and not engineering. Stones tip by shearing, friction always holds, the rate of creep is invented, and the path from the wall to the grass is choreographed.
 
+A substitution changes one turn, and every other stone goes back in its own columns. A stone that had a wedge keeps it. If its gap has closed or opened into a joint, the wedge is driven in regardless, at the other end if need be.
+
 ## The rules that it keeps
 
-| Rule | Proved | Only tested |
-|-|-|-|
-| Stones never overlap | In any scene, no two stones share space, whether at rest, in hand or in the air. A nearer stone can still hide a further one. | That the SVG shows each stone where the scene has it. |
-| Stones never hang unsupported | Each stone in a wall, a heap or a row of rubble touches the ground or another stone on both sides of its balance point, as seen from the front. | Finding that point. That scenes show resting stones where their stacks have them, that none is taken from under another, and that none creeps out past what it bears on. |
-| A moment looks the same from any direction | The timeline's frames run in order from kick-off to full time. | That playing, jumping and stepping back give the same picture and words. A scene is a plain function of the match and the moment. |
-| Every statistic and accusation comes from the wall | The weight that reaches the ground is exactly the weight of the wall. | How it's shared between contacts, and the pen's labels. The cards, the score and the main calls of the commentary. That the shares of blame add up, that a trail joins stones that touch, and that some substitution for the stone accused of a wall's first tumble puts that tumble off. |
-| Both futures get the same weather and sheep | Both walls, and any substituted one, hold the match's one list of winters. A substitution leaves every move but one as it was. | What those winters do to a wall, and that a replay with no change comes out the same. |
+A proof covers every call that returns. That none panics is only tested.
+
+### Stones never overlap
+
+- **Proved:** In any scene, no two stones share space and none is under the turf, whether at rest, in hand or in the air. No stone in a wall is in the ground that frost has lifted.
+- **Where that stops:** A nearer stone can still hide a further one. Frost lifts only the ground under the wall.
+- **Only tested:** That the SVG draws each stone where the scene has it.
+
+### Stones never hang unsupported
+
+- **Proved:** Each stone in a wall, a heap or a row of rubble touches the ground or another stone on both sides of its balance point, as seen from the front. A scene shows a resting stone at just that height and place. It lifts only a stone that's in hand or in the air, and no further than it must. A wall that settles on heaved ground keeps each stone and wedge in its columns, and on its own ground nothing moves. A tumble takes all that bore on a fallen stone, and the rest stay where they were.
+- **Where that stops:** The proofs don't say that a scene has every stone, or that a stone is supported from front to back.
+- **Only tested:** Finding the balance point. That no scene leaves out a stone or takes one from under another, and that none creeps out past what it bears on. A referee that sees only outlines judges every frame of every tumble as built, and a sample of other moments and of substitutions.
+- **Enforced at run time:** No standing stone is shown more than 260 mm out, which keeps it clear of falling ones. In these matches none gets much past 200.
+
+### A moment looks the same from any direction
+
+- **Proved:** The timeline's frames run in order from kick-off to full time. A scene is a plain function of the match and the moment.
+- **Where that stops:** Nothing is proved about the page's vars or views.
+- **Only tested:** That the words, and the place and size of every shape on both screens, are the same after playing, stepping back and jumping. So are the stones' colours, the sky and the snow. That's tried at a moment of each match, in the split screen, after a substitution is taken back, and at each exhibit of the final's inquiry.
+
+### Every statistic and accusation comes from the wall
+
+- **Proved:** The weight that reaches the ground is exactly the weight of the wall. A tumble begins with a stone that has crept 180 mm, and no stone that has crept so far is standing at the year's end. Every other faller bore on an earlier one, and the wall loses just those stones and their wedges. Each nudge is booked to the stone that it names as the rocker. A tumble's shares add up to exactly how far its first stone had crept, the accused has the largest, and a percentage is that share rounded down.
+- **Where that stops:** The proofs are about the century's records, and not about the words and pictures that are made from them.
+- **Only tested:** How big a nudge is, and which neighbours feel it. How weight is shared between contacts, and the pen's labels. The cards, the score, the pet theories, the inquiry's findings, and the commentary's numbers and verdicts. That a trail joins stones that touch, and that some substitution for the stone accused of a wall's first tumble puts that tumble off.
+- **Checked at run time:** That no nudge is negative.
+
+### Both futures get the same weather and sheep
+
+- **Proved:** Both walls, and any substituted one, are built from the match's one heap. Each year, their stones creep by just what that year's winter in the match's one forecast does to the wall that's standing. A substitution makes the chosen change to the chosen stone's turn, and leaves every other turn as it was. The wall has each turn's stone in its columns, a wedge for each turn that drives one, and nothing else.
+- **Where that stops:** The proofs would hold if every substitution were refused. They don't cover what the page does with one.
+- **Only tested:** Which substitutions are refused, and why. That the bench makes the one that was clicked, and never a second. That a flipped stone is upside down, and that a wedge takes weight. That both screens show the same sheep, and that a replay with no change comes out the same.
 
 ## The code
 
