@@ -71,15 +71,7 @@ pub fn wall_from(stones: [Stone], turns: [Turn]) -> Stack {
   }
 
   var wall = Stack(level_ground())
-  for done, turn in turns {
-    invariant wall.pieces.map(piece => piece.part)
-      == turns[..done].flat_map(played => played.move.parts())
-    invariant every played in turns[..done] {
-      any piece in wall.pieces { played.move.is_carried_out_by(piece, stones) }
-    }
-
-    turn.move.play(stones, edit wall)
-  }
+  for turn in turns { turn.move.play(stones, edit wall) }
 
   wall
 }

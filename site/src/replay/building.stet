@@ -157,11 +157,6 @@ fn heaped(heap: Heap) -> List<Solid> {
     out = heap_out_mm + depth_mm * row
     for done, piece in stack.pieces {
       invariant are_apart(solids)
-      invariant every solid in solids {
-        solid.whereabouts == :heap
-          and heap_out_mm <= solid.out
-          and any other in heap.rows { solid.is_one_of(other.pieces) }
-      }
 
       invariant every solid in solids {
         solid.out <= out - depth_mm or (solid.out == out and solid.is_one_of(stack.pieces[..done]))

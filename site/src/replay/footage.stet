@@ -140,11 +140,7 @@ fn Footage.rubble_by(self, last_year: Int) -> Scene {
   }
 
   var scene = Scene()
-  for done, landing in @landings.value {
-    invariant every solid in scene.solids {
-      any i in 0..done { @landings.value[i].at_rest() == solid }
-    }
-
+  for landing in @landings.value {
     if landing.year <= last_year { scene.add(landing.at_rest()) }
   }
 

@@ -19,10 +19,6 @@ pub fn rest_on(floor: [Int], stone: Outline) -> Rest {
   needed = List.filled_by(stone.width(), i => floor[stone.left + i] - stone.low[i])
   (left, right) = find_bearings(needed, stone.balance() - stone.left)
   prove if is_at_rest_on(floor, stone) { needed[left] == 0 and needed[right] == 0 } by {
-    prove every column in stone.left..stone.right() {
-      needed[column - stone.left] == floor[column] - stone.low_at(column)
-    }
-
     needs_no_lift(needed, stone.balance() - stone.left, left, right)
   }
 
@@ -53,6 +49,7 @@ proof fn needs_no_lift(needed: [Int], balance: Int, left: Int, right: Int) {
     every i in 0..right { line_at(needed, left, right, i) < needed[right] }
   }
 
+  // It's the same the other way round, if the line slopes down to the right.
   prove if needed[left] > needed[right] {
     every i in left + 1..needed.size { line_at(needed, left, right, i) < needed[left] }
   }

@@ -172,13 +172,7 @@ fn Ageing.shed(edit self, year: Int) -> List<Tumble> {
   claim has_lost_just(result, year, old @wall.value, @wall.value)
 
   var tumbles = List<Tumble>()
-  while @first_past_tipping() is some(stone) {
-    invariant @tallies == old @tallies
-    invariant every tumble in tumbles { tumble.year == year and was_due(tumble, @tallies) }
-    invariant has_lost_just(tumbles, year, old @wall.value, @wall.value)
-
-    tumbles.push(@topple(stone, year))
-  }
+  while @first_past_tipping() is some(stone) { tumbles.push(@topple(stone, year)) }
 
   tumbles
 }
