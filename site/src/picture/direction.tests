@@ -79,6 +79,9 @@ fn play_a_second(tab: BrowserTab) {
 
 // Something has to be moving at this moment, so that a nearby frame would look different.
 fn step_back_to(tab: BrowserTab, still: Still) {
+  // This has the wall drawn afresh at full time, so anything that a stone keeps from then will
+  // show.
+  jump(tab, 0)
   tab.click("Result")
   jump(tab, still.frame + 4)
   expect shapes_on(tab) != still.shapes
