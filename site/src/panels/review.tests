@@ -2,7 +2,7 @@ import test_tabs { css, open_tab, wait }
 import ../game/fixture { Fixture }
 import ../game/rounds { Round }
 import ../replay/footage { tumble_starts }
-import ../viewer { clock_text, pebble, scrub }
+import ../viewer { clock_text, named, pebble, pick, scrub }
 
 with test_tabs
 
@@ -69,4 +69,17 @@ test "taking hold of the timeline stops the tape from winding" {
   scrub(tab, tumble_starts(80))
   wait(3s)
   expect clock_text(tab) == "Year 80"
+}
+
+test "Morag isn't blamed for a gap that the viewer opened under her stone" {
+  tab = open_tab("/")
+  pick(tab, 0, named("Old Nobby"))
+  for control in ["Swap for Old Wilf", "Result", "Follow the blame: year 73", "The choice"] {
+    tab.click(control)
+  }
+
+  expect tab.texts(css(".finding")) == [
+    "Morag lays Lucky Nobby without trying any other stone."
+      + " As built, that left 5 mm of daylight. Your substitution has made it 115 mm.",
+  ]
 }
