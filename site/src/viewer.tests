@@ -1,7 +1,10 @@
-// Steps that the page tests share.
+// Steps and samples that the tests share.
 import test_tabs { BrowserTab, css }
 import ./afternoon/heap { tip_out }
+import ./game/fixture { Fixture, Waller }
 import ./game/rounds { Round }
+import ./game/substitution { Substitution, changes_for, substitute }
+import ./replay/footage { Footage }
 import ./replay/reel { Reel }
 
 // The reel has slow motion for each tumble on the screens, and the final's one tumble is in
@@ -23,4 +26,18 @@ pub fn pebble() -> Int { named("Pebblé") }
 
 pub fn pick(tab: BrowserTab, side: Int, stone: Int) {
   tab.click(css("#screen-{side} .boulder[data-stone='{stone + 1}']:not(.wedge)"))
+}
+
+// Where some of the substitutions on offer lead, of each kind and from the footings to the copes.
+pub fn rematches(game: Fixture, waller: Waller) -> List<Footage> {
+  var feeds = List<Footage>()
+  turns = game.future_of(waller).turns
+  for index in 0..turns.size by 11 {
+    stone = turns[index].move.stone
+    change = changes_for(game.heap, stone).get(index % 5) else continue
+    future = substitute(game, Substitution { waller, stone, change }) catch _ { continue }
+    feeds.push(Footage(game.heap, Frozen.of(future)))
+  }
+
+  feeds
 }

@@ -1,8 +1,9 @@
-import ../game/fixture { Fixture, Waller }
+import ../game/fixture { Fixture, Future, Waller }
 import ../game/rounds { Round }
-import ../game/substitution { Substitution, changes_for, substitute }
+import ../game/substitution { Substitution, substitute }
 import ../replay/reel { Reel }
 import ../replay/referee { foul_at }
+import ../viewer { rematches }
 import ./commentary
 import ./highlights { tumble_years }
 
@@ -14,14 +15,8 @@ test "the waller isn't blamed for the viewer's own choice" {
   expect finding.starts_with("This one's yours") and not finding.contains("isn't turned")
 }
 
-// Makes one of the substitutions on offer, and checks what the page would show of each tumble.
-fn check_rematch(game: Fixture, waller: Waller, turn: Int, option: Int) {
-  original = Footage(game.heap, game.future_of(waller))
-  stone = original.future.turns.get(turn)?.move.stone else return
-  change = changes_for(game.heap, stone).get(option) else return
-  future = substitute(game, Substitution { waller, stone, change }) catch _ { return }
-  feed = Footage(game.heap, Frozen.of(future))
-
+// Checks what the page would show of each tumble that follows a substitution.
+fn check_rematch(original: Footage, feed: Footage) {
   script = commentary.script([original, feed], "a change", Reel(tumble_years([original, feed])))
   expect script[0].tick == 0
   for tumble in feed.future.century.tumbles {
@@ -40,5 +35,29 @@ fn check_rematch(game: Fixture, waller: Waller, turn: Int, option: Int) {
 test "after any substitution, each tumble can be shown, and followed backward in time" {
   game = Fixture(each(Round.all).seed)
   waller = each(Waller.all)
-  for turn in 0..90 by 11 { check_rematch(game, waller, turn, turn % 5) }
+  original = Footage(game.heap, game.future_of(waller))
+  for feed in rematches(game, waller) { check_rematch(original, feed) }
+}
+
+fn daylight_in(future: Future, stone: Int) -> Int? {
+  future.built().index_of(stone).map(i => future.built().pieces[i].daylight.total())
+}
+
+test "a waller answers for just the daylight that they left, and the viewer for any difference" {
+  (game, waller) = (Fixture(each(Round.all).seed), each(Waller.all))
+  original = Footage(game.heap, game.future_of(waller))
+  for feed in rematches(game, waller) + [original] {
+    for tumble in feed.future.century.tumbles {
+      (stone, finding) = (culprit(tumble), exhibits(feed, tumble)[3].finding)
+      if feed.future.turn_of(stone) != original.future.turn_of(stone) {
+        expect not finding.contains(waller.first_name)
+        continue
+      }
+
+      left = daylight_in(original.future, stone) else panic("it was laid")
+      now = daylight_in(feed.future, stone) else panic("it was laid")
+      expect finding.contains(" {left} mm of daylight")
+      expect finding.contains("Your substitution has made it {now} mm") == (now != left)
+    }
+  }
 }
