@@ -67,7 +67,7 @@ pub live counts = @feeds.map(feed => figures_at(feed, @tick))
 pub live shows_pen = @wants_pen and not @is_playing and not @is_dragging
 
 pub live evidence: List<Exhibit> = if @topic is some(:inquiry(open)) {
-  exhibits(@feeds[open.side], @feeds[open.side].future.century.tumbles[open.tumble])
+  exhibits(@game, @feeds[open.side], @feeds[open.side].future.century.tumbles[open.tumble])
 } else {
   []
 }

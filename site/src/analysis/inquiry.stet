@@ -2,6 +2,7 @@
 // moment when the culprit was laid.
 import ../afternoon/clock { time_of_day }
 import ../game/blame { culprit, percent_share }
+import ../game/fixture { Fixture, Future }
 import ../replay/footage { Footage, tumble_ends, tumble_starts }
 import ../replay/ticks { Season }
 import ../winters/century { tipping_mm }
@@ -12,13 +13,13 @@ import ./figures { kilograms }
 // The pen draws arrows from each stone in `trail` to the next, and rings the last.
 pub data Exhibit { tick: Int, when: Text, heading: Text, finding: Text, trail: List<Int> }
 
-pub fn exhibits(feed: Footage, tumble: Tumble) -> List<Exhibit> {
+pub fn exhibits(game: Fixture, feed: Footage, tumble: Tumble) -> List<Exhibit> {
   trail = blame.trail(feed.future.century, tumble)
   [
     the_damage(feed, tumble, trail.fallers[0]),
     the_chain(feed, tumble, trail.fallers),
     the_rocking(feed, tumble, trail.draggers),
-    the_choice(feed, culprit(tumble)),
+    the_choice(game, feed, culprit(tumble)),
   ]
 }
 
@@ -70,7 +71,7 @@ fn the_rocking(feed: Footage, tumble: Tumble, draggers: [Int]) -> Exhibit {
   }
 }
 
-fn the_choice(feed: Footage, stone: Int) -> Exhibit {
+fn the_choice(game: Fixture, feed: Footage, stone: Int) -> Exhibit {
   turn = feed.future.turn_of(stone) else panic("the culprit was laid")
   (waller, name) = (feed.future.waller.first_name, feed.name_of(stone))
   choice = if turn.is_substitution {
@@ -83,11 +84,30 @@ fn the_choice(feed: Footage, stone: Int) -> Exhibit {
     "{waller} rejects {turn.rejected.size.with_noun("stone", "stones")}, and settles for {name}."
   }
 
+  // A substitution lower down can change how this stone sits, which isn't the waller's doing.
+  now = daylight_in(feed.future, stone)
+  left = if turn.is_substitution {
+    now
+  } else {
+    daylight_in(game.future_of(feed.future.waller), stone)
+  }
+
+  outcome = if now == left {
+    "That leaves {now} mm of daylight for the frost to work on."
+  } else {
+    "As built, that left {left} mm of daylight. Your substitution has made it {now} mm."
+  }
+
   Exhibit {
     tick: turn.ends,
     when: time_of_day(laid_at(turn)),
     heading: "The choice",
-    finding: "{choice} That leaves {card_at(feed, stone, turn.ends).daylight_mm else 0} mm of daylight for the frost to work on.",
+    finding: "{choice} {outcome}",
     trail: [stone],
   }
+}
+
+fn daylight_in(future: Future, stone: Int) -> Int {
+  wall = future.built()
+  wall.pieces[wall.index_of(stone) else panic("the culprit was laid")].daylight.total()
 }

@@ -1,4 +1,5 @@
-import ../game/fixture { Fixture, Future, Waller }
+import ../afternoon/clock
+import ../game/fixture { Fixture, Waller }
 import ../game/rounds { Round }
 import ../game/substitution { Substitution, substitute }
 import ../replay/reel { Reel }
@@ -11,16 +12,17 @@ test "the waller isn't blamed for the viewer's own choice" {
   game = Fixture(Round.final.seed)
   stone = culprit(game.away.century.tumbles[0])
   future = substitute(game, Substitution { waller: :derek, stone, change: :flip })
-  finding = the_choice(Footage(game.heap, Frozen.of(future)), stone).finding
+  finding = the_choice(game, Footage(game.heap, Frozen.of(future)), stone).finding
   expect finding.starts_with("This one's yours") and not finding.contains("isn't turned")
 }
 
 // Checks what the page would show of each tumble that follows a substitution.
-fn check_rematch(original: Footage, feed: Footage) {
+fn check_rematch(game: Fixture, feed: Footage) {
+  original = Footage(game.heap, game.future_of(feed.future.waller))
   script = commentary.script([original, feed], "a change", Reel(tumble_years([original, feed])))
   expect script[0].tick == 0
   for tumble in feed.future.century.tumbles {
-    shown = exhibits(feed, tumble)
+    shown = exhibits(game, feed, tumble)
     expect shown.is_sorted_by(exhibit => -exhibit.tick)
     expect shown.all(exhibit => feed.scene_at(exhibit.tick).find(exhibit.trail[0]) is not none)
     for tick in tumble_starts(tumble.year)..=tumble_ends(tumble.year) by 20 {
@@ -34,13 +36,7 @@ fn check_rematch(original: Footage, feed: Footage) {
 
 test "after any substitution, each tumble can be shown, and followed backward in time" {
   game = Fixture(each(Round.all).seed)
-  waller = each(Waller.all)
-  original = Footage(game.heap, game.future_of(waller))
-  for feed in rematches(game, waller) { check_rematch(original, feed) }
-}
-
-fn daylight_in(future: Future, stone: Int) -> Int? {
-  future.built().index_of(stone).map(i => future.built().pieces[i].daylight.total())
+  for feed in rematches(game, each(Waller.all)) { check_rematch(game, feed) }
 }
 
 test "a waller answers for just the daylight that they left, and the viewer for any difference" {
@@ -48,14 +44,14 @@ test "a waller answers for just the daylight that they left, and the viewer for 
   original = Footage(game.heap, game.future_of(waller))
   for feed in rematches(game, waller) + [original] {
     for tumble in feed.future.century.tumbles {
-      (stone, finding) = (culprit(tumble), exhibits(feed, tumble)[3].finding)
+      (stone, finding) = (culprit(tumble), exhibits(game, feed, tumble)[3].finding)
       if feed.future.turn_of(stone) != original.future.turn_of(stone) {
         expect not finding.contains(waller.first_name)
         continue
       }
 
-      left = daylight_in(original.future, stone) else panic("it was laid")
-      now = daylight_in(feed.future, stone) else panic("it was laid")
+      left = card_at(original, stone, clock.tools_down).daylight_mm else panic("it was laid")
+      now = card_at(feed, stone, clock.tools_down).daylight_mm else panic("it was laid")
       expect finding.contains(" {left} mm of daylight")
       expect finding.contains("Your substitution has made it {now} mm") == (now != left)
     }
