@@ -83,3 +83,16 @@ test "Morag isn't blamed for a gap that the viewer opened under her stone" {
       + " As built, that left 5 mm of daylight. Your substitution has made it 115 mm.",
   ]
 }
+
+test "two tumbles in one spring have a button each, and each owns just its part of the rubble" {
+  tab = open_tab("/")
+  pick(tab, 0, named("Dusty Nobby"))
+  tab.click("Flip it")
+  tab.click("Result")
+  expect tab.texts(css(".inquiries button"))
+    == ["Follow the blame: year 100 (1 of 2)", "Follow the blame: year 100 (2 of 2)"]
+
+  tab.click("Follow the blame: year 100 (2 of 2)")
+  expect tab.count(css(".in-grass:not(.wedge)")) == 23
+  expect tab.has_text(css(".finding"), "That's 6 stones, 233 kg in all, of the 23 on the grass.")
+}
