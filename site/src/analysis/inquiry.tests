@@ -57,3 +57,17 @@ test "a waller answers for just the daylight that they left, and the viewer for 
     }
   }
 }
+
+test "the damage is the tumble's own, and the count on the grass is the picture's" {
+  (game, waller) = (Fixture(each(Round.all).seed), each(Waller.all))
+  for feed in rematches(game, waller) + [Footage(game.heap, game.future_of(waller))] {
+    for tumble in feed.future.century.tumbles {
+      damage = exhibits(game, feed, tumble)[0]
+      seen = feed.scene_at(damage.tick).solids
+        .count(solid => solid.whereabouts == :grass and not solid.part.is_wedge)
+      expect damage.finding.starts_with("That's {tumble.falls.size} stone")
+      expect damage.finding.contains(" {seen.with_noun("stone", "stones")} on the grass")
+        or damage.finding.contains(" {seen} on the grass")
+    }
+  }
+}
