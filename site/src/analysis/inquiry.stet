@@ -8,7 +8,7 @@ import ../replay/ticks { Season }
 import ../winters/century { tipping_mm }
 import ../winters/tumbles { Tumble }
 import ./cards { card_at, laid_at }
-import ./figures { kilograms }
+import ./figures { figures_at, kilograms }
 
 // The pen draws arrows from each stone in `trail` to the next, and rings the last.
 pub data Exhibit { tick: Int, when: Text, heading: Text, finding: Text, trail: List<Int> }
@@ -23,14 +23,32 @@ pub fn exhibits(game: Fixture, feed: Footage, tumble: Tumble) -> List<Exhibit> {
   ]
 }
 
+// What to call each of a wall's tumbles, given their years. Two can come in the same spring.
+pub fn titles(years: [Int]) -> List<Text> {
+  List.filled_by(years.size, i => {
+    (nth, all) =
+      (years[..=i].count(year => year == years[i]), years.count(year => year == years[i]))
+    if all == 1 { "year {years[i]}" } else { "year {years[i]} ({nth} of {all})" }
+  })
+}
+
+expect titles([48, 51, 51]) == ["year 48", "year 51 (1 of 2)", "year 51 (2 of 2)"]
+
 fn the_damage(feed: Footage, tumble: Tumble, last: Int) -> Exhibit {
   kg = kilograms(tumble.falls.sum(fall => feed.heap.stones[fall.stone].shape.grams()))
+  (tick, stones) = (tumble_ends(tumble.year), tumble.falls.size.with_noun("stone", "stones"))
+  lost = figures_at(feed, tick).lost
+  toll = if lost == tumble.falls.size {
+    "{stones} on the grass, {kg.with_commas()} kg in all"
+  } else {
+    "{stones}, {kg.with_commas()} kg in all, of the {lost} on the grass"
+  }
+
   Exhibit {
-    tick: tumble_ends(tumble.year),
+    tick,
     when: "Year {tumble.year}",
     heading: "The damage",
-    finding: "That's {tumble.falls.size.with_noun("stone", "stones")} on the grass, {kg.with_commas()} kg in all."
-      + " Keep your eye on {feed.name_of(last)}, and we'll wind it back.",
+    finding: "That's {toll}. Keep your eye on {feed.name_of(last)}, and we'll wind it back.",
     trail: [last],
   }
 }

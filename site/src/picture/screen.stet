@@ -2,6 +2,7 @@
 import icons { Icon }
 import ../afternoon/clock
 import ../analysis/figures { trouble_column }
+import ../analysis/inquiry { titles }
 import ../panels/bench { TakeItBack }
 import ../replay/building
 import ../replay/scene { Scene, Solid }
@@ -131,10 +132,10 @@ view Inquiries(side: Int) {
   live years = studio.feeds[side].tumbles_by(studio.tick).map(tumble => tumble.year)
 
   <div class="inquiries">
-    for tumble, year in @years key tumble {
+    for tumble, title in titles(@years) key tumble {
       <button on.click={studio.inquire(Inquiry { side, tumble })}>
         <Icon name={icons.rewind}/>
-        "Follow the blame: year {year}"
+        "Follow the blame: {title}"
       </button>
     }
   </div>
