@@ -86,3 +86,8 @@ pub fn Turn.jobs(self) -> List<Job> {
   if @move.is_wedged { jobs.push(:wedge) }
   jobs
 }
+
+// The first second by which this many of the turn's jobs are done.
+pub fn Turn.after_jobs(self, count: Int) -> Int {
+  @starts + (count * (@ends - @starts)).ceil_div(@jobs().size)
+}

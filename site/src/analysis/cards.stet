@@ -1,8 +1,10 @@
 // A stone's player card, as it stands at one moment.
 import ../afternoon/clock { time_of_day }
 import ../afternoon/moves { Turn, courses }
+import ../replay/building { jobs_done, left_to_drive, picked_up, work_at }
 import ../replay/footage { Footage }
 import ../wall/loads { all_loads, grams_through }
+import ../wall/stack { Part }
 import ../winters/tumbles { has_fallen }
 import ./figures { kilograms }
 
@@ -21,14 +23,13 @@ pub fn card_at(feed: Footage, stone: Int, tick: Int) -> Card {
   index = wall.index_of(stone)
   fell = feed.tumbles_by(tick).first_where(found => has_fallen(found.falls, stone))?.year
   turn = if index is none and fell is none { none } else { feed.future.turn_of(stone) }
-  snubs = feed.future.turns.count(other => other.ends <= tick and other.rejected.has(stone))
   Card {
     status: if fell is some(year) {
       "Fell in year {year}"
     } else {
       turn.map(position) else "Not in the wall"
     },
-    story: story(turn, snubs, feed.future.built().has_wedge_under(stone)),
+    story: story(feed, stone, turn, tick),
     carrying_kg: index.map(
       i => kilograms(grams_through(all_loads(wall), i) - wall.pieces[i].outline.grams())
     ),
@@ -46,10 +47,19 @@ pub fn position(turn: Turn) -> Text {
   if turn.course == courses { "Cope" } else { "Course {turn.course + 1}" }
 }
 
-fn story(laid: Turn?, snubs: Int, is_wedged: Bool) -> Text {
+// `laid` is the stone's turn, once the stone has gone into the wall.
+fn story(feed: Footage, stone: Int, laid: Turn?, tick: Int) -> Text {
+  (done, work) = (jobs_done(feed.future, tick), work_at(feed.future, tick))
+  snubs = done.count(job => job == :reject(stone))
   var sentences = List<Text>()
   if snubs == 1 { sentences.push("Tried and rejected once.") }
   if snubs > 1 { sentences.push("Tried and rejected {snubs} times.") }
+  if picked_up(feed.heap, feed.future, work)?.part.stone == stone { sentences.push("In hand now.") }
+  if done.has(:send_off(stone)) {
+    swap =
+      feed.future.turns.first_where(turn => turn.replaces == stone) else panic("it was replaced")
+    sentences.push("Taken off for {feed.name_of(swap.move.stone)}.")
+  }
 
   if laid is some(turn) {
     how = if turn.replaces is not none {
@@ -63,13 +73,17 @@ fn story(laid: Turn?, snubs: Int, is_wedged: Bool) -> Text {
     sentences.push(
       "{how} at {time_of_day(laid_at(turn))}{if turn.is_rushed { ", in the rush for tea" } else { "" }}."
     )
-    if is_wedged { sentences.push("Wedged home.") }
+    if turn.move.is_wedged and left_to_drive(Part { stone, is_wedge: true }, work) == 0 {
+      sentences.push("Wedged home.")
+    }
   }
 
   if sentences.is_empty() { "Hasn't had a look-in." } else { sentences.join(" ") }
 }
 
-// The last second of a turn.
-pub fn laid_at(turn: Turn) -> Int { turn.ends - 1 }
+// The second in which a turn's stone is let go. Any wedge comes afterwards.
+pub fn laid_at(turn: Turn) -> Int {
+  turn.after_jobs(1 + (turn.jobs().find(:lay) else panic("every turn lays its stone"))) - 1
+}
 
 expect [0, 300, 2700].map(rating) == [10.0, 5.0, 1.0]

@@ -1,4 +1,5 @@
 // A wall's statistics, counted from the footage at the moment that's on the screen.
+import ../replay/building { jobs_done }
 import ../replay/footage { Footage }
 import ../replay/ticks { Season, full_time }
 
@@ -16,11 +17,7 @@ pub fn figures_at(feed: Footage, tick: Int) -> Figures {
   Figures {
     standing: wall.stone_count(),
     lost: feed.tumbles_by(tick).sum(tumble => Int(tumble.falls.size)),
-    rejected: feed.future.turns.sum(turn => if turn.ends <= tick {
-      Int(turn.rejected.size)
-    } else {
-      0
-    }),
+    rejected: jobs_done(feed.future, tick).count(job => job is :reject(_)),
     wedges: wall.pieces.size - wall.stone_count(),
     standing_kg: kilograms(wall.pieces.sum(piece => piece.outline.grams())),
     belly_mm: wall.pieces.map(piece => feed.tally_at(piece.part.stone, tick).moved() / 1000).max()

@@ -41,7 +41,7 @@ pub fn work_at(future: Future, tick: Int) -> Work? {
   Work {
     turn,
     job: jobs[index],
-    starts: turn.starts + (index * length).ceil_div(jobs.size),
+    starts: turn.after_jobs(index),
     progress: F64((tick - turn.starts) * jobs.size % length) / F64(length),
   }
 }
@@ -51,6 +51,17 @@ pub fn Work.stone(self) -> Int {
     :reject(stone) | :send_off(stone) => stone
     :lay | :wedge => @turn.move.stone
   }
+}
+
+pub fn jobs_done(future: Future, tick: Int) -> List<Job> {
+  var done = List<Job>()
+  for turn in future.turns {
+    for i, job in turn.jobs() {
+      if turn.after_jobs(i + 1) <= tick { done.push(job) }
+    }
+  }
+
+  done
 }
 
 // A stone counts as laid while its wedge is still being driven.
@@ -121,7 +132,7 @@ pub spec fn is_in_its_place(solid: Solid, heap: Heap, future: Future) -> Bool {
 }
 
 // A stone stays in the heap until the waller has walked over to it.
-fn picked_up(heap: Heap, future: Future, work: Work?) -> Solid? {
+pub fn picked_up(heap: Heap, future: Future, work: Work?) -> Solid? {
   claim if result is some(solid) { solid.whereabouts == :hands }
 
   current = try work
@@ -131,7 +142,7 @@ fn picked_up(heap: Heap, future: Future, work: Work?) -> Solid? {
 }
 
 // A wedge goes home in three blows.
-fn left_to_drive(part: Part, work: Work?) -> Int {
+pub fn left_to_drive(part: Part, work: Work?) -> Int {
   current = work else return 0
   if not part.is_wedge or part.stone != current.stone() { return 0 }
   blow_mm * [0.4, 0.6, 0.8].count(blow => current.progress < blow)
