@@ -97,3 +97,18 @@ test "each substitution that's allowed changes its stone, keeps all the wedges a
     }
   }
 }
+
+test "Steady Trevor can come on for Old Stan, though the wall sits on him only one way up" {
+  offer = Substitution {
+    waller: :morag,
+    stone: named("Old Stan"),
+    change: :swap(named("Steady Trevor")),
+  }
+
+  expect refusal(Fixture(Round.final.seed), offer) is none
+}
+
+test "Mossy Trevor can be wedged at one end, though the other is over a chasm" {
+  offer = Substitution { waller: :morag, stone: named("Mossy Trevor"), change: :wedge }
+  expect refusal(Fixture(Round.final.seed), offer) is none
+}
