@@ -112,3 +112,54 @@ test "Mossy Trevor can be wedged at one end, though the other is over a chasm" {
   offer = Substitution { waller: :morag, stone: named("Mossy Trevor"), change: :wedge }
   expect refusal(Fixture(Round.final.seed), offer) is none
 }
+
+// Whether an end has 3 mm of daylight, over three columns in a row that aren't an open joint.
+fn has_room_for_wedge(wall: Stack, stone: Int) -> Bool {
+  index = wall.index_of(stone) else panic("it was laid")
+  (piece, floor) = (wall.pieces[index], stack.restack(wall.pieces[..index], wall.ground).skyline)
+  gaps =
+    List.filled_by(piece.outline.width(), i => piece.outline.low[i] - floor[piece.outline.left + i])
+  ends = [(piece.daylight.left, gaps), (piece.daylight.right, gaps.reversed())]
+  for (daylight, inward) in ends {
+    for from in 1..=gaps.size / 4 - 2 {
+      if daylight >= 3 and inward[from..from + 3].all(mm => mm <= 95) { return true }
+    }
+  }
+
+  false
+}
+
+test "a wedge is refused just when there's one already, or no room at either end" {
+  (game, waller) = (Fixture(each(Round.all).seed), each(Waller.all))
+  future = game.future_of(waller)
+  for turn in future.turns {
+    offer = Substitution { waller, stone: turn.move.stone, change: :wedge }
+    expect (refusal(game, offer) is none)
+      == (not turn.move.is_wedged and has_room_for_wedge(future.built().value, offer.stone))
+  }
+}
+
+test "a swap is refused only if the wall would sit on the substitute neither way up" {
+  set_time_limit(120s)
+  (game, waller) = (Fixture(each(Round.all).seed), each(Waller.all))
+  (stones, original) = (game.heap.stones, game.future_of(waller).turns)
+  for index, turn in original {
+    for spare in understudies(game.heap, turn.move.stone) {
+      offer = Substitution { waller, stone: turn.move.stone, change: :swap(spare) }
+      if refusal(game, offer) is none { continue }
+
+      slack = stones[offer.stone].shape.width() - stones[spare].shape.width()
+      for is_flipped in [false, true] {
+        var turns = copy original
+        turns[index].move = Move {
+          ..turn.move,
+          stone: spare,
+          column: turn.move.column + slack / 2,
+          is_flipped,
+        }
+
+        expect steepest(wall_from(stones, turns)) > 45
+      }
+    }
+  }
+}
