@@ -3,7 +3,7 @@
 import ../afternoon/heap { Heap }
 import ../afternoon/moves { Move, Turn, wall_from }
 import ../wall/resting { daylight_under, rest_on }
-import ../wall/wedges { wedge_for }
+import ../wall/wedges { takes_a_wedge }
 import ./fixture { Fixture, Future, Waller, play_out }
 
 const steepest_percent = 45
@@ -74,8 +74,15 @@ pub fn amended_turns(game: Fixture, substitution: Substitution) -> List<Turn> {
   }
 
   turns[index] = amended(game.heap, original.turns, index, substitution.change)
-  if not sits_together(game.heap, turns) { fail Refusal.wont_sit }
-  turns
+  if sits_together(game.heap, turns) { return turns }
+
+  // The way up that suits a substitute may not suit the stones above it.
+  if substitution.change is :swap(_) {
+    turns[index].move.is_flipped = not turns[index].move.is_flipped
+    if sits_together(game.heap, turns) { return turns }
+  }
+
+  fail Refusal.wont_sit
 }
 
 fn amended(heap: Heap, turns: [Turn], index: Int, change: Change) -> Turn {
@@ -117,7 +124,7 @@ fn swapped(heap: Heap, earlier: [Turn], move: Move, stone: Int) -> Move {
 
 fn has_gap(heap: Heap, turns: [Turn], index: Int) -> Bool {
   floor = wall_from(heap.stones, turns[..index]).skyline
-  wedge_for(floor, turns[index].move.outline(heap.stones)) is not none
+  takes_a_wedge(floor, turns[index].move.outline(heap.stones))
 }
 
 fn sits_together(heap: Heap, turns: [Turn]) -> Bool {

@@ -17,6 +17,14 @@ pub fn wedge_for(floor: [Int], stone: Outline) -> Outline? {
   wedge_at_end(floor, seated, daylight.left > daylight.right)
 }
 
+// Whether a wedge would go in at either end, and not just at the one that a waller would try.
+pub fn takes_a_wedge(floor: [Int], stone: Outline) -> Bool {
+  seated = rest_on(floor, stone).outline
+  daylight = daylight_under(floor, seated)
+  (daylight.left >= thinnest_mm and wedge_at_end(floor, seated, true) is not none)
+    or (daylight.right >= thinnest_mm and wedge_at_end(floor, seated, false) is not none)
+}
+
 // The wedge for a stone that has to have one. A substitution lower down can close the gap that a
 // wedge was meant for, or open a joint there. It's then driven in regardless, at the other end if
 // need be, or failing that just where the stone bears.
