@@ -1,8 +1,8 @@
-import test_tabs { css, open_tab }
+import test_tabs { BrowserTab, css, open_tab }
 import ../afternoon/clock
 import ../game/fixture { Fixture }
 import ../game/rounds { Round }
-import ../viewer { scrub }
+import ../viewer { named, pick, scrub }
 
 with test_tabs
 
@@ -43,4 +43,23 @@ test "the belly cam is on the stone that's about to fall" {
     expect tab.texts(css("#screen-1 .end-on b"))
       == ["{century.tallies[year][first].moved() / 1000} mm"]
   }
+}
+
+// How thick the footing is where a screen's belly cam cuts it. Any rubble is drawn before it.
+fn footing_on(tab: BrowserTab, side: Int) -> Text? {
+  for nth in 1..=tab.count(css("#screen-{side} .slice")) {
+    slice = css("#screen-{side} .slice:nth-child({nth + 1})")
+    out = tab.attribute(slice, "x")?.to_int() else panic("it's a number")
+    if out < 180 { return tab.attribute(slice, "height") }
+  }
+
+  panic("the cam cuts the wall")
+}
+
+test "with Pebblé flipped, the two belly cams show the same untouched footing" {
+  tab = open_tab("/")
+  pick(tab, 1, named("Pebblé"))
+  tab.click("Flip it")
+  tab.click("Big freeze")
+  expect footing_on(tab, 0) == footing_on(tab, 1)
 }
