@@ -52,14 +52,28 @@ pub fn bellies(feed: Footage) -> List<Int> {
   })
 }
 
-// The column in which the wall is next to give way, or else did last, or else bulges most.
-pub fn trouble_column(feed: Footage, tick: Int) -> Int {
-  tumbles = feed.future.century.tumbles
-  next =
-    tumbles.find_where(tumble => tick < Season.spring.ends(tumble.year)) else (tumbles.size - 1)
-  first_to_fall = tumbles.get(next)?.falls[0].stone
-  worst = feed.future.turns.max_by(
-    turn => (first_to_fall == turn.move.stone, feed.tally_at(turn.move.stone, full_time).moved())
-  )?.move
-  worst?.outline(feed.heap.stones).middle() else 0
+// The column in which any of these walls is next to give way, or else did last, or else bulges most.
+pub fn trouble_column(feeds: [Footage], tick: Int) -> Int {
+  var breaches = List<(Int, Int)>()
+  for feed in feeds {
+    for tumble in feed.future.century.tumbles {
+      turn = feed.future.turn_of(tumble.falls[0].stone) else panic("a stone that falls was laid")
+      breaches.push((Season.spring.ends(tumble.year), turn.move.outline(feed.heap.stones).middle()))
+    }
+  }
+
+  breaches.sort_by(((ends, _)) => ends)
+  next = breaches.find_where(((ends, _)) => tick < ends) else (breaches.size - 1)
+  if breaches.get(next) is some((_, column)) { return column }
+
+  var bulges = List<(Int, Int)>()
+  for feed in feeds {
+    for piece in feed.future.built().pieces {
+      if piece.part.is_wedge { continue }
+      bulges.push((feed.tally_at(piece.part.stone, full_time).moved(), piece.outline.middle()))
+    }
+  }
+
+  (_, column) = bulges.max() else panic("a wall has stones")
+  column
 }

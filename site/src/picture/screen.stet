@@ -5,6 +5,7 @@ import ../analysis/figures { trouble_column }
 import ../analysis/inquiry { titles }
 import ../panels/bench { TakeItBack }
 import ../replay/building
+import ../replay/footage { Footage }
 import ../replay/scene { Scene, Solid }
 import ../replay/ticks { Season, is_afternoon, ramp, year_of }
 import ../studio { Inquiry, Pick }
@@ -23,12 +24,14 @@ pub view Screen(side: Int) {
   live scene = @feed.scene_at(studio.tick)
   live wall = @feed.wall_at(studio.tick)
 
+  // The two futures of one wall share their cameras, so that any difference is the viewer's doing.
+  live filmed: List<Footage> = if studio.rematch is none { [@feed] } else { studio.feeds }
+
   // While a stone is under discussion, only its own screen is showing.
   live picked_piece = if studio.picked is some(pick) { @wall.index_of(pick.stone) } else { none }
   live shot = match @picked_piece {
     some(index) => camera.close_on(@wall.pieces[index].outline.middle())
-    none =>
-      camera.directed(if studio.rematch is none { [@feed] } else { studio.feeds }, studio.tick)
+    none => camera.directed(@filmed, studio.tick)
   }
 
   <section class="screen" id="screen-{side}">
@@ -46,7 +49,7 @@ pub view Screen(side: Int) {
       <Drawings side={side} scene={@scene} wall={@wall} picked_piece={@picked_piece}/>
     </svg>
     if not is_afternoon(studio.tick) and @picked_piece is none {
-      <EndOn solids={@scene.solids} column={trouble_column(@feed, studio.tick)}/>
+      <EndOn solids={@scene.solids} column={trouble_column(@filmed, studio.tick)}/>
     }
     if side == 0 and studio.shows_pen and studio.topic is none and studio.frame > 0 {
       <p class="corner hint">"Yellow lines show the weight. Pick a stone for its card."</p>
