@@ -2,7 +2,7 @@ import test_tabs { css, open_tab }
 import ../game/fixture { Fixture }
 import ../game/rounds { Round }
 import ../replay/ticks
-import ../viewer { scrub }
+import ../viewer { pebble, pick, scrub }
 import ../wall/samples { brick, stack_of }
 
 test "a stroke passes through its contact, and moves forward with its stones" {
@@ -41,4 +41,11 @@ test "dragging the timeline keeps the picture clear until it's let go" with test
   expect tab.count(css(".pen")) == 0 and tab.count(css("#screen-0 .in-wall")) > 40
   tab.pointer_up()
   expect tab.count(css(".pen")) == 2
+}
+
+test "the pen still draws while a fallen stone's card is open" with test_tabs {
+  tab = open_tab("/")
+  tab.click("Result")
+  pick(tab, 1, pebble())
+  expect tab.count(css(".pen")) == 1
 }
