@@ -49,3 +49,16 @@ test "the pen still draws while a fallen stone's card is open" with test_tabs {
   pick(tab, 1, pebble())
   expect tab.count(css(".pen")) == 1
 }
+
+test "wherever the replay is paused and whoever is picked, the pen reaches the ground"
+    with test_tabs {
+  set_time_limit(120s)
+  (tab, game) = (open_tab("/"), Fixture(Round.final.seed))
+  unused = game.heap.stones.find_where(stone => game.away.turn_of(stone.id) is none)
+  last = game.away.turns.last()?.move.stone
+  if each(none, some(pebble()), last, unused) is some(stone) { pick(tab, 1, stone) }
+  for moment in ["Before tea", "Tools down", "Big freeze", "Result"] {
+    tab.click(moment)
+    expect tab.count(css("#screen-1 .pen text")) > 0
+  }
+}
