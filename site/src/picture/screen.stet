@@ -118,7 +118,7 @@ view Drawings(side: Int, scene: Scene, wall: Stack, picked_piece: Int?) {
 
   if studio.trail.size > 1 {
     <Trail solids={studio.trail.filter_map(stone => scene.find(stone))}/>
-  } else if studio.shows_pen and (studio.picked is none or picked_piece is not none) {
+  } else if studio.shows_pen {
     outs = wall.pieces.map(piece => @feed.tally_at(piece.part.stone, studio.tick).moved() / 1000)
     <Pen
       wall={wall}
