@@ -2,7 +2,7 @@ import test_tabs { BrowserTab, css, open_tab, wait }
 import ../game/fixture { Fixture }
 import ../game/rounds { Round }
 import ../replay/footage { tumble_starts }
-import ../viewer { pebble, scrub }
+import ../viewer { named, pebble, pick, scrub }
 import ./paths
 
 with test_tabs
@@ -58,4 +58,19 @@ test "stones are drawn where the frost has them, and as far out as they've crept
     expect tab.attribute(css("{drawn} .face"), "d") == paths.face(piece.outline)
     expect tab.attribute(css(drawn), "transform") == "translate(0 {out / 3})"
   }
+}
+
+fn expect_ring_in_view(tab: BrowserTab) {
+  (ring, frame) = (tab.bounding_box(css(".ring path")), tab.bounding_box(css(".screen")))
+  expect frame.x <= ring.x and ring.x + ring.width <= frame.x + frame.width
+  expect frame.y <= ring.y and ring.y + ring.height <= frame.y + frame.height
+}
+
+test "on a tablet, a stone at the end of the wall can be seen beside its card" {
+  set_time_limit(120s)
+  tab = open_tab("/")
+  tab.resize(700, 900)
+  tab.click("Big freeze")
+  pick(tab, 1, named("Old Nobby"))
+  expect_ring_in_view(tab)
 }
