@@ -4,6 +4,7 @@ import ../game/rounds { Round }
 import ../replay/footage { tumble_starts }
 import ../viewer { named, pebble, pick, scrub }
 import ./paths
+import ../afternoon/moves
 
 with test_tabs
 
@@ -73,4 +74,23 @@ test "on a tablet, a stone at the end of the wall can be seen beside its card" {
   tab.click("Big freeze")
   pick(tab, 1, named("Old Nobby"))
   expect_ring_in_view(tab)
+}
+
+test "in a window of any width, the stone at each corner of the wall is in view when it's picked" {
+  set_time_limit(120s)
+  (tab, game) = (open_tab("/"), Fixture(Round.final.seed))
+  tab.click("Big freeze")
+  tab.click("Team sheet")
+  for course in [0, moves.courses] {
+    row = game.away.turns.filter(turn => turn.course == course)
+    for turn in [row[0], row[row.size - 1]] {
+      name = game.heap.stones[turn.move.stone].name
+      tab.type("Find a stone", name)
+      tab.click("{name}, Derek")
+      for width in [360, 650, 860, 1000, 1280] {
+        tab.resize(width, 900)
+        expect_ring_in_view(tab)
+      }
+    }
+  }
 }
