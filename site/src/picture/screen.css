@@ -1,4 +1,5 @@
-.screen { position: relative; overflow: hidden; border-radius: var(--radius); width: 100%; min-height: 100%; aspect-ratio: 10 / 7; container-type: inline-size }
+/* A screen keeps the shape of a shot beside a taller card, or the shot would lose its sides. */
+.screen { position: relative; overflow: hidden; border-radius: var(--radius); width: 100%; aspect-ratio: 10 / 7; container-type: inline-size }
 .picture { position: absolute; width: 100%; height: 100%; user-select: none }
 
 .caption {
