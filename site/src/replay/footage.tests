@@ -1,5 +1,7 @@
 import ../game/fixture { Fixture, Waller }
 import ../game/rounds { Round }
+import ../game/substitution { Substitution, substitute }
+import ../viewer { named }
 import ./referee { foul_at }
 
 fn footage_of(round: Round, waller: Waller) -> Footage {
@@ -52,6 +54,21 @@ fn worst_jump(footage: Footage, year: Int) -> Int {
 
 test "no stone in the final's tumble jumps from one frame to the next" {
   expect worst_jump(footage_of(:final, :derek), 60) < 50
+}
+
+test "nor does one as the Semi-Final's lands" {
+  expect worst_jump(footage_of(:semi_final, :derek), 60) < 50
+}
+
+test "nor does one in mid-air, when Lucky Ron comes on for Grumpy Alf" {
+  game = Fixture(Round.final.seed)
+  offer = Substitution {
+    waller: :derek,
+    stone: named("Grumpy Alf"),
+    change: :swap(named("Lucky Ron")),
+  }
+
+  expect worst_jump(Footage(game.heap, Frozen.of(substitute(game, offer))), 60) < 50
 }
 
 // Honest Trevor once went 24 mm under, in the Derby's tumble of year 86.
