@@ -1,7 +1,7 @@
 import ../game/fixture { Fixture, Waller }
 import ../game/rounds { Round }
 import ../game/substitution { Substitution, substitute }
-import ../viewer { named }
+import ../viewer { named, rematches }
 import ./referee { foul_at }
 
 fn footage_of(round: Round, waller: Waller) -> Footage {
@@ -69,6 +69,14 @@ test "nor does one in mid-air, when Lucky Ron comes on for Grumpy Alf" {
   }
 
   expect worst_jump(Footage(game.heap, Frozen.of(substitute(game, offer))), 60) < 50
+}
+
+test "nor does one in any tumble, as built or after a substitution" {
+  set_time_limit(120s)
+  (game, waller) = (Fixture(each(Round.all).seed), each(Waller.all))
+  for footage in rematches(game, waller) + [Footage(game.heap, game.future_of(waller))] {
+    for tumble in footage.future.century.tumbles { expect worst_jump(footage, tumble.year) < 50 }
+  }
 }
 
 // Honest Trevor once went 24 mm under, in the Derby's tumble of year 86.
