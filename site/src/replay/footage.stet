@@ -7,11 +7,11 @@ import ../winters/century { Tally }
 import ../winters/tumbles { Tumble }
 import ../winters/weather { Winter }
 import ./building
-import ./rubble { Landing, clear_of_wall_mm, first_row_mm, is_in_flight, worst_belly_mm }
+import ./rubble {
+  Landing, clear_of_wall_mm, first_row_mm, is_in_flight, ticks_to_fall, worst_belly_mm,
+}
 import ./scene { Scene, Solid }
 import ./ticks { Season, is_afternoon, mix, ramp, year_of }
-
-const ticks_to_fall = 200
 
 pub type Footage {
   pub readonly heap: Frozen<Heap>,
@@ -97,7 +97,7 @@ fn Footage.winter_scene(self, tick: Int) -> Scene {
   fallen = ramp(F64(tick), F64(tumble_starts(year)), F64(tumble_ends(year)))
   falling = @landings.value.filter(landing => landing.year == year and fallen > 0.0)
   wall = @heaved(@future.century.walls[year - 1], tick)
-  var scene = @rubble_by(if fallen == 1.0 { year } else { year - 1 })
+  var scene = rubble.lying_by(@landings.value, if fallen == 1.0 { year } else { year - 1 })
   for done, piece in wall.pieces {
     invariant every solid in scene.solids {
       @is_in_its_place(solid, wall.pieces)
@@ -132,19 +132,6 @@ spec fn leaves_room(solid: Solid, beneath: [Piece], are_in_flight: Bool) -> Bool
   } else {
     solid.out >= first_row_mm or (solid.out <= clear_of_wall_mm and solid.is_one_of(beneath))
   }
-}
-
-fn Footage.rubble_by(self, last_year: Int) -> Scene {
-  claim every solid in result.solids {
-    any landing in @landings.value { landing.at_rest() == solid }
-  }
-
-  var scene = Scene()
-  for landing in @landings.value {
-    if landing.year <= last_year { scene.add(landing.at_rest()) }
-  }
-
-  scene
 }
 
 pub fn Footage.name_of(self, stone: Int) -> Text { @heap.stones[stone].name }

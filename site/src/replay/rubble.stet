@@ -20,10 +20,10 @@ const rows = 5
 pub const first_row_mm = clear_of_wall_mm + depth_mm
 const row_mm = depth_mm + 60
 
-// How much of a tumble goes by before its stones are clear of the wall.
-const shoving_part = 0.35
-
-const flight_steps = 64
+// A tumble's stones are shoved until they're clear of the wall, and then fly a step at each tick.
+pub const ticks_to_fall = 200
+const flight_steps = 130
+const shoving_part = F64(ticks_to_fall - flight_steps) / F64(ticks_to_fall)
 
 // A stone goes from its place in the wall to `outline` and `out`. On the way it turns through
 // `degrees`, fans out by some columns, and bounces by some millimetres at each step of its flight.
@@ -90,8 +90,10 @@ pub fn landings(century: Century) -> List<Landing> {
   for year in 1..century.walls.size {
     falls = century.tumbles.filter(tumble => tumble.year == year).flat_map(tumble => tumble.falls)
     fallers = century.walls[year - 1].pieces.filter(piece => has_fallen(falls, piece.part.stone))
-    centre = fallers.sum(piece => piece.outline.middle()) / max(1, fallers.size)
-    var air = List.filled(flight_steps + 1, Scene())
+    if fallers.is_empty() { continue }
+
+    centre = fallers.sum(piece => piece.outline.middle()) / fallers.size
+    var air = List.filled(flight_steps + 1, lying_by(rubble.landed, year))
     for piece in fallers {
       out = century.tallies[year][piece.part.stone].moved() / 1000
       from = Solid { part: piece.part, outline: piece.outline, out, whereabouts: :wall }
@@ -100,6 +102,21 @@ pub fn landings(century: Century) -> List<Landing> {
   }
 
   rubble.landed
+}
+
+// The rubble that's on the grass at the end of a year.
+pub fn lying_by(landed: [Landing], last_year: Int) -> Scene {
+  proved require lie_at_rest(landed)
+  claim every solid in result.solids {
+    any landing in landed { landing.at_rest() == solid }
+  }
+
+  var scene = Scene()
+  for landing in landed {
+    if landing.year <= last_year { scene.add(landing.at_rest()) }
+  }
+
+  scene
 }
 
 // Stones fan out from the centre of the gap, and those from higher up go further. Each comes down
@@ -158,7 +175,9 @@ pub fn Landing.falling(self, standing: Solid, progress: F64) -> Solid {
     result.out <= clear_of_wall_mm and result.outline == standing.outline
   }
 
-  if is_in_flight(progress) { return @in_flight(ramp(progress, shoving_part, 1.0)) }
+  if is_in_flight(progress) {
+    return @in_flight(mix(0, flight_steps, ramp(progress, shoving_part, 1.0)))
+  }
 
   shove = ramp(progress, 0.0, shoving_part)
   Solid {
@@ -170,40 +189,53 @@ pub fn Landing.falling(self, standing: Solid, progress: F64) -> Solid {
 }
 
 // The stones spread apart before they turn, which gives them room to do it.
-fn Landing.in_flight(self, flight: F64) -> Solid {
-  start = @from.outline
+fn Landing.in_flight(self, step: Int) -> Solid {
+  (start, flight) = (@from.outline, F64(step) / F64(flight_steps))
   fanned = start.middle() + mix(0, @fan, ramp(flight, 0.0, 0.5))
   column = mix(fanned, @outline.middle(), ease(flight, 0.3, 0.85))
-  height =
-    mix(start.middle_height(), @outline.middle_height(), flight * flight) + @bounce_at(flight)
+  height = mix(start.middle_height(), @outline.middle_height(), flight * flight) + @bounce[step]
   Solid {
     part: @part,
-    outline: start.turned(@degrees * ease(flight, 0.15, 0.95)).centred_on(column, height),
+    outline: @shape_at(flight).centred_on(column, height),
     out: max(clear_of_wall_mm, mix(clear_of_wall_mm, @out, 1.0 - ramp(flight, 0.6, 0.0).powi(2))),
     whereabouts: :air,
   }
 }
 
-fn Landing.bounce_at(self, flight: F64) -> Int {
-  along = flight * F64(flight_steps)
-  step = along.to_int_clamped(0, flight_steps - 1)
-  mix(@bounce[step], @bounce[step + 1], along - F64(step))
+// Once a stone has turned, it tips to just the slope at which it's going to lie.
+fn Landing.shape_at(self, flight: F64) -> Outline {
+  turned_by = 0.95
+  turned = @from.outline.turned(@degrees * ease(flight, 0.15, turned_by))
+  if flight < turned_by { return turned }
+
+  tipped = ramp(flight, turned_by, 1.0)
+  Outline {
+    ..turned,
+    low: List.filled_by(turned.width(), i => mix(turned.low[i], @outline.low[i], tipped)),
+  }
 }
 
-// A scene would jerk a stone up over any other that it met. So this looks ahead through the stones
-// that are already in the air, and has the new one rise to clear them in good time.
+// A scene would jerk a stone up over any other that it met. So this looks ahead through the rubble
+// and the stones that are already in the air, and has the new one rise to clear them in good time.
 fn Landing.plan_bounce(edit self, edit air: List<Scene>) {
   claim identical(self, Landing { ..old self, bounce: @bounce })
 
-  path = List.filled_by(air.size, step => @in_flight(F64(step) / F64(flight_steps)))
-  needed = List.filled_by(air.size, step => air[step].lift_to_clear(path[step]))
-  for step in 1..flight_steps {
-    for other, lift in needed {
-      @bounce[step] = max(@bounce[step], lift - 5 * (other - step).pow(2) / 4)
-    }
+  path = List.filled_by(air.size, step => @in_flight(step))
+  for met, solid in path {
+    lift = air[met].lift_to_clear(solid)
+    if lift == 0 { continue }
+    for step in 1..flight_steps { @bounce[step] = max(@bounce[step], hop(lift, met, step)) }
   }
 
   for step, solid in path {
     air[step].add(Solid { ..solid, outline: solid.outline.raised(@bounce[step]) })
   }
+}
+
+// The height at one step of an arc that peaks at another. It's steeper where it has to be, so that
+// it starts after the stone has left the wall, and is over by the time that it lands.
+fn hop(height: Int, peak: Int, step: Int) -> Int {
+  room = if step <= peak { peak } else { flight_steps - peak }
+  away = (step - peak).abs()
+  height - max(5 * away * away / 16, height * away * away / (room * room))
 }
