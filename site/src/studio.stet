@@ -142,9 +142,8 @@ action wind_to(target: Int) {
 pub fn make_substitution(offer: Substitution) {
   if @rematch is not none { return }
 
-  // The bench disables a substitution that would be refused.
-  future = substitute(@game, offer) catch _ { return }
-  turn = @game.future_of(offer.waller).turn_of(offer.stone) else return
+  future = substitute(@game, offer) catch _ { panic("the bench disables what would be refused") }
+  turn = @game.future_of(offer.waller).turn_of(offer.stone) else panic("it was laid")
   clear_desk()
   @rematch = Rematch { summary: offer.summary(@game.heap), future: Frozen.of(future) }
   show_turn(turn)

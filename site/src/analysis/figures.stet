@@ -52,7 +52,8 @@ pub fn bellies(feed: Footage) -> List<Int> {
   })
 }
 
-// The column in which any of these walls is next to give way, or else did last, or else bulges most.
+// The column in which any of these walls is next to give way, or else did last, or else bulges
+// most.
 pub fn trouble_column(feeds: [Footage], tick: Int) -> Int {
   var breaches = List<(Int, Int)>()
   for feed in feeds {

@@ -77,14 +77,15 @@ fn the_rocking(feed: Footage, tumble: Tumble, draggers: [Int]) -> Exhibit {
   year = blame.worst_winter(feed.future.century, stone, tumble.year)
   tick = Season.frost.middle(year)
   card = card_at(feed, stone, tick)
+  (some(kg), some(mm)) = (card.carrying_kg, card.daylight_mm) else panic("it rocked in the wall")
   whose = if stone == first { "its own rocking" } else { "the rocking of {feed.name_of(stone)}" }
   Exhibit {
     tick,
     when: "Winter {year}",
     heading: "Who moved it?",
     finding: "{percent_share(tumble, stone)}% of {feed.name_of(first)}'s creep came from {whose}."
-      + " This was the worst year of it, with {card.carrying_kg else 0} kg on top"
-      + " and {card.daylight_mm else 0} mm of daylight beneath.",
+      + " This was the worst year of it, with {kg} kg on top"
+      + " and {mm} mm of daylight beneath.",
     trail: [first] + draggers.list(),
   }
 }

@@ -66,5 +66,5 @@ pub fn worst_winter(century: Century, stone: Int, last_year: Int) -> Int {
     last_year,
     i => century.tallies[i + 1][stone].caused - century.tallies[i][stone].caused,
   )
-  1 + (harm.find_max_by(microns => microns) else 0)
+  1 + (harm.find_max_by(microns => microns) else panic("there has been a winter"))
 }

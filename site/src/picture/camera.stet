@@ -39,7 +39,7 @@ pub fn directed(feeds: [Footage], tick: Int) -> Shot {
 
   for feed in feeds {
     for tumble in feed.future.century.tumbles {
-      turn = feed.future.turn_of(tumble.falls[0].stone) else continue
+      turn = feed.future.turn_of(tumble.falls[0].stone) else panic("a stone that falls was laid")
       closer = Shot { x: screen_x(turn.move.column), bottom: 910, width: 3500 }
       shot = shot.toward(
         closer,

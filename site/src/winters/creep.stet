@@ -39,7 +39,7 @@ pub fn nudges(
 
     lean_kg = winter.lean_at(piece.outline.middle())
     freedom = freedom_at(piece.outline.middle_height())
-    for neighbour in neighbours.get(piece.part.stone) else [] {
+    for neighbour in neighbours.get(piece.part.stone) else panic("it's its own neighbour") {
       felt = rocking[neighbour.stone] * neighbour.percent() * freedom / 100
       found.push(Nudge {
         stone: piece.part.stone,
