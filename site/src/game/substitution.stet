@@ -60,6 +60,8 @@ pub fn refusal(game: Fixture, substitution: Substitution) -> Refusal? {
 }
 
 pub fn amended_turns(game: Fixture, substitution: Substitution) -> List<Turn> {
+  // Any other substitute might be too wide, or be in the wall already.
+  require changes_for(game.heap, substitution.stone).has(substitution.change)
   claim if succeeds {
     is_only_difference(substitution, game.future_of(substitution.waller).turns, result)
   }

@@ -2,7 +2,7 @@
 // tick and nothing else, so it's the same however the tick was reached.
 import ../afternoon/heap { Heap }
 import ../game/fixture { Future }
-import ../wall/stack { Piece, Stack, level_ground, restack }
+import ../wall/stack { Piece, Stack, are_same_pieces, level_ground, restack }
 import ../winters/century { Tally }
 import ../winters/tumbles { Tumble }
 import ../winters/weather { Winter }
@@ -76,6 +76,8 @@ pub fn Footage.unheaved_wall_at(self, tick: Int) -> Stack {
 }
 
 fn Footage.heaved(self, wall: Stack, tick: Int) -> Stack {
+  claim result.ground == @ground_at(tick) and are_same_pieces(result.pieces, wall.pieces)
+
   ground = @ground_at(tick)
   if ground == wall.ground { wall } else { restack(wall.pieces, ground) }
 }

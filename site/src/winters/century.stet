@@ -193,6 +193,12 @@ fn Ageing.topple(edit self, first: Int, year: Int) -> Tumble {
     @wall.has(part) == (old @wall.has(part) and not has_fallen(result.falls, part.stone))
   }
 
+  claim every piece in @wall.pieces {
+    any before in old @wall.pieces {
+      piece.part == before.part and piece.outline == before.outline
+    }
+  }
+
   tumble = Tumble(year, @wall.value, first, @owed[first])
   @wall = Frozen.of(left_standing(@wall.value, tumble.falls))
   @neighbours = grip.neighbours(@wall.value)
