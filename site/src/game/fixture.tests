@@ -1,5 +1,7 @@
+import ../viewer { rematches }
 import ../winters/century { tipping_mm }
 import ../winters/tumbles { has_fallen }
+import ./rounds { Round }
 
 test "every micron that a stone moves is put down to some stone" {
   tallies = Fixture(each(0..8)).away.century.tallies[100]
@@ -26,8 +28,7 @@ test "the stones that survive a tumble stay exactly where they were" {
     == survivors.map(piece => piece.outline)
 }
 
-test "however a wall bellies, no stone's middle is out past a stone that it bears on" {
-  century = Fixture(each(0..30)).away.century
+fn expect_no_overhang(century: Century) {
   for year in 1..=100 {
     (wall, tallies) = (century.walls[year - 1], century.tallies[year])
     for piece in wall.pieces {
@@ -37,4 +38,14 @@ test "however a wall bellies, no stone's middle is out past a stone that it bear
       }
     }
   }
+}
+
+test "however a wall bellies, no stone's middle is out past a stone that it bears on" {
+  expect_no_overhang(Fixture(each(0..30)).away.century)
+}
+
+test "nor is one in the matches that are shown, as built or after a substitution" {
+  (game, waller) = (Fixture(each(Round.all).seed), each(Waller.all))
+  expect_no_overhang(game.future_of(waller).century)
+  for feed in rematches(game, waller) { expect_no_overhang(feed.future.century) }
 }
