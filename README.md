@@ -14,13 +14,24 @@ Two wallers get identical heaps of fieldstone and one afternoon. Then come a hun
 
 There are five matches. None is scripted: their seeds were picked from thousands because they made good stories.
 
+## Questions for the owner
+
+1. **Should the verdict count when a wall fell?** It goes by what's standing at full time, and then by the belly. So in the Semi-Final, Lucky Trevor on for Derek's Old Clive puts the first tumble off by 23 years, and has "made it worse". In the Derby, Silent Norman on for his Gentle Nobby brings it forward by 33, and is "better". A tie could go to the wall that stood longer.
+2. **Is "a single substitution" one at a time, or one for good?** Today it can be taken back, and another tried.
+3. **Should a substitution be kept?** A reload or a change of match drops it without asking. It could be saved for each match.
+4. **Should it matter where weight lands on a stone?** Today the pen shares it between the stone's two contacts as if it bore on the stone's middle. In each wall, 3 to 16 stones carry their load outside those contacts, and a real one would tip on to a third. Modelling that would change every match, so the seeds would have to be picked again.
+5. **Is a choreographed fall good enough?** Stones slide out level until they're clear of the wall, and then hop over one another, up to 360 mm above where they stood. Paused, they can look as if they're hanging. The alternative is a simulation of the fall.
+6. **Should a substitution be refused if frost would tip a stone too far?** It's judged on level ground, where no stone may slope by more than 45 in 100. After a few, a hard frost tips one as far as 82, and the thaw puts it back.
+
 ## How the wall works
 
 A stone is lowered until it's caught on both sides of its centre of gravity. One with daylight under an end and weight on top rocks whenever frost heaves the ground or a sheep leans, and walks itself and its neighbours outward. When its middle is past the footings it falls, with everything that bears on it. Each micron of that walk is booked to the stone that caused it, and the inquiry accuses the stone with the largest share.
 
 It's a toy model, and not engineering. Stones tip by shearing, friction always holds, the rate of creep is invented, and the path from the wall to the grass is choreographed.
 
-A substitution changes one turn, and every other stone goes back in its own columns. A stone that had a wedge keeps it. If its gap has closed or opened into a joint, the wedge is driven in regardless, at the other end if need be.
+A substitution changes one turn, and every other stone goes back in its own columns. A stone that had a wedge keeps it. If its gap has closed or opened into a joint, the wedge is driven in regardless, at the other end if need be. A substitute goes in whichever way up it sits better, unless the wall would only sit on it the other way.
+
+If a substitution changes the daylight under the accused stone, the inquiry gives the waller's figure and the viewer's. Its "worst year" is the one in which that stone's rocking did most to the whole wall, and not just to the first faller.
 
 ## The rules that it keeps
 
@@ -30,33 +41,34 @@ A proof covers every call that returns. That none panics is only tested.
 
 - **Proved:** In any scene, no two stones share space and none is under the turf, whether at rest, in hand or in the air. No stone in a wall is in the ground that frost has lifted.
 - **Where that stops:** A nearer stone can still hide a further one. Frost lifts only the ground under the wall.
-- **Only tested:** That the SVG draws each stone where the scene has it.
+- **Only tested:** That the SVG draws each stone where the scene has it, and that a picked stone at any corner of the wall is in view, in windows of five widths. That no falling stone rises or drops by 50 mm in a frame, in any tumble as built or in a sample of substitutions.
 
 ### Stones never hang unsupported
 
 - **Proved:** Each stone in a wall, a heap or a row of rubble touches the ground or another stone on both sides of its balance point, as seen from the front. A scene shows a resting stone at just that height and place. It lifts only a stone that's in hand or in the air, and no further than it must. A wall that settles on heaved ground keeps each stone and wedge in its columns, and on its own ground nothing moves. A tumble takes all that bore on a fallen stone, and the rest stay where they were.
-- **Where that stops:** The proofs don't say that a scene has every stone, or that a stone is supported from front to back.
+- **Where that stops:** The proofs don't say that a scene has every stone, or that a stone is supported from front to back. Nor do they say which stones may be in hand or in the air, or for how long. A balance point is the stone's own, whatever it carries.
 - **Only tested:** Finding the balance point. That no scene leaves out a stone or takes one from under another, and that none creeps out past what it bears on. A referee that sees only outlines judges every frame of every tumble as built, and a sample of other moments and of substitutions.
 - **Enforced at run time:** No standing stone is shown more than 260 mm out, which keeps it clear of falling ones. In these matches none gets much past 200.
 
 ### A moment looks the same from any direction
 
-- **Proved:** The timeline's frames run in order from kick-off to full time. A scene is a plain function of the match and the moment.
-- **Where that stops:** Nothing is proved about the page's vars or views.
+- **Proved:** The timeline's frames run in order from kick-off to full time.
+- **Where that stops:** A scene is a plain function of the match and the moment, but nothing is proved about the page's vars or views.
 - **Only tested:** That the words, and the place and size of every shape on both screens, are the same after playing, stepping back and jumping. So are the stones' colours, the sky and the snow. That's tried at a moment of each match, in the split screen, after a substitution is taken back, and at each exhibit of the final's inquiry.
 
 ### Every statistic and accusation comes from the wall
 
 - **Proved:** The weight that reaches the ground is exactly the weight of the wall. A tumble begins with a stone that has crept 180 mm, and no stone that has crept so far is standing at the year's end. Every other faller bore on an earlier one, and the wall loses just those stones and their wedges. Each nudge is booked to the stone that it names as the rocker. A tumble's shares add up to exactly how far its first stone had crept, the accused has the largest, and a percentage is that share rounded down.
 - **Where that stops:** The proofs are about the century's records, and not about the words and pictures that are made from them.
-- **Only tested:** How big a nudge is, and which neighbours feel it. How weight is shared between contacts, and the pen's labels. The cards, the score, the pet theories, the inquiry's findings, and the commentary's numbers and verdicts. That a trail joins stones that touch, and that some substitution for the stone accused of a wall's first tumble puts that tumble off.
+- **Only tested:** How big a nudge is, and which neighbours feel it. How weight is shared between contacts, the pen's labels, and that it draws whichever card is open. The cards, the score, the pet theories, the inquiry's findings, and the commentary's numbers and verdicts. That the cards keep step with the picture through each wall's opening turns, and that a waller answers only for the daylight that they left. That a trail joins stones that touch, and that some substitution for the stone accused of a wall's first tumble puts that tumble off.
 - **Checked at run time:** That no nudge is negative.
 
 ### Both futures get the same weather and sheep
 
 - **Proved:** Both walls, and any substituted one, are built from the match's one heap. Each year, their stones creep by just what that year's winter in the match's one forecast does to the wall that's standing. A substitution makes the chosen change to the chosen stone's turn, and leaves every other turn as it was. The wall has each turn's stone in its columns, a wedge for each turn that drives one, and nothing else.
 - **Where that stops:** The proofs would hold if every substitution were refused. They don't cover what the page does with one.
-- **Only tested:** Which substitutions are refused, and why. That the bench makes the one that was clicked, and never a second. That a flipped stone is upside down, and that a wedge takes weight. That both screens show the same sheep, and that a replay with no change comes out the same.
+- **Only tested:** Which substitutions are refused, and why: every wedge and swap in all five matches, and Derek's flips in the final. That the bench makes the one that was clicked, and never a second. That a flipped stone is upside down, and that a wedge takes weight. That both screens show the same sheep, the same shot and the same slice in the belly cam, and that a replay with no change comes out the same.
+- **Checked at run time:** That a substitute is one of those on the bench that fit the gap.
 
 ## The code
 
