@@ -43,7 +43,8 @@ fn mound(edit rng: Rng, stones: [Stone]) -> Stack {
   for stone in stones {
     room = field_columns - stone.shape.width() - 16
     places = List.filled_by(40, _ => stone.shape.at_column(8 + rng.below(room)))
-    place = places.min_by(tried => restlessness(rest_on(row.skyline, tried).outline)) else panic("there are places")
+    place = places.min_by(tried => restlessness(rest_on(row.skyline, tried).outline))
+      else panic("there are places")
     row.lay(Part { stone: stone.id }, place)
   }
 
