@@ -10,24 +10,19 @@ Two wallers get identical heaps of fieldstone and one afternoon. Then come a hun
 - **Pause,** and the commentator's pen draws the weight running down through every contact point.
 - **Pick a stone,** in the picture or on the team sheet, for its player card.
 - **Follow the blame** once a section has tumbled. The tape winds back to the moment when the culprit was laid.
-- **Make your substitution** from a card: flip the stone, wedge it or swap it. The two screens then show both futures. You can take it back and try another, but never have two.
+- **Make your substitution** from a card: flip the stone, wedge it or swap it. The two screens then show both futures. You can take it back and try another, but never have two. A reload or a change of match drops it, without asking.
 
 There are five matches. None is scripted: their seeds were picked from thousands because they made good stories.
-
-## Questions for the owner
-
-1. **Should the verdict count when a wall fell?** It goes by what's standing at full time, and then by the belly. So in the Semi-Final, Lucky Trevor on for Derek's Old Clive puts the first tumble off by 23 years, and has "made it worse". In the Derby, Silent Norman on for his Gentle Nobby brings it forward by 33, and is "better". A tie could go to the wall that stood longer.
-2. **Is "a single substitution" one at a time, or one for good?** Today it can be taken back, and another tried.
-3. **Should a substitution be kept?** A reload or a change of match drops it without asking. It could be saved for each match.
-4. **Should it matter where weight lands on a stone?** Today the pen shares it between the stone's two contacts as if it bore on the stone's middle. In each wall, 3 to 16 stones carry their load outside those contacts, and a real one would tip on to a third. Modelling that would change every match, so the seeds would have to be picked again.
-5. **Is a choreographed fall good enough?** Stones slide out level until they're clear of the wall, and then hop over one another, up to 360 mm above where they stood. Paused, they can look as if they're hanging. The alternative is a simulation of the fall.
-6. **Should a substitution be refused if frost would tip a stone too far?** It's judged on level ground, where no stone may slope by more than 45 in 100. After a few, a hard frost tips one as far as 82, and the thaw puts it back.
 
 ## How the wall works
 
 A stone is lowered until it's caught on both sides of its centre of gravity. One with daylight under an end and weight on top rocks whenever frost heaves the ground or a sheep leans, and walks itself and its neighbours outward. When its middle is past the footings it falls, with everything that bears on it. Each micron of that walk is booked to the stone that caused it, and the inquiry accuses the stone with the largest share.
 
-It's a toy model, and not engineering. Stones tip by shearing, friction always holds, the rate of creep is invented, and the path from the wall to the grass is choreographed.
+It's a toy model, and not engineering. Stones tip by shearing, friction always holds, and the rate of creep is invented. It has three more limits:
+
+- **Weight is shared as if it bore on a stone's middle,** wherever it really lands. In each wall, 3 to 16 stones carry their load outside their two contacts, where a real one would tip on to a third.
+- **The fall is choreographed.** Stones slide out level until they're clear of the wall, and then hop over one another, up to 360 mm above where they stood. Paused, they can look as if they're hanging.
+- **A substitution is judged on level ground,** where no stone may slope by more than 45 in 100. After a few, a hard frost tips one as far as 82, and the thaw puts it back.
 
 A substitution changes one turn, and every other stone goes back in its own columns. A stone that had a wedge keeps it. If its gap has closed or opened into a joint, the wedge is driven in regardless, at the other end if need be. A substitute goes in whichever way up it sits better, unless the wall would only sit on it the other way.
 
