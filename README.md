@@ -14,6 +14,10 @@ Two wallers get identical heaps of fieldstone and one afternoon. Then come a hun
 
 There are five matches. None is scripted: their seeds were picked from thousands because they made good stories.
 
+## How a match is won
+
+A fallen stone costs one **stone-year** for the year in which it fell, and one for each later year. Wedges cost nothing. The match statistics count them up to the year on the clock, from the first frame of a stone's fall.
+
 ## How the wall works
 
 A stone is lowered until it's caught on both sides of its centre of gravity. One with daylight under an end and weight on top rocks whenever frost heaves the ground or a sheep leans, and walks itself and its neighbours outward. When its middle is past the footings it falls, with everything that bears on it. Each micron of that walk is booked to the stone that caused it, and the inquiry accuses the stone with the largest share.

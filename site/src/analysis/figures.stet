@@ -1,11 +1,13 @@
 // A wall's statistics, counted from the footage at the moment that's on the screen.
 import ../replay/building { jobs_done }
 import ../replay/footage { Footage }
-import ../replay/ticks { Season, full_time }
+import ../replay/ticks { Season, full_time, year_of }
+import ../winters/tumbles { Tumble }
 
 pub data Figures {
   standing: Int,
   lost: Int,
+  stone_years: Int,
   rejected: Int,
   wedges: Int,
   standing_kg: Int,
@@ -13,10 +15,11 @@ pub data Figures {
 }
 
 pub fn figures_at(feed: Footage, tick: Int) -> Figures {
-  wall = feed.unheaved_wall_at(tick)
+  (wall, tumbles) = (feed.unheaved_wall_at(tick), feed.tumbles_by(tick))
   Figures {
     standing: wall.stone_count(),
-    lost: feed.tumbles_by(tick).sum(tumble => Int(tumble.falls.size)),
+    lost: tumbles.sum(tumble => Int(tumble.falls.size)),
+    stone_years: tumbles.sum(tumble => stone_years_of(tumble, year_of(tick))),
     rejected: jobs_done(feed.future, tick).count(job => job is :reject(_)),
     wedges: wall.pieces.size - wall.stone_count(),
     standing_kg: kilograms(wall.pieces.sum(piece => piece.outline.grams())),
@@ -24,6 +27,9 @@ pub fn figures_at(feed: Footage, tick: Int) -> Figures {
       else 0,
   }
 }
+
+// A fallen stone costs one stone-year for the year in which it fell, and one for each year since.
+fn stone_years_of(tumble: Tumble, year: Int) -> Int { tumble.falls.size * (year - tumble.year + 1) }
 
 pub fn kilograms(grams: Int) -> Int { (grams + 500) / 1000 }
 

@@ -1,4 +1,7 @@
-import ../game/fixture { Fixture }
+import ../game/fixture { Fixture, Waller }
+import ../game/rounds { Round }
+import ../replay/footage { tumble_starts }
+import ../viewer { rematches }
 
 test "if nothing falls the smaller belly wins, and identical walls draw" {
   game = Fixture(0)
@@ -7,4 +10,41 @@ test "if nothing falls the smaller belly wins, and identical walls draw" {
   expect last.all(counted => counted.lost == 0) and last[0].belly_mm < last[1].belly_mm
   expect winner([slim, stout]) == 0 and winner([stout, slim]) == 1
   expect winner([slim, slim]) is none
+}
+
+test "as built, each match has its stone-years and its winner" {
+  (round, stone_years, won) = each(
+    (Round.final, [0, 779], 0),
+    (Round.semi_final, [0, 825], 0),
+    (Round.quarter_final, [400, 621], 0),
+    (Round.derby, [0, 390], 0),
+    (Round.upset, [301, 0], 1),
+  )
+  game = Fixture(round.seed)
+  feeds = [Footage(game.heap, game.home), Footage(game.heap, game.away)]
+  expect feeds.map(feed => figures_at(feed, full_time).stone_years) == stone_years
+  expect winner(feeds) == won
+}
+
+fn stones_seen_down(feed: Footage, tick: Int) -> Int {
+  feed.scene_at(tick).solids.count(solid => solid.whereabouts != :wall and not solid.part.is_wedge)
+}
+
+test "the stone-years are what a spectator would get by counting the fallen stones every year" {
+  set_time_limit(120s)
+  (game, waller) = (Fixture(each(Round.all).seed), each(Waller.all))
+  for feed in rematches(game, waller) + [Footage(game.heap, game.future_of(waller))] {
+    expect figures_at(feed, ticks.first_winter - 1).stone_years == 0
+    var earlier_years = 0
+    for year in 1..=100 {
+      last = Season.spring.ends(year) - 1
+      for tick in [Season.frost.starts(year), tumble_starts(year), tumble_starts(year) + 1, last] {
+        expect figures_at(feed, tick).stone_years == earlier_years + stones_seen_down(feed, tick)
+      }
+
+      earlier_years += stones_seen_down(feed, last)
+    }
+
+    expect figures_at(feed, full_time).stone_years == earlier_years
+  }
 }

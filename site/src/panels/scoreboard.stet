@@ -24,13 +24,14 @@ pub view ScoreBug() {
   </div>
 }
 
-table Statistic | label: Str        | unit: Str {
-  standing      | "Stones standing" | ""
-  rejected      | "Stones rejected" | ""
-  wedges        | "Wedges in place" | ""
-  weight        | "Weight standing" | " kg"
-  belly         | "Belly"           | " mm"
-  lost          | "Stones lost"     | ""
+table Statistic | label: Str         | unit: Str {
+  standing      | "Stones standing"  | ""
+  rejected      | "Stones rejected"  | ""
+  wedges        | "Wedges in place"  | ""
+  weight        | "Weight standing"  | " kg"
+  belly         | "Belly"            | " mm"
+  lost          | "Stones lost"      | ""
+  stone_years   | "Stone-years lost" | ""
 }
 
 fn Statistic.read_from(self, counted: Figures) -> Int {
@@ -41,6 +42,7 @@ fn Statistic.read_from(self, counted: Figures) -> Int {
     :weight => counted.standing_kg
     :belly => counted.belly_mm
     :lost => counted.lost
+    :stone_years => counted.stone_years
   }
 }
 

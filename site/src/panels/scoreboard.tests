@@ -2,6 +2,7 @@ import test_tabs { BrowserTab, css, open_tab }
 import ../afternoon/clock
 import ../game/fixture { Fixture }
 import ../game/rounds { Round }
+import ../replay/footage { tumble_starts }
 import ../viewer { named, pick, scrub }
 
 with test_tabs
@@ -29,9 +30,30 @@ test "the statistics at full time are those of the walls that are left" {
       "{(F64(grams) / 1000.0).round().to_int_clamped().with_commas()} kg",
       "{microns / 1000} mm",
       "{lost}",
+      "{779 * side}",
     ]
     expect tab.texts(css(".score"))[side]
       == "{100 * (future.turns.size - lost) / future.turns.size}%"
+  }
+}
+
+test "Derek's stone-years count up with the clock in the final, and down again on the way back" {
+  set_time_limit(120s)
+  tab = open_tab("/")
+  expect tab.texts(css("#statistics dt"))[5..] == ["Stones lost", "Stone-years lost"]
+  readings = [
+    (clock.tea, "0", "0"),
+    (tumble_starts(60), "0", "0"),
+    (tumble_starts(60) + 1, "19", "19"),
+    (ticks.Season.spring.ends(60) - 1, "19", "19"),
+    (ticks.Season.frost.starts(61), "19", "38"),
+    (ticks.Season.spring.ends(61) - 1, "19", "38"),
+    (ticks.full_time, "19", "779"),
+  ]
+
+  for (tick, stones, stone_years) in readings.list() + readings.reversed() {
+    scrub(tab, tick)
+    expect tab.texts(css("#statistics .side-1 b"))[5..] == [stones, stone_years]
   }
 }
 
