@@ -15,9 +15,9 @@ pub fn scrub(tab: BrowserTab, tick: Int, tumble_years: [Int] = [60]) {
 
 pub fn clock_text(tab: BrowserTab) -> Text { tab.texts(css("#clock")).join("") }
 
-// The stone that has this name in the final.
-pub fn named(name: Str) -> Int {
-  tip_out(Round.final.seed).stones.find_where(stone => stone.name == name)
+// The stone that has this name in a match.
+pub fn named(name: Str, round: Round = :final) -> Int {
+  tip_out(round.seed).stones.find_where(stone => stone.name == name)
     else panic("it's playing")
 }
 

@@ -12,9 +12,9 @@ fn said_at(exchanges: [Exchange], tick: Int) -> Text {
   exchanges.filter(said => said.tick == tick).map(said => "{said.call} {said.reply}").join("\n")
 }
 
-// What's said at full time in the final, after a substitution.
-fn verdict_on(waller: Waller, name: Str, change: Change) -> Text {
-  (game, offer) = (Fixture(Round.final.seed), Substitution { waller, stone: named(name), change })
+// What's said at full time, after a substitution.
+fn verdict_on(waller: Waller, name: Str, change: Change, round: Round = :final) -> Text {
+  (game, offer) = (Fixture(round.seed), Substitution { waller, stone: named(name, round), change })
   future = substitute(game, offer) catch _ { panic("it's allowed") }
   feeds = [Footage(game.heap, game.future_of(waller)), Footage(game.heap, Frozen.of(future))]
   said_at(script(feeds, offer.summary(game.heap), Reel(tumble_years(feeds))), full_time)
@@ -45,6 +45,21 @@ test "when neither future loses a stone, it goes to belly difference either way"
     == "It's all over! Your wall wins, on belly difference, 105 mm to 108. {shrug}"
   expect verdict_on(:morag, "Old Keith", :flip)
     == "It's all over! Morag's wall wins, on belly difference, 108 mm to 132. {shrug}"
+}
+
+// The same, when a stone comes off the bench for one of Derek's.
+fn verdict_on_swap(round: Round, spare: Str, name: Str) -> Text {
+  verdict_on(:derek, name, :swap(named(spare, round)), round)
+}
+
+test "a substitution that puts the tumbles off is better" {
+  said = verdict_on_swap(:semi_final, "Lucky Trevor", "Old Clive")
+  expect said.contains("Your wall wins") and said.contains("Better")
+}
+
+test "a substitution that opens the wall sooner has made it worse" {
+  said = verdict_on_swap(:derby, "Silent Norman", "Gentle Nobby")
+  expect said.contains("Derek's wall wins") and said.contains("You've made it worse.")
 }
 
 test "the counts at tea, at tools down and at each tumble are the walls' own" {
