@@ -1,7 +1,7 @@
 import ../game/fixture { Fixture, Waller }
 import ../game/rounds { Round }
 import ../game/substitution { Change, Substitution, substitute }
-import ../viewer { named }
+import ../viewer { named, rematches }
 
 fn script_of(game: Fixture) -> List<Exchange> {
   feeds = [Footage(game.heap, game.home), Footage(game.heap, game.away)]
@@ -60,6 +60,29 @@ test "a substitution that puts the tumbles off is better" {
 test "a substitution that opens the wall sooner has made it worse" {
   said = verdict_on_swap(:derby, "Silent Norman", "Gentle Nobby")
   expect said.contains("Derek's wall wins") and said.contains("You've made it worse.")
+}
+
+// Each year, a wall is charged for all the stones that it's short of.
+fn years_missed(feed: Footage) -> Int {
+  walls = feed.future.century.walls
+  walls.sum(wall => walls[0].stone_count() - wall.stone_count())
+}
+
+test "whatever the substitution, the wall that stood longer gets the win and the praise" {
+  set_time_limit(120s)
+  (game, waller) = (Fixture(each(Round.all).seed), each(Waller.all))
+  original = Footage(game.heap, game.future_of(waller))
+  for feed in rematches(game, waller) {
+    feeds = [original, feed]
+    said = said_at(script(feeds, "a change", Reel(tumble_years(feeds))), full_time)
+    (before, after) = (years_missed(original), years_missed(feed))
+    if before == after { continue }
+
+    expect said.contains("Your wall wins") == (after < before)
+    expect said.contains("{waller.first_name}'s wall wins") == (after > before)
+    expect (said.contains("Better") or said.contains("finest")) == (after < before)
+    expect said.contains("made it worse") == (after > before)
+  }
 }
 
 test "the counts at tea, at tools down and at each tumble are the walls' own" {

@@ -39,6 +39,15 @@ pub fn Figures.percent_standing(self) -> Int {
 
 // The side whose wall has more of itself standing at full time, or failing that the smaller belly.
 pub fn winner(feeds: [Footage]) -> Int? {
+  spec left = figures_at(feeds[0], full_time)
+  spec right = figures_at(feeds[1], full_time)
+  claim (result == 0) == beats(left, right) and (result == 1) == beats(right, left)
+  claim result is none or result == 0 or result == 1
+
+  // A wall that has lost more stone-years never wins, or even draws.
+  claim if left.stone_years > right.stone_years { result == 1 }
+  claim if right.stone_years > left.stone_years { result == 0 }
+
   marks = feeds.map(feed => {
     last = figures_at(feed, full_time)
     (last.percent_standing(), -last.belly_mm)
@@ -46,6 +55,15 @@ pub fn winner(feeds: [Footage]) -> Int? {
 
   if marks[0] == marks[1] { return none }
   if marks[0] > marks[1] { 0 } else { 1 }
+}
+
+spec fn beats(wall: Figures, other: Figures) -> Bool {
+  if wall.stone_years != other.stone_years { return wall.stone_years < other.stone_years }
+  if wall.percent_standing() != other.percent_standing() {
+    return wall.percent_standing() > other.percent_standing()
+  }
+
+  wall.belly_mm < other.belly_mm
 }
 
 // The furthest that any standing stone is out in each spring, just before any can fall.
