@@ -18,6 +18,8 @@ There are five matches. None is scripted: their seeds were picked from thousands
 
 A fallen stone costs one **stone-year** for the year in which it fell, and one for each later year. Wedges cost nothing. The match statistics count them up to the year on the clock, from the first frame of a stone's fall.
 
+The wall that has lost fewer stone-years at full time wins. If they're level, it goes to the percentage standing, then to the smaller belly, and then it's a draw. That goes for the two wallers, and for the two futures of a substitution. The score at the top is the percentage standing, so a winner can be behind on it, and then the final call says why it wins.
+
 ## How the wall works
 
 A stone is lowered until it's caught on both sides of its centre of gravity. One with daylight under an end and weight on top rocks whenever frost heaves the ground or a sheep leans, and walks itself and its neighbours outward. When its middle is past the footings it falls, with everything that bears on it. Each micron of that walk is booked to the stone that caused it, and the inquiry accuses the stone with the largest share.

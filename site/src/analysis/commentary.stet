@@ -4,7 +4,7 @@ import ../afternoon/clock
 import ../replay/footage { Footage, tumble_starts }
 import ../replay/reel { Reel, frames_a_second, rush_starts }
 import ../replay/ticks { first_winter, full_time }
-import ./figures { figures_at, winner }
+import ./figures { Figures, figures_at, winner }
 import ./highlights { tumble_years }
 import ./patter
 import ./pundits { Pundit }
@@ -126,18 +126,26 @@ fn final_whistle(subjects: [Subject], won: Int?, is_rematch: Bool) -> Exchange {
 
   (best, other) =
     (figures_at(subjects[side].feed, full_time), figures_at(subjects[1 - side].feed, full_time))
-  margin = if best.percent_standing() == other.percent_standing() {
-    "on belly difference, {best.belly_mm} mm to {other.belly_mm}"
-  } else {
-    "with {best.percent_standing()}% standing to {other.percent_standing()}%"
-  }
-
   Exchange {
     tick: full_time,
-    call: "It's all over! {subjects[side].title} wins, {margin}.",
+    call: "It's all over! {subjects[side].title} wins, {margin(best, other)}.",
     pundit: :alan,
     reply: last_word(is_rematch, side, best.lost, other.lost),
   }
+}
+
+fn margin(best: Figures, other: Figures) -> Text {
+  standing = "with {best.percent_standing()}% standing to {other.percent_standing()}%"
+  if best.stone_years == other.stone_years {
+    if best.percent_standing() != other.percent_standing() { return standing }
+    return "on belly difference, {best.belly_mm} mm to {other.belly_mm}"
+  }
+
+  lost = "by {best.stone_years.with_noun("stone-year")} lost to {other.stone_years.with_commas()}"
+  if best.percent_standing() >= other.percent_standing() { return lost }
+
+  // The score at the top of the page will seem to disagree.
+  "{lost}. It has less left, {standing}, but its stones stayed up for longer"
 }
 
 table last_word(is_rematch: Bool, winning_side: Int, winner_lost: Int, loser_lost: Int) -> Str {

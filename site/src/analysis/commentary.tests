@@ -3,6 +3,9 @@ import ../game/rounds { Round }
 import ../game/substitution { Change, Substitution, substitute }
 import ../viewer { named, rematches }
 
+const faint_praise = "Better, but there's still stone on the grass. You could try another."
+const scolding = "You've made it worse. Take it back, before anybody sees."
+
 fn script_of(game: Fixture) -> List<Exchange> {
   feeds = [Footage(game.heap, game.home), Footage(game.heap, game.away)]
   script(feeds, none, Reel(tumble_years(feeds)))
@@ -26,16 +29,15 @@ test "a substitution that makes no difference is a draw" {
 }
 
 test "a substitution that brings down a sound wall, or more of a bad one, has made it worse" {
-  scolding = "You've made it worse. Take it back, before anybody sees."
   expect verdict_on(:morag, "Dusty Keith", :flip)
-    == "It's all over! Morag's wall wins, with 100% standing to 86%. {scolding}"
+    == "It's all over! Morag's wall wins, by 0 stone-years lost to 604. {scolding}"
   expect verdict_on(:derek, "Tor André", :flip)
-    == "It's all over! Derek's wall wins, with 78% standing to 70%. {scolding}"
+    == "It's all over! Derek's wall wins, by 779 stone-years lost to 1,234. {scolding}"
 }
 
 test "a substitution that saves every stone is the finest" {
   expect verdict_on(:derek, "Pebblé", :wedge)
-    == "It's all over! Your wall wins, with 100% standing to 78%."
+    == "It's all over! Your wall wins, by 0 stone-years lost to 779."
       + " Not one stone lost. That's the finest substitution I've ever seen."
 }
 
@@ -53,13 +55,45 @@ fn verdict_on_swap(round: Round, spare: Str, name: Str) -> Text {
 }
 
 test "a substitution that puts the tumbles off is better" {
-  said = verdict_on_swap(:semi_final, "Lucky Trevor", "Old Clive")
-  expect said.contains("Your wall wins") and said.contains("Better")
+  expect verdict_on_swap(:semi_final, "Lucky Trevor", "Old Clive")
+    == "It's all over! Your wall wins, by 261 stone-years lost to 825. {faint_praise}"
+  expect verdict_on_swap(:semi_final, "Lucky Ron", "Silent Keith")
+    == "It's all over! Your wall wins, by 550 stone-years lost to 825. {faint_praise}"
 }
 
 test "a substitution that opens the wall sooner has made it worse" {
-  said = verdict_on_swap(:derby, "Silent Norman", "Gentle Nobby")
-  expect said.contains("Derek's wall wins") and said.contains("You've made it worse.")
+  expect verdict_on_swap(:derby, "Silent Norman", "Gentle Nobby")
+    == "It's all over! Derek's wall wins, by 390 stone-years lost to 885. {scolding}"
+}
+
+test "when the winner has less standing, the call says so, and why it wins" {
+  why = "It has less left, with 74% standing to 75%, but its stones stayed up for longer."
+  expect verdict_on_swap(:semi_final, "Paul Shoals", "Old Alf")
+    == "It's all over! Your wall wins, by 492 stone-years lost to 825. {why} {faint_praise}"
+  expect verdict_on(:derek, "Pumice Müller", :flip, :derby)
+    == "It's all over! Derek's wall wins, by 390 stone-years lost to 835. {why} {scolding}"
+}
+
+test "level on stone-years and on what's standing, it goes to belly difference, or is a draw" {
+  expect verdict_on(:derek, "Mossy Wilf", :flip, :semi_final)
+    == "It's all over! Your wall wins, on belly difference, 121 mm to 130. {faint_praise}"
+  expect verdict_on(:derek, "Pebblé", :flip, :semi_final)
+    == "A hundred years, and it's a draw. Not a millimetre in it."
+}
+
+test "level on stone-years, the call gives what's standing before it gives the belly" {
+  best = Figures {
+    standing: 9,
+    lost: 1,
+    stone_years: 2,
+    rejected: 0,
+    wedges: 0,
+    standing_kg: 0,
+    belly_mm: 170,
+  }
+
+  expect margin(best, Figures { ..best, standing: 8, lost: 2, belly_mm: 20 })
+    == "with 90% standing to 80%"
 }
 
 // Each year, a wall is charged for all the stones that it's short of.

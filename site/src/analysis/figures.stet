@@ -37,7 +37,8 @@ pub fn Figures.percent_standing(self) -> Int {
   if @lost == 0 { 100 } else { @standing * 100 / (@standing + @lost) }
 }
 
-// The side whose wall has more of itself standing at full time, or failing that the smaller belly.
+// The side whose wall has lost fewer stone-years at full time. Failing that it's the one with more
+// of itself standing, and then the one with the smaller belly.
 pub fn winner(feeds: [Footage]) -> Int? {
   spec left = figures_at(feeds[0], full_time)
   spec right = figures_at(feeds[1], full_time)
@@ -50,7 +51,7 @@ pub fn winner(feeds: [Footage]) -> Int? {
 
   marks = feeds.map(feed => {
     last = figures_at(feed, full_time)
-    (last.percent_standing(), -last.belly_mm)
+    (-last.stone_years, last.percent_standing(), -last.belly_mm)
   })
 
   if marks[0] == marks[1] { return none }

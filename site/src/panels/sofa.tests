@@ -21,7 +21,7 @@ test "the commentary calls the belly, the tumble and the result" {
   scrub(tab, Season.spring.middle(60))
   expect call(tab).ends_with("wall over! Derek's wall has lost 19 stones!")
   tab.click("Result")
-  expect call(tab) == "It's all over! Morag's wall wins, with 100% standing to 78%."
+  expect call(tab) == "It's all over! Morag's wall wins, by 0 stone-years lost to 779."
 }
 
 test "a substitution is announced, and judged at full time" {
@@ -30,7 +30,7 @@ test "a substitution is announced, and judged at full time" {
   tab.click("Flip it")
   expect call(tab).ends_with("Pebblé flipped.")
   tab.click("Result")
-  expect call(tab) == "It's all over! Your wall wins, with 93% standing to 78%."
+  expect call(tab) == "It's all over! Your wall wins, by 96 stone-years lost to 779."
   expect tab.has_text(css(".commentary"), "there's still stone on the grass")
 }
 
