@@ -66,6 +66,13 @@ test "the first screen says what to do" {
   expect tab.is_visible("Pause") and not tab.is_visible("Kick off")
 }
 
+test "Help says how a match is won" {
+  tab = open_tab("/")
+  tab.click("Help")
+  expect tab.is_visible("How a match is won")
+  expect tab.has_text(css("dialog"), "The wall that has lost fewer stone-years at full time wins.")
+}
+
 test "the page fits a phone" {
   set_time_limit(120s)
   tab = open_tab("/")

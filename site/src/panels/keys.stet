@@ -40,6 +40,13 @@ pub view Help(on.close) {
       <li>"When a section tumbles, follow the blame."</li>
       <li>"Make your one substitution, and compare the two futures."</li>
     </ol>
+    <h3>"How a match is won"</h3>
+    <p>
+      "A fallen stone costs one stone-year for the year in which it fell, and one for each later year. "
+      "Wedges cost nothing. The wall that has lost fewer stone-years at full time wins. "
+      "If they're level, it goes to the percentage standing, then to the smaller belly, and then it's a draw. "
+      "Your substitution is judged in the same way."
+    </p>
     <shortcuts.Sheet commands={commands}/>
     <footer><button class="primary" on.click={on.close()}>"Back to the match"</button></footer>
   </dialog.Dialog>
