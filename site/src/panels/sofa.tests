@@ -1,6 +1,7 @@
 import test_tabs { BrowserTab, becomes_true, css, open_tab }
 import ../game/fixture { Fixture }
 import ../game/rounds { Round }
+import ../replay/footage { tumble_starts }
 import ../viewer { named, pebble, pick, scrub }
 
 with test_tabs
@@ -22,6 +23,14 @@ test "the commentary calls the belly, the tumble and the result" {
   expect call(tab).ends_with("wall over! Derek's wall has lost 19 stones!")
   tab.click("Result")
   expect call(tab) == "It's all over! Morag's wall wins, by 0 stone-years lost to 779."
+}
+
+test "as the final's tumble starts, John calls the wall going, and no stone is on the pitch yet" {
+  tab = open_tab("/")
+  scrub(tab, tumble_starts(60) + 1)
+  expect tab.count(css(".in-grass")) == 0
+  expect not call(tab).contains("on the pitch") and not call(tab).contains("19")
+  expect call(tab).contains("Derek's wall is going!")
 }
 
 test "a substitution is announced, and judged at full time" {
