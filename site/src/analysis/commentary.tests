@@ -1,6 +1,8 @@
 import ../game/fixture { Fixture, Waller }
 import ../game/rounds { Round }
 import ../game/substitution { Change, Substitution, substitute }
+import ../replay/footage { tumble_ends }
+import ../replay/scene { Whereabouts }
 import ../viewer { named, rematches }
 
 const faint_praise = "Better, but there's still stone on the grass. You could try another."
@@ -144,6 +146,51 @@ test "the counts at tea, at tools down and at each tumble are the walls' own" {
       } else {
         said.contains("{has_lost} {lost} stone")
       }
+    }
+  }
+}
+
+fn stones_seen(feed: Footage, tick: Int, whereabouts: Whereabouts) -> Int {
+  feed.scene_at(tick).solids
+    .count(solid => solid.whereabouts == whereabouts and not solid.part.is_wedge)
+}
+
+// Compares John's words with both pictures, before, during and after each tumble.
+fn expect_calls_in_step(feeds: [Footage], substitution: Str?, titles: [Str]) {
+  exchanges = script(feeds, substitution, Reel(tumble_years(feeds)))
+  for year in tumble_years(feeds) {
+    (starts, ends) = (tumble_starts(year), tumble_ends(year))
+    for tick in [starts, starts + 1, starts + 100, ends - 1, ends, ends + 60] {
+      call = exchanges.last_where(said => said.tick <= tick)?.call else panic("he starts at once")
+      is_in_air = feeds.any(feed => stones_seen(feed, tick, :air) > 0)
+      if is_in_air {
+        expect not call.contains("on the pitch") and not call.contains("lost")
+      }
+
+      for side, feed in feeds {
+        expect call.contains("{titles[side]} is going!") == (stones_seen(feed, tick, :air) > 0)
+        if tick == starts { continue }
+
+        landed = stones_seen(feed, tick, :grass) - stones_seen(feed, starts, :grass)
+        expect call.contains("{titles[side]} has lost") == (landed > 0)
+        expect call.contains("{titles[side]} has lost {landed.with_noun("stone")}!") == (landed > 0)
+      }
+    }
+  }
+}
+
+test "a wall is called going while its stones are in the air, and the toll is those that have landed" {
+  set_time_limit(120s)
+  game = Fixture(each(Round.all).seed)
+  built = [Footage(game.heap, game.home), Footage(game.heap, game.away)]
+  expect_calls_in_step(built, none, ["Morag's wall", "Derek's wall"])
+  for original in built {
+    waller = original.future.waller
+    for feed in rematches(game, waller) {
+      expect_calls_in_step([original, feed], "a change", [
+        "{waller.first_name}'s wall",
+        "Your wall",
+      ])
     }
   }
 }
