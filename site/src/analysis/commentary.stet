@@ -1,7 +1,7 @@
 // The commentary is written out in full before the match is shown, so a moment always has the same
 // words. Its big moments are here, and the patter between them is in patter.stet.
 import ../afternoon/clock
-import ../replay/footage { Footage, tumble_starts }
+import ../replay/footage { Footage, tumble_ends, tumble_starts }
 import ../replay/reel { Reel, frames_a_second, rush_starts }
 import ../replay/ticks { first_winter, full_time }
 import ./figures { Figures, figures_at, winner }
@@ -29,7 +29,7 @@ pub fn script(feeds: [Footage], substitution: Str?, reel: Reel) -> List<Exchange
     Subject { feed: feeds[side], title }
   })
 
-  var kept = afternoon(subjects) + tumble_years(feeds).map(year => tumble(subjects, year))
+  var kept = afternoon(subjects) + tumble_years(feeds).flat_map(year => tumble(subjects, year))
   kept.push(final_whistle(subjects, winner(feeds), substitution is not none))
   if substitution is some(summary) {
     // The kettle is old news by now, and mustn't talk over the substitution.
@@ -86,23 +86,32 @@ fn afternoon(subjects: [Subject]) -> List<Exchange> {
   ]
 }
 
-fn tumble(subjects: [Subject], year: Int) -> Exchange {
-  losses = subjects.filter_map(subject => {
+// John calls a wall going as it starts, and gives the toll once the stones have landed.
+fn tumble(subjects: [Subject], year: Int) -> List<Exchange> {
+  var going = List<Text>(), tolls = List<Text>()
+  for subject in subjects {
     walls = subject.feed.future.century.walls
     lost = walls[year - 1].stone_count() - walls[year].stone_count()
-    if lost == 0 {
-      none
-    } else {
-      some("{subject.title} has lost {lost.with_noun("stone", "stones")}!")
-    }
-  })
+    if lost == 0 { continue }
 
-  Exchange {
-    tick: tumble_starts(year) + 1,
-    call: "Some stones are on the pitch! They think it's wall over! {losses.join(" ")}",
-    pundit: :alan,
-    reply: "Diabolical. And that wasn't lost in year {year}, it was lost on the afternoon. Follow the blame.",
+    going.push("{subject.title} is going!")
+    tolls.push("{subject.title} has lost {lost.with_noun("stone", "stones")}!")
   }
+
+  [
+    Exchange {
+      tick: tumble_starts(year) + 1,
+      call: "Hang on, something's moved! {going.join(" ")}",
+      pundit: :alan,
+      reply: "Oh, no. Somebody tell the sheep.",
+    },
+    Exchange {
+      tick: tumble_ends(year),
+      call: "Some stones are on the pitch! They think it's wall over! {tolls.join(" ")}",
+      pundit: :alan,
+      reply: "Diabolical. And that wasn't lost in year {year}, it was lost on the afternoon. Follow the blame.",
+    },
+  ]
 }
 
 fn change(feeds: [Footage], summary: Str) -> Exchange {

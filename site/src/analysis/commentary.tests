@@ -1,7 +1,6 @@
 import ../game/fixture { Fixture, Waller }
 import ../game/rounds { Round }
 import ../game/substitution { Change, Substitution, substitute }
-import ../replay/footage { tumble_ends }
 import ../replay/scene { Whereabouts }
 import ../viewer { named, rematches }
 
@@ -140,7 +139,7 @@ test "the counts at tea, at tools down and at each tumble are the walls' own" {
         .filter(tumble => tumble.year == year)
         .flat_map(tumble => tumble.falls).size
       (said, has_lost) =
-        (said_at(exchanges, tumble_starts(year) + 1), "{future.waller.first_name}'s wall has lost")
+        (said_at(exchanges, tumble_ends(year)), "{future.waller.first_name}'s wall has lost")
       expect if lost == 0 {
         not said.contains(has_lost)
       } else {

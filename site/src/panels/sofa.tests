@@ -1,7 +1,7 @@
 import test_tabs { BrowserTab, becomes_true, css, open_tab }
 import ../game/fixture { Fixture }
 import ../game/rounds { Round }
-import ../replay/footage { tumble_starts }
+import ../replay/footage { tumble_ends, tumble_starts }
 import ../viewer { named, pebble, pick, scrub }
 
 with test_tabs
@@ -19,7 +19,7 @@ test "the commentary calls the belly, the tumble and the result" {
   expect call(tab)
     == "Derek's wall has a belly on it now, of {century.tallies[year][pebble()].moved() / 1000} mm."
 
-  scrub(tab, Season.spring.middle(60))
+  scrub(tab, tumble_ends(60))
   expect call(tab).ends_with("wall over! Derek's wall has lost 19 stones!")
   tab.click("Result")
   expect call(tab) == "It's all over! Morag's wall wins, by 0 stone-years lost to 779."
@@ -31,6 +31,21 @@ test "as the final's tumble starts, John calls the wall going, and no stone is o
   expect tab.count(css(".in-grass")) == 0
   expect not call(tab).contains("on the pitch") and not call(tab).contains("19")
   expect call(tab).contains("Derek's wall is going!")
+}
+
+test "a tumble in the last spring gets its call and its toll, and then comes the result" {
+  set_time_limit(120s)
+  tab = open_tab("/")
+  pick(tab, 0, pebble())
+  tab.click("Swap for Gentle Des")
+  scrub(tab, tumble_starts(100) + 1, [100])
+  expect call(tab) == "Hang on, something's moved! Your wall is going!"
+  scrub(tab, tumble_ends(100), [100])
+  expect call(tab).ends_with("wall over! Your wall has lost 20 stones!")
+  tab.click("Result")
+  expect call(tab) == "It's all over! Morag's wall wins, by 0 stone-years lost to 20."
+  expect tab.has_text(css(".commentary"), "You've made it worse.")
+  expect [0, 1].map(side => tab.texts(css("#statistics .side-{side} b"))[6]) == ["0", "20"]
 }
 
 test "a substitution is announced, and judged at full time" {
