@@ -1,6 +1,7 @@
-import test_tabs { css, open_tab }
+import test_tabs { BrowserTab, css, open_tab }
 import ../game/fixture { Fixture }
 import ../game/rounds { Round }
+import ../replay/footage { tumble_starts }
 import ../replay/ticks
 import ../viewer { pebble, pick, scrub }
 import ../wall/samples { brick, stack_of }
@@ -61,4 +62,22 @@ test "wherever the replay is paused and whoever is picked, the pen reaches the g
     tab.click(moment)
     expect tab.count(css("#screen-1 .pen text")) > 0
   }
+}
+
+// Whether the pen's mask has a hole of just the shape and place in which this stone is drawn.
+fn hides_pen(tab: BrowserTab, side: Int, boulder: Str) -> Bool {
+  drawn = "#screen-{side} {boulder}"
+  mask = tab.attribute(css("#screen-{side} .pen"), "mask")?.strip_prefix("url(")?.strip_suffix(")")
+    else return false
+  place = tab.attribute(css(drawn), "transform") else panic("it's placed")
+  [".face", ".top"].all(surface => {
+    shape = tab.attribute(css("{drawn} {surface}"), "d") else panic("it's drawn")
+    tab.count(css("{mask} [fill='black'][transform='{place}'] > [d='{shape}']")) > 0
+  })
+}
+
+test "halfway through the final's tumble, Pebblé hides the pen's lines as he falls" with test_tabs {
+  tab = open_tab("/")
+  scrub(tab, tumble_starts(60) + 100)
+  expect hides_pen(tab, 1, ".in-air[data-stone='{pebble() + 1}']:not(.wedge)")
 }
