@@ -1,7 +1,9 @@
 import test_tabs { BrowserTab, css, open_tab }
+import ../analysis/highlights { tumble_years }
 import ../game/fixture { Fixture }
 import ../game/rounds { Round }
-import ../replay/footage { tumble_starts }
+import ../replay/footage { Footage, tumble_ends, tumble_starts }
+import ../replay/reel { Reel }
 import ../replay/ticks
 import ../viewer { pebble, pick, scrub }
 import ../wall/samples { brick, stack_of }
@@ -80,4 +82,32 @@ test "halfway through the final's tumble, Pebblé hides the pen's lines as he fa
   tab = open_tab("/")
   scrub(tab, tumble_starts(60) + 100)
   expect hides_pen(tab, 1, ".in-air[data-stone='{pebble() + 1}']:not(.wedge)")
+}
+
+test "on either screen, the pen is hidden by every stone that's in the air or in hand, and no other"
+    with test_tabs {
+  set_time_limit(120s)
+  (tab, game, side) = (open_tab("/"), Fixture(Round.quarter_final.seed), each(0, 1))
+  feeds = [Footage(game.heap, game.home), Footage(game.heap, game.away)]
+  (feed, years) = (feeds[side], tumble_years(feeds))
+  (turn, year) = (feed.future.turns[50], feed.future.century.tumbles[0].year)
+  carrying = (turn.starts + turn.after_jobs(1)) / 2
+  reel = Reel(years)
+  tab.type("Match", Round.quarter_final.title)
+  for (tick, is_any_moving) in [
+    (reel.ticks[reel.frame_of(carrying)], true),
+    (tumble_starts(year) + 1, true),
+    (tumble_starts(year) + 130, true),
+    (tumble_ends(year), false),
+  ] {
+    scrub(tab, tick, years)
+    moving = feed.scene_at(tick).solids.filter(solid => solid.whereabouts is :air | :hands)
+    expect moving.is_empty() != is_any_moving
+    for solid in moving {
+      kind = if solid.part.is_wedge { ".wedge" } else { ":not(.wedge)" }
+      expect hides_pen(tab, side, "[data-stone='{solid.part.stone + 1}']{kind}")
+    }
+
+    expect tab.count(css("#screen-{side} mask [fill='black']")) == moving.size
+  }
 }
