@@ -7,7 +7,7 @@ Two wallers get identical heaps of fieldstone and one afternoon. Then come a hun
     stet test
 
 - **Drag the timeline,** or press Play. The jog wheel is for watching one stone closely, and Help lists the keys.
-- **Pause,** and the commentator's pen draws the weight running down through every contact point.
+- **Pause,** and the commentator's pen draws the weight running down through every contact point. A stone that's in the air or in hand hides its lines.
 - **Pick a stone,** in the picture or on the team sheet, for its player card.
 - **Watch a tumble** in slow motion. John calls the wall going as it starts, and gives the toll once the stones have landed. The score and the statistics count them from the first frame.
 - **Follow the blame** once a section has tumbled. The tape winds back to the moment when the culprit was laid.

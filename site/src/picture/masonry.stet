@@ -80,6 +80,14 @@ pub view Boulder(solid: Solid, stone: Stone, year: Int, ...g) {
   </g>
 }
 
+// All that's seen of a stone that isn't in the wall, for cutting it out of a mask.
+pub view Silhouette(solid: Solid) {
+  <g fill="black" transform="translate(0 {screen_y(0, solid.out)})">
+    <path d={paths.top(solid.outline, depth_mm / 2)}/>
+    <path d={paths.face(solid.outline)}/>
+  </g>
+}
+
 view Face(outline: Outline, stone: Stone) {
   <path class="face" d={paths.face(outline)} fill="url(#paint-{Int(stone.rock)}-{stone.id % 3})"/>
 }

@@ -4,13 +4,22 @@ import ../analysis/figures { kilograms }
 import ../replay/scene { Solid }
 import ../wall/loads { Load }
 import ../wall/stack { Stack }
+import ./masonry { Silhouette }
 import ./paths { screen_x, screen_y }
 
-// `outs` says how far each of the wall's pieces has crept forward.
-pub view Pen(wall: Stack, outs: List<Int>, loads: List<Load>) {
+// `outs` says how far each of the wall's pieces has crept forward, and `moving` has the stones that
+// are passing in front of it.
+pub view Pen(side: Int, wall: Stack, outs: List<Int>, loads: List<Load>, moving: List<Solid>) {
   live heaviest = F64(loads.map(load => load.grams).max() else 1)
 
-  <g class="pen">
+  // The pen goes over the sheep, and they can be in front of a moving stone. So no order of drawing
+  // would put that stone over the pen, and it's cut out instead. A mask softens the lines a little,
+  // so it's off when nothing's moving.
+  <mask id="pen-mask-{side}" maskUnits="userSpaceOnUse" x="0" y="-1900" width="4000" height="2900">
+    <rect fill="white" y="-1900" width="4000" height="2900"/>
+    for solid in moving key (solid.part.stone, solid.part.is_wedge) { <Silhouette solid={solid}/> }
+  </mask>
+  <g class="pen" mask={if moving.is_empty() { none } else { "url(#pen-mask-{side})" }}>
     for i, load in loads key i {
       share = F64(load.grams) / @heaviest
       (x, y) = contact_point(wall, outs, load)

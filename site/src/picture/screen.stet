@@ -121,9 +121,11 @@ view Drawings(side: Int, scene: Scene, wall: Stack, picked_piece: Int?) {
   } else if studio.shows_pen {
     outs = wall.pieces.map(piece => @feed.tally_at(piece.part.stone, studio.tick).moved() / 1000)
     <Pen
+      side={side}
       wall={wall}
       outs={outs}
       loads={picked_piece.map(index => loads_through(wall, index)) else all_loads(wall)}
+      moving={scene.solids.filter(solid => solid.whereabouts is :air | :hands)}
     />
   }
   if studio.picked is some(pick) and scene.find(pick.stone) is some(solid) {
