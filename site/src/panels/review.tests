@@ -49,6 +49,9 @@ test "the blame for year sixty leads back to one stone just before tea" {
 
   tab.click("Deal with Pebblé")
   expect tab.texts(css(".standing")) == ["Derek · Course 4"]
+  expect clock_text(tab) == "3:00 pm" and tab.texts(css(".rating")) == ["Not rated"]
+  tab.click("Result")
+  expect tab.texts(css(".rating")) == ["1.9 rating"]
 }
 
 test "there's no blame to follow until something has fallen" {
