@@ -1,7 +1,7 @@
-import test_tabs { css, open_tab, wait }
+import test_tabs { BrowserTab, css, open_tab, wait }
 import ../game/fixture { Fixture }
 import ../game/rounds { Round }
-import ../replay/ticks { Season }
+import ../replay/ticks { Season, first_winter }
 import ../viewer { clock_text, pebble, pick, scrub }
 import ../wall/loads { all_loads }
 
@@ -66,4 +66,38 @@ test "the team sheet begins with the stone that did the most harm" {
     == ["Pebblé", "Derek", "Course 4", caused.with_commas(), "1.9"]
   tab.click("Pebblé, Derek")
   expect tab.texts(css(".standing")) == ["Derek · Not in the wall"]
+}
+
+fn is_a_rating(words: Str) -> Bool {
+  expect words == "Not rated" or words.cut(' ').0.to_float() is not none
+  words != "Not rated"
+}
+
+fn row_of(tab: BrowserTab, name: Str, wall: Str) -> List<Text> {
+  tab.texts(css("#team-sheet tr:has([aria-label='{name}, {wall}']) td")).filter(cell => cell != "")
+}
+
+test "a stone is rated just if it was laid in that wall, and on its card only once the winters begin" {
+  set_time_limit(120s)
+  (name, wall, is_laid) = each(
+    ("Pebblé", "As built", true),
+    ("Pebblé", "Your sub", false),
+    ("Lucky Ron", "As built", false),
+    ("Lucky Ron", "Your sub", true),
+  )
+  tab = open_tab("/")
+  pick(tab, 1, pebble())
+  tab.click("Swap for Lucky Ron")
+  tab.click("Team sheet")
+  tab.type("Find a stone", name)
+  expect is_a_rating(row_of(tab, name, wall)[4]) == is_laid
+
+  tab.click("{name}, {wall}")
+  for tick in [0, first_winter - 1, first_winter] {
+    scrub(tab, tick)
+    expect is_a_rating(tab.texts(css(".rating"))[0]) == (is_laid and tick == first_winter)
+  }
+
+  tab.click("Result")
+  expect is_a_rating(tab.texts(css(".rating"))[0]) == is_laid
 }
