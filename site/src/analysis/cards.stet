@@ -3,6 +3,7 @@ import ../afternoon/clock { time_of_day }
 import ../afternoon/moves { Turn, courses }
 import ../replay/building { jobs_done, left_to_drive, picked_up, work_at }
 import ../replay/footage { Footage }
+import ../replay/ticks { first_winter, is_afternoon }
 import ../wall/loads { all_loads, grams_through }
 import ../wall/stack { Part }
 import ../winters/tumbles { has_fallen }
@@ -16,6 +17,7 @@ pub data Card {
   daylight_mm: Int?,
   moved_mm: Int,
   caused_mm: Int,
+  rating: F64?,
 }
 
 pub fn card_at(feed: Footage, stone: Int, tick: Int) -> Card {
@@ -36,11 +38,21 @@ pub fn card_at(feed: Footage, stone: Int, tick: Int) -> Card {
     daylight_mm: index.map(i => wall.pieces[i].daylight.total()),
     moved_mm: tally.moved() / 1000,
     caused_mm: tally.caused / 1000,
+    rating: rating_at(feed, stone, tick),
   }
 }
 
+// A rating is for how a stone has stood up to the winters, so it has to be in the wall for them.
+pub fn rating_at(feed: Footage, stone: Int, tick: Int) -> F64? {
+  spec is_laid = any turn in feed.future.turns { turn.move.stone == stone }
+  claim (result is not none) == (is_laid and tick >= first_winter)
+
+  if is_afternoon(tick) or feed.future.turn_of(stone) is none { return none }
+  rating(feed.tally_at(stone, tick).caused / 1000)
+}
+
 // A stone starts on ten, and is down to five once its rocking has caused 300 mm of movement.
-pub fn rating(caused_mm: Int) -> F64 { F64(30_000 / (300 + caused_mm)) / 10.0 }
+fn rating(caused_mm: Int) -> F64 { F64(30_000 / (300 + caused_mm)) / 10.0 }
 
 pub fn position(turn: Turn) -> Text {
   if turn.course == 0 { return "Footing" }

@@ -1,5 +1,5 @@
 // A stone's player card. Its figures follow the timeline.
-import ../analysis/cards { card_at, rating }
+import ../analysis/cards { card_at }
 import ../analysis/figures { kilograms }
 import ../picture/masonry { Portrait }
 import ../studio { Pick }
@@ -14,7 +14,15 @@ pub view PlayerCard(pick: Pick) {
   <div class="player side-{pick.side}">
     <div class="sticker">
       <span class="shirt">"No. {@stone.number()}"</span>
-      <span class="rating"><b>{rating(@card.caused_mm).to_fixed(1)}</b>" rating"</span>
+      <span class="rating">
+        if @card.rating is some(rating) {
+          <b>{rating.to_fixed(1)}</b>
+          " rating"
+        } else {
+          <b>"Not"</b>
+          " rated"
+        }
+      </span>
       <div class="photo">
         <Portrait
           outline={@turn?.move.outline(@feed.heap.stones) else @stone.shape}

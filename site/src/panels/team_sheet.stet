@@ -1,7 +1,7 @@
 // Every stone in both walls, with how it had done by full time.
 import fields
 import extra/data_table { DataTable }
-import ../analysis/cards { position, rating }
+import ../analysis/cards { position, rating_at }
 import ../replay/footage { Footage }
 import ../replay/ticks { full_time }
 import ../studio { Pick }
@@ -13,23 +13,20 @@ pub data Player {
   wall: Text,
   position: Text,
   caused: Int,
-  rating: F64,
+  rating: F64?,
 }
 
 pub Player is fields.Fields
 
 fn players(feed: Footage, side: Int, wall: Str) -> List<Player> {
-  feed.heap.stones.map(stone => {
-    caused = feed.tally_at(stone.id, full_time).caused / 1000
-    Player {
-      side,
-      stone: stone.id,
-      name: stone.name,
-      wall,
-      position: feed.future.turn_of(stone.id).map(position) else "Unused",
-      caused,
-      rating: rating(caused),
-    }
+  feed.heap.stones.map(stone => Player {
+    side,
+    stone: stone.id,
+    name: stone.name,
+    wall,
+    position: feed.future.turn_of(stone.id).map(position) else "Unused",
+    caused: feed.tally_at(stone.id, full_time).caused / 1000,
+    rating: rating_at(feed, stone.id, full_time),
   })
 }
 
@@ -72,7 +69,7 @@ pub view TeamSheet() {
             {player.name}
           </button>
           "caused" => "{player.caused.with_commas()}"
-          "rating" => "{player.rating.to_fixed(1)}"
+          "rating" => "{player.rating?.to_fixed(1) else "Not rated"}"
           else => "{@table.cell_text(player, field)}"
         }
       }
