@@ -73,3 +73,15 @@ test "a flip that the wall wouldn't sit on can't be made" {
     "The wall wouldn't sit together afterwards.",
   )
 }
+
+test "a wedge is refused for Old Wilf because it would be lost in his 156 mm of daylight" {
+  tab = open_tab("/")
+  tab.type("Match", "The Quarter-Final")
+  tab.click("Tools down")
+  pick(tab, 0, named("Old Wilf", :quarter_final))
+  expect tab.texts(css("#desk dd"))[3] == "156 mm"
+  expect tab.has_text(
+    css(".option:disabled", showing: "Wedge it"),
+    "A wedge would be lost in the gap.",
+  )
+}
