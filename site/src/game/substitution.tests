@@ -139,6 +139,23 @@ test "a wedge is refused just when there's one already, or no room at either end
   }
 }
 
+test "a wedge that has no room is refused for the reason that the stone's daylight bears out" {
+  (game, waller) = (Fixture(each(Round.all).seed), each(Waller.all))
+  wall = game.future_of(waller).built()
+  for piece in wall.pieces {
+    stone = piece.part.stone
+    if wall.has_wedge_under(stone) { continue }
+
+    why = refusal(game, Substitution { waller, stone, change: :wedge }) else continue
+    expect why.reason
+      == if piece.daylight.left < 3 and piece.daylight.right < 3 {
+        "It sits too tight for a wedge."
+      } else {
+        "A wedge would be lost in the gap."
+      }
+  }
+}
+
 test "a swap is refused only if the wall would sit on the substitute neither way up" {
   set_time_limit(120s)
   (game, waller) = (Fixture(each(Round.all).seed), each(Waller.all))
