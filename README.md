@@ -31,6 +31,8 @@ It's a toy model, and not engineering. Stones tip by shearing, friction always h
 - **The fall is choreographed.** Stones slide out level until they're clear of the wall, and then hop over one another, up to 360 mm above where they stood. Paused, they can look as if they're hanging.
 - **A substitution is judged on level ground,** where no stone may slope by more than 45 in 100. After a few, a hard frost tips one as far as 82, and the thaw puts it back.
 
+A new wedge is refused if the stone sits too tight, with under 3 mm of daylight at each end, or if its only daylight is over an open joint, where the wedge would be lost. The bench says which.
+
 A substitution changes one turn, and every other stone goes back in its own columns. A stone that had a wedge keeps it. If its gap has closed or opened into a joint, the wedge is driven in regardless, at the other end if need be. A substitute goes in whichever way up it sits better, unless the wall would only sit on it the other way.
 
 If a substitution changes the daylight under the accused stone, the inquiry gives the waller's figure and the viewer's. Its "worst year" is the one in which that stone's rocking did most to the whole wall, and not just to the first faller.

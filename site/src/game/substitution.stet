@@ -3,7 +3,7 @@
 import ../afternoon/heap { Heap }
 import ../afternoon/moves { Move, Turn, wall_from }
 import ../wall/resting { daylight_under, rest_on }
-import ../wall/wedges { takes_a_wedge }
+import ../wall/wedges { sits_tight, takes_a_wedge }
 import ./fixture { Fixture, Future, Waller, play_out }
 
 const steepest_percent = 45
@@ -14,7 +14,8 @@ pub data Substitution { waller: Waller, stone: Int, change: Change }
 pub table Refusal | reason: Str {
   not_in_wall     | "It isn't in the wall."
   already_wedged  | "It has a wedge already."
-  no_gap          | "There's no gap that would take a wedge."
+  too_tight       | "It sits too tight for a wedge."
+  lost_in_gap     | "A wedge would be lost in the gap."
   wont_sit        | "The wall wouldn't sit together afterwards."
 }
 
@@ -72,7 +73,7 @@ pub fn amended_turns(game: Fixture, substitution: Substitution) -> List<Turn> {
     turns.find_where(turn => turn.move.stone == substitution.stone) else fail Refusal.not_in_wall
   if substitution.change == :wedge {
     if turns[index].move.is_wedged { fail Refusal.already_wedged }
-    if not has_gap(game.heap, turns, index) { fail Refusal.no_gap }
+    if why_no_room(game.heap, turns, index) is some(why) { fail why }
   }
 
   turns[index] = amended(game.heap, original.turns, index, substitution.change)
@@ -124,9 +125,12 @@ fn swapped(heap: Heap, earlier: [Turn], move: Move, stone: Int) -> Move {
   best else panic("there are two ways up")
 }
 
-fn has_gap(heap: Heap, turns: [Turn], index: Int) -> Bool {
+// Why no wedge would go under a turn's stone, if none would.
+fn why_no_room(heap: Heap, turns: [Turn], index: Int) -> Refusal? {
   floor = wall_from(heap.stones, turns[..index]).skyline
-  takes_a_wedge(floor, turns[index].move.outline(heap.stones))
+  stone = turns[index].move.outline(heap.stones)
+  if takes_a_wedge(floor, stone) { return none }
+  if sits_tight(floor, stone) { :too_tight } else { :lost_in_gap }
 }
 
 fn sits_together(heap: Heap, turns: [Turn]) -> Bool {

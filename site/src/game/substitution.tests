@@ -40,7 +40,8 @@ test "a substitution that can't be made is refused, with the reason" {
   reasons = [wedge.part.stone, tight.part.stone, game.heap.bench[0]].map(
     stone => refusal(game, Substitution { waller: :derek, stone, change: :wedge })
   )
-  expect reasons == [some(Refusal.already_wedged), some(Refusal.no_gap), some(Refusal.not_in_wall)]
+  expect reasons
+    == [some(Refusal.already_wedged), some(Refusal.too_tight), some(Refusal.not_in_wall)]
 }
 
 test "a replay with no move changed comes out exactly the same" {

@@ -25,6 +25,12 @@ pub fn takes_a_wedge(floor: [Int], stone: Outline) -> Bool {
     or (daylight.right >= thinnest_mm and wedge_at_end(floor, seated, false) is not none)
 }
 
+// Whether both ends have too little daylight for the thinnest wedge.
+pub fn sits_tight(floor: [Int], stone: Outline) -> Bool {
+  daylight = daylight_under(floor, rest_on(floor, stone).outline)
+  max(daylight.left, daylight.right) < thinnest_mm
+}
+
 // The wedge for a stone that has to have one. A substitution lower down can close the gap that a
 // wedge was meant for, or open a joint there. It's then driven in regardless, at the other end if
 // need be, or failing that just where the stone bears.
