@@ -9,6 +9,7 @@ Two wallers get identical heaps of fieldstone and one afternoon. Then come a hun
 - **Drag the timeline,** or press Play. The jog wheel is for watching one stone closely, and Help lists the keys.
 - **Pause,** and the commentator's pen draws the weight running down through every contact point. A stone that's in the air or in hand hides its lines.
 - **Pick a stone,** in the picture or on the team sheet, for its player card. No card has a rating before the first winter, and a stone that's never laid never has one. The team sheet is always as at full time.
+- **Check the belly cam** in the winters. It shows one slice, which is marked by a pink line on the wall, so it can read less than Belly in the statistics, which is the worst anywhere.
 - **Watch a tumble** in slow motion. John calls the wall going as it starts, and gives the toll once the stones have landed. The score and the statistics count them from the first frame.
 - **Follow the blame** once a section has tumbled. The tape winds back to the moment when the culprit was laid.
 - **Make your substitution** from a card: flip the stone, wedge it or swap it. The two screens then show both futures. You can take it back and try another, but never have two. A reload or a change of match drops it, without asking.

@@ -26,6 +26,12 @@ pub fn Shot.view_box(self) -> Text {
   "{(@x - @width / 2).clamp(0, field_width - @width)} {@bottom - height} {@width} {height}"
 }
 
+// Pans just far enough to have a mark in this column in the picture.
+pub fn Shot.showing(self, column: Int) -> Shot {
+  reach = @width / 2 - 50
+  Shot { ..self, x: @x.clamp(screen_x(column) - reach, screen_x(column) + reach) }
+}
+
 // This is as close as the camera can go with the whole height of a wall in view.
 pub fn close_on(column: Int) -> Shot { Shot { x: screen_x(column), bottom: 260, width: 2600 } }
 
@@ -58,6 +64,8 @@ fn attention(tick: Int, from: Int, to: Int, fade: Int) -> F64 {
 
 expect wide.view_box() == "0 -1850 4000 2800"
 expect close_on(390).view_box() == "1400 -1560 2600 1820"
+
+expect [60, 200, 340].map(column => close_on(200).showing(column).x) == [1850, 2000, 2150]
 
 expect [0, 95, 100, 200, 210].map(tick => attention(tick, 100, 200, 10))
   == [0.0, 0.5, 1.0, 1.0, 0.0]

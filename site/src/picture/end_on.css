@@ -8,3 +8,9 @@ b { display: block; margin-bottom: 0.3em; color: white; font-size: 1.7em; font-v
 .ground { fill: #5b9143 }
 .slice { fill: #c4bfb0; stroke: var(--night); stroke-width: 14 }
 .plumb { stroke: var(--alarm); stroke-width: 20; stroke-dasharray: 60 40 }
+
+.end-on, .slice-mark { --mark: #ff7ae6 }
+.key { color: var(--mark); font-weight: 700; white-space: nowrap }
+.slice-mark { pointer-events: none; filter: drop-shadow(0 0 6px black) }
+.cut { stroke: var(--mark); stroke-width: 14; stroke-dasharray: 60 30 }
+.pointer { fill: var(--mark) }

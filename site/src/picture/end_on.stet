@@ -1,6 +1,7 @@
 // The goal-line camera, which looks along the wall and shows one slice through it to scale.
 import ../replay/scene { Solid }
 import ../wall/outline { depth_mm }
+import ./paths { screen_x }
 
 pub view EndOn(solids: List<Solid>, column: Int) {
   live sliced = solids.filter(solid => solid.outline.covers(column))
@@ -24,7 +25,16 @@ pub view EndOn(solids: List<Solid>, column: Int) {
     <figcaption>
       "Belly cam"
       <b>"{@standing.map(solid => solid.out).max() else 0} mm"</b>
-      "A slice, seen end on. A stone falls at {depth_mm / 2} mm."
+      "A slice at the " <span class="key">"▼ line"</span> ", end on. "
+      "A stone falls at {depth_mm / 2} mm."
     </figcaption>
   </figure>
+}
+
+// The line in the main picture that shows where the slice is cut.
+pub view SliceMark(column: Int) {
+  <g class="slice-mark" transform="translate({screen_x(column)} 0)">
+    <path class="cut" d="M0 -1450V20"/>
+    <path class="pointer" d="M0 -1440l-50 -85h100Z"/>
+  </g>
 }

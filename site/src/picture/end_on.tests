@@ -19,7 +19,7 @@ test "with Pebblé flipped, the cam reads less than Belly, and its caption point
   expect tab.texts(css("#screen-0 .end-on b")) == ["100 mm"]
   expect tab.texts(css("#statistics .side-0 b"))[4] == "150 mm"
   expect tab.count(css("#screen-0 .picture .slice-mark")) == 1
-  expect tab.has_text(css("#screen-0 figcaption"), "at the ▼ line on the wall")
+  expect tab.has_text(css("#screen-0 figcaption"), "A slice at the ▼ line")
 }
 
 test "the wall is marked whenever the cam is showing, and only then" {

@@ -12,7 +12,7 @@ import ../studio { Inquiry, Pick }
 import ../wall/loads { all_loads, loads_through }
 import ../wall/stack { Stack }
 import ./camera
-import ./end_on { EndOn }
+import ./end_on { EndOn, SliceMark }
 import ./flock { Flock }
 import ./masonry { Boulder, WallCore }
 import ./pen { Pen, Ring, Trail }
@@ -29,9 +29,18 @@ pub view Screen(side: Int) {
 
   // While a stone is under discussion, only its own screen is showing.
   live picked_piece = if studio.picked is some(pick) { @wall.index_of(pick.stone) } else { none }
-  live shot = match @picked_piece {
-    some(index) => camera.close_on(@wall.pieces[index].outline.middle())
-    none => camera.directed(@filmed, studio.tick)
+
+  // The column that the belly cam cuts, while it's showing.
+  live slice: Int? = if is_afternoon(studio.tick) or @picked_piece is not none {
+    none
+  } else {
+    trouble_column(@filmed, studio.tick)
+  }
+
+  live shot = match (@picked_piece, @slice) {
+    (some(index), _) => camera.close_on(@wall.pieces[index].outline.middle())
+    (none, some(column)) => camera.directed(@filmed, studio.tick).showing(column)
+    (none, none) => camera.directed(@filmed, studio.tick)
   }
 
   <section class="screen" id="screen-{side}">
@@ -46,11 +55,10 @@ pub view Screen(side: Int) {
     >
       <Backdrop side={side} wall={@wall}/>
       <Cast side={side} scene={@scene}/>
+      if @slice is some(column) { <SliceMark column={column}/> }
       <Drawings side={side} scene={@scene} wall={@wall} picked_piece={@picked_piece}/>
     </svg>
-    if not is_afternoon(studio.tick) and @picked_piece is none {
-      <EndOn solids={@scene.solids} column={trouble_column(@filmed, studio.tick)}/>
-    }
+    if @slice is some(column) { <EndOn solids={@scene.solids} column={column}/> }
     if side == 0 and studio.shows_pen and studio.topic is none and studio.frame > 0 {
       <p class="corner hint">"Yellow lines show the weight. Pick a stone for its card."</p>
     }
