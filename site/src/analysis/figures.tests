@@ -1,7 +1,8 @@
 import ../game/fixture { Fixture, Waller }
 import ../game/rounds { Round }
+import ../game/substitution { Change, Substitution, substitute }
 import ../replay/footage { tumble_starts }
-import ../viewer { rematches }
+import ../viewer { named, rematches }
 
 test "if nothing falls the smaller belly wins, and identical walls draw" {
   game = Fixture(0)
@@ -24,6 +25,18 @@ test "as built, each match has its stone-years and its winner" {
   feeds = [Footage(game.heap, game.home), Footage(game.heap, game.away)]
   expect feeds.map(feed => figures_at(feed, full_time).stone_years) == stone_years
   expect winner(feeds) == won
+}
+
+test "in the Semi-Final, a substitute's stone-years come from the tumbles that follow" {
+  (spare, name, tumbles, stone_years) = each<(Str, Str, List<(Int, Int)>, Int)>(
+    ("Lucky Trevor", "Old Clive", [(83, 12), (96, 9)], 261),
+    ("Paul Shoals", "Old Alf", [(68, 12), (81, 2), (94, 8)], 492),
+  )
+  (game, change) = (Fixture(Round.semi_final.seed), Change.swap(named(spare, :semi_final)))
+  future =
+    substitute(game, Substitution { waller: :derek, stone: named(name, :semi_final), change })
+  expect future.century.tumbles.map(tumble => (tumble.year, Int(tumble.falls.size))) == tumbles
+  expect figures_at(Footage(game.heap, Frozen.of(future)), full_time).stone_years == stone_years
 }
 
 fn stones_seen_down(feed: Footage, tick: Int) -> Int {
