@@ -63,10 +63,16 @@ A proof covers every call that returns. That none panics is only tested.
 
 ### Every statistic and accusation comes from the wall
 
-- **Proved:** The weight that reaches the ground is exactly the weight of the wall. A tumble begins with a stone that has crept 180 mm, and no stone that has crept so far is standing at the year's end. Every other faller bore on an earlier one, and the wall loses just those stones and their wedges. Each nudge is booked to the stone that it names as the rocker. A tumble's shares add up to exactly how far its first stone had crept, the accused has the largest, and a percentage is that share rounded down.
+- **Proved:** The weight that reaches the ground is exactly the weight of the wall. A tumble begins with a stone that has crept 180 mm, and no stone that has crept so far is standing at the year's end. Every other faller bore on an earlier one, and the wall loses just those stones and their wedges. Each nudge is booked to the stone that it names as the rocker. A tumble's shares add up to exactly how far its first stone had crept, the accused has the largest, and a percentage is that share rounded down. A stone has a rating just when it was laid in that wall and the winters have begun.
 - **Where that stops:** The proofs are about the century's records, and not about the words and pictures that are made from them.
-- **Only tested:** How big a nudge is, and which neighbours feel it. How weight is shared between contacts, the pen's labels, and that it draws whichever card is open. The cards, the score, the pet theories, the inquiry's findings, and the commentary's numbers and verdicts. That the cards keep step with the picture through each wall's opening turns, and that a waller answers only for the daylight that they left. That a trail joins stones that touch, and that some substitution for the stone accused of a wall's first tumble puts that tumble off.
+- **Only tested:** How big a nudge is, and which neighbours feel it. How weight is shared between contacts, the pen's labels, and that it draws whichever card is open. That each moving stone is cut out of the pen's mask, though no test reads the pixels. That the belly cam's mark is in the shot, and crosses just the stones that the cam shows. The cards and their ratings, the score, the pet theories, the inquiry's findings, and the commentary's numbers and verdicts. That John gives no toll while stones are in the air. That the cards keep step with the picture through each wall's opening turns, and that a waller answers only for the daylight that they left. That a trail joins stones that touch, and that some substitution for the stone accused of a wall's first tumble puts that tumble off.
 - **Checked at run time:** That no nudge is negative.
+
+### A wall that has lost more stone-years never wins
+
+- **Proved:** Given the two walls' figures at full time, the one with fewer stone-years wins. If they're level, the higher percentage standing does, then the smaller belly, and otherwise it's a draw.
+- **Where that stops:** The proof doesn't cover counting those figures, or the words that announce the result.
+- **Only tested:** That the stone-years are those of the stones seen to fall, in every year of each wall as built and of a sample of substitutions. That in that sample the final call and the pundit side with the wall that lost fewer.
 
 ### Both futures get the same weather and sheep
 
