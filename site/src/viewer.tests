@@ -17,8 +17,7 @@ pub fn clock_text(tab: BrowserTab) -> Text { tab.texts(css("#clock")).join("") }
 
 // The stone that has this name in a match.
 pub fn named(name: Str, round: Round = :final) -> Int {
-  tip_out(round.seed).stones.find_where(stone => stone.name == name)
-    else panic("it's playing")
+  tip_out(round.seed).stones.find_where(stone => stone.name == name) else panic("it's playing")
 }
 
 // The stone that loses the final.
