@@ -16,8 +16,11 @@ with test_tabs
 // come and go.
 data Still { frame: Int, words: Text, shapes: List<BoundingBox>, paint: List<Text>, marked: Int }
 
+const comings_and_goings = ".leaning, .penned, .pen[mask], mask g"
+
+// A mask has no box to measure, so its holes count as paint.
 fn shapes_on(tab: BrowserTab) -> List<BoundingBox> {
-  tab.bounding_boxes(css("#screens svg *, .timeline svg *"))
+  tab.bounding_boxes(css("#screens svg :not(mask, mask *), .timeline svg *"))
 }
 
 fn paint_on(tab: BrowserTab, side: Int) -> List<Text> {
@@ -28,6 +31,11 @@ fn paint_on(tab: BrowserTab, side: Int) -> List<Text> {
     if tab.count(css("{part} .bulge")) > 0 {
       selectors.push(pinned(tab, "{part} .bulge", ["opacity"]))
     }
+  }
+
+  for nth in 1..=tab.count(css("#screen-{side} mask g")) {
+    hole = pinned(tab, "#screen-{side} mask g:nth-of-type({nth})", ["transform"])
+    selectors.push(pinned(tab, "{hole} > :last-child", ["d"]))
   }
 
   selectors
@@ -50,7 +58,7 @@ fn still_of(tab: BrowserTab) -> Still {
     words: tab.screen(),
     shapes: shapes_on(tab),
     paint: paint_on(tab, 0) + paint_on(tab, 1),
-    marked: tab.count(css(".leaning, .penned")),
+    marked: tab.count(css(comings_and_goings)),
   }
 }
 
@@ -58,7 +66,7 @@ fn expect_to_see(tab: BrowserTab, still: Still) {
   expect tab.screen() == still.words
   expect shapes_on(tab) == still.shapes
   expect tab.count(css(still.paint.join(", "))) == still.paint.size
-  expect tab.count(css(".leaning, .penned")) == still.marked
+  expect tab.count(css(comings_and_goings)) == still.marked
 }
 
 // The window is too tall to scroll, which would move every shape.
