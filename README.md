@@ -13,6 +13,7 @@ Two wallers get identical heaps of fieldstone and one afternoon. Then come a hun
 - **Watch a tumble** in slow motion. John calls the wall going as it starts, and gives the toll once the stones have landed. The score and the statistics count them from the first frame.
 - **Follow the blame** once a section has tumbled. The tape winds back to the moment when the culprit was laid.
 - **Make your substitution** from a card: flip the stone, wedge it or swap it. The two screens then show both futures. You can take it back and try another, but never have two. A reload or a change of match drops it, without asking.
+- **Open "Your doing"** for what the substitution changed, whether it would have won the real match, and your earlier tries.
 
 There are five matches. None is scripted: their seeds were picked from thousands because they made good stories.
 
@@ -21,6 +22,27 @@ There are five matches. None is scripted: their seeds were picked from thousands
 A fallen stone costs one **stone-year** for the year in which it fell, and one for each later year. Wedges cost nothing. The match statistics count them up to the year on the clock, from the first frame of a stone's fall.
 
 The wall that has lost fewer stone-years at full time wins. If they're level, it goes to the percentage standing, then to the smaller belly, and then it's a draw. That goes for the two wallers, and for the two futures of a substitution. The score at the top is the percentage standing, so a winner can be behind on it, and then the final call says why it wins.
+
+A substituted wall is also judged against the other waller's as built, by the same rule, in the final call and in the report at full time. Its own figure is given first. It overturns the real result if the outcome is any different, so a draw would count. Not every match can be overturned.
+
+## What a substitution did
+
+The report compares each place in the wall in the two futures, up to the moment on the clock. A substitute shares a place with the stone that it replaced, and wedges have none. A stone has fallen from the first frame of its tumble.
+
+| Fate | As built | In yours | Mark |
+|-|-|-|-|
+| Saved | Fallen | Standing | Gain |
+| Delayed | Fallen | Fallen in a later year | Gain |
+| Lost | Standing | Fallen | Loss |
+| Hastened | Fallen | Fallen in an earlier year | Loss |
+
+- **A row's gain** is the stone-years that its place has cost as built, less those in yours. The largest comes first, and ties go in the order of laying. The gains always add up to "Stone-years lost" as built, less yours. Picking a row opens its card in your future.
+- **"Difference"** marks each row's stone on both screens, with a plus for a gain and a minus for a loss. The switch is on whenever it appears, and stays as you've set it when one try replaces another. A mark is painted on its stone, so whatever hides the stone hides the mark.
+- **A card** also shows the same place in the other future, unless its stone is never laid in its own.
+- **Your tries** are listed once each, by their gain at full time, and then in the order first tried. Each match keeps its list until a reload.
+- **"Play it"** puts a try in force in place of any other, closes any card or inquiry, and pauses at the very moment that was on the clock. A try always gives the same future.
+
+On a phone, the "Follow the blame" buttons go under the picture, where they cover no stone.
 
 ## How the wall works
 
