@@ -3,7 +3,7 @@ import test_tabs { BrowserTab, css }
 import ./afternoon/heap { tip_out }
 import ./game/fixture { Fixture, Waller }
 import ./game/rounds { Round }
-import ./game/substitution { Substitution, changes_for, substitute }
+import ./game/substitution { Change, Substitution, changes_for, substitute }
 import ./replay/footage { Footage }
 import ./replay/reel { Reel }
 
@@ -39,4 +39,11 @@ pub fn rematches(game: Fixture, waller: Waller) -> List<Footage> {
   }
 
   feeds
+}
+
+// A wall as it was built, and after one substitution.
+pub fn futures(round: Round, waller: Waller, name: Str, change: Change) -> List<Footage> {
+  (game, offer) = (Fixture(round.seed), Substitution { waller, stone: named(name, round), change })
+  future = substitute(game, offer) catch _ { panic("it's allowed") }
+  [Footage(game.heap, game.future_of(waller)), Footage(game.heap, Frozen.of(future))]
 }

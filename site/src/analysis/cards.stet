@@ -6,7 +6,7 @@ import ../replay/footage { Footage }
 import ../replay/ticks { first_winter, is_afternoon }
 import ../wall/loads { all_loads, grams_through }
 import ../wall/stack { Part }
-import ../winters/tumbles { has_fallen }
+import ./difference { year_of_fall }
 import ./figures { kilograms }
 
 // A stone that isn't in the wall has no load or daylight to speak of.
@@ -23,7 +23,7 @@ pub data Card {
 pub fn card_at(feed: Footage, stone: Int, tick: Int) -> Card {
   (wall, tally) = (feed.wall_at(tick), feed.tally_at(stone, tick))
   index = wall.index_of(stone)
-  fell = feed.tumbles_by(tick).first_where(found => has_fallen(found.falls, stone))?.year
+  fell = year_of_fall(feed.tumbles_by(tick), stone)
   turn = if index is none and fell is none { none } else { feed.future.turn_of(stone) }
   Card {
     status: if fell is some(year) {
