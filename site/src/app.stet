@@ -6,6 +6,7 @@ import widgets/tabs
 import ./game/rounds { Round }
 import ./panels/desk { Desk }
 import ./panels/keys { Help }
+import ./panels/report { Report }
 import ./panels/scoreboard { MatchStatistics, ScoreBug }
 import ./panels/sofa { Commentary, PetTheories }
 import ./panels/team_sheet { TeamSheet }
@@ -73,6 +74,7 @@ view Masthead() {
 table BackPage | title: Str {
   numbers      | "The numbers"
   team_sheet   | "Team sheet"
+  your_doing   | "Your doing"
 }
 
 view BackPages() {
@@ -91,6 +93,7 @@ view BackPages() {
     match @open {
       :numbers => <div class="pair"><MatchStatistics/><PetTheories/></div>
       :team_sheet => <TeamSheet/>
+      :your_doing => <Report/>
     }
   </tabs.Panel>
 }

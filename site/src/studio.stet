@@ -1,5 +1,6 @@
 // What the viewer has chosen. Everything on the screens is worked out from these few vars.
 import ./afternoon/moves { Turn }
+import ./analysis/difference { Row, rows_at }
 import ./analysis/figures { figures_at }
 import ./analysis/highlights { tumble_years }
 import ./analysis/inquiry { Exhibit, exhibits }
@@ -63,6 +64,8 @@ pub live names: List<Text> = if @rematch is none {
 }
 
 pub live counts = @feeds.map(feed => figures_at(feed, @tick))
+
+pub live differences: List<Row> = if @rematch is none { [] } else { rows_at(@feeds[0], @feeds[1], @tick) }
 
 pub live shows_pen = @wants_pen and not @is_playing and not @is_dragging
 

@@ -27,6 +27,19 @@ pub fn pick(tab: BrowserTab, side: Int, stone: Int) {
   tab.click(css("#screen-{side} .boulder[data-stone='{stone + 1}']:not(.wedge)"))
 }
 
+// Makes a substitution from the card of a stone that's in the picture.
+pub fn bring_on(tab: BrowserTab, side: Int, stone: Int, option: Str) {
+  tab.click("Tools down")
+  pick(tab, side, stone)
+  tab.click(option)
+}
+
+// The cells of each row in a panel's table.
+pub fn rows_in(tab: BrowserTab, panel: Str, columns: Int) -> List<Text> {
+  cells = tab.texts(css("{panel} tbody td")).filter(cell => cell != "")
+  cells.chunks(columns).map(row => row.join(" | "))
+}
+
 // Where some of the substitutions on offer lead, of each kind and from the footings to the copes.
 pub fn rematches(game: Fixture, waller: Waller) -> List<Footage> {
   var feeds = List<Footage>()
