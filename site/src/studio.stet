@@ -36,6 +36,7 @@ pub var frame = 0
 pub var is_playing = false
 pub var speed = Speed.normal
 pub var wants_pen = true
+pub var wants_marks = true
 var is_dragging = false
 pub var topic: Topic? = none
 pub var rematch: Rematch? = none
@@ -148,6 +149,7 @@ pub fn make_substitution(offer: Substitution) {
   future = substitute(@game, offer) catch _ { panic("the bench disables what would be refused") }
   turn = @game.future_of(offer.waller).turn_of(offer.stone) else panic("it was laid")
   clear_desk()
+  @wants_marks = true
   @rematch = Rematch { summary: offer.summary(@game.heap), future: Frozen.of(future) }
   show_turn(turn)
 }
@@ -162,6 +164,7 @@ pub fn take_back() {
 
 pub fn set_speed(chosen: Speed) { @speed = chosen }
 pub fn toggle_pen() { @wants_pen = not @wants_pen }
+pub fn toggle_marks() { @wants_marks = not @wants_marks }
 pub fn set_dragging(is_held: Bool) { @is_dragging = is_held }
 
 pub fn play_or_pause() {

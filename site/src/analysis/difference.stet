@@ -23,6 +23,11 @@ pub fn rows_at(built: Footage, mine: Footage, tick: Int) -> List<Row> {
 
 pub fn total_gain(rows: [Row]) -> Int { rows.sum(row => row.gain) }
 
+// The stones to mark on one screen, and whether each is a gain.
+pub fn marks(rows: [Row], side: Int) -> Map<Int, Bool> {
+  Map.of(rows, row => (if side == 0 { row.built.stone } else { row.mine.stone }, row.fate.is_gain))
+}
+
 fn occupants(feed: Footage, tick: Int) -> List<Occupant> {
   tumbles = feed.tumbles_by(tick)
   feed.future.turns.map(turn => Occupant {

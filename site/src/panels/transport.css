@@ -1,4 +1,4 @@
-.transport { display: flex; flex-wrap: wrap; align-items: center; gap: 8px }
+.transport, .switches { display: flex; flex-wrap: wrap; align-items: center; gap: 8px }
 .play { min-width: 6.2rem; font-weight: 700 }
 nav { display: flex; flex-wrap: wrap; gap: 2px; margin-left: auto }
 .alarming { color: var(--alarm); font-weight: 700 }

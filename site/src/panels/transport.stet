@@ -1,6 +1,7 @@
 // The buttons that play and step the replay.
 import icons { Icon }
 import ../analysis/highlights { highlights }
+import ../picture/marks { MarkKey }
 import ../studio { Speed }
 
 pub const step_frames = 4
@@ -38,9 +39,17 @@ pub view Transport() {
       }
     </div>
     <JogWheel/>
-    <button aria-pressed={studio.wants_pen} on.click={studio.toggle_pen()}>
-      <Icon name={icons.pen_line}/>"Pen"
-    </button>
+    <div class="switches">
+      <button aria-pressed={studio.wants_pen} on.click={studio.toggle_pen()}>
+        <Icon name={icons.pen_line}/>"Pen"
+      </button>
+      if studio.rematch is not none {
+        <button aria-pressed={studio.wants_marks} on.click={studio.toggle_marks()}>
+          <Icon name={icons.diff}/>"Difference"
+        </button>
+        if studio.wants_marks { <MarkKey/> }
+      }
+    </div>
     <nav aria-label="Highlights">
       for highlight in highlights(studio.feeds) {
         <button

@@ -16,7 +16,7 @@ with test_tabs
 // come and go.
 data Still { frame: Int, words: Text, shapes: List<BoundingBox>, paint: List<Text>, marked: Int }
 
-const comings_and_goings = ".leaning, .penned, .pen[mask], mask g"
+const comings_and_goings = ".leaning, .penned, .pen[mask], mask g, .mark.gain"
 
 // A mask has no box to measure, so its holes count as paint.
 fn shapes_on(tab: BrowserTab) -> List<BoundingBox> {

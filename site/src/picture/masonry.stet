@@ -5,6 +5,7 @@ import ../replay/ticks { ramp }
 import ../wall/outline { Outline, depth_mm }
 import ../wall/stack { Stack }
 import ../winters/century { tipping_mm }
+import ./marks { Mark }
 import ./paths { screen_x, screen_y }
 
 // Each rock's shading, which every drawing on the page shares.
@@ -41,8 +42,8 @@ pub view WallCore(wall: Stack, snow: F64) {
 
 view Top(outline: Outline) { <path d={paths.top(outline, depth_mm / 2)}/> }
 
-// Lichen spreads over a stone as the years go by.
-pub view Boulder(solid: Solid, stone: Stone, year: Int, ...g) {
+// Lichen spreads over a stone as the years go by. It's marked as a gain or a loss, unless `is_gain` is none.
+pub view Boulder(solid: Solid, stone: Stone, year: Int, is_gain: Bool?, ...g) {
   live outline = solid.outline
 
   // A stone in the wall blushes as it nears the point of falling, and casts a longer shadow.
@@ -77,6 +78,7 @@ pub view Boulder(solid: Solid, stone: Stone, year: Int, ...g) {
     if not solid.part.is_wedge {
       <Markings outline={@outline} id={stone.id} year={year}/>
     }
+    if is_gain is some(gained) { <Mark outline={@outline} depth={@depth_seen} is_gain={gained}/> }
   </g>
 }
 

@@ -1,6 +1,7 @@
 // One of the two television pictures.
 import icons { Icon }
 import ../afternoon/clock
+import ../analysis/difference { marks }
 import ../analysis/figures { trouble_column }
 import ../analysis/inquiry { titles }
 import ../panels/bench { TakeItBack }
@@ -109,12 +110,14 @@ view Cast(side: Int, scene: Scene) {
 
 view Boulders(side: Int, solids: List<Solid>) {
   live year = year_of(studio.tick)
+  live marked = marks(if studio.wants_marks { studio.differences } else { [] }, side)
 
   for solid in solids key (solid.part.stone, solid.part.is_wedge) {
     <Boulder
       solid={solid}
       stone={studio.game.heap.stones[solid.part.stone]}
       year={@year}
+      is_gain={if solid.part.is_wedge { none } else { @marked.get(solid.part.stone) }}
       on.click={studio.show_card(Pick { side, stone: solid.part.stone })}
     />
   }
