@@ -28,6 +28,12 @@ pub fn marks(rows: [Row], side: Int) -> Map<Int, Bool> {
   Map.of(rows, row => (if side == 0 { row.built.stone } else { row.mine.stone }, row.fate.is_gain))
 }
 
+// The stone that has this one's place in the other future, unless it's never laid in its own.
+pub fn counterpart(own: Footage, other: Footage, stone: Int) -> Int? {
+  place = try own.future.turns.find_where(turn => turn.move.stone == stone)
+  other.future.turns[place].move.stone
+}
+
 fn occupants(feed: Footage, tick: Int) -> List<Occupant> {
   tumbles = feed.tumbles_by(tick)
   feed.future.turns.map(turn => Occupant {

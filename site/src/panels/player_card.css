@@ -19,3 +19,12 @@ dl { display: grid; grid-template-columns: repeat(auto-fit, minmax(max(6rem, 28%
 dl > div { display: block; padding: 4px 8px; border-radius: 6px; background: var(--night) }
 dt { color: var(--quiet); font-size: 0.7rem }
 dd { margin: 0; font-size: 1.05rem; font-weight: 800; font-variant-numeric: tabular-nums }
+
+.other { display: grid; grid-template-columns: minmax(5.5rem, 28%) 1fr; align-items: center; gap: 4px 16px; margin-top: 10px; padding-top: 8px; border-top: 1px solid var(--line) }
+.other small { display: block; color: var(--quiet); font-size: 0.7rem }
+.other b { display: block; color: var(--team); line-height: 1.2 }
+.other dl { margin: 0 }
+
+@media (max-width: 1000px) {
+  .other { grid-template-columns: 1fr }
+}

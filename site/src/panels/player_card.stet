@@ -1,5 +1,6 @@
 // A stone's player card. Its figures follow the timeline.
 import ../analysis/cards { card_at }
+import ../analysis/difference { counterpart }
 import ../analysis/figures { kilograms }
 import ../picture/masonry { Portrait }
 import ../studio { Pick }
@@ -50,6 +51,28 @@ pub view PlayerCard(pick: Pick) {
       </dl>
     </div>
   </div>
+  if studio.rematch is not none
+      and counterpart(@feed, studio.feeds[1 - pick.side], pick.stone) is some(stone) {
+    <OtherFuture side={1 - pick.side} stone={stone} is_another={stone != pick.stone}/>
+  }
+}
+
+// The stone that has the card's place in the other future.
+view OtherFuture(side: Int, stone: Int, is_another: Bool) {
+  live card = card_at(studio.feeds[side], stone, studio.tick)
+  live name = if is_another { "{studio.feeds[side].name_of(stone)} · " } else { "" }
+
+  <section class="other side-{side}" aria-label="The same place in the other future">
+    <p>
+      <small>"In the other future"</small>
+      <b>"{studio.names[side]} · {@name}{@card.status}"</b>
+    </p>
+    <dl>
+      <div><dt>"Rating"</dt><dd>{@card.rating?.to_fixed(1) else "Not rated"}</dd></div>
+      <Reading label="Crept outward" amount={@card.moved_mm} unit="mm"/>
+      <Reading label="Creep caused" amount={@card.caused_mm} unit="mm"/>
+    </dl>
+  </section>
 }
 
 view Reading(label: Str, amount: Int?, unit: Str) {

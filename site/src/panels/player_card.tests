@@ -1,8 +1,9 @@
 import test_tabs { BrowserTab, css, open_tab, wait }
 import ../game/fixture { Fixture }
 import ../game/rounds { Round }
+import ../replay/footage { tumble_starts }
 import ../replay/ticks { Season, first_winter }
-import ../viewer { clock_text, pebble, pick, scrub }
+import ../viewer { bring_on, clock_text, named, pebble, pick, scrub }
 import ../wall/loads { all_loads }
 
 with test_tabs
@@ -100,4 +101,60 @@ test "a stone is rated just if it was laid in that wall, and on its card only on
 
   tab.click("Result")
   expect is_a_rating(tab.texts(css(".rating"))[0]) == is_laid
+}
+
+fn other_future(tab: BrowserTab) -> List<Text> { tab.texts(css(".other b, .other dd")) }
+
+test "a substitute's card is compared with the stone that it replaced, and the other way round" {
+  set_time_limit(120s)
+  tab = open_tab("/")
+  bring_on(tab, 1, pebble(), "Swap for Gentle Des")
+  tab.click("Result")
+  pick(tab, 1, named("Gentle Des"))
+  expect tab.texts(css(".standing, .rating b")) == ["2.1", "Your sub · Fell in year 91"]
+  des = tab.texts(css(".player dd"))[4..].list()
+  beside_des = other_future(tab)
+  expect des[1] == "1,077 mm"
+
+  tab.press("escape")
+  pick(tab, 0, pebble())
+  crept = tab.texts(css(".player dd"))[4]
+  expect beside_des == ["As built · Pebblé · Fell in year 60", "1.9", crept, "1,249 mm"]
+  expect other_future(tab) == ["Your sub · Gentle Des · Fell in year 91", "2.1", des[0], des[1]]
+}
+
+test "the comparison follows the clock, and doesn't name a stone that's the same" {
+  set_time_limit(120s)
+  (tab, century) = (open_tab("/"), Fixture(Round.final.seed).away.century)
+  bring_on(tab, 1, pebble(), "Wedge it")
+  scrub(tab, 0)
+  pick(tab, 1, pebble())
+  expect other_future(tab) == ["As built · Not in the wall", "Not rated", "0 mm", "0 mm"]
+
+  scrub(tab, tumble_starts(40))
+  tally = century.tallies[40][pebble()]
+  expect other_future(tab)[0] == "As built · Course 4"
+  expect other_future(tab)[2..] == ["{tally.moved() / 1000} mm", "{tally.caused / 1000} mm"]
+  scrub(tab, tumble_starts(60) + 1)
+  expect other_future(tab)[0] == "As built · Fell in year 60"
+  expect tab.texts(css(".standing")) == ["Your sub · Course 4"]
+}
+
+test "there's no comparison without a substitution, or for a stone that its own future never lays" {
+  set_time_limit(120s)
+  tab = open_tab("/")
+  pick(tab, 1, pebble())
+  expect other_future(tab).is_empty()
+  tab.click("Swap for Lucky Ron")
+  tab.click("Team sheet")
+  for (name, wall, is_laid) in [
+    ("Pebblé", "As built", true),
+    ("Pebblé", "Your sub", false),
+    ("Lucky Ron", "As built", false),
+    ("Lucky Ron", "Your sub", true),
+  ] {
+    tab.type("Find a stone", name)
+    tab.click("{name}, {wall}")
+    expect other_future(tab).is_empty() != is_laid
+  }
 }
