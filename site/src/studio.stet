@@ -46,13 +46,16 @@ var clip_ends: Int? = none
 
 pub live game = Fixture(@round.seed)
 
+// The real match.
+pub live built: List<Footage> = [Footage(@game.heap, @game.home), Footage(@game.heap, @game.away)]
+
 // What the left screen and the right screen show.
 pub live feeds: List<Footage> = match @rematch {
   some(made) => [
     Footage(@game.heap, @game.future_of(made.future.waller)),
     Footage(@game.heap, made.future),
   ]
-  none => [Footage(@game.heap, @game.home), Footage(@game.heap, @game.away)]
+  none => @built
 }
 
 pub live film = Reel(tumble_years(@feeds))

@@ -54,6 +54,10 @@ pub fn rematches(game: Fixture, waller: Waller) -> List<Footage> {
   feeds
 }
 
+pub fn as_built(game: Fixture) -> List<Footage> {
+  [Footage(game.heap, game.home), Footage(game.heap, game.away)]
+}
+
 // A wall as it was built, and after one substitution.
 pub fn futures(round: Round, waller: Waller, name: Str, change: Change) -> List<Footage> {
   (game, offer) = (Fixture(round.seed), Substitution { waller, stone: named(name, round), change })

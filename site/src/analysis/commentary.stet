@@ -4,10 +4,11 @@ import ../afternoon/clock
 import ../replay/footage { Footage, tumble_ends, tumble_starts }
 import ../replay/reel { Reel, frames_a_second, rush_starts }
 import ../replay/ticks { first_winter, full_time }
-import ./figures { Figures, figures_at, winner }
+import ./figures { Figures, deciding_figures, figures_at, standing_figures, winner }
 import ./highlights { tumble_years }
 import ./patter
 import ./pundits { Pundit }
+import ./real_match { judge }
 
 // John makes the call, and a pundit replies.
 pub data Exchange { tick: Int, call: Text, pundit: Pundit, reply: Text }
@@ -17,8 +18,14 @@ pub data Subject { feed: Footage, title: Text }
 
 const frames_to_read = 5 * frames_a_second
 
-// `substitution` is the summary of the viewer's change, if the feeds are its two futures.
-pub fn script(feeds: [Footage], substitution: Str?, reel: Reel) -> List<Exchange> {
+// `substitution` is the summary of the viewer's change, if the feeds are its two futures. `built`
+// has the two wallers' own walls.
+pub fn script(
+  built: [Footage],
+  feeds: [Footage],
+  substitution: Str?,
+  reel: Reel,
+) -> List<Exchange> {
   subjects = List.filled_by(2, side => {
     title = if substitution is not none and side == 1 {
       "Your wall"
@@ -30,7 +37,9 @@ pub fn script(feeds: [Footage], substitution: Str?, reel: Reel) -> List<Exchange
   })
 
   var kept = afternoon(subjects) + tumble_years(feeds).flat_map(year => tumble(subjects, year))
-  kept.push(final_whistle(subjects, winner(feeds), substitution is not none))
+  var last = final_whistle(subjects, winner(feeds), substitution is not none)
+  if substitution is not none { last.call += " {judge(built, feeds[1]).announcement()}" }
+  kept.push(last)
   if substitution is some(summary) {
     // The kettle is old news by now, and mustn't talk over the substitution.
     kept.retain(exchange => exchange.tick != rush_starts)
@@ -144,17 +153,11 @@ fn final_whistle(subjects: [Subject], won: Int?, is_rematch: Bool) -> Exchange {
 }
 
 fn margin(best: Figures, other: Figures) -> Text {
-  standing = "with {best.percent_standing()}% standing to {other.percent_standing()}%"
-  if best.stone_years == other.stone_years {
-    if best.percent_standing() != other.percent_standing() { return standing }
-    return "on belly difference, {best.belly_mm} mm to {other.belly_mm}"
-  }
-
-  lost = "by {best.stone_years.with_noun("stone-year")} lost to {other.stone_years.with_commas()}"
-  if best.percent_standing() >= other.percent_standing() { return lost }
+  decided = deciding_figures(best, other)
+  if best.percent_standing() >= other.percent_standing() { return decided }
 
   // The score at the top of the page will seem to disagree.
-  "{lost}. It has less left, {standing}, but its stones stayed up for longer"
+  "{decided}. It has less left, {standing_figures(best, other)}, but its stones stayed up for longer"
 }
 
 table last_word(is_rematch: Bool, winning_side: Int, winner_lost: Int, loser_lost: Int) -> Str {

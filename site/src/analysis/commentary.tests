@@ -2,26 +2,31 @@ import ../game/fixture { Fixture, Waller }
 import ../game/rounds { Round }
 import ../game/substitution { Change, Substitution, substitute }
 import ../replay/scene { Whereabouts }
-import ../viewer { named, rematches }
+import ../viewer { as_built, named, rematches }
 
 const faint_praise = "Better, but there's still stone on the grass. You could try another."
 const scolding = "You've made it worse. Take it back, before anybody sees."
 
 fn script_of(game: Fixture) -> List<Exchange> {
   feeds = [Footage(game.heap, game.home), Footage(game.heap, game.away)]
-  script(feeds, none, Reel(tumble_years(feeds)))
+  script(feeds, feeds, none, Reel(tumble_years(feeds)))
 }
 
 fn said_at(exchanges: [Exchange], tick: Int) -> Text {
   exchanges.filter(said => said.tick == tick).map(said => "{said.call} {said.reply}").join("\n")
 }
 
-// What's said at full time, after a substitution.
+// What's said of the two futures at full time. John goes on to the real match, which is left out.
 fn verdict_on(waller: Waller, name: Str, change: Change, round: Round = :final) -> Text {
   (game, offer) = (Fixture(round.seed), Substitution { waller, stone: named(name, round), change })
   future = substitute(game, offer) catch _ { panic("it's allowed") }
   feeds = [Footage(game.heap, game.future_of(waller)), Footage(game.heap, Frozen.of(future))]
-  said_at(script(feeds, offer.summary(game.heap), Reel(tumble_years(feeds))), full_time)
+  built = as_built(game)
+  said =
+    said_at(script(built, feeds, offer.summary(game.heap), Reel(tumble_years(feeds))), full_time)
+  real = " {judge(built, feeds[1]).announcement()}"
+  expect said.contains(real)
+  said.replace(real, "")
 }
 
 test "a substitution that makes no difference is a draw" {
@@ -106,10 +111,10 @@ fn years_missed(feed: Footage) -> Int {
 test "whatever the substitution, the wall that stood longer gets the win and the praise" {
   set_time_limit(120s)
   (game, waller) = (Fixture(each(Round.all).seed), each(Waller.all))
-  original = Footage(game.heap, game.future_of(waller))
+  (built, original) = (as_built(game), Footage(game.heap, game.future_of(waller)))
   for feed in rematches(game, waller) {
     feeds = [original, feed]
-    said = said_at(script(feeds, "a change", Reel(tumble_years(feeds))), full_time)
+    said = said_at(script(built, feeds, "a change", Reel(tumble_years(feeds))), full_time)
     (before, after) = (years_missed(original), years_missed(feed))
     if before == after { continue }
 
@@ -155,8 +160,8 @@ fn stones_seen(feed: Footage, tick: Int, whereabouts: Whereabouts) -> Int {
 }
 
 // Compares John's words with both pictures, before, during and after each tumble.
-fn expect_calls_in_step(feeds: [Footage], substitution: Str?, titles: [Str]) {
-  exchanges = script(feeds, substitution, Reel(tumble_years(feeds)))
+fn expect_calls_in_step(built: [Footage], feeds: [Footage], substitution: Str?, titles: [Str]) {
+  exchanges = script(built, feeds, substitution, Reel(tumble_years(feeds)))
   for year in tumble_years(feeds) {
     (starts, ends) = (tumble_starts(year), tumble_ends(year))
     for tick in [starts, starts + 1, starts + 100, ends - 1, ends, ends + 60] {
@@ -182,11 +187,11 @@ test "a wall is called going while its stones are in the air, and the toll is th
   set_time_limit(120s)
   game = Fixture(each(Round.all).seed)
   built = [Footage(game.heap, game.home), Footage(game.heap, game.away)]
-  expect_calls_in_step(built, none, ["Morag's wall", "Derek's wall"])
+  expect_calls_in_step(built, built, none, ["Morag's wall", "Derek's wall"])
   for original in built {
     waller = original.future.waller
     for feed in rematches(game, waller) {
-      expect_calls_in_step([original, feed], "a change", [
+      expect_calls_in_step(built, [original, feed], "a change", [
         "{waller.first_name}'s wall",
         "Your wall",
       ])

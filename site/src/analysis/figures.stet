@@ -67,6 +67,24 @@ spec fn beats(wall: Figures, other: Figures) -> Bool {
   wall.belly_mm < other.belly_mm
 }
 
+// The first figures on which two walls differ, of those that decide a match. `wall`'s comes first.
+pub fn deciding_figures(wall: Figures, other: Figures) -> Text {
+  if wall.stone_years != other.stone_years {
+    return "by {wall.stone_years.with_noun("stone-year")} lost to {other.stone_years.with_commas()}"
+  }
+
+  if wall.percent_standing() != other.percent_standing() { return standing_figures(wall, other) }
+  if wall.belly_mm != other.belly_mm {
+    return "on belly difference, {wall.belly_mm} mm to {other.belly_mm}"
+  }
+
+  "level on {wall.stone_years.with_noun("stone-year")} lost, {wall.percent_standing()}% standing and {wall.belly_mm} mm of belly"
+}
+
+pub fn standing_figures(wall: Figures, other: Figures) -> Text {
+  "with {wall.percent_standing()}% standing to {other.percent_standing()}%"
+}
+
 // The furthest that any standing stone is out in each spring, just before any can fall.
 pub fn bellies(feed: Footage) -> List<Int> {
   List.filled_by(feed.future.century.weather.size, index => {

@@ -19,7 +19,12 @@ test "the waller isn't blamed for the viewer's own choice" {
 // Checks what the page would show of each tumble that follows a substitution.
 fn check_rematch(game: Fixture, feed: Footage) {
   original = Footage(game.heap, game.future_of(feed.future.waller))
-  script = commentary.script([original, feed], "a change", Reel(tumble_years([original, feed])))
+  script = commentary.script(
+    viewer.as_built(game),
+    [original, feed],
+    "a change",
+    Reel(tumble_years([original, feed])),
+  )
   expect script[0].tick == 0
   for tumble in feed.future.century.tumbles {
     shown = exhibits(game, feed, tumble)

@@ -6,3 +6,6 @@ p { max-width: none; margin: 0 }
 dt { color: var(--quiet); font-size: 0.7rem }
 dd { margin: 0; font-size: 1.3rem; font-weight: 800; font-variant-numeric: tabular-nums }
 .total dd { color: var(--pen) }
+
+.verdict { margin-bottom: 12px; padding-left: 10px; border-left: 4px solid var(--line); font-weight: 700 }
+.overturned { border-color: var(--pen) }

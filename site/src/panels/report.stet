@@ -2,6 +2,7 @@
 import fields
 import extra/data_table { Query }
 import ../analysis/difference { Fate, Occupant, Row, total_gain }
+import ../analysis/real_match { judge }
 import ../replay/ticks
 import ../studio { Pick }
 
@@ -42,6 +43,10 @@ pub view Report() {
   <section class="panel" id="report">
     if studio.rematch is some(made) {
       <h2>"{made.summary} · {ticks.label(studio.tick)}"</h2>
+      if studio.tick == ticks.full_time {
+        verdict = judge(studio.built, studio.feeds[1])
+        <p class="verdict" class.overturned={verdict.overturns()}>{verdict.announcement()}</p>
+      }
       <dl class="totals">
         for fate in Fate.all {
           <div>

@@ -78,3 +78,26 @@ test "a substitute's row names both stones, and opens its card in my future" {
   expect tab.texts(css("#desk h3")).first() == "Gentle Des"
   expect tab.texts(css(".standing")) == ["Your sub · Fell in year 91"]
 }
+
+test "at full time, and not before, the report and the final call judge the real match" {
+  set_time_limit(120s)
+  (option, verdict) = each(
+    (
+      "Wedge it",
+      "have beaten Morag, on belly difference, 105 mm to 108. That overturns the real result!",
+    ),
+    (
+      "Swap for Lucky Ron",
+      "still have lost to Morag, on belly difference, 145 mm to 108. The real result stands.",
+    ),
+  )
+  tab = open_tab("/")
+  bring_on(tab, 1, pebble(), option)
+  tab.click("Your doing")
+  scrub(tab, full_time - 1)
+  expect not tab.has_text(css("main"), "With your wall")
+  tab.click("Result")
+  expect tab.texts(css("#report .verdict")) == ["With your wall, Derek would {verdict}"]
+  expect tab.texts(css(".commentary p"))[0]
+    == "It's all over! Your wall wins, by 0 stone-years lost to 779. With your wall, Derek would {verdict}"
+}

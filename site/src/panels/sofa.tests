@@ -43,7 +43,9 @@ test "a tumble in the last spring gets its call and its toll, and then comes the
   scrub(tab, tumble_ends(100), [100])
   expect call(tab).ends_with("wall over! Your wall has lost 20 stones!")
   tab.click("Result")
-  expect call(tab) == "It's all over! Morag's wall wins, by 0 stone-years lost to 20."
+  expect call(tab)
+    == "It's all over! Morag's wall wins, by 0 stone-years lost to 20."
+      + " With your wall, Morag would still have beaten Derek, by 20 stone-years lost to 779. The real result stands."
   expect tab.has_text(css(".commentary"), "You've made it worse.")
   expect [0, 1].map(side => tab.texts(css("#statistics .side-{side} b"))[6]) == ["0", "20"]
 }
@@ -54,7 +56,9 @@ test "a substitution is announced, and judged at full time" {
   tab.click("Flip it")
   expect call(tab).ends_with("Pebblé flipped.")
   tab.click("Result")
-  expect call(tab) == "It's all over! Your wall wins, by 96 stone-years lost to 779."
+  expect call(tab)
+    == "It's all over! Your wall wins, by 96 stone-years lost to 779."
+      + " With your wall, Derek would still have lost to Morag, by 96 stone-years lost to 0. The real result stands."
   expect tab.has_text(css(".commentary"), "there's still stone on the grass")
 }
 
