@@ -45,6 +45,7 @@ h1 em { color: var(--pen); white-space: nowrap }
 .welcome button { min-height: 2.6rem; padding-inline: 28px; font-size: 1.1rem; font-weight: 800 }
 
 @media (max-width: 860px) {
+  .your-doing { grid-template-columns: minmax(0, 1fr) }
   main { padding-inline: 8px }
   .masthead { grid-template-columns: 1fr auto }
   .masthead > [role=group] { grid-area: 2 / 1 / 3 / 3 }

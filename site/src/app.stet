@@ -12,6 +12,7 @@ import ./panels/sofa { Commentary, PetTheories }
 import ./panels/team_sheet { TeamSheet }
 import ./panels/timeline { Timeline }
 import ./panels/transport { Transport }
+import ./panels/try_list { TryList }
 import ./picture/masonry { RockPaints }
 import ./picture/screen { Screen }
 import ./studio
@@ -93,7 +94,7 @@ view BackPages() {
     match @open {
       :numbers => <div class="pair"><MatchStatistics/><PetTheories/></div>
       :team_sheet => <TeamSheet/>
-      :your_doing => <Report/>
+      :your_doing => <div class="pair your-doing"><Report/><TryList/></div>
     }
   </tabs.Panel>
 }

@@ -1,9 +1,11 @@
 // What the viewer has chosen. Everything on the screens is worked out from these few vars.
 import ./afternoon/moves { Turn }
-import ./analysis/difference { Row, rows_at }
+import ./analysis/difference { Row, rows_at, total_gain }
 import ./analysis/figures { figures_at }
 import ./analysis/highlights { tumble_years }
 import ./analysis/inquiry { Exhibit, exhibits }
+import ./analysis/real_match { judge }
+import ./analysis/tries { Tries, Try }
 import ./game/fixture { Fixture, Future }
 import ./game/rounds { Round }
 import ./game/substitution { Substitution, substitute }
@@ -27,7 +29,7 @@ pub data Inquiry { side: Int, tumble: Int, step: Int = 0 }
 pub type Topic = card(Pick) | inquiry(Inquiry)
 
 // The future that the viewer's substitution leads to.
-pub data Rematch { summary: Text, future: Frozen<Future> }
+pub data Rematch { offer: Substitution, summary: Text, future: Frozen<Future> }
 
 const winding_ms = 1200.0
 
@@ -40,6 +42,7 @@ pub var wants_marks = true
 var is_dragging = false
 pub var topic: Topic? = none
 pub var rematch: Rematch? = none
+var tries_by_round = Map<Round, Tries>()
 
 // A clip stops at this tick, where ordinary play would go on to full time.
 var clip_ends: Int? = none
@@ -70,6 +73,8 @@ pub live names: List<Text> = if @rematch is none {
 pub live counts = @feeds.map(feed => figures_at(feed, @tick))
 
 pub live differences: List<Row> = if @rematch is none { [] } else { rows_at(@feeds[0], @feeds[1], @tick) }
+
+pub live tried: List<Try> = @tries_by_round.get(@round)?.ranked() else []
 
 pub live shows_pen = @wants_pen and not @is_playing and not @is_dragging
 
@@ -153,7 +158,10 @@ pub fn make_substitution(offer: Substitution) {
   turn = @game.future_of(offer.waller).turn_of(offer.stone) else panic("it was laid")
   clear_desk()
   @wants_marks = true
-  @rematch = Rematch { summary: offer.summary(@game.heap), future: Frozen.of(future) }
+  @rematch = Rematch { offer, summary: offer.summary(@game.heap), future: Frozen.of(future) }
+  gain = total_gain(rows_at(@feeds[0], @feeds[1], full_time))
+  attempt = Try { offer, gain, winner: judge(@built, @feeds[1]).winner() }
+  @tries_by_round.get_or_insert(@round, Tries()).add(attempt)
   show_turn(turn)
 }
 

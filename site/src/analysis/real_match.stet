@@ -42,6 +42,14 @@ fn outcome_for(wall: Footage, rival: Footage) -> Outcome {
 
 pub fn Verdict.overturns(self) -> Bool { @outcome != @real }
 
+pub fn Verdict.winner(self) -> Waller? {
+  match @outcome {
+    :won => @waller
+    :drawn => none
+    :lost => @rival
+  }
+}
+
 pub fn Verdict.announcement(self) -> Text {
   (still, upshot) = if @overturns() {
     ("", "That overturns the real result!")

@@ -1,0 +1,2 @@
+p { margin: 0 }
+small { display: block; margin-top: 8px; color: var(--quiet) }
