@@ -23,7 +23,7 @@ A fallen stone costs one **stone-year** for the year in which it fell, and one f
 
 The wall that has lost fewer stone-years at full time wins. If they're level, it goes to the percentage standing, then to the smaller belly, and then it's a draw. That goes for the two wallers, and for the two futures of a substitution. The score at the top is the percentage standing, so a winner can be behind on it, and then the final call says why it wins.
 
-A substituted wall is also judged against the other waller's as built, by the same rule, in the final call and in the report at full time. Its own figure is given first. It overturns the real result if the outcome is any different, so a draw would count. Not every match can be overturned.
+A substituted wall is also judged against the other waller's as built, by the same rule, in the final call and in the report at full time. Its own figure is given first. It overturns the real result if the outcome is any different, so a draw would count. Not every match can be overturned by mending the loser's wall: the Semi-Final, the Derby and the Great Upset can't. Spoiling the winner's wall counts too, and with that all five can be, so Help's warning speaks only of mending.
 
 ## What a substitution did
 

@@ -71,7 +71,10 @@ test "Help says how a match is won" {
   tab.click("Help")
   expect tab.is_visible("How a match is won")
   expect tab.has_text(css("dialog"), "The wall that has lost fewer stone-years at full time wins.")
-  expect tab.has_text(css("dialog"), "not every match can be overturned.")
+  expect tab.has_text(
+    css("dialog"),
+    "not every match can be overturned by mending the loser's wall.",
+  )
 }
 
 test "the page fits a phone" {

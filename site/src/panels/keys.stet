@@ -46,7 +46,7 @@ pub view Help(on.close) {
       "Wedges cost nothing. The wall that has lost fewer stone-years at full time wins. "
       "If they're level, it goes to the percentage standing, then to the smaller belly, and then it's a draw. "
       "Your substitution is judged in the same way, against the wall as it was built, and then against the other waller's. "
-      "Be warned: not every match can be overturned."
+      "Be warned: not every match can be overturned by mending the loser's wall."
     </p>
     <shortcuts.Sheet commands={commands}/>
     <footer><button class="primary" on.click={on.close()}>"Back to the match"</button></footer>
