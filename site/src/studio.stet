@@ -47,6 +47,9 @@ var tries_by_round = Map<Round, Tries>()
 // A clip stops at this tick, where ordinary play would go on to full time.
 var clip_ends: Int? = none
 
+// A moment in one try's slow motion may be between two of another's frames. It's held here until the tape moves.
+var held_tick: Int? = none
+
 pub live game = Fixture(@round.seed)
 
 // The real match.
@@ -62,7 +65,7 @@ pub live feeds: List<Footage> = match @rematch {
 }
 
 pub live film = Reel(tumble_years(@feeds))
-pub live tick = @film.ticks[min(@frame, @film.last_frame())]
+pub live tick = @held_tick else @film.ticks[min(@frame, @film.last_frame())]
 
 pub live names: List<Text> = if @rematch is none {
   @feeds.map(feed => "{feed.future.waller.first_name}")
@@ -112,6 +115,7 @@ fn pause() {
   wind_to.stop()
   @is_playing = false
   @clip_ends = none
+  @held_tick = none
 }
 
 pub fn scrub_to(wanted: Int) {
@@ -154,15 +158,25 @@ action wind_to(target: Int) {
 pub fn make_substitution(offer: Substitution) {
   if @rematch is not none { return }
 
-  future = substitute(@game, offer) catch _ { panic("the bench disables what would be refused") }
-  turn = @game.future_of(offer.waller).turn_of(offer.stone) else panic("it was laid")
-  clear_desk()
-  @wants_marks = true
-  @rematch = Rematch { offer, summary: offer.summary(@game.heap), future: Frozen.of(future) }
+  put_in_force(offer)
   gain = total_gain(rows_at(@feeds[0], @feeds[1], full_time))
   attempt = Try { offer, gain, winner: judge(@built, @feeds[1]).winner() }
   @tries_by_round.get_or_insert(@round, Tries()).add(attempt)
-  show_turn(turn)
+  show_turn(@game.future_of(offer.waller).turn_of(offer.stone) else panic("it was laid"))
+}
+
+pub fn play_try(offer: Substitution) {
+  moment = @tick
+  put_in_force(offer)
+  scrub_to(@film.frame_of(moment))
+  @held_tick = moment
+}
+
+fn put_in_force(offer: Substitution) {
+  future = substitute(@game, offer) catch _ { panic("the bench disables what would be refused") }
+  clear_desk()
+  if @rematch is none { @wants_marks = true }
+  @rematch = Rematch { offer, summary: offer.summary(@game.heap), future: Frozen.of(future) }
 }
 
 // The reel's slow motion changes with the tumbles, so the same moment may now be another frame.

@@ -41,6 +41,7 @@ view Lines() {
     data_table.column("change", "Change", sortable: false, cell_class: "wrap"),
     data_table.column("gain", "Gain", sortable: false, numeric: true),
     data_table.column("winner", "Winner", sortable: false),
+    data_table.actions_column("Play it again", width: 76),
   ]
   live table = data_table.table(@lines, line => "{line.waller}: {line.change}", @columns, Query {
     page_size: @lines.size,
@@ -48,10 +49,19 @@ view Lines() {
 
   <data_table.Table table={@table} label="Your tries" cards={false} style.max-height="28rem">
     view cell(line, field) {
-      "{@table.cell_text(line, field)}"
-      if field == "change"
-          and studio.tried.get(line.rank) is some(attempt)
-          and studio.rematch?.offer == attempt.offer {
+      offer = studio.tried.get(line.rank)?.offer else return
+      if field == "actions" {
+        <button
+          class="small"
+          aria-label="Play it: {line.change}, in {line.waller}'s wall"
+          on.click={studio.play_try(offer)}
+        >
+          "Play it"
+        </button>
+      } else {
+        "{@table.cell_text(line, field)}"
+      }
+      if field == "change" and studio.rematch?.offer == offer {
         " " <span class="badge primary">"In force"</span>
       }
     }

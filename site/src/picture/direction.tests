@@ -148,6 +148,20 @@ test "so does the split screen, whatever substitution was tried before" {
   expect_to_see(tab, played)
 }
 
+test "a try that's played again looks just as it did when it was first made" {
+  set_time_limit(180s)
+  (tab, tick) = (tune_in(), Season.frost.middle(90))
+  substitute_pebble(tab, "Flip it")
+  scrub(tab, tick, [60, 85])
+  first = still_of(tab)
+
+  tab.click("Take it back")
+  substitute_pebble(tab, "Wedge it")
+  scrub(tab, tick)
+  for control in ["Your doing", "Play it: Pebblé flipped, in Derek's wall", "The numbers"] { tab.click(control) }
+  expect_to_see(tab, first)
+}
+
 test "a substitution that's taken back leaves the same moment, and no trace of itself" {
   set_time_limit(180s)
 
