@@ -42,7 +42,7 @@ The report compares each place in the wall in the two futures, up to the moment 
 - **Your tries** are listed once each, by their gain at full time, and then in the order first tried. Each match keeps its list until a reload.
 - **"Play it"** puts a try in force in place of any other, closes any card or inquiry, and pauses at the very moment that was on the clock. A try always gives the same future.
 
-On a phone, the "Follow the blame" buttons go under the picture, where they cover no stone.
+The "Follow the blame" buttons go under the picture, where they cover no stone, in any window up to 860 pixels wide, and at every width during a substitution. The belly cam still lies over a corner of the grass, and dims any marks there.
 
 ## How the wall works
 

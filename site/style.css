@@ -33,7 +33,7 @@ h1 em { color: var(--pen); white-space: nowrap }
 .panel { padding: 16px; border: 1px solid var(--line); border-radius: var(--radius); background: var(--panel); --background: var(--panel) }
 .panel h2 { margin: 0 0 12px; color: var(--pen); font-size: 0.85rem; font-weight: 800; letter-spacing: 0.08em; text-transform: uppercase }
 
-#screens { position: relative }
+#screens, #screens > .side-0, #screens > .side-1 { position: relative }
 
 .welcome {
   z-index: 2; position: absolute; top: 13%; left: 50%; translate: -50%; display: grid; justify-items: center; gap: 8px;

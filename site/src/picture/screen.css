@@ -13,7 +13,20 @@
 .penned :global(.ewe) { opacity: 0.55 }
 .penned :global(.waller) { opacity: 0.8 }
 
-.inquiries { position: absolute; right: 10px; bottom: 10px; display: grid; gap: 4px }
+/* A row is kept for the buttons, so that the timeline doesn't move from under a finger as they appear. */
+.inquiries { display: flex; flex-wrap: wrap; gap: 4px; min-height: 2rem; margin-top: 4px }
 .inquiries button { border: 0; background: #d21f35; color: white; font-weight: 800; box-shadow: 0 2px 10px #0008 }
 .corner { position: absolute; top: 8px; right: 8px }
 .hint { max-width: 48%; margin: 2px 0; padding: 2px 8px; border-radius: 4px; background: #0b1220b3; font-size: clamp(0.6rem, 1.8cqw, 0.8rem); line-height: 1.25; pointer-events: none }
+
+/* More buttons fit in that row if only the first has all its words. */
+button + button .lead { position: absolute; width: 1px; height: 1px; overflow: hidden; clip-path: inset(50%) }
+
+@media (min-width: 861px) {
+  .overlaid { position: absolute; right: 10px; bottom: 10px; display: grid; min-height: 0 }
+  .overlaid .lead { position: static; clip-path: none }
+}
+
+@media (max-width: 860px) {
+  .inquiries button { min-height: 2rem; padding: 0 7px; gap: 4px; font-size: 0.75rem }
+}

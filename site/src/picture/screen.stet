@@ -63,11 +63,13 @@ pub view Screen(side: Int) {
     if side == 0 and studio.shows_pen and studio.topic is none and studio.frame > 0 {
       <p class="corner hint">"Yellow lines show the weight. Pick a stone for its card."</p>
     }
-    if studio.topic is none { <Inquiries side={side}/> }
     if studio.topic is none and studio.rematch is not none and side == 1 {
       <div class="corner"><TakeItBack/></div>
     }
   </section>
+  if studio.topic is none and not @feed.future.century.tumbles.is_empty() {
+    <Inquiries side={side}/>
+  }
 }
 
 fn caption(side: Int) -> Text {
@@ -144,14 +146,15 @@ view Drawings(side: Int, scene: Scene, wall: Stack, picked_piece: Int?) {
   }
 }
 
+// The buttons go under the picture on a phone, and whenever they could hide a mark.
 view Inquiries(side: Int) {
   live years = studio.feeds[side].tumbles_by(studio.tick).map(tumble => tumble.year)
 
-  <div class="inquiries">
+  <div class="inquiries" class.overlaid={studio.rematch is none}>
     for tumble, title in titles(@years) key tumble {
       <button on.click={studio.inquire(Inquiry { side, tumble })}>
         <Icon name={icons.rewind}/>
-        "Follow the blame: {title}"
+        <span><span class="lead">"Follow the blame: "</span>{title}</span>
       </button>
     }
   </div>

@@ -2,7 +2,7 @@ import test_tabs { BrowserTab, css, open_tab, wait }
 import ../game/fixture { Fixture }
 import ../game/rounds { Round }
 import ../replay/footage { tumble_starts }
-import ../viewer { named, pebble, pick, scrub }
+import ../viewer { bring_on, named, pebble, pick, scrub }
 import ./paths
 import ../afternoon/moves
 
@@ -92,5 +92,40 @@ test "in a window of any width, the stone at each corner of the wall is in view 
         expect_ring_in_view(tab)
       }
     }
+  }
+}
+
+fn expect_buttons_clear_of_pictures(tab: BrowserTab, count: Int) {
+  buttons = tab.bounding_boxes(css(".inquiries button"))
+  expect buttons.size == count and not tab.overflows_horizontally(css("html"))
+  for picture in tab.bounding_boxes(css(".screen")) {
+    for button in buttons {
+      expect button.y >= picture.y + picture.height or button.y + button.height <= picture.y
+    }
+  }
+}
+
+test "on a phone, the Derby's three blame buttons cover no stone, and don't move the timeline" {
+  set_time_limit(120s)
+  tab = open_tab("/")
+  tab.resize(390, 1800)
+  tab.type("Match", "The Dales Derby")
+  timeline = tab.bounding_box(css(".timeline"))
+  tab.click("Result")
+  expect_buttons_clear_of_pictures(tab, 3)
+  expect tab.bounding_box(css(".timeline")) == timeline
+  tab.click("Follow the blame: year 86")
+  expect tab.is_visible("The inquiry")
+}
+
+test "during a substitution, even five blame buttons cover no mark, on a phone or a desktop" {
+  set_time_limit(120s)
+  tab = open_tab("/")
+  tab.type("Match", "The Dales Derby")
+  bring_on(tab, 1, named("Grumpy Keith", :derby), "Flip it")
+  tab.click("Result")
+  for width in [390, 1280] {
+    tab.resize(width, 900)
+    expect_buttons_clear_of_pictures(tab, 3 + 5)
   }
 }
