@@ -56,4 +56,7 @@ h1 em { color: var(--pen); white-space: nowrap }
   .pair { grid-template-columns: minmax(0, 1fr); gap: 6px }
   .analysis { order: 1 }
   .welcome { top: 32% }
+  .your-doing .panel { padding-inline: 10px }
+  .your-doing table { font-size: 0.8rem }
+  .your-doing table :is(th, td) { min-width: 0; padding-inline: 4px }
 }

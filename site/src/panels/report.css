@@ -9,3 +9,4 @@ dd { margin: 0; font-size: 1.3rem; font-weight: 800; font-variant-numeric: tabul
 
 .verdict { margin-bottom: 12px; padding-left: 10px; border-left: 4px solid var(--line); font-weight: 700 }
 .overturned { border-color: var(--pen) }
+.link.row-link { color: var(--pen); text-align: left; text-decoration: underline; white-space: normal }

@@ -73,8 +73,8 @@ view Places() {
   live columns = [
     data_table.column("name", "Stone", sortable: false, cell_class: "wrap"),
     data_table.column("fate", "Fate", sortable: false),
-    data_table.column("built", studio.names[0], sortable: false),
-    data_table.column("mine", studio.names[1], sortable: false),
+    data_table.column("built", studio.names[0], sortable: false, cell_class: "wrap"),
+    data_table.column("mine", studio.names[1], sortable: false, cell_class: "wrap"),
     data_table.column("gain", "Gain", sortable: false, numeric: true),
   ]
 
@@ -83,7 +83,7 @@ view Places() {
     page_size: studio.game.heap.stones.size,
   })
 
-  <data_table.Table table={@table} label="Stones whose fate has differed" style.max-height="22rem">
+  <data_table.Table table={@table} label="Stones whose fate has differed" cards={false} style.max-height="22rem">
     view cell(line, field) {
       if field == "name" {
         <button

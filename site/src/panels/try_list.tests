@@ -128,3 +128,18 @@ test "the Difference switch stays off from try to try, and is on again when it c
   expect tab.attribute("Difference", "aria-pressed") == "true"
   expect tab.texts(css(".caption")) == ["As Derek built it", "Pebblé wedged"]
 }
+
+test "on a phone, every column of the report and of the list is in view" {
+  set_time_limit(120s)
+  tab = open_tab("/")
+  tab.resize(390, 800)
+  bring_on(tab, 1, pebble(), "Swap for Grumpy Nobby")
+  tab.click("Result")
+  tab.click("Your doing")
+  for panel in ["#report", "#tries"] {
+    (frame, cells) = (tab.bounding_box(css(panel)), tab.bounding_boxes(css("{panel} td")))
+    expect cells.size >= 5 and cells.all(cell => cell.x + cell.width <= frame.x + frame.width)
+  }
+
+  expect not tab.overflows_horizontally(css("html"))
+}
