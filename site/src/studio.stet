@@ -47,7 +47,8 @@ var tries_by_round = Map<Round, Tries>()
 // A clip stops at this tick, where ordinary play would go on to full time.
 var clip_ends: Int? = none
 
-// A moment in one try's slow motion may be between two of another's frames. It's held here until the tape moves.
+// A moment in one try's slow motion may be between two of another's frames. It's held here until
+// the tape moves.
 var held_tick: Int? = none
 
 pub live game = Fixture(@round.seed)
@@ -75,7 +76,11 @@ pub live names: List<Text> = if @rematch is none {
 
 pub live counts = @feeds.map(feed => figures_at(feed, @tick))
 
-pub live differences: List<Row> = if @rematch is none { [] } else { rows_at(@feeds[0], @feeds[1], @tick) }
+pub live differences: List<Row> = if @rematch is none {
+  []
+} else {
+  rows_at(@feeds[0], @feeds[1], @tick)
+}
 
 pub live tried: List<Try> = @tries_by_round.get(@round)?.ranked() else []
 

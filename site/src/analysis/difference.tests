@@ -111,3 +111,14 @@ test "round every tumble, the rows are what a spectator has seen, and add up to 
     }
   }
 }
+
+test "no stone is laid twice or falls twice, which the proof of the total takes as given" {
+  set_time_limit(120s)
+  (game, waller) = (Fixture(each(Round.all).seed), each(Waller.all))
+  for future in rematches(game, waller).map(feed => feed.future) + [game.future_of(waller)] {
+    laid = future.turns.map(turn => turn.move.stone)
+    fallen = future.century.tumbles.flat_map(tumble => tumble.falls.map(fall => fall.stone))
+    expect Set.of(laid).size == laid.size and Set.of(fallen).size == fallen.size
+    expect fallen.all(stone => laid.has(stone))
+  }
+}

@@ -15,6 +15,8 @@ pub data Figures {
 }
 
 pub fn figures_at(feed: Footage, tick: Int) -> Figures {
+  claim result.stone_years == toll_of(feed.tumbles_by(tick), year_of(tick))
+
   (wall, tumbles) = (feed.unheaved_wall_at(tick), feed.tumbles_by(tick))
   Figures {
     standing: wall.stone_count(),
@@ -30,6 +32,10 @@ pub fn figures_at(feed: Footage, tick: Int) -> Figures {
 
 // A fallen stone costs one stone-year for the year in which it fell, and one for each year since.
 fn stone_years_of(tumble: Tumble, year: Int) -> Int { tumble.falls.size * (year - tumble.year + 1) }
+
+pub spec fn toll_of(tumbles: [Tumble], year: Int) -> Int {
+  tumbles.sum(tumble => tumble.falls.size * (year - tumble.year + 1))
+}
 
 pub fn kilograms(grams: Int) -> Int { (grams + 500) / 1000 }
 
@@ -58,7 +64,7 @@ pub fn winner(feeds: [Footage]) -> Int? {
   if marks[0] > marks[1] { 0 } else { 1 }
 }
 
-spec fn beats(wall: Figures, other: Figures) -> Bool {
+pub spec fn beats(wall: Figures, other: Figures) -> Bool {
   if wall.stone_years != other.stone_years { return wall.stone_years < other.stone_years }
   if wall.percent_standing() != other.percent_standing() {
     return wall.percent_standing() > other.percent_standing()

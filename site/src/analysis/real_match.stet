@@ -2,7 +2,7 @@
 import ../game/fixture { Waller }
 import ../replay/footage { Footage }
 import ../replay/ticks { full_time }
-import ./figures { Figures, deciding_figures, figures_at, winner }
+import ./figures { Figures, beats, deciding_figures, figures_at, winner }
 
 pub type Outcome = won | drawn | lost
 
@@ -18,6 +18,22 @@ pub data Verdict {
 
 // `built` has the two wallers' own walls.
 pub fn judge(built: [Footage], mine: Footage) -> Verdict {
+  require built.size == 2 and built[0].future.waller != built[1].future.waller
+  claim result.waller == mine.future.waller and result.mine == figures_at(mine, full_time)
+  claim result.outcome.is_for(result.mine, result.theirs)
+
+  // The rival is the other waller, and never the wall that was substituted.
+  claim every wall in built {
+    if wall.future.waller == result.waller {
+      result.real.is_for(figures_at(wall, full_time), result.theirs)
+    } else {
+      wall.future.waller == result.rival and result.theirs == figures_at(wall, full_time)
+    }
+  }
+
+  // Nobody is told that they'd have won, or drawn, with more stone-years lost.
+  claim if result.mine.stone_years > result.theirs.stone_years { result.outcome == :lost }
+
   waller = mine.future.waller
   (own, rival) = if built[0].future.waller == waller {
     (built[0], built[1])
@@ -33,6 +49,10 @@ pub fn judge(built: [Footage], mine: Footage) -> Verdict {
     outcome: outcome_for(mine, rival),
     real: outcome_for(own, rival),
   }
+}
+
+spec fn Outcome.is_for(self, wall: Figures, rival: Figures) -> Bool {
+  (self == :won) == beats(wall, rival) and (self == :lost) == beats(rival, wall)
 }
 
 fn outcome_for(wall: Footage, rival: Footage) -> Outcome {

@@ -83,7 +83,12 @@ view Places() {
     page_size: studio.game.heap.stones.size,
   })
 
-  <data_table.Table table={@table} label="Stones whose fate has differed" cards={false} style.max-height="22rem">
+  <data_table.Table
+    table={@table}
+    label="Stones whose fate has differed"
+    cards={false}
+    style.max-height="22rem"
+  >
     view cell(line, field) {
       if field == "name" {
         <button

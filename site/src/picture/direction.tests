@@ -158,7 +158,10 @@ test "a try that's played again looks just as it did when it was first made" {
   tab.click("Take it back")
   substitute_pebble(tab, "Wedge it")
   scrub(tab, tick)
-  for control in ["Your doing", "Play it: Pebblé flipped, in Derek's wall", "The numbers"] { tab.click(control) }
+  for control in ["Your doing", "Play it: Pebblé flipped, in Derek's wall", "The numbers"] {
+    tab.click(control)
+  }
+
   expect_to_see(tab, first)
 }
 

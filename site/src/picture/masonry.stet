@@ -42,7 +42,8 @@ pub view WallCore(wall: Stack, snow: F64) {
 
 view Top(outline: Outline) { <path d={paths.top(outline, depth_mm / 2)}/> }
 
-// Lichen spreads over a stone as the years go by. It's marked as a gain or a loss, unless `is_gain` is none.
+// Lichen spreads over a stone as the years go by. It's marked as a gain or a loss, unless `is_gain`
+// is none.
 pub view Boulder(solid: Solid, stone: Stone, year: Int, is_gain: Bool?, ...g) {
   live outline = solid.outline
 
@@ -78,7 +79,9 @@ pub view Boulder(solid: Solid, stone: Stone, year: Int, is_gain: Bool?, ...g) {
     if not solid.part.is_wedge {
       <Markings outline={@outline} id={stone.id} year={year}/>
     }
-    if is_gain is some(gained) { <Mark outline={@outline} depth={@depth_seen} is_gain={gained}/> }
+    if is_gain is some(gained) {
+      <Mark outline={@outline} depth={@depth_seen} is_gain={gained}/>
+    }
   </g>
 }
 
