@@ -81,7 +81,7 @@ A proof covers every call that returns. That none panics is only tested.
 
 - **Proved:** The timeline's frames run in order from kick-off to full time.
 - **Where that stops:** A scene is a plain function of the match and the moment, but nothing is proved about the page's vars or views.
-- **Only tested:** That the words, and the place and size of every shape on both screens, are the same after playing, stepping back and jumping. So are the stones' colours, the sky and the snow. That's tried at a moment of each match, in the split screen, after a substitution is taken back, and at each exhibit of the final's inquiry.
+- **Only tested:** That the words, and the place and size of every shape on both screens, are the same after playing, stepping back and jumping. So are the stones' colours, the sky and the snow. That's tried at a moment of each match, in the split screen, after a substitution is taken back or played again, and at each exhibit of the final's inquiry.
 
 ### Every statistic and accusation comes from the wall
 
@@ -95,6 +95,18 @@ A proof covers every call that returns. That none panics is only tested.
 - **Proved:** Given the two walls' figures at full time, the one with fewer stone-years wins. If they're level, the higher percentage standing does, then the smaller belly, and otherwise it's a draw.
 - **Where that stops:** The proof doesn't cover counting those figures, or the words that announce the result.
 - **Only tested:** That the stone-years are those of the stones seen to fall, in every year of each wall as built and of a sample of substitutions. That in that sample the final call and the pundit side with the wall that lost fewer.
+
+### The report accounts for the whole difference
+
+- **Proved:** At any moment, a place has one row if its fall so far differs between the two futures, and otherwise none. The row has that place's stones, the years of their falls, and the fate and gain that follow from those. The largest gain comes first, and ties go in the order of laying. The gains add up exactly to the stone-years lost as built, less yours, provided that each fallen stone was laid once and fell once.
+- **Where that stops:** The rows and the statistics share the code that says which tumbles have begun and what year it is. The proofs don't cover the table, the marks or the cards.
+- **Only tested:** That proviso, and that the rows are what a spectator would have seen round every tumble, in each wall and a sample of substitutions. What the report says, which stones are marked, a card's other future, and that the blame buttons are clear of the picture.
+
+### The real match is judged by the same rule, and no try is listed twice
+
+- **Proved:** A substituted wall wins, draws or loses against the other waller's as built by the rule above, and so does the wall that it replaced. A list of tries has each substitution that was added to it just once, with the largest gain first.
+- **Where that stops:** The proofs don't cover the words of the verdict, or what the page adds to a list.
+- **Only tested:** The deciding figures, and whether the result is said to be overturned. A try's gain and winner, the order of ties, and that each match keeps its own list. That "Play it" keeps the moment, leaves one substitution in force, and shows the same screens as before.
 
 ### Both futures get the same weather and sheep
 
@@ -113,7 +125,7 @@ It's all in site/src. The first five folders have no vars or views.
 | afternoon/, winters/ | The heap and the wallers, then the weather and what it does |
 | game/ | A whole fixture, the blame and the substitution |
 | replay/ | What can be seen at each moment |
-| analysis/ | Statistics, cards, the inquiry and the commentary, which are plain functions too |
+| analysis/ | Statistics, cards, the inquiry, the report, the tries and the commentary, which are plain functions too |
 | studio.stet | What the viewer has chosen |
 | picture/, panels/ | The two screens, and everything round them |
 

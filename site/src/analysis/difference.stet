@@ -32,6 +32,8 @@ pub fn rows_at(built: Footage, mine: Footage, tick: Int) -> List<Row> {
   }
 
   (was, now) = (occupants(built, tick), occupants(mine, tick))
+
+  // In each future, the places' costs come to the tumbles' toll.
   proof occupants_add_up(was, built.tumbles_by(tick), built.future.turns, year_of(tick))
   proof occupants_add_up(now, mine.tumbles_by(tick), mine.future.turns, year_of(tick))
   proof costs_add_up(built.tumbles_by(tick), built.future.turns, year_of(tick))
