@@ -33,6 +33,8 @@ h1 em { color: var(--pen); white-space: nowrap }
 .panel { padding: 16px; border: 1px solid var(--line); border-radius: var(--radius); background: var(--panel); --background: var(--panel) }
 .panel h2 { margin: 0 0 12px; color: var(--pen); font-size: 0.85rem; font-weight: 800; letter-spacing: 0.08em; text-transform: uppercase }
 
+.your-doing table :is(th, td) { min-width: 0; padding-inline: 6px }
+
 #screens, #screens > .side-0, #screens > .side-1 { position: relative }
 
 .welcome {
@@ -58,5 +60,5 @@ h1 em { color: var(--pen); white-space: nowrap }
   .welcome { top: 32% }
   .your-doing .panel { padding-inline: 10px }
   .your-doing table { font-size: 0.8rem }
-  .your-doing table :is(th, td) { min-width: 0; padding-inline: 4px }
+  .your-doing table :is(th, td) { padding-inline: 4px }
 }

@@ -1,7 +1,7 @@
 import test_tabs { BrowserTab, css, open_tab, wait }
 import ../replay/footage { tumble_starts }
 import ../replay/ticks { Season }
-import ../viewer { bring_on, clock_text, pebble, pick, rows_in, scrub }
+import ../viewer { bring_on, clock_text, named, pebble, pick, rows_in, scrub }
 
 with test_tabs
 
@@ -129,17 +129,20 @@ test "the Difference switch stays off from try to try, and is on again when it c
   expect tab.texts(css(".caption")) == ["As Derek built it", "Pebblé wedged"]
 }
 
-test "on a phone, every column of the report and of the list is in view" {
+test "in a window of any width, every column of the report and of the list is in view" {
   set_time_limit(120s)
   tab = open_tab("/")
-  tab.resize(390, 800)
-  bring_on(tab, 1, pebble(), "Swap for Grumpy Nobby")
+  tab.type("Match", "The Dales Derby")
+  bring_on(tab, 1, named("Gentle Nobby", :derby), "Swap for Silent Norman")
   tab.click("Result")
   tab.click("Your doing")
-  for panel in ["#report", "#tries"] {
-    (frame, cells) = (tab.bounding_box(css(panel)), tab.bounding_boxes(css("{panel} td")))
-    expect cells.size >= 5 and cells.all(cell => cell.x + cell.width <= frame.x + frame.width)
+  expect tab.has_text(css("#report tbody"), "Hastened")
+  for width in [360, 390, 650, 870, 1000, 1280] {
+    tab.resize(width, 900)
+    expect not tab.overflows_horizontally(css("html"))
+    for panel in ["#report", "#tries"] {
+      (frame, cells) = (tab.bounding_box(css(panel)), tab.bounding_boxes(css("{panel} td")))
+      expect cells.size >= 5 and cells.all(cell => cell.x + cell.width <= frame.x + frame.width)
+    }
   }
-
-  expect not tab.overflows_horizontally(css("html"))
 }
