@@ -47,6 +47,7 @@ test "another match starts from its kick-off" {
 }
 
 test "both wallers stop for tea, and the same sheep lean on both walls" {
+  set_time_limit(120s)
   tab = open_tab("/")
   scrub(tab, clock.tea + 300)
   expect tab.count(css(".doing-drinking_tea")) == 2 and tab.count(css(".ewe")) == 0

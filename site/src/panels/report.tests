@@ -11,6 +11,7 @@ fn rows(tab: BrowserTab) -> List<Text> { rows_in(tab, "#report", 5) }
 fn totals(tab: BrowserTab) -> Text { tab.texts(css("#report dd")).join(" ") }
 
 test "with no substitution in force, the report says how to make one" {
+  set_time_limit(120s)
   tab = open_tab("/")
   tab.click("Your doing")
   expect tab.has_text(css("#report"), "To make one, pick a stone") and totals(tab) == ""

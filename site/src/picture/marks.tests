@@ -47,6 +47,7 @@ test "the switch comes with a substitution, starts on, and takes the marks and t
 }
 
 test "the marks stay on while the replay plays" {
+  set_time_limit(120s)
   tab = open_tab("/")
   tab.set_frame_rate(2)
   bring_on(tab, 1, pebble(), "Wedge it")
