@@ -9,7 +9,7 @@ Two wallers get identical heaps of fieldstone and one afternoon. Then come a hun
 - **Drag the timeline,** or press Play. The jog wheel is for watching one stone closely, and Help lists the keys.
 - **Pause,** and the commentator's pen draws the weight running down through every contact point. A stone that's in the air or in hand hides its lines.
 - **Pick a stone,** in the picture or on the team sheet, for its player card. No card has a rating before the first winter, and a stone that's never laid never has one. The team sheet is always as at full time.
-- **Check the belly cam** in the winters. It shows one slice, which is marked by a pink line on the wall, so it can read less than Belly in the statistics, which is the worst anywhere.
+- **Check the belly cam** in the winters. It shows one slice, which is marked by a pink line on the wall, so it can read less than Belly in the statistics, which is the worst anywhere. It sits under the picture, so it covers no stone.
 - **Watch a tumble** in slow motion. John calls the wall going as it starts, and gives the toll once the stones have landed. The score and the statistics count them from the first frame.
 - **Follow the blame** once a section has tumbled. The tape winds back to the moment when the culprit was laid.
 - **Make your substitution** from a card: flip the stone, wedge it or swap it. The two screens then show both futures. You can take it back and try another, but never have two. A reload or a change of match drops it, without asking.
@@ -42,7 +42,15 @@ The report compares each place in the wall in the two futures, up to the moment 
 - **Your tries** are listed once each, by their gain at full time, and then in the order first tried. Each match keeps its list until a reload.
 - **"Play it"** puts a try in force in place of any other, closes any card or inquiry, and pauses at the very moment that was on the clock. A try always gives the same future.
 
-The "Follow the blame" buttons go under the picture, where they cover no stone, in any window up to 860 pixels wide, and at every width during a substitution. The belly cam still lies over a corner of the grass, and dims any marks there.
+The "Follow the blame" buttons go under the picture, where they cover no stone, in any window up to 860 pixels wide, and at every width during a substitution.
+
+## When the ewes bolt
+
+From a tumble's first frame, Barbara turns and runs to the left and Ewenice to the right, each with a "Baa!" over her head that lets clicks through. They're out of the picture before the stones have landed, and stay away for the rest of that year. Several tumbles in one year make one bolt.
+
+They walk back in silently during the next frost, and from its grazing on they stand and lean just as if nothing had happened. After a tumble in year 100 they don't come back. A ewe never jumps, and a bolt changes nothing that happens to a wall.
+
+In the real match, only the ewes at the wall that tumbles bolt. The two futures of a substitution must have the same sheep, so there a tumble in either future sends them off both screens.
 
 ## How the wall works
 
