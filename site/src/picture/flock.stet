@@ -1,26 +1,22 @@
-// The ewes. They're drawn from the weather and the tick alone, so they're the same at every wall.
-import ../replay/ticks { Season, ease, mix, year_of }
-import ../winters/weather { Winter }
-import ./paths { screen_x, screen_y }
+// Drawings of the ewes.
+import ../replay/ewes { Stance }
+import ../replay/ticks { mix }
+import ./paths { screen_y }
 
-pub view Flock(weather: [Winter], tick: Int) {
-  live year = year_of(tick)
-
-  winter = weather.get(@year - 1) else return
-
-  for i, ewe in winter.ewes key i {
-    came_from = weather[max(0, @year - 2)].ewes[i].column
-    x = mix(screen_x(came_from), screen_x(ewe.column), ease(Season.frost.progress(tick), 0.0, 1.0))
-    lean = if ewe.lean_kg > 0 { Season.grazing.strength(tick) } else { 0.0 }
+pub view Flock(stances: List<Stance?>) {
+  for i, seen in stances key i {
+    ewe = seen else continue
     <g
       class="ewe"
-      class.leaning={lean > 0.5}
-      transform="translate({x} {screen_y(0, mix(560, 260, lean))}) scale({1 - 2 * i} 1) skewX({mix(0, 12, lean)})"
+      class.leaning={ewe.lean > 0.5}
+      transform="translate({ewe.x} {ground_under(ewe)}) scale({ewe.facing} 1) skewX({mix(0, 12, ewe.lean)})"
     >
-      <Ewe stride={mix(0, 35, (F64(x) / 30.0).sin())}/>
+      <Ewe stride={ewe.stride}/>
     </g>
   }
 }
+
+fn ground_under(ewe: Stance) -> Int { screen_y(0, mix(560, 260, ewe.lean)) }
 
 view Ewe(stride: Int) {
   <ellipse class="shadow" rx="290" ry="40"/>

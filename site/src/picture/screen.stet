@@ -3,15 +3,18 @@ import icons { Icon }
 import ../afternoon/clock
 import ../analysis/difference { marks }
 import ../analysis/figures { trouble_column }
+import ../analysis/highlights { tumble_years }
 import ../analysis/inquiry { titles }
 import ../panels/bench { TakeItBack }
 import ../replay/building
+import ../replay/ewes { Stance, stance_at }
 import ../replay/footage { Footage }
 import ../replay/scene { Scene, Solid }
 import ../replay/ticks { Season, is_afternoon, ramp, year_of }
 import ../studio { Inquiry, Pick }
 import ../wall/loads { all_loads, loads_through }
 import ../wall/stack { Stack }
+import ../winters/weather { ewe_names }
 import ./camera
 import ./end_on { EndOn, SliceMark }
 import ./flock { Flock }
@@ -25,8 +28,12 @@ pub view Screen(side: Int) {
   live scene = @feed.scene_at(studio.tick)
   live wall = @feed.wall_at(studio.tick)
 
-  // The two futures of one wall share their cameras, so that any difference is the viewer's doing.
+  // The two futures of one wall share their cameras and their sheep, so that any difference is the
+  // viewer's doing.
   live filmed: List<Footage> = if studio.rematch is none { [@feed] } else { studio.feeds }
+  live frights = tumble_years(@filmed)
+  live stances =
+    List.filled_by(ewe_names.size, ewe => stance_at(studio.game.weather, @frights, ewe, studio.tick))
 
   // While a stone is under discussion, only its own screen is showing.
   live picked_piece = if studio.picked is some(pick) { @wall.index_of(pick.stone) } else { none }
@@ -55,7 +62,7 @@ pub view Screen(side: Int) {
       aria-label="The wall: {caption(side)},  {ticks.label(studio.tick)}"
     >
       <Backdrop side={side} wall={@wall}/>
-      <Cast side={side} scene={@scene}/>
+      <Cast side={side} scene={@scene} stances={@stances}/>
       if @slice is some(column) { <SliceMark column={column}/> }
       <Drawings side={side} scene={@scene} wall={@wall} picked_piece={@picked_piece}/>
     </svg>
@@ -90,7 +97,7 @@ view Backdrop(side: Int, wall: Stack) {
 }
 
 // The stones, the waller and the sheep, from the back to the front.
-view Cast(side: Int, scene: Scene) {
+view Cast(side: Int, scene: Scene, stances: List<Stance?>) {
   live feed = studio.feeds[side]
   live pose = if is_afternoon(studio.tick) {
     some(building.pose_at(@feed.heap, @feed.future, studio.tick))
@@ -106,7 +113,7 @@ view Cast(side: Int, scene: Scene) {
 
   <Boulders side={side} solids={@solids.filter(solid => solid.out < @figures_out)}/>
   if @pose is some(pose) { <Figure waller={@feed.future.waller} pose={pose}/> }
-  <Flock weather={@feed.future.century.weather} tick={studio.tick}/>
+  <Flock stances={stances}/>
   <Boulders side={side} solids={@solids.filter(solid => solid.out >= @figures_out)}/>
 }
 

@@ -1,0 +1,50 @@
+// Where the ewes are at each moment. They wander as the weather has it, and bolt from a tumble.
+import ../wall/outline { column_mm }
+import ../wall/stack { field_columns }
+import ../winters/weather { Winter }
+import ./footage { tumble_starts }
+import ./ticks { Season, ease, mix, year_of }
+
+const field_mm = field_columns * column_mm
+
+// A ewe who's this far past the edge of the field can't be seen, whichever way she's facing.
+const out_of_sight_mm = 460
+
+// `x` is in millimetres, `facing` is 1 for the right and -1 for the left, and `lean` runs from 0
+// to 1. `stride` is how far her feet are from under her.
+pub data Stance { x: Int, facing: Int, stride: Int, lean: F64 = 0.0, is_bolting: Bool = false }
+
+// `ewe` is 0 for Barbara, whose side is the left, and 1 for Ewenice. `frights` has the years of the
+// tumbles that she bolts from. This is none in the afternoon, and once she has run off.
+pub fn stance_at(weather: [Winter], frights: [Int], ewe: Int, tick: Int) -> Stance? {
+  year = year_of(tick)
+  grazer = (try weather.get(year - 1)).ewes[ewe]
+  (pasture, inward) = (grazer.column * column_mm, if ewe == 0 { 1 } else { -1 })
+  refuge = if ewe == 0 { -out_of_sight_mm } else { field_mm + out_of_sight_mm }
+
+  running_for = tick - tumble_starts(year)
+  if frights.has(year) and running_for > 0 {
+    run = run_mm(running_for)
+    if run >= (pasture - refuge).abs() { return none }
+
+    stride = mix(0, 90, (F64(running_for) / 3.0).sin())
+    return Stance { x: pasture - inward * run, facing: -inward, stride, is_bolting: true }
+  }
+
+  came_from = if frights.has(year - 1) {
+    refuge
+  } else {
+    weather[max(0, year - 2)].ewes[ewe].column * column_mm
+  }
+
+  x = mix(came_from, pasture, ease(Season.frost.progress(tick), 0.0, 1.0))
+  Stance {
+    x,
+    facing: inward,
+    stride: mix(0, 35, (F64(x) / 30.0).sin()),
+    lean: if grazer.lean_kg > 0 { Season.grazing.strength(tick) } else { 0.0 },
+  }
+}
+
+// She gathers speed, and could cross the whole field in the time that the stones take to land.
+fn run_mm(ticks_gone: Int) -> Int { 3 * ticks_gone + ticks_gone * ticks_gone / 10 }
