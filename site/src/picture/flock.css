@@ -7,3 +7,8 @@
 .eye { fill: white }
 .shove { stroke-width: 20 }
 .leaning .shove { stroke: white }
+
+.bleat {
+  pointer-events: none; fill: white; stroke: var(--night); stroke-width: 34; stroke-linejoin: round; paint-order: stroke;
+  font-size: 140px; font-weight: 900; font-style: italic; text-anchor: middle;
+}

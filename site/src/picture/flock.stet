@@ -16,6 +16,15 @@ pub view Flock(stances: List<Stance?>) {
   }
 }
 
+// The words are drawn apart from the ewes, so that they're never mirrored or behind a stone.
+pub view Bleats(stances: List<Stance?>) {
+  for i, seen in stances key i {
+    if seen is some(ewe) and ewe.is_bolting {
+      <text class="bleat" x={ewe.x + 210 * ewe.facing} y={ground_under(ewe) - 560}>"Baa!"</text>
+    }
+  }
+}
+
 fn ground_under(ewe: Stance) -> Int { screen_y(0, mix(560, 260, ewe.lean)) }
 
 view Ewe(stride: Int) {

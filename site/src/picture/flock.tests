@@ -25,6 +25,8 @@ fn legs_on(tab: BrowserTab, side: Int) -> List<Text?> {
   [0, 1].map(index => tab.attribute(css("{ewe_at(side, index)} .legs"), "d"))
 }
 
+fn bleats_on(tab: BrowserTab, side: Int) -> List<Text> { tab.texts(css("#screen-{side} .bleat")) }
+
 // The two ewes, facing each other at the places that the forecast gives them for a year.
 fn grazing(round: Round, year: Int) -> List<Drawn> {
   flock = forecast(round.seed)[year - 1].ewes
@@ -37,12 +39,12 @@ fn grazing(round: Round, year: Int) -> List<Drawn> {
 fn expect_bolt(tab: BrowserTab, round: Round, side: Int, year: Int, slowed: [Int]) {
   scrub(tab, tumble_starts(year), slowed)
   calm = ewes_on(tab, side)
-  expect calm == grazing(round, year)
+  expect calm == grazing(round, year) and bleats_on(tab, side).is_empty()
 
   for frames in [1, 20] {
     scrub(tab, tumble_starts(year) + frames, slowed)
     running = ewes_on(tab, side)
-    expect running.map(ewe => ewe.facing) == [-1, 1]
+    expect running.map(ewe => ewe.facing) == [-1, 1] and bleats_on(tab, side) == ["Baa!", "Baa!"]
     expect running[0].x < calm[0].x and running[1].x > calm[1].x
 
     legs = legs_on(tab, side)
@@ -68,7 +70,39 @@ test "in the final, Derek's ewes bolt, and are gone from John's toll to the end 
     scrub(tab, tick)
     expect tab.has_text(css(".commentary"), "Derek's wall has lost 19 stones!")
     expect ewes_on(tab, 1).is_empty() and ewes_on(tab, 0) == grazing(:final, 60)
+    expect tab.count(css(".bleat")) == 0
   }
+}
+
+test "twenty frames in, each word is in the picture, over a head, and the right way round" {
+  set_time_limit(120s)
+  tab = open_tab("/")
+  scrub(tab, tumble_starts(60) + 20)
+  (picture, heads) =
+    (tab.bounding_box(css("#screen-1 .picture")), tab.bounding_boxes(css("#screen-1 .ewe .head")))
+  words = tab.bounding_boxes(css("#screen-1 .bleat"))
+  expect words.size == 2
+  for index, word in words {
+    head = heads[index]
+    expect picture.x <= word.x and word.x + word.width <= picture.x + picture.width
+    expect word.x < head.x + head.width / 2.0 < word.x + word.width
+    expect head.y - word.height < word.y + word.height <= head.y
+  }
+
+  // Only a transform, of its own or of a group that it's in, could mirror it.
+  expect tab.count(css("#screen-1 .picture > .bleat:not([transform])")) == 2
+}
+
+test "a click on a word picks the stone behind it" {
+  set_time_limit(120s)
+  tab = open_tab("/")
+  scrub(tab, tumble_starts(60) + 20)
+  (screen, word) = (css("#screen-1"), css("#screen-1 :nth-child(1 of .bleat)"))
+  (frame, box) = (tab.bounding_box(screen), tab.bounding_box(word))
+  tab.point_at(screen, box.x + box.width / 2.0 - frame.x, box.y + box.height / 2.0 - frame.y)
+  tab.pointer_down()
+  tab.pointer_up()
+  expect tab.count(css("#screen-1 .ring")) == 1
 }
 
 test "they walk back in through the frost of year 61, and then keep up with Morag's, who never left" {
@@ -80,7 +114,7 @@ test "they walk back in through the frost of year 61, and then keep up with Mora
   for _ in 0..6 {
     tab.click("Step forward")
     now = ewes_on(tab, 1)
-    expect now[0].x > before[0].x and now[1].x < before[1].x
+    expect now[0].x > before[0].x and now[1].x < before[1].x and bleats_on(tab, 1).is_empty()
     before = now
   }
 
@@ -120,7 +154,7 @@ test "both futures show the same sheep, whichever of them tumbles" {
     expect_bolt(tab, :final, calm_side, year, slowed)
     for tick in [tumble_starts(year) + 20, tumble_ends(year), Season.frost.middle(year + 1)] {
       scrub(tab, tick, slowed)
-      expect ewes_on(tab, 0) == ewes_on(tab, 1)
+      expect ewes_on(tab, 0) == ewes_on(tab, 1) and bleats_on(tab, 0) == bleats_on(tab, 1)
     }
   }
 }

@@ -17,7 +17,7 @@ import ../wall/stack { Stack }
 import ../winters/weather { ewe_names }
 import ./camera
 import ./end_on { EndOn, SliceMark }
-import ./flock { Flock }
+import ./flock { Bleats, Flock }
 import ./masonry { Boulder, WallCore }
 import ./pen { Pen, Ring, Trail }
 import ./scenery { Fells, Pitch }
@@ -65,6 +65,7 @@ pub view Screen(side: Int) {
       <Cast side={side} scene={@scene} stances={@stances}/>
       if @slice is some(column) { <SliceMark column={column}/> }
       <Drawings side={side} scene={@scene} wall={@wall} picked_piece={@picked_piece}/>
+      <Bleats stances={@stances}/>
     </svg>
     if @slice is some(column) { <EndOn solids={@scene.solids} column={column}/> }
     if side == 0 and studio.shows_pen and studio.topic is none and studio.frame > 0 {
