@@ -17,7 +17,7 @@ body { background: radial-gradient(120% 40rem at 50% 0, #1a2c52, var(--night)) n
 /* The page is as wide as it can be with the screens and the timeline in view together. */
 main {
   display: grid; grid-template-columns: minmax(0, 1fr); gap: 10px;
-  max-width: max(62rem, (100dvh - 295px) * 20 / 7); margin: 0 auto; padding: 10px 16px 40px; background: none;
+  max-width: max(62rem, (100dvh - 360px) * 20 / 7); margin: 0 auto; padding: 10px 16px 40px; background: none;
 }
 
 .side-0 { --team: #5cc8ff }
@@ -35,7 +35,7 @@ h1 em { color: var(--pen); white-space: nowrap }
 
 .your-doing table :is(th, td) { min-width: 0; padding-inline: 6px }
 
-#screens, #screens > .side-0, #screens > .side-1 { position: relative }
+#screens { position: relative }
 
 .welcome {
   z-index: 2; position: absolute; top: 13%; left: 50%; translate: -50%; display: grid; justify-items: center; gap: 8px;

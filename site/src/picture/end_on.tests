@@ -1,4 +1,4 @@
-import test_tabs { BrowserTab, css, open_tab }
+import test_tabs { BoundingBox, BrowserTab, css, open_tab }
 import ../analysis/highlights { tumble_years }
 import ../game/fixture { Fixture }
 import ../game/rounds { Round }
@@ -82,6 +82,58 @@ test "the mark is where the cam cuts, and is in the shot, as the cam moves from 
     for tick in [tumble_ends(year) - 100, Season.spring.ends(year)] {
       scrub(tab, tick, years)
       for side, feed in feeds { expect_true_mark(tab, side, feed, tick) }
+    }
+  }
+}
+
+fn are_apart(box: BoundingBox, other: BoundingBox) -> Bool {
+  box.x + box.width <= other.x
+    or other.x + other.width <= box.x
+    or box.y + box.height <= other.y
+    or other.y + other.height <= box.y
+}
+
+fn is_inside(box: BoundingBox, frame: BoundingBox) -> Bool {
+  frame.x <= box.x
+    and box.x + box.width <= frame.x + frame.width
+    and frame.y <= box.y
+    and box.y + box.height <= frame.y + frame.height
+}
+
+test "on a phone or a desktop, the cam covers none of Morag's rubble, and can still be read" {
+  set_time_limit(120s)
+  (round, fallen, reading) = each((Round.quarter_final, 8, "145 mm"), (Round.upset, 7, "144 mm"))
+  tab = open_tab("/")
+  tab.type("Match", round.title)
+  tab.click("Result")
+  for width in [390, 1280] {
+    tab.resize(width, 900)
+    cam = tab.bounding_box(css("#screen-0 .end-on"))
+    rubble = tab.bounding_boxes(css("#screen-0 .in-grass:not(.wedge)"))
+    expect rubble.size == fallen and rubble.all(stone => are_apart(stone, cam))
+    expect tab.texts(css("#screen-0 .end-on b")) == [reading]
+    expect tab.bounding_box(css("#screen-0 .end-on b")).height >= 15.0
+    expect tab.bounding_box(css("#screen-0 .end-on svg")).height >= 60.0
+  }
+}
+
+// Being clear of the pictures, it covers no stone at any moment of any future.
+test "at any width, the cam is whole, is clear of pictures and buttons, and doesn't move the timeline" {
+  set_time_limit(180s)
+  tab = open_tab("/")
+  tab.type("Match", "The Dales Derby")
+  for width in [320, 390, 650, 860, 1000, 1280] {
+    tab.resize(width, 1800)
+    tab.click("Tools down")
+    timeline = tab.bounding_box(css(".timeline"))
+    tab.click("Result")
+    expect tab.bounding_box(css(".timeline")) == timeline
+    for side in 0..2 {
+      cam = tab.bounding_box(css("#screen-{side} .end-on"))
+      others = tab.bounding_boxes(css(".screen, .inquiries button"))
+      expect others.size == 2 + 3 and others.all(other => are_apart(cam, other))
+      expect is_inside(tab.bounding_box(css("#screen-{side} figcaption")), cam)
+      expect not tab.overflows_horizontally(css("#screen-{side}"))
     }
   }
 }

@@ -13,8 +13,13 @@
 .penned :global(.ewe) { opacity: 0.55 }
 .penned :global(.waller) { opacity: 0.8 }
 
-/* A row is kept for the buttons, so that the timeline doesn't move from under a finger as they appear. */
-.inquiries { display: flex; flex-wrap: wrap; gap: 4px; min-height: 2rem; margin-top: 4px }
+/* Stones can land anywhere on the grass, so the belly cam goes under the picture. A row is kept for it
+   and the buttons, so that the timeline doesn't move from under a finger as they appear. */
+.touchline {
+  --height: 5rem; position: relative; display: flex; align-items: center; gap: 4px; min-height: var(--height); margin-top: 4px;
+  border-radius: var(--radius); background: var(--panel); container-type: inline-size;
+}
+.inquiries { display: flex; flex-wrap: wrap; gap: 4px }
 .inquiries button { border: 0; background: #d21f35; color: white; font-weight: 800; box-shadow: 0 2px 10px #0008 }
 .corner { position: absolute; top: 8px; right: 8px }
 .hint { max-width: 48%; margin: 2px 0; padding: 2px 8px; border-radius: 4px; background: #0b1220b3; font-size: clamp(0.6rem, 1.8cqw, 0.8rem); line-height: 1.25; pointer-events: none }
@@ -23,10 +28,11 @@
 button + button .lead { position: absolute; width: 1px; height: 1px; overflow: hidden; clip-path: inset(50%) }
 
 @media (min-width: 861px) {
-  .overlaid { position: absolute; right: 10px; bottom: 10px; display: grid; min-height: 0 }
+  .overlaid { position: absolute; right: 10px; bottom: calc(100% + 14px); display: grid }
   .overlaid .lead { position: static; clip-path: none }
 }
 
 @media (max-width: 860px) {
+  .touchline { --height: 4.25rem }
   .inquiries button { min-height: 2rem; padding: 0 7px; gap: 4px; font-size: 0.75rem }
 }

@@ -32,8 +32,10 @@ pub view Screen(side: Int) {
   // viewer's doing.
   live filmed: List<Footage> = if studio.rematch is none { [@feed] } else { studio.feeds }
   live frights = tumble_years(@filmed)
-  live stances =
-    List.filled_by(ewe_names.size, ewe => stance_at(studio.game.weather, @frights, ewe, studio.tick))
+  live stances = List.filled_by(
+    ewe_names.size,
+    ewe => stance_at(studio.game.weather, @frights, ewe, studio.tick),
+  )
 
   // While a stone is under discussion, only its own screen is showing.
   live picked_piece = if studio.picked is some(pick) { @wall.index_of(pick.stone) } else { none }
@@ -51,33 +53,35 @@ pub view Screen(side: Int) {
     (none, none) => camera.directed(@filmed, studio.tick)
   }
 
-  <section class="screen" id="screen-{side}">
-    <h2 class="caption">{caption(side)}</h2>
-    <svg
-      class="picture"
-      class.penned={studio.shows_pen and not @wall.pieces.is_empty()}
-      viewBox={@shot.view_box()}
-      preserveAspectRatio="xMidYMid slice"
-      role="img"
-      aria-label="The wall: {caption(side)},  {ticks.label(studio.tick)}"
-    >
-      <Backdrop side={side} wall={@wall}/>
-      <Cast side={side} scene={@scene} stances={@stances}/>
-      if @slice is some(column) { <SliceMark column={column}/> }
-      <Drawings side={side} scene={@scene} wall={@wall} picked_piece={@picked_piece}/>
-      <Bleats stances={@stances}/>
-    </svg>
-    if @slice is some(column) { <EndOn solids={@scene.solids} column={column}/> }
-    if side == 0 and studio.shows_pen and studio.topic is none and studio.frame > 0 {
-      <p class="corner hint">"Yellow lines show the weight. Pick a stone for its card."</p>
-    }
-    if studio.topic is none and studio.rematch is not none and side == 1 {
-      <div class="corner"><TakeItBack/></div>
-    }
+  <section id="screen-{side}">
+    <div class="screen">
+      <h2 class="caption">{caption(side)}</h2>
+      <svg
+        class="picture"
+        class.penned={studio.shows_pen and not @wall.pieces.is_empty()}
+        viewBox={@shot.view_box()}
+        preserveAspectRatio="xMidYMid slice"
+        role="img"
+        aria-label="The wall: {caption(side)},  {ticks.label(studio.tick)}"
+      >
+        <Backdrop side={side} wall={@wall}/>
+        <Cast side={side} scene={@scene} stances={@stances}/>
+        if @slice is some(column) { <SliceMark column={column}/> }
+        <Drawings side={side} scene={@scene} wall={@wall} picked_piece={@picked_piece}/>
+        <Bleats stances={@stances}/>
+      </svg>
+      if side == 0 and studio.shows_pen and studio.topic is none and studio.frame > 0 {
+        <p class="corner hint">"Yellow lines show the weight. Pick a stone for its card."</p>
+      }
+      if studio.topic is none and studio.rematch is not none and side == 1 {
+        <div class="corner"><TakeItBack/></div>
+      }
+    </div>
+    <div class="touchline">
+      if @slice is some(column) { <EndOn solids={@scene.solids} column={column}/> }
+      if studio.topic is none { <Inquiries side={side}/> }
+    </div>
   </section>
-  if studio.topic is none and not @feed.future.century.tumbles.is_empty() {
-    <Inquiries side={side}/>
-  }
 }
 
 fn caption(side: Int) -> Text {
