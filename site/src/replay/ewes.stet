@@ -2,7 +2,7 @@
 import ../wall/outline { column_mm }
 import ../wall/stack { field_columns }
 import ../winters/weather { Winter }
-import ./footage { tumble_starts }
+import ./footage { tumble_ends, tumble_starts }
 import ./ticks { Season, ease, mix, year_of }
 
 const field_mm = field_columns * column_mm
@@ -17,6 +17,21 @@ pub data Stance { x: Int, facing: Int, stride: Int, lean: F64 = 0.0, is_bolting:
 // `ewe` is 0 for Barbara, whose side is the left, and 1 for Ewenice. `frights` has the years of the
 // tumbles that she bolts from. This is none in the afternoon, and once she has run off.
 pub fn stance_at(weather: [Winter], frights: [Int], ewe: Int, tick: Int) -> Stance? {
+  spec has_bolted = frights.has(year_of(tick)) and tick > tumble_starts(year_of(tick))
+  spec outward = if ewe == 0 { -1 } else { 1 }
+
+  // She runs, facing her own side, only once a tumble has begun. Otherwise she's there, facing in.
+  claim if result is some(seen) {
+    seen.is_bolting == has_bolted and seen.facing == if has_bolted { outward } else { -outward }
+  }
+
+  claim if result is none { has_bolted or not 1 <= year_of(tick) <= weather.size }
+
+  // Wherever in the field she was, she's gone once the stones have landed.
+  claim if has_bolted and tick >= tumble_ends(year_of(tick)) and result is not none {
+    not 0 <= weather[year_of(tick) - 1].ewes[ewe].column <= field_columns
+  }
+
   year = year_of(tick)
   grazer = (try weather.get(year - 1)).ewes[ewe]
   (pasture, inward) = (grazer.column * column_mm, if ewe == 0 { 1 } else { -1 })
@@ -48,3 +63,18 @@ pub fn stance_at(weather: [Winter], frights: [Int], ewe: Int, tick: Int) -> Stan
 
 // She gathers speed, and could cross the whole field in the time that the stones take to land.
 fn run_mm(ticks_gone: Int) -> Int { 3 * ticks_gone + ticks_gone * ticks_gone / 10 }
+
+// A running ewe always gains ground, never jumps, and doesn't vanish while she could be seen.
+pub proof fn runs_smoothly(weather: [Winter], frights: [Int], ewe: Int, tick: Int) {
+  spec year = year_of(tick)
+
+  require 1 <= year <= weather.size and 0 <= ewe < weather[year - 1].ewes.size
+  require 0 <= weather[year - 1].ewes[ewe].column <= field_columns
+
+  claim if stance_at(weather, frights, ewe, tick) is some(before) and before.is_bolting {
+    match stance_at(weather, frights, ewe, tick + 1) {
+      some(after) => 0 < (after.x - before.x) * before.facing <= 50
+      none => if ewe == 0 { before.x < -400 } else { before.x > field_mm + 400 }
+    }
+  }
+}
