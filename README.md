@@ -42,7 +42,7 @@ The report compares each place in the wall in the two futures, up to the moment 
 - **Your tries** are listed once each, by their gain at full time, and then in the order first tried. Each match keeps its list until a reload.
 - **"Play it"** puts a try in force in place of any other, closes any card or inquiry, and pauses at the very moment that was on the clock. A try always gives the same future.
 
-The "Follow the blame" buttons go under the picture, where they cover no stone, in any window up to 860 pixels wide, and at every width during a substitution.
+The "Follow the blame" buttons go under the picture, beside the belly cam, where they cover no stone, in any window up to 860 pixels wide, and at every width during a substitution.
 
 ## When the ewes bolt
 
@@ -95,7 +95,7 @@ A proof covers every call that returns. That none panics is only tested.
 
 - **Proved:** The weight that reaches the ground is exactly the weight of the wall. A tumble begins with a stone that has crept 180 mm, and no stone that has crept so far is standing at the year's end. Every other faller bore on an earlier one, and the wall loses just those stones and their wedges. Each nudge is booked to the stone that it names as the rocker. A tumble's shares add up to exactly how far its first stone had crept, the accused has the largest, and a percentage is that share rounded down. A stone has a rating just when it was laid in that wall and the winters have begun.
 - **Where that stops:** The proofs are about the century's records, and not about the words and pictures that are made from them.
-- **Only tested:** How big a nudge is, and which neighbours feel it. How weight is shared between contacts, the pen's labels, and that it draws whichever card is open. That each moving stone is cut out of the pen's mask, though no test reads the pixels. That the belly cam's mark is in the shot, and crosses just the stones that the cam shows. The cards and their ratings, the score, the pet theories, the inquiry's findings, and the commentary's numbers and verdicts. That John gives no toll while stones are in the air. That the cards keep step with the picture through each wall's opening turns, and that a waller answers only for the daylight that they left. That a trail joins stones that touch, and that some substitution for the stone accused of a wall's first tumble puts that tumble off.
+- **Only tested:** How big a nudge is, and which neighbours feel it. How weight is shared between contacts, the pen's labels, and that it draws whichever card is open. That each moving stone is cut out of the pen's mask, though no test reads the pixels. That the belly cam's mark is in the shot, and crosses just the stones that the cam shows. That the cam is clear of the picture, in windows of six widths. The cards and their ratings, the score, the pet theories, the inquiry's findings, and the commentary's numbers and verdicts. That John gives no toll while stones are in the air. That the cards keep step with the picture through each wall's opening turns, and that a waller answers only for the daylight that they left. That a trail joins stones that touch, and that some substitution for the stone accused of a wall's first tumble puts that tumble off.
 - **Checked at run time:** That no nudge is negative.
 
 ### A wall that has lost more stone-years never wins
@@ -116,11 +116,17 @@ A proof covers every call that returns. That none panics is only tested.
 - **Where that stops:** The proofs don't cover the words of the verdict, or what the page adds to a list.
 - **Only tested:** The deciding figures, and whether the result is said to be overturned. A try's gain and winner, the order of ties, and that each match keeps its own list. That "Play it" keeps the moment, leaves one substitution in force, and shows the same screens as before.
 
+### A ewe bolts from a tumble, and never jumps
+
+- **Proved:** Given the years of the tumbles, a ewe runs only from a tumble's first frame to the end of that year, and faces her own side as she does. At any other time in the winters she's there, facing in. If she stood anywhere in the field, she's gone once the stones have landed. From one frame of her run to the next she gains between 1 and 50 mm, and she vanishes only when she's over 400 mm off the field.
+- **Where that stops:** The proofs don't cover her first step or her walk back, which tumbles a screen's ewes are told of, or how she's drawn.
+- **Only tested:** That with a bolt in any year of any match, she starts from where she stood, walks back in from off the field, never moves more than 130 mm in a frame, and is otherwise just where she would have been. That her legs move, and that "Baa!" is over her head, reads the right way round and lets a click through.
+
 ### Both futures get the same weather and sheep
 
 - **Proved:** Both walls, and any substituted one, are built from the match's one heap. Each year, their stones creep by just what that year's winter in the match's one forecast does to the wall that's standing. A substitution makes the chosen change to the chosen stone's turn, and leaves every other turn as it was. The wall has each turn's stone in its columns, a wedge for each turn that drives one, and nothing else.
 - **Where that stops:** The proofs would hold if every substitution were refused. They don't cover what the page does with one.
-- **Only tested:** Which substitutions are refused, and why: every wedge and swap in all five matches, and Derek's flips in the final. That the bench makes the one that was clicked, and never a second. That a flipped stone is upside down, and that a wedge takes weight. That both screens show the same sheep, the same shot and the same slice in the belly cam, and that a replay with no change comes out the same.
+- **Only tested:** Which substitutions are refused, and why: every wedge and swap in all five matches, and Derek's flips in the final. That the bench makes the one that was clicked, and never a second. That a flipped stone is upside down, and that a wedge takes weight. That both screens show the same sheep, even in a bolt, the same shot and the same slice in the belly cam, and that a replay with no change comes out the same.
 - **Checked at run time:** That a substitute is one of those on the bench that fit the gap.
 
 ## The code
