@@ -70,64 +70,110 @@ If a substitution changes the daylight under the accused stone, the inquiry give
 
 ## The rules that it keeps
 
-A proof covers every call that returns. That none panics is only tested.
+The proofs are about the simulation: the walls, their winters, and the *scene*, which says where each stone is at one moment. Two gaps apply to every rule below:
+
+- **Nothing is proved about the page itself.** Its drawings, its words and what its buttons do are only tested.
+- **A proof covers every call that returns.** That none panics is only tested.
 
 ### Stones never overlap
 
-- **Proved:** In any scene, no two stones share space and none is under the turf, whether at rest, in hand or in the air. No stone in a wall is in the ground that frost has lifted.
+- **Proved:** No two stones share space and none is under the turf, whether at rest, in hand or in the air. No stone in a wall is sunk in the ground that frost has lifted.
 - **Where that stops:** A nearer stone can still hide a further one. Frost lifts only the ground under the wall.
-- **Only tested:** That the SVG draws each stone where the scene has it, and that a picked stone at any corner of the wall is in view, in windows of five widths. That no falling stone rises or drops by 50 mm in a frame, in any tumble as built or in a sample of substitutions.
+- **Only tested:**
+  - Each stone is drawn where the scene has it.
+  - A picked stone at any corner of the wall is in view, in windows of five widths.
+  - No falling stone rises or drops by 50 mm in a frame, in any tumble as built or in a sample of substitutions.
 
 ### Stones never hang unsupported
 
-- **Proved:** Each stone in a wall, a heap or a row of rubble touches the ground or another stone on both sides of its balance point, as seen from the front. A scene shows a resting stone at just that height and place. It lifts only a stone that's in hand or in the air, and no further than it must. A wall that settles on heaved ground keeps each stone and wedge in its columns, and on its own ground nothing moves. A tumble takes all that bore on a fallen stone, and the rest stay where they were.
-- **Where that stops:** The proofs don't say that a scene has every stone, or that a stone is supported from front to back. Nor do they say which stones may be in hand or in the air, or for how long. A balance point is the stone's own, whatever it carries.
-- **Only tested:** Finding the balance point. That no scene leaves out a stone or takes one from under another, and that none creeps out past what it bears on. A referee that sees only outlines judges every frame of every tumble as built, and a sample of other moments and of substitutions.
+- **Proved:**
+  - Seen from the front, each stone in a wall, in the heap as it's tipped out, or in the rubble touches the ground or another stone on both sides of its balance point.
+  - A scene has a resting stone just where it rests. Only a stone in hand or in the air is ever lifted out of another's way.
+  - When frost heaves the ground, a wall keeps every stone and wedge, and none shifts left or right. If the ground hasn't moved, none settles.
+  - A tumble takes everything that bore on a fallen stone, and the rest stay where they were.
+- **Where that stops:** The proofs would let a scene leave out a stone, even from under another. They don't say which stones may be in hand or in the air, how high, or for how long. A balance point is the stone's own, whatever it carries.
+- **Only tested:**
+  - Finding the balance point.
+  - No scene leaves out a stone, or takes one from under another.
+  - No stone creeps out past what it bears on, so each is supported from front to back too.
+  - A separate check of the outlines finds nothing overlapping or hanging, in every frame of every tumble as built, and in a sample of other moments and of substitutions.
 - **Enforced at run time:** No standing stone is shown more than 260 mm out, which keeps it clear of falling ones. In these matches none gets much past 200.
 
 ### A moment looks the same from any direction
 
-- **Proved:** The timeline's frames run in order from kick-off to full time.
-- **Where that stops:** A scene is a plain function of the match and the moment, but nothing is proved about the page's vars or views.
-- **Only tested:** That the words, and the place and size of every shape on both screens, are the same after playing, stepping back and jumping. So are the stones' colours, the sky and the snow. That's tried at a moment of each match, in the split screen, after a substitution is taken back or played again, and at each exhibit of the final's inquiry.
+- **Proved:** Just that the timeline's frames run in order, from kick-off to full time.
+- **Only tested:** The rule itself. The words, the shapes on both screens, the stones' colours, the sky and the snow are the same after playing, stepping back and jumping. That's tried at a moment of each match, in the split screen, after a substitution is taken back or played again, and at each step of the final's inquiry.
 
 ### Every statistic and accusation comes from the wall
 
-- **Proved:** The weight that reaches the ground is exactly the weight of the wall. A tumble begins with a stone that has crept 180 mm, and no stone that has crept so far is standing at the year's end. Every other faller bore on an earlier one, and the wall loses just those stones and their wedges. Each nudge is booked to the stone that it names as the rocker. A tumble's shares add up to exactly how far its first stone had crept, the accused has the largest, and a percentage is that share rounded down. A stone has a rating just when it was laid in that wall and the winters have begun.
-- **Where that stops:** The proofs are about the century's records, and not about the words and pictures that are made from them.
-- **Only tested:** How big a nudge is, and which neighbours feel it. How weight is shared between contacts, the pen's labels, and that it draws whichever card is open. That each moving stone is cut out of the pen's mask, though no test reads the pixels. That the belly cam's mark is in the shot, and crosses just the stones that the cam shows. That the cam is clear of the picture, in windows of six widths. The cards and their ratings, the score, the pet theories, the inquiry's findings, and the commentary's numbers and verdicts. That John gives no toll while stones are in the air. That the cards keep step with the picture through each wall's opening turns, and that a waller answers only for the daylight that they left. That a trail joins stones that touch, and that some substitution for the stone accused of a wall's first tumble puts that tumble off.
-- **Checked at run time:** That no nudge is negative.
+- **Proved:**
+  - The weight that reaches the ground is exactly the weight of the wall.
+  - A tumble begins with a stone that has crept 180 mm, and no stone that has crept so far is standing at the year's end.
+  - Every other stone in a tumble bore on one that fell before it. The wall loses just those stones and their wedges.
+  - All of a stone's creep is booked to the stones whose rocking is reckoned to have caused it.
+  - The shares of blame for a tumble add up to exactly how far its first stone had crept. The accused has the largest, and a percentage is its share rounded down.
+  - A stone has a rating just when it was laid in that wall and the winters have begun.
+- **Only tested:**
+  - How much creep a rocking stone causes, and which neighbours feel it.
+  - The score, the match statistics, the pet theories, and the cards and their ratings. The cards keep step with the picture through each wall's opening turns.
+  - The commentary's numbers and verdicts. John gives no toll while stones are in the air.
+  - The inquiry's findings. Its arrows join stones that touch, and a waller answers only for the daylight that they left. Some substitution for the stone accused of a wall's first tumble puts that tumble off.
+  - How weight is shared between contacts, and the pen's labels. The pen draws whichever card is open, and a moving stone hides its lines, though no test reads the pixels.
+  - The belly cam's pink line is in the shot, and crosses just the stones that the cam shows. The cam is clear of the picture, in windows of six widths.
+- **Checked at run time:** No stone creeps back in.
 
 ### A wall that has lost more stone-years never wins
 
 - **Proved:** Given the two walls' figures at full time, the one with fewer stone-years wins. If they're level, the higher percentage standing does, then the smaller belly, and otherwise it's a draw.
-- **Where that stops:** The proof doesn't cover counting those figures, or the words that announce the result.
-- **Only tested:** That the stone-years are those of the stones seen to fall, in every year of each wall as built and of a sample of substitutions. That in that sample the final call and the pundit side with the wall that lost fewer.
+- **Only tested:** Counting those figures. The stone-years are those of the stones seen to fall, in every year of each wall as built and of a sample of substitutions. In that sample, the final call and the pundit side with the wall that lost fewer.
 
 ### The report accounts for the whole difference
 
-- **Proved:** At any moment, a place has one row if its fall so far differs between the two futures, and otherwise none. The row has that place's stones, the years of their falls, and the fate and gain that follow from those. The largest gain comes first, and ties go in the order of laying. The gains add up exactly to the stone-years lost as built, less yours, provided that each fallen stone was laid once and fell once.
-- **Where that stops:** The rows and the statistics share the code that says which tumbles have begun and what year it is. The proofs don't cover the table, the marks or the cards.
-- **Only tested:** That proviso, and that the rows are what a spectator would have seen round every tumble, in each wall and a sample of substitutions. What the report says, which stones are marked, a card's other future, and that the blame buttons are clear of the picture.
+- **Proved:**
+  - A place in the wall has one row if its fall so far differs between the two futures, and otherwise none.
+  - The row has that place's stones, the years of their falls, and the fate and gain that follow from those.
+  - The largest gain comes first, and ties go in the order of laying.
+  - The gains add up exactly to the stone-years lost as built, less yours, so long as each fallen stone was laid once and fell once.
+- **Where that stops:** The rows and the statistics share the code that says which tumbles have begun and what year it is, so both could be wrong together.
+- **Only tested:**
+  - Each fallen stone was laid once and fell once, and the rows are what a spectator would have seen round every tumble. That's tried in each wall and a sample of substitutions.
+  - What the report says, which stones are marked, and a card's other future. The blame buttons are clear of the picture during a substitution.
 
 ### The real match is judged by the same rule, and no try is listed twice
 
-- **Proved:** A substituted wall wins, draws or loses against the other waller's as built by the rule above, and so does the wall that it replaced. A list of tries has each substitution that was added to it just once, with the largest gain first.
-- **Where that stops:** The proofs don't cover the words of the verdict, or what the page adds to a list.
-- **Only tested:** The deciding figures, and whether the result is said to be overturned. A try's gain and winner, the order of ties, and that each match keeps its own list. That "Play it" keeps the moment, leaves one substitution in force, and shows the same screens as before.
+- **Proved:**
+  - A substituted wall wins, draws or loses against the other waller's as built, by the rule that decides any match. So does the wall that it replaced.
+  - A list of tries has each substitution that was added to it just once, with the largest gain first.
+- **Only tested:**
+  - The deciding figures, and whether the result is said to be overturned.
+  - A try's gain and winner, the order of ties, and that each match keeps its own list.
+  - "Play it" keeps the moment, leaves one substitution in force, and shows the same screens as before.
 
 ### A ewe bolts from a tumble, and never jumps
 
-- **Proved:** Given the years of the tumbles, a ewe runs only from a tumble's first frame to the end of that year, and faces her own side as she does. At any other time in the winters she's there, facing in. If she stood anywhere in the field, she's gone once the stones have landed. From one frame of her run to the next she gains between 1 and 50 mm, and she vanishes only when she's over 400 mm off the field.
-- **Where that stops:** The proofs don't cover her first step or her walk back, which tumbles a screen's ewes are told of, or how she's drawn.
-- **Only tested:** That with a bolt in any year of any match, she starts from where she stood, walks back in from off the field, never moves more than 130 mm in a frame, and is otherwise just where she would have been. That her legs move, and that "Baa!" is over her head, reads the right way round and lets a click through.
+- **Proved,** given the years of the tumbles:
+  - A ewe runs, or is away, only from a tumble's first frame to the end of that year. At any other time in the winters she faces in.
+  - If she stood anywhere in the field, she's gone once the stones have landed.
+  - Once she's running, she faces her own side, gains between 1 and 50 mm at each step, and vanishes only when she's over 400 mm off the field.
+- **Where that stops:** The proofs would hold if she vanished as the tumble began, and never ran at all. They don't say where she is when she isn't running, or that the replay shows every step of her run.
+- **Only tested:**
+  - With a bolt in any year of any match, she does run, from where she stood, and walks back in from off the field. She never moves more than 130 mm in a frame, and is otherwise just where she would have been.
+  - Which tumbles each screen's ewes bolt from.
+  - Her legs move. "Baa!" is over her head, reads the right way round and lets a click through.
 
 ### Both futures get the same weather and sheep
 
-- **Proved:** Both walls, and any substituted one, are built from the match's one heap. Each year, their stones creep by just what that year's winter in the match's one forecast does to the wall that's standing. A substitution makes the chosen change to the chosen stone's turn, and leaves every other turn as it was. The wall has each turn's stone in its columns, a wedge for each turn that drives one, and nothing else.
-- **Where that stops:** The proofs would hold if every substitution were refused. They don't cover what the page does with one.
-- **Only tested:** Which substitutions are refused, and why: every wedge and swap in all five matches, and Derek's flips in the final. That the bench makes the one that was clicked, and never a second. That a flipped stone is upside down, and that a wedge takes weight. That both screens show the same sheep, even in a bolt, the same shot and the same slice in the belly cam, and that a replay with no change comes out the same.
-- **Checked at run time:** That a substitute is one of those on the bench that fit the gap.
+- **Proved:**
+  - Both walls, and any substituted one, are built from the match's one heap.
+  - They get the same frosts and the same leaning sheep, and nothing else makes their stones creep.
+  - A substitution makes the chosen change to the chosen stone. Every other stone is laid in the same order and the same place along the wall, and is turned over or wedged just as before.
+  - A wall has the stones that were laid and the wedges that were driven, and nothing else.
+- **Where that stops:** The proofs would hold if every substitution were refused.
+- **Only tested:**
+  - Which substitutions are refused, and why: every wedge and swap in all five matches, and Derek's flips in the final.
+  - The bench makes the one that was clicked, and never a second. A flipped stone is upside down, and a wedge takes weight.
+  - Both screens show the same sheep, even in a bolt, the same shot and the same slice in the belly cam. A replay with no change comes out the same.
+- **Checked at run time:** A substitute is one of those on the bench that fit the gap.
 
 ## The code
 
