@@ -37,3 +37,40 @@ These look deliberate, or could fairly be wanted.
 - **Should the blame buttons cover rubble on a desktop?** At full time, at 1280 pixels wide, they cover the middle of 9 of Derek's 20 fallen stones in the Derby, and 8 of his 24 in the Quarter-Final.
 - **Should the timeline move under a finger?** With the five tumbles of bug 3, the blame buttons push it down by 36 pixels on a phone.
 - **Should Help's keys work just after a match is chosen?** While the list of matches has the focus, K, L and P do nothing, and the arrows change the match and don't step.
+
+## 2027-01-08, a second look, at 96c18cd
+
+Four more bugs, all small: one in an inquiry's verdict, and three in what's on the screen. I found no wrong total or result, and no panic. The three above are still open, since no code has changed.
+
+### What I tried
+
+- **Whether the reasons hold up,** through a caller that isn't committed. For every substitution that's allowed, I checked what each fallen stone stood on, and looked for odd figures in each inquiry, 3,482 tumbles in all. Each of the 291 wedges that a viewer can drive takes weight, and none adds daylight.
+- **Every frame of the ten walls as built,** with the afternoon and the frosts, for stones that leap. Those in hand move fast, by up to 504 mm in a frame, and no frost lifts or drops a standing one by more than 52 mm.
+- **The page in Chromium,** by emulated touch on four sizes of phone, and by mouse in windows up to 3,440 pixels wide: the pen's labels, all 92 footings' cards, the switches, double clicks, and the team sheet's search, sorting and 258 rows. The split screen plays at 60 frames a second.
+
+### Bugs, worst first
+
+1. **The inquiry blames Derek for leaving no daylight.**
+   - **Input:** In the Quarter-Final, open Derek's Lucky Ron and choose "Swap for Bobby Moraine". Press "Result", follow the blame for year 79 on your screen, and wind it back to "The choice".
+   - **Right answer:** A finding that explains the fall, and owns that it's the viewer's doing. As built, Dusty Wilf slopes by 7 in 100 and never falls. The swap tips him to 33. README.md says that a waller answers only for the daylight that they left, and that it's a stone with daylight that rocks.
+   - **What it did:** It convicts Dusty Wilf of rocking "with 153 kg on top and 0 mm of daylight beneath". Then it says "Derek lays Dusty Wilf without trying any other stone. That leaves 0 mm of daylight for the frost to work on." Neither the slope nor the substitution is mentioned. No other inquiry ends on 0 mm.
+2. **On a short phone, the substitution is played out of sight.**
+   - **Input:** In a window of 390 by 664, in the Cup Final, tap "Result" and follow the blame to "Deal with Pebblé". Scroll down just far enough to tap "Flip it".
+   - **Right answer:** You see Pebblé turned over, since the clip of that starts by itself.
+   - **What it did:** The card closes, and the clip plays above the top of the window. The wall as built is wholly out of view, and your screen shows little but the heap and Derek. Pebblé can't be seen on either. It's the same at 360 by 640. At 412 by 780 only your screen shows, and at 390 by 844 both do.
+3. **A footing's name hides its weight.**
+   - **Input:** In the Cup Final, press "Tools down", and open Derek's Alan Shearzone.
+   - **Right answer:** The pen's "568 kg" can be read, as its labels can for a stone higher up.
+   - **What it did:** "Alan Shearzone" is written right over it. That happens to 91 of the 92 footings.
+   - **Also seen:** With no card open, two labels run together at the right end of each Quarter-Final wall. Derek's read "179 k175 kg" at "Tools down".
+4. **"Pen" and "Difference" look the same on as off.**
+   - **Input:** Make any substitution, press "Pen", and move the pointer away. Compare it with "Difference", which is still on.
+   - **Right answer:** A switch shows which way it's set, as the speed buttons do. While the replay plays, nothing else says whether the pen is on.
+   - **What it did:** The two look alike. The background is rgb(45, 48, 53) when on and rgb(41, 44, 48) when off, with the same lettering and no border.
+
+### For the owner to decide
+
+- **Should a wedge that takes no weight bring its stone down?** After 36 substitutions, a stone falls though both its contacts are on stones that stay up, because its wedge was on one that fell. In the six that I measured, it does touch the wedge. Bring Gentle Alf on for Morag's Honest Des in the Semi-Final, and the inquiry for year 83 says that Uncle Nobby is "on Silent Keith". But the pen sends all his weight through Old Stan, who stands. He and five stones above him cost 108 stone-years.
+- **Should scrolling a phone's page lose the moment?** A swipe up that starts on the timeline scrolls the page, and also took the replay from full time to 3:25 pm.
+- **Should a click near the playhead move it?** Within 19 pixels it does nothing, which is about four winters each way in a window 1,280 wide. Dragging from there works.
+- **Should the team sheet find what it shows?** "Not rated" and "10.0" find no stone, and the first found for "Course 2" is in course 4.
