@@ -76,3 +76,28 @@ test "the damage is the tumble's own, and the count on the grass is the picture'
     }
   }
 }
+
+// Each real tumble's year, the winter that its inquiry names, and what it says of that winter.
+fn winters_named(round: Round) -> List<Text> {
+  game = Fixture(round.seed)
+  viewer.as_built(game).flat_map(feed => feed.future.century.tumbles.map(tumble => {
+    rocking = exhibits(game, feed, tumble)[2]
+    figures = rocking.finding.cut_text("This was the worst year of it, ").1 else panic("it says so")
+    "Year {tumble.year}, {rocking.when}: {figures}"
+  }))
+}
+
+test "each real inquiry names the winter in which the accused moved the first faller furthest" {
+  expect Round.all.flat_map(winters_named) == [
+    "Year 60, Winter 40: with 364 kg on top and 44 mm of daylight beneath.",
+    "Year 60, Winter 59: with 304 kg on top and 44 mm of daylight beneath.",
+    "Year 64, Winter 59: with 304 kg on top and 44 mm of daylight beneath.",
+    "Year 51, Winter 23: with 265 kg on top and 156 mm of daylight beneath.",
+    "Year 65, Winter 33: with 216 kg on top and 47 mm of daylight beneath.",
+    "Year 92, Winter 41: with 231 kg on top and 38 mm of daylight beneath.",
+    "Year 74, Winter 26: with 46 kg on top and 184 mm of daylight beneath.",
+    "Year 83, Winter 49: with 37 kg on top and 184 mm of daylight beneath.",
+    "Year 86, Winter 85: with 207 kg on top and 32 mm of daylight beneath.",
+    "Year 58, Winter 22: with 66 kg on top and 45 mm of daylight beneath.",
+  ]
+}

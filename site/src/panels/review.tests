@@ -2,6 +2,8 @@ import test_tabs { css, open_tab, wait }
 import ../game/fixture { Fixture }
 import ../game/rounds { Round }
 import ../replay/footage { tumble_starts }
+import ../replay/reel { Reel }
+import ../replay/ticks { Season }
 import ../viewer { clock_text, named, pebble, pick, scrub }
 
 with test_tabs
@@ -98,4 +100,18 @@ test "two tumbles in one spring have a button each, and each owns just its part 
   tab.click("Follow the blame: year 100 (2 of 2)")
   expect tab.count(css(".in-grass:not(.wedge)")) == 23
   expect tab.has_text(css(".finding"), "That's 6 stones, 233 kg in all, of the 23 on the grass.")
+}
+
+test "the tape winds back to the frost in which Johan Crag moved Alan Shearzone furthest" {
+  set_time_limit(120s)
+  tab = open_tab("/")
+  tab.set_frame_rate(4)
+  tab.type("Match", "The Quarter-Final")
+  for control in ["Result", "Follow the blame: year 92", "Who moved it?"] { tab.click(control) }
+  wait(2s)
+  expect tab.value("Timeline") == "{Reel([51, 65, 92]).frame_of(Season.frost.middle(41))}"
+  expect tab.texts(css(".finding")) == [
+    "50% of Alan Shearzone's creep came from the rocking of Johan Crag."
+      + " This was the worst year of it, with 231 kg on top and 38 mm of daylight beneath.",
+  ]
 }
