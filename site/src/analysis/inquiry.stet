@@ -74,7 +74,7 @@ fn the_chain(feed: Footage, tumble: Tumble, fallers: [Int]) -> Exhibit {
 
 fn the_rocking(feed: Footage, tumble: Tumble, draggers: [Int]) -> Exhibit {
   (first, stone) = (tumble.falls[0].stone, culprit(tumble))
-  year = blame.worst_winter(feed.future.century, stone, tumble.year)
+  year = blame.worst_winter(feed.future.century, tumble)
   tick = Season.frost.middle(year)
   card = card_at(feed, stone, tick)
   (some(kg), some(mm)) = (card.carrying_kg, card.daylight_mm) else panic("it rocked in the wall")

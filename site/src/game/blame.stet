@@ -1,6 +1,7 @@
 // Following a tumble back to the stone that caused it. Every step is read from the century's
 // records.
 import ../winters/century { Century }
+import ../winters/creep { nudges }
 import ../winters/tumbles { Tumble }
 import ../winters/grip
 
@@ -60,11 +61,30 @@ fn path_to(stone: Int, neighbours: [grip.Neighbour]) -> List<Int>? {
   (try path_to(near.via, neighbours)) + [stone]
 }
 
-// The winter in which a stone's rocking did the most harm, up to and including `last_year`.
-pub fn worst_winter(century: Century, stone: Int, last_year: Int) -> Int {
+// The winter in which the culprit moved the first faller furthest, up to and including the tumble's
+// year. A tie goes to the earliest.
+pub fn worst_winter(century: Century, tumble: Tumble) -> Int {
+  claim 1 <= result <= tumble.year
+  claim every year in 1..=tumble.year {
+    harm_in(century, tumble, year) <= harm_in(century, tumble, result)
+  }
+
+  claim every year in 1..result {
+    harm_in(century, tumble, year) < harm_in(century, tumble, result)
+  }
+
+  stone = culprit(tumble)
   harm = List.filled_by(
-    last_year,
+    tumble.year,
     i => century.tallies[i + 1][stone].caused - century.tallies[i][stone].caused,
   )
   1 + (harm.find_max_by(microns => microns) else panic("there has been a winter"))
+}
+
+// How many microns the culprit moved the first faller in one winter, by frost and sheep together.
+fn harm_in(century: Century, tumble: Tumble, year: Int) -> Int {
+  (first, accused, wall) = (tumble.falls[0].stone, culprit(tumble), century.walls[year - 1].value)
+  nudges(wall, grip.neighbours(wall), century.weather[year - 1], century.tallies[0].size)
+    .filter(nudge => nudge.stone == first and nudge.rocker == accused)
+    .sum(nudge => Int(nudge.by_frost) + nudge.by_sheep)
 }

@@ -1,4 +1,5 @@
 import ../afternoon/clock
+import ../viewer { rematches }
 import ../winters/creep { nudges }
 import ./fixture { Fixture, Waller }
 import ./rounds { Round }
@@ -56,5 +57,16 @@ test "a stone's share is all that its rocking did to the first faller, winter by
     // Each percentage is rounded down.
     percents = game.heap.stones.sum(stone => percent_share(tumble, stone.id))
     expect 100 - owed.size < percents <= 100
+  }
+}
+
+test "the culprit's harm, winter by winter, adds up to its share of the blame" {
+  (game, waller) = (Fixture(each(Round.all).seed), each(Waller.all))
+  futures = rematches(game, waller).map(feed => feed.future) + [game.future_of(waller)]
+  for future in futures {
+    for tumble in future.century.tumbles {
+      harm = List.filled_by(tumble.year, i => harm_in(future.century, tumble, i + 1))
+      expect harm.sum() == tumble.shares[0].microns
+    }
   }
 }
