@@ -66,7 +66,9 @@ A new wedge is refused if the stone sits too tight, with under 3 mm of daylight 
 
 A substitution changes one turn, and every other stone goes back in its own columns. A stone that had a wedge keeps it. If its gap has closed or opened into a joint, the wedge is driven in regardless, at the other end if need be. A substitute goes in whichever way up it sits better, unless the wall would only sit on it the other way.
 
-If a substitution changes the daylight under the accused stone, the inquiry gives the waller's figure and the viewer's. Its "worst year" is the one in which that stone's rocking did most to the whole wall, and not just to the first faller.
+The inquiry names, and winds back to, the winter in which the accused moved the first faller furthest, by frost and sheep together, up to and including the tumble's year. A tie goes to the earliest, and the figures are that winter's.
+
+If a substitution changes the daylight under the accused stone, the inquiry gives the waller's figure and the viewer's.
 
 ## The rules that it keeps
 
@@ -112,9 +114,10 @@ The proofs are about the simulation: the walls, their winters, and the *scene*, 
   - Every other stone in a tumble bore on one that fell before it. The wall loses just those stones and their wedges.
   - All of a stone's creep is booked to the stones whose rocking is reckoned to have caused it.
   - The shares of blame for a tumble add up to exactly how far its first stone had crept. The accused has the largest, and a percentage is its share rounded down.
+  - The winter that's picked as the worst is the one in which the accused moved that first stone furthest, up to the tumble's year, and the earliest of any that tie.
   - A stone has a rating just when it was laid in that wall and the winters have begun.
 - **Only tested:**
-  - How much creep a rocking stone causes, and which neighbours feel it.
+  - How much creep a rocking stone causes, and which neighbours feel it. What the accused did in each winter is worked out afresh for the inquiry, and adds up to its share.
   - The score, the match statistics, the pet theories, and the cards and their ratings. The cards keep step with the picture through each wall's opening turns.
   - The commentary's numbers and verdicts. John gives no toll while stones are in the air.
   - The inquiry's findings. Its arrows join stones that touch, and a waller answers only for the daylight that they left. Some substitution for the stone accused of a wall's first tumble puts that tumble off.

@@ -86,8 +86,15 @@ pub live tried: List<Try> = @tries_by_round.get(@round)?.ranked() else []
 
 pub live shows_pen = @wants_pen and not @is_playing and not @is_dragging
 
-pub live evidence: List<Exhibit> = if @topic is some(:inquiry(open)) {
-  exhibits(@game, @feeds[open.side], @feeds[open.side].future.century.tumbles[open.tumble])
+// This leaves out the step, so that the winters are gone through just once for each inquiry.
+live inquired: (Int, Int)? = if @topic is some(:inquiry(open)) {
+  some((open.side, open.tumble))
+} else {
+  none
+}
+
+pub live evidence: List<Exhibit> = if @inquired is some((side, tumble)) {
+  exhibits(@game, @feeds[side], @feeds[side].future.century.tumbles[tumble])
 } else {
   []
 }

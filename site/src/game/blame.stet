@@ -73,11 +73,7 @@ pub fn worst_winter(century: Century, tumble: Tumble) -> Int {
     harm_in(century, tumble, year) < harm_in(century, tumble, result)
   }
 
-  stone = culprit(tumble)
-  harm = List.filled_by(
-    tumble.year,
-    i => century.tallies[i + 1][stone].caused - century.tallies[i][stone].caused,
-  )
+  harm = List.filled_by(tumble.year, i => harm_in(century, tumble, i + 1))
   1 + (harm.find_max_by(microns => microns) else panic("there has been a winter"))
 }
 
