@@ -101,3 +101,28 @@ test "each real inquiry names the winter in which the accused moved the first fa
     "Year 58, Winter 22: with 66 kg on top and 45 mm of daylight beneath.",
   ]
 }
+
+// What the inquiry into one year's tumble says from "Who moved it?" on, after a swap.
+fn verdict(round: Round, waller: Waller, off: Str, on: Str, year: Int) -> List<Text> {
+  feed = viewer.futures(round, waller, off, :swap(viewer.named(on, round)))[1]
+  tumble = feed.future.century.tumbles.first_where(fell => fell.year == year) else panic("it fell")
+  shown = exhibits(Fixture(round.seed), feed, tumble)
+  [shown[2].when, shown[2].finding.cut_text("worst year of it, ").1 else "", shown[3].finding]
+}
+
+test "Steady Clive rocks for his slope, which is 36 in the frost and was 26 as laid" {
+  expect verdict(:derby, :derek, "Slatan", "Honest Nobby", 90) == [
+    "Winter 85",
+    "with 76 kg on top and a slope of 36 in 100.",
+    "Derek lays Steady Clive without trying any other stone. It's the slope that makes it rock."
+      + " As built, it sloped by 12 in 100. Your substitution has made it 26 in 100.",
+  ]
+}
+
+test "Grumpy Des was laid with more slope than daylight, but it's that winter's that count" {
+  expect verdict(:final, :morag, "Grumpy Norman", "Rockaldo", 81) == [
+    "Winter 60",
+    "with 150 kg on top and 159 mm of daylight beneath.",
+    "Morag rejects 2 stones, and settles for Grumpy Des. That leaves 6 mm of daylight for the frost to work on.",
+  ]
+}

@@ -4,7 +4,7 @@ import ../game/rounds { Round }
 import ../replay/footage { tumble_starts }
 import ../replay/reel { Reel }
 import ../replay/ticks { Season }
-import ../viewer { clock_text, named, pebble, pick, scrub }
+import ../viewer { bring_on, clock_text, named, pebble, pick, scrub }
 
 with test_tabs
 
@@ -113,5 +113,24 @@ test "the tape winds back to the frost in which Johan Crag moved Alan Shearzone 
   expect tab.texts(css(".finding")) == [
     "50% of Alan Shearzone's creep came from the rocking of Johan Crag."
       + " This was the worst year of it, with 231 kg on top and 38 mm of daylight beneath.",
+  ]
+}
+
+test "Derek isn't blamed for leaving no daylight under a stone that the viewer tipped" {
+  set_time_limit(120s)
+  tab = open_tab("/")
+  tab.type("Match", "The Quarter-Final")
+  bring_on(tab, 1, named("Lucky Ron", :quarter_final), "Swap for Bobby Moraine")
+  for control in ["Result", "Follow the blame: year 79", "Who moved it?"] { tab.click(control) }
+  expect tab.texts(css(".exhibits small"))[2] == "Winter 8"
+  expect tab.texts(css(".finding")) == [
+    "22% of Dusty Wilf's creep came from its own rocking."
+      + " This was the worst year of it, with 95 kg on top and a slope of 33 in 100.",
+  ]
+
+  tab.click("The choice")
+  expect tab.texts(css(".finding")) == [
+    "Derek lays Dusty Wilf without trying any other stone. It's the slope that makes it rock."
+      + " As built, it sloped by 7 in 100. Your substitution has made it 33 in 100.",
   ]
 }
