@@ -5,6 +5,7 @@ import ../game/substitution { Substitution, substitute }
 import ../replay/reel { Reel }
 import ../replay/referee { foul_at }
 import ../viewer { rematches }
+import ../wall/stack { Piece, Stack, restack }
 import ./commentary
 import ./highlights { tumble_years }
 
@@ -125,4 +126,69 @@ test "Grumpy Des was laid with more slope than daylight, but it's that winter's 
     "with 150 kg on top and 159 mm of daylight beneath.",
     "Morag rejects 2 stones, and settles for Grumpy Des. That leaves 6 mm of daylight for the frost to work on.",
   ]
+}
+
+fn piece_in(wall: Stack, stone: Int) -> Piece {
+  wall.pieces[wall.index_of(stone) else panic("it's standing")]
+}
+
+// Checks the last two findings against the wall, and returns whether they blame the slope.
+fn check_reason(game: Fixture, feed: Footage, tumble: Tumble) -> Bool {
+  (stone, future) = (culprit(tumble), feed.future)
+  [_, _, rocking, choice] = exhibits(game, feed, tumble) else panic("there are four")
+  year = rocking.when.strip_prefix("Winter ")?.to_int() else panic("it names one")
+  frozen = restack(future.century.walls[year - 1].pieces, game.weather[year - 1].frost.ground(100))
+  (mm, slope) = (piece_in(frozen, stone).daylight.total(), piece_in(frozen, stone).outline.slope())
+
+  // The waller answers for the wall as built, unless this stone is the substitution.
+  original = game.future_of(future.waller)
+  is_yours = future.turn_of(stone) != original.turn_of(stone)
+  now = piece_in(future.built().value, stone)
+  left = piece_in((if is_yours { future } else { original }).built().value, stone)
+  expect choice.finding.contains(future.waller.first_name) != is_yours
+
+  if slope * slope / 4 <= min(mm, 45) * min(mm, 45) {
+    expect rocking.finding.ends_with(" and {mm} mm of daylight beneath.")
+    expect not (rocking.finding + choice.finding).contains("slope")
+    expect choice.finding.contains(" {left.daylight.total()} mm of daylight")
+    expect choice.finding.ends_with("Your substitution has made it {now.daylight.total()} mm.")
+      == (now.daylight.total() != left.daylight.total())
+    return false
+  }
+
+  (was, became) = (left.outline.slope().abs(), now.outline.slope().abs())
+  expect rocking.finding.ends_with(" and a slope of {slope.abs()} in 100.")
+  expect not (rocking.finding + choice.finding).contains("daylight")
+  expect choice.finding.ends_with(
+    if was == became {
+      "It's the slope that makes it rock. As laid, it sloped by {was} in 100."
+    } else {
+      "As built, it sloped by {was} in 100. Your substitution has made it {became} in 100."
+    }
+  )
+
+  true
+}
+
+// A tumble in the third winter that's all this stone's doing.
+fn framed(feed: Footage, stone: Int) -> Tumble {
+  owed = List.filled_by(feed.heap.stones.size, other => Size(if other == stone { 1 } else { 0 }))
+  Tumble(3, feed.future.built().value, stone, owed)
+}
+
+// Few real tumbles come down to slope, so this also accuses stones that were never to blame.
+test "whichever stone is accused, the reason is the one that rocked it, and is laid at the right door" {
+  (game, waller) = (Fixture(each(Round.all).seed), each(Waller.all))
+  var for_slope = 0, for_daylight = 0
+  for feed in rematches(game, waller) + [Footage(game.heap, game.future_of(waller))] {
+    // The substitution, and the stones that are laid soon enough after it to be unsettled.
+    turns = feed.future.turns
+    from = turns.find_where(turn => turn.is_substitution) else 0
+    accused = turns[from..].first_items(16).map(turn => framed(feed, turn.move.stone))
+    for tumble in feed.future.century.tumbles + accused {
+      if check_reason(game, feed, tumble) { for_slope += 1 } else { for_daylight += 1 }
+    }
+  }
+
+  expect for_slope > 0 and for_daylight > 0
 }
