@@ -54,7 +54,7 @@ In the real match, only the ewes at the wall that tumbles bolt. The two futures 
 
 ## How the wall works
 
-A stone is lowered until it's caught on both sides of its centre of gravity. One with daylight under an end and weight on top rocks whenever frost heaves the ground or a sheep leans, and walks itself and its neighbours outward. When its middle is past the footings it falls, with everything that bears on it. Each micron of that walk is booked to the stone that caused it, and the inquiry accuses the stone with the largest share.
+A stone is lowered until it's caught on both sides of its centre of gravity. One that has weight on top, and a slope or daylight under an end, rocks whenever frost heaves the ground or a sheep leans, and walks itself and its neighbours outward. A slope of 20 in 100 makes it rock as much as 10 mm of daylight does, and past 45 mm more daylight is no worse. When its middle is past the footings it falls, with everything that bears on it. Each micron of that walk is booked to the stone that caused it, and the inquiry accuses the stone with the largest share.
 
 It's a toy model, and not engineering. Stones tip by shearing, friction always holds, and the rate of creep is invented. It has three more limits:
 
@@ -68,7 +68,7 @@ A substitution changes one turn, and every other stone goes back in its own colu
 
 The inquiry names, and winds back to, the winter in which the accused moved the first faller furthest, by frost and sheep together, up to and including the tumble's year. A tie goes to the earliest, and the figures are that winter's.
 
-If a substitution changes the daylight under the accused stone, the inquiry gives the waller's figure and the viewer's.
+If the accused's slope does more than its daylight to make it rock in that winter, the inquiry puts the rocking down to the slope, which it gives as so many in 100, with no sign. Otherwise it speaks only of daylight. "Who moved it?" has that winter's figure, and "The choice" has the figure as laid. If a substitution changed that under a stone that the waller chose, it gives the waller's figure and the viewer's. A stone that the viewer flipped, wedged or brought on is the viewer's choice, and has just the one.
 
 ## The rules that it keeps
 
@@ -120,7 +120,7 @@ The proofs are about the simulation: the walls, their winters, and the *scene*, 
   - How much creep a rocking stone causes, and which neighbours feel it. What the accused did in each winter is worked out afresh for the inquiry, and adds up to its share.
   - The score, the match statistics, the pet theories, and the cards and their ratings. The cards keep step with the picture through each wall's opening turns.
   - The commentary's numbers and verdicts. John gives no toll while stones are in the air.
-  - The inquiry's findings. Its arrows join stones that touch, and a waller answers only for the daylight that they left. Some substitution for the stone accused of a wall's first tumble puts that tumble off.
+  - The inquiry's findings. Its arrows join stones that touch, it blames whichever of slope and daylight did more, and a waller answers only for the slope or the daylight that they left. Some substitution for the stone accused of a wall's first tumble puts that tumble off.
   - How weight is shared between contacts, and the pen's labels. The pen draws whichever card is open, and a moving stone hides its lines, though no test reads the pixels.
   - The belly cam's pink line is in the shot, and crosses just the stones that the cam shows. The cam is clear of the picture, in windows of six widths.
 - **Checked at run time:** No stone creeps back in.

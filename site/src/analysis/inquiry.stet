@@ -2,10 +2,12 @@
 // moment when the culprit was laid.
 import ../afternoon/clock { time_of_day }
 import ../game/blame { culprit, percent_share }
-import ../game/fixture { Fixture, Future }
+import ../game/fixture { Fixture }
 import ../replay/footage { Footage, tumble_ends, tumble_starts }
 import ../replay/ticks { Season }
+import ../wall/stack { Piece, Stack }
 import ../winters/century { tipping_mm }
+import ../winters/creep { Flaw, main_flaw }
 import ../winters/tumbles { Tumble }
 import ./cards { card_at, laid_at }
 import ./figures { figures_at, kilograms }
@@ -15,11 +17,13 @@ pub data Exhibit { tick: Int, when: Text, heading: Text, finding: Text, trail: L
 
 pub fn exhibits(game: Fixture, feed: Footage, tumble: Tumble) -> List<Exhibit> {
   trail = blame.trail(feed.future.century, tumble)
+  winter = blame.worst_winter(feed.future.century, tumble)
+  rocker = piece_of(feed.wall_at(Season.frost.middle(winter)), culprit(tumble))
   [
     the_damage(feed, tumble, trail.fallers[0]),
     the_chain(feed, tumble, trail.fallers),
-    the_rocking(feed, tumble, trail.draggers),
-    the_choice(game, feed, culprit(tumble)),
+    the_rocking(feed, tumble, trail.draggers, winter, rocker),
+    the_choice(game, feed, culprit(tumble), main_flaw(rocker)),
   ]
 }
 
@@ -72,25 +76,35 @@ fn the_chain(feed: Footage, tumble: Tumble, fallers: [Int]) -> Exhibit {
   }
 }
 
-fn the_rocking(feed: Footage, tumble: Tumble, draggers: [Int]) -> Exhibit {
+// `rocker` is the culprit as it sat in that year's frost.
+fn the_rocking(
+  feed: Footage,
+  tumble: Tumble,
+  draggers: [Int],
+  year: Int,
+  rocker: Piece,
+) -> Exhibit {
   (first, stone) = (tumble.falls[0].stone, culprit(tumble))
-  year = blame.worst_winter(feed.future.century, tumble)
   tick = Season.frost.middle(year)
-  card = card_at(feed, stone, tick)
-  (some(kg), some(mm)) = (card.carrying_kg, card.daylight_mm) else panic("it rocked in the wall")
+  kg = card_at(feed, stone, tick).carrying_kg else panic("it rocked in the wall")
+  flaw = main_flaw(rocker)
+  reason = match flaw {
+    :daylight => "{flaw.amount(rocker)} mm of daylight beneath"
+    :slope => "a slope of {flaw.amount(rocker)} in 100"
+  }
+
   whose = if stone == first { "its own rocking" } else { "the rocking of {feed.name_of(stone)}" }
   Exhibit {
     tick,
     when: "Winter {year}",
     heading: "Who moved it?",
     finding: "{percent_share(tumble, stone)}% of {feed.name_of(first)}'s creep came from {whose}."
-      + " This was the worst year of it, with {kg} kg on top"
-      + " and {mm} mm of daylight beneath.",
+      + " This was the worst year of it, with {kg} kg on top and {reason}.",
     trail: [first] + draggers.list(),
   }
 }
 
-fn the_choice(game: Fixture, feed: Footage, stone: Int) -> Exhibit {
+fn the_choice(game: Fixture, feed: Footage, stone: Int, flaw: Flaw) -> Exhibit {
   turn = feed.future.turn_of(stone) else panic("the culprit was laid")
   (waller, name) = (feed.future.waller.first_name, feed.name_of(stone))
   choice = if turn.is_substitution {
@@ -104,29 +118,32 @@ fn the_choice(game: Fixture, feed: Footage, stone: Int) -> Exhibit {
   }
 
   // A substitution lower down can change how this stone sits, which isn't the waller's doing.
-  now = daylight_in(feed.future, stone)
-  left = if turn.is_substitution {
-    now
-  } else {
-    daylight_in(game.future_of(feed.future.waller), stone)
-  }
-
-  outcome = if now == left {
-    "That leaves {now} mm of daylight for the frost to work on."
-  } else {
-    "As built, that left {left} mm of daylight. Your substitution has made it {now} mm."
-  }
+  original = if turn.is_substitution { feed.future } else { game.future_of(feed.future.waller) }
+  left = flaw.amount(piece_of(original.built().value, stone))
+  now = flaw.amount(piece_of(feed.future.built().value, stone))
 
   Exhibit {
     tick: turn.ends,
     when: time_of_day(laid_at(turn)),
     heading: "The choice",
-    finding: "{choice} {outcome}",
+    finding: "{choice} {outcome(flaw, left, now)}",
     trail: [stone],
   }
 }
 
-fn daylight_in(future: Future, stone: Int) -> Int {
-  wall = future.built()
-  wall.pieces[wall.index_of(stone) else panic("the culprit was laid")].daylight.total()
+// What a choice left under a stone, and what a substitution has made of that.
+fn outcome(flaw: Flaw, left: Int, now: Int) -> Text {
+  match flaw {
+    :daylight if now == left => "That leaves {now} mm of daylight for the frost to work on."
+    :daylight =>
+      "As built, that left {left} mm of daylight. Your substitution has made it {now} mm."
+    :slope if now == left =>
+      "It's the slope that makes it rock. As laid, it sloped by {now} in 100."
+    :slope => "It's the slope that makes it rock. As built, it sloped by {left} in 100."
+      + " Your substitution has made it {now} in 100."
+  }
+}
+
+fn piece_of(wall: Stack, stone: Int) -> Piece {
+  wall.pieces[wall.index_of(stone) else panic("the culprit is in the wall")]
 }

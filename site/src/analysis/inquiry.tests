@@ -13,7 +13,7 @@ test "the waller isn't blamed for the viewer's own choice" {
   game = Fixture(Round.final.seed)
   stone = culprit(game.away.century.tumbles[0])
   future = substitute(game, Substitution { waller: :derek, stone, change: :flip })
-  finding = the_choice(game, Footage(game.heap, Frozen.of(future)), stone).finding
+  finding = the_choice(game, Footage(game.heap, Frozen.of(future)), stone, :daylight).finding
   expect finding.starts_with("This one's yours") and not finding.contains("isn't turned")
 }
 

@@ -1,10 +1,10 @@
 // What one winter does to a wall.
 //
-// The frost heaves the ground, and the wall settles on it afresh. A stone with daylight under it
-// and weight on it then rocks, and so walks itself and its neighbours out from the face of the
-// wall. A leaning sheep does the same.
+// The frost heaves the ground, and the wall settles on it afresh. A stone that slopes or has
+// daylight under it, and has weight on it, then rocks, and so walks itself and its neighbours out
+// from the face of the wall. A leaning sheep does the same.
 import ../wall/loads { all_loads }
-import ../wall/stack { Stack, restack }
+import ../wall/stack { Piece, Stack, restack }
 import ./grip { Neighbour }
 import ./weather { Winter }
 
@@ -58,8 +58,7 @@ spec fn has_a_cause(nudge: Nudge, winter: Winter) -> Bool {
     and (nudge.by_sheep == 0 or any ewe in winter.ewes { ewe.lean_kg != 0 })
 }
 
-// How hard each stone rocks. A little daylight is nearly harmless, and past 45 mm more is no worse.
-// It takes 60 kg on top of a stone to rock it fully.
+// How hard each stone rocks. It takes 60 kg on top of a stone to rock it fully.
 fn rocking_in(wall: Stack, stone_count: Size) -> List<Int> {
   var grams_on = List.filled(wall.pieces.size, 0), rocking = List.filled(stone_count, 0)
   for load in all_loads(wall) {
@@ -68,11 +67,35 @@ fn rocking_in(wall: Stack, stone_count: Size) -> List<Int> {
 
   for index, piece in wall.pieces {
     if piece.part.is_wedge { continue }
-    looseness = 10 + min(piece.daylight.total(), 45).pow(2) + piece.outline.slope().pow(2) / 4
+    looseness = 10 + Flaw.daylight.looseness(piece) + Flaw.slope.looseness(piece)
     rocking[piece.part.stone] = looseness * min(grams_on[index], 60_000) / 60_000
   }
 
   rocking
+}
+
+// What makes a stone rock.
+pub type Flaw = daylight | slope
+
+// Daylight is in millimetres, and slope is so many in 100, whichever way it runs.
+pub fn Flaw.amount(self, piece: Piece) -> Int {
+  match self {
+    :daylight => piece.daylight.total()
+    :slope => piece.outline.slope().abs()
+  }
+}
+
+// A little of either is nearly harmless, and past 45 mm more daylight is no worse.
+fn Flaw.looseness(self, piece: Piece) -> Int {
+  match self {
+    :daylight => min(@amount(piece), 45).pow(2)
+    :slope => @amount(piece).pow(2) / 4
+  }
+}
+
+// Which does more to make a stone rock. A tie goes to daylight.
+pub fn main_flaw(piece: Piece) -> Flaw {
+  if Flaw.slope.looseness(piece) > Flaw.daylight.looseness(piece) { :slope } else { :daylight }
 }
 
 // How freely a stone at this height moves, as a percentage. The ground holds the foot of a wall,

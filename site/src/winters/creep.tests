@@ -1,3 +1,5 @@
+import ../wall/outline { Outline }
+import ../wall/resting { Daylight }
 import ../wall/samples { brick, stack_of }
 import ./weather { Ewe, Frost }
 
@@ -23,4 +25,19 @@ test "it matters where the frost strikes, and where the ewe stands" {
   // Heaved by 15 mm at its middle, it has 30 mm of daylight under its two ends, which makes
   // that 910.
   expect nudge_from_footing(120, 300) == (728 * 2, 0)
+}
+
+test "slope is the main flaw only when it does more than daylight, whichever way it runs" {
+  (slope, mm, flaw) = each(
+    (0, 0, Flaw.daylight),
+    (20, 10, Flaw.daylight),
+    (21, 10, Flaw.slope),
+    (90, 200, Flaw.daylight),
+    (91, 200, Flaw.slope),
+  )
+  rise = slope * each(-1, 1)
+  level = stack_of([brick(100, 21, 100)]).pieces[0]
+  outline = Outline { ..level.outline, low: List.filled_by(21, i => (i - 5) * rise / 10) }
+  piece = Piece { ..level, outline, daylight: Daylight { left: mm, right: 0 } }
+  expect Flaw.slope.amount(piece) == slope and main_flaw(piece) == flaw
 }
