@@ -1,11 +1,11 @@
-import test_tabs { BrowserTab, css, open_tab }
+import test_tabs { BoundingBox, BrowserTab, css, open_tab }
 import ../analysis/highlights { tumble_years }
 import ../game/fixture { Fixture }
 import ../game/rounds { Round }
 import ../replay/footage { Footage, tumble_ends, tumble_starts }
 import ../replay/reel { Reel }
 import ../replay/ticks
-import ../viewer { pebble, pick, scrub }
+import ../viewer { named, pebble, pick, scrub }
 import ../wall/samples { brick, stack_of }
 
 test "a stroke passes through its contact, and moves forward with its stones" {
@@ -109,5 +109,42 @@ test "on either screen, the pen is hidden by every stone that's in the air or in
     }
 
     expect tab.count(css("#screen-{side} mask [fill='black']")) == moving.size
+  }
+}
+
+// No weight on this screen is written over by another, or by the name of a picked stone.
+fn expect_weights_clear(tab: BrowserTab, side: Int) {
+  weights = tab.bounding_boxes(css("#screen-{side} .pen text"))
+  name = css("#screen-{side} .ring text")
+  names: List<BoundingBox> = if tab.count(name) == 0 { [] } else { tab.bounding_boxes(name) }
+  for i, weight in weights {
+    expect not (weights[..i].list() + names).any(other => other.overlaps(weight))
+  }
+}
+
+test "Alan Shearzone's name is clear of his weight" with test_tabs {
+  set_time_limit(120s)
+  tab = open_tab("/")
+  tab.click("Tools down")
+  pick(tab, 1, named("Alan Shearzone"))
+  for width in [1280, 390] {
+    tab.resize(width, 800)
+    expect tab.texts(css(".ring text")) == ["Alan Shearzone"]
+    expect tab.texts(css(".pen text")) == ["568 kg"]
+    expect_weights_clear(tab, 1)
+  }
+}
+
+test "the weights at the right end of the Quarter-Final's walls are all there, and apart"
+    with test_tabs {
+  set_time_limit(120s)
+  tab = open_tab("/")
+  tab.type("Match", "The Quarter-Final")
+  tab.click("Tools down")
+  for width in [1280, 390] {
+    tab.resize(width, 800)
+    expect tab.texts(css("#screen-0 .pen text"))[10..] == ["173 kg", "97 kg", "248 kg"]
+    expect tab.texts(css("#screen-1 .pen text"))[9..] == ["179 kg", "100 kg", "175 kg"]
+    for side in 0..2 { expect_weights_clear(tab, side) }
   }
 }
