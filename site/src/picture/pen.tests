@@ -3,9 +3,9 @@ import ../analysis/highlights { tumble_years }
 import ../game/fixture { Fixture }
 import ../game/rounds { Round }
 import ../replay/footage { Footage, tumble_ends, tumble_starts }
-import ../replay/reel { Reel }
+import ../replay/reel { Reel, rush_starts }
 import ../replay/ticks
-import ../viewer { named, pebble, pick, scrub }
+import ../viewer { as_built, named, pebble, pick, scrub }
 import ../wall/samples { brick, stack_of }
 
 test "a stroke passes through its contact, and moves forward with its stones" {
@@ -146,5 +146,49 @@ test "the weights at the right end of the Quarter-Final's walls are all there, a
     expect tab.texts(css("#screen-0 .pen text"))[10..] == ["173 kg", "97 kg", "248 kg"]
     expect tab.texts(css("#screen-1 .pen text"))[9..] == ["179 kg", "100 kg", "175 kg"]
     for side in 0..2 { expect_weights_clear(tab, side) }
+  }
+}
+
+// Each weight has a line of its own, which runs to its middle and crosses no other weight.
+fn expect_leaders_clear(tab: BrowserTab, side: Int) {
+  weights = tab.bounding_boxes(css("#screen-{side} .pen text"))
+  leaders = tab.bounding_boxes(css("#screen-{side} .leader"))
+  expect leaders.size == weights.size
+  for i, leader in leaders {
+    expect leader.x - 1.0 <= weights[i].x + weights[i].width / 2.0 <= leader.x + leader.width + 1.0
+    for j, weight in weights { expect i == j or not leader.overlaps(weight) }
+  }
+}
+
+test "in any match, no weight is written over, whether the stone that's picked is laid, fallen or spare"
+    with test_tabs {
+  set_time_limit(120s)
+  (tab, round) = (open_tab("/"), each(Round.all))
+  tab.resize(if Int(round) % 2 == 0 { 1280 } else { 390 }, 800)
+  tab.type("Match", round.title)
+  for moment in ["Before tea", "Tools down", "Big freeze", "Result"] {
+    tab.click(moment)
+    for side in 0..2 {
+      expect_weights_clear(tab, side)
+      expect_leaders_clear(tab, side)
+    }
+  }
+
+  // A name is most at risk near the foot of the wall, so this tries stones at every height there.
+  feeds = as_built(Fixture(round.seed))
+  side = feeds.find_where(feed => not feed.future.century.tumbles.is_empty()) else panic("one fell")
+  for (moment, tick) in [("Before tea", rush_starts), ("Result", ticks.full_time)] {
+    tab.click(moment)
+    var by_height = Map<Int, Int>()
+    for solid in feeds[side].scene_at(tick).solids {
+      y = screen_y(solid.outline.lowest(), solid.out)
+      if not solid.part.is_wedge and y.abs() < 300 { by_height[y.floor_div(50)] = solid.part.stone }
+    }
+
+    for _, stone in by_height {
+      tab.fire_event(css("#screen-{side} .boulder[data-stone='{stone + 1}']:not(.wedge)"), "click")
+      expect tab.texts(css(".ring text")) == [feeds[side].name_of(stone)]
+      expect_weights_clear(tab, side)
+    }
   }
 }
