@@ -7,7 +7,7 @@ Two wallers get identical heaps of fieldstone and one afternoon. Then come a hun
     stet test
 
 - **Drag the timeline,** or press Play. The jog wheel is for watching one stone closely, and Help lists the keys.
-- **Pause,** and the commentator's pen draws the weight running down through every contact point. A stone that's in the air or in hand hides its lines.
+- **Pause,** and the commentator's pen draws the weight running down through every contact point. A stone that's in the air or in hand hides its lines. Weights that are crowded move apart, each still joined to its stone by a line, and a picked stone's name goes over it if the weights are under it.
 - **Pick a stone,** in the picture or on the team sheet, for its player card. No card has a rating before the first winter, and a stone that's never laid never has one. The team sheet is always as at full time.
 - **Check the belly cam** in the winters. It shows one slice, which is marked by a pink line on the wall, so it can read less than Belly in the statistics, which is the worst anywhere. It sits under the picture, so it covers no stone.
 - **Watch a tumble** in slow motion. John calls the wall going as it starts, and gives the toll once the stones have landed. The score and the statistics count them from the first frame.
@@ -116,12 +116,14 @@ The proofs are about the simulation: the walls, their winters, and the *scene*, 
   - The shares of blame for a tumble add up to exactly how far its first stone had crept. The accused has the largest, and a percentage is its share rounded down.
   - The winter that's picked as the worst is the one in which the accused moved that first stone furthest, up to the tumble's year, and the earliest of any that tie.
   - A stone has a rating just when it was laid in that wall and the winters have begun.
+  - The places worked out for the pen's weights are one for each, in order and at least 150 mm apart, and none moves unless some are crowded. The one for a name is at least 95 mm above or below each row of weights.
 - **Only tested:**
   - How much creep a rocking stone causes, and which neighbours feel it. What the accused did in each winter is worked out afresh for the inquiry, and adds up to its share.
   - The score, the match statistics, the pet theories, and the cards and their ratings. The cards keep step with the picture through each wall's opening turns.
   - The commentary's numbers and verdicts. John gives no toll while stones are in the air.
   - The inquiry's findings. Its arrows join stones that touch, it blames whichever of slope and daylight did more, and a waller answers only for the slope or the daylight that they left. Some substitution for the stone accused of a wall's first tumble puts that tumble off.
   - How weight is shared between contacts, and the pen's labels. The pen draws whichever card is open, and a moving stone hides its lines, though no test reads the pixels.
+  - Those gaps are wide enough for the lettering, so that no weight is written over. That's measured in Chromium, at four moments of each match.
   - The belly cam's pink line is in the shot, and crosses just the stones that the cam shows. The cam is clear of the picture, in windows of six widths.
 - **Checked at run time:** No stone creeps back in.
 

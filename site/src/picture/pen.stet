@@ -4,6 +4,7 @@ import ../analysis/figures { kilograms }
 import ../replay/scene { Solid }
 import ../wall/loads { Load }
 import ../wall/stack { Stack }
+import ./labels { clear_of_weights, spread, weight_rows }
 import ./masonry { Silhouette }
 import ./paths { screen_x, screen_y }
 
@@ -11,6 +12,8 @@ import ./paths { screen_x, screen_y }
 // are passing in front of it.
 pub view Pen(side: Int, wall: Stack, outs: List<Int>, loads: List<Load>, moving: List<Solid>) {
   live heaviest = F64(loads.map(load => load.grams).max() else 1)
+  live weights = footings(wall, loads)
+  live places = spread(@weights.map(((x, _)) => x))
 
   // The pen goes over the sheep, and they can be in front of a moving stone. So no order of drawing
   // would put that stone over the pen, and it's cut out instead. A mask softens the lines a little,
@@ -28,10 +31,13 @@ pub view Pen(side: Int, wall: Stack, outs: List<Int>, loads: List<Load>, moving:
         <circle cx={x} cy={y} r={(9.0 + 18.0 * share).round()}/>
       </g>
     }
-    for i, (x, grams) in footings(wall, loads) key i {
-      y = 100 + i % 2 * 95
-      <path class="leader" d="M{x} 15V{y - 65}"/>
-      <text x={x} y={y}>"{kilograms(grams)} kg"</text>
+    for i, (x, grams) in @weights key i {
+      (place, y) = (@places[i], weight_rows[i % 2])
+
+      // A weight that has had to give way is still joined to the middle of its stone.
+      <path class="elbow" d="M{x} 5L{place} 25"/>
+      <path class="leader" d="M{place} 25V{y - 65}"/>
+      <text x={place} y={y}>"{kilograms(grams)} kg"</text>
     }
   </g>
 }
@@ -67,12 +73,17 @@ fn footings(wall: Stack, loads: [Load]) -> List<(Int, Int)> {
 }
 
 // The ring that's drawn round the stone under discussion.
-pub view Ring(solid: Solid, name: Str) {
-  live x = screen_x(solid.outline.middle()).clamp(350, 3650)
+pub view Ring(solid: Solid, name: Str, shows_weights: Bool) {
+  live middle = solid.outline.middle()
+  live x = screen_x(@middle).clamp(350, 3650)
+  live under = screen_y(solid.outline.low_at(@middle), solid.out) + 85
+  live over = screen_y(solid.outline.high_at(@middle), solid.out) - 35
 
-  <g class="ring" transform="translate(0 {screen_y(0, solid.out)})">
-    <path d={paths.face(solid.outline)}/>
-    <text x={@x} y={85 - solid.outline.low_at(solid.outline.middle())}>{name}</text>
+  <g class="ring">
+    <path d={paths.face(solid.outline)} transform="translate(0 {screen_y(0, solid.out)})"/>
+    <text x={@x} y={if shows_weights { clear_of_weights(@under, @over) } else { @under }}>
+      {name}
+    </text>
   </g>
 }
 

@@ -1,4 +1,5 @@
 import test_tabs { BoundingBox, BrowserTab, css, open_tab }
+import ../afternoon/clock
 import ../analysis/highlights { tumble_years }
 import ../game/fixture { Fixture }
 import ../game/rounds { Round }
@@ -191,4 +192,20 @@ test "in any match, no weight is written over, whether the stone that's picked i
       expect_weights_clear(tab, side)
     }
   }
+}
+
+test "a weight that gives way is still joined to its own stone" with test_tabs {
+  tab = open_tab("/")
+  wall = as_built(Fixture(Round.quarter_final.seed))[1].wall_at(clock.tools_down)
+  tab.type("Match", "The Quarter-Final")
+  tab.click("Tools down")
+  var moved = 0
+  for (x, grams) in footings(wall, loads.all_loads(wall)) {
+    label = css("#screen-1 .pen text", text: "{kilograms(grams)} kg")
+    place = tab.attribute(label, "x")?.to_int() else panic("it's placed")
+    expect tab.attribute(css("#screen-1 .elbow[d^='M{x} ']"), "d") == "M{x} 5L{place} 25"
+    if place != x { moved += 1 }
+  }
+
+  expect moved > 0
 }

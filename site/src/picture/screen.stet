@@ -140,10 +140,11 @@ view Boulders(side: Int, solids: List<Solid>) {
 // What the commentator draws over the picture.
 view Drawings(side: Int, scene: Scene, wall: Stack, picked_piece: Int?) {
   live feed = studio.feeds[side]
+  live shows_trail = studio.trail.size > 1
+  live shows_weights = studio.shows_pen and not @shows_trail
 
-  if studio.trail.size > 1 {
-    <Trail solids={studio.trail.filter_map(stone => scene.find(stone))}/>
-  } else if studio.shows_pen {
+  if @shows_trail { <Trail solids={studio.trail.filter_map(stone => scene.find(stone))}/> }
+  if @shows_weights {
     outs = wall.pieces.map(piece => @feed.tally_at(piece.part.stone, studio.tick).moved() / 1000)
     <Pen
       side={side}
@@ -154,7 +155,7 @@ view Drawings(side: Int, scene: Scene, wall: Stack, picked_piece: Int?) {
     />
   }
   if studio.picked is some(pick) and scene.find(pick.stone) is some(solid) {
-    <Ring solid={solid} name={@feed.name_of(pick.stone)}/>
+    <Ring solid={solid} name={@feed.name_of(pick.stone)} shows_weights={@shows_weights}/>
   }
 }
 
