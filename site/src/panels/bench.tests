@@ -1,4 +1,4 @@
-import test_tabs { BrowserTab, css, open_tab }
+import test_tabs { BrowserTab, css, open_tab, wait }
 import ../game/fixture { Fixture }
 import ../game/rounds { Round }
 import ../viewer { clock_text, named, pebble, pick }
@@ -84,4 +84,39 @@ test "a wedge is refused for Old Wilf because it would be lost in his 156 mm of 
     css(".option:disabled", showing: "Wedge it"),
     "A wedge would be lost in the gap.",
   )
+}
+
+// Which of the two pictures are wholly in a window of this height.
+fn pictures_in_sight(tab: BrowserTab, height: Int) -> List<Bool> {
+  tab.bounding_boxes(css(".screen")).map(box => 0.0 <= box.y and box.y + box.height <= F64(height))
+}
+
+fn follow_the_blame_to_pebble(width: Int, height: Int) -> BrowserTab {
+  tab = open_tab("/")
+  tab.resize(width, height)
+  tab.set_frame_rate(4)
+  for control in ["Result", "Follow the blame: year 60", "The choice", "Deal with Pebblé"] {
+    tab.click(control)
+  }
+
+  tab
+}
+
+test "on a short phone, both pictures are in sight as Pebblé is flipped" {
+  set_time_limit(120s)
+  (width, height) = each((390, 664), (360, 640))
+  tab = follow_the_blame_to_pebble(width, height)
+  tab.tap("Flip it")
+  for _ in 0..2 {
+    expect tab.is_visible("Pause") and pictures_in_sight(tab, height) == [true, true]
+    wait(1s)
+  }
+}
+
+test "on a desktop, flipping Pebblé doesn't scroll the page" {
+  set_time_limit(120s)
+  tab = follow_the_blame_to_pebble(1280, 800)
+  tab.click("Flip it")
+  wait(1s)
+  expect tab.bounding_box(css("main")).y == 0.0 and pictures_in_sight(tab, 800) == [true, true]
 }
