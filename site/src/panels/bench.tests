@@ -120,3 +120,27 @@ test "on a desktop, flipping Pebblé doesn't scroll the page" {
   wait(1s)
   expect tab.bounding_box(css("main")).y == 0.0 and pictures_in_sight(tab, 800) == [true, true]
 }
+
+test "in any window, from any scroll, a clip starts in sight, and the page moves only if it must" {
+  set_time_limit(120s)
+  (width, height) = each((320, 480), (390, 664), (390, 1000), (844, 390), (1280, 600))
+  tab = open_tab("/")
+  tab.resize(width, height)
+  tab.set_frame_rate(4)
+  for (side, scroll) in [(1, 0.0), (0, 30.0), (1, 30.0), (0, 300.0), (1, 700.0)] {
+    // These events don't scroll to their targets, as a click would.
+    tab.fire_event(css("#screen-{side} [data-stone='{pebble() + 1}']:not(.wedge)"), "click")
+    tab.scroll_by(css("h1"), 0.0, scroll)
+    before = tab.bounding_box(css("main")).y
+    tab.fire_event(css(".option:enabled", showing: "Flip it"), "click")
+    moved = tab.bounding_box(css("main")).y - before
+
+    [built, yours] = tab.bounding_boxes(css(".screen")) else panic("there are two")
+    bottom = yours.y + yours.height
+    top = if bottom - built.y <= F64(height) { built.y } else { yours.y }
+    expect 0.0 <= top and bottom <= F64(height)
+    if 0.0 <= top - moved and bottom - moved <= F64(height) { expect moved == 0.0 }
+    tab.click("Take it back")
+    tab.click("Tools down")
+  }
+}
