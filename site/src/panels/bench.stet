@@ -1,9 +1,11 @@
 // The substitutions that can be made for one stone.
 import icons { Icon }
+import page
 import ../afternoon/moves { Turn }
 import ../game/substitution { Change, Substitution, changes_for, refusal }
 import ../picture/masonry { Portrait }
 import ../studio { Pick }
+import ./scrolling { Span, scroll_for }
 
 pub view Bench(pick: Pick) {
   live future = studio.feeds[pick.side].future
@@ -41,7 +43,7 @@ view Option(offer: Substitution, turn: Turn) {
   <button
     class="plain option"
     disabled={@refused is not none}
-    on.click={studio.make_substitution(offer)}
+    on.click={substitute_in_sight(offer)}
   >
     <span class="sketch" class.wedged={offer.change == :wedge}>
       match offer.change {
@@ -53,6 +55,26 @@ view Option(offer: Substitution, turn: Turn) {
     <b>{label(offer.change)}</b>
     if @refused is some(why) { <small>{why.reason}</small> }
   </button>
+}
+
+// The pictures can't be measured until the card has given one of them its place back. The browser
+// may scroll a little by itself as that happens, so this starts from where the page was before.
+action substitute_in_sight(offer: Substitution) {
+  restart if running
+
+  from = scrolled()
+  studio.make_substitution(offer)
+  await next_draw()
+  (some(built), some(yours)) = (picture_span(0), picture_span(1)) else return
+  Window.scroll("html", 0, scroll_for(built, yours, from.round().to_int_clamped(), Window.size().1))
+}
+
+fn scrolled() -> F64 { -(page.rect("html")?.y else panic("there's a page")) }
+
+fn picture_span(side: Int) -> Span? {
+  picture = try page.rect("#screen-{side} .screen")
+  top = scrolled() + picture.y
+  Span { top: top.floor().to_int_clamped(), bottom: (top + picture.height).ceil().to_int_clamped() }
 }
 
 fn label(change: Change) -> Text {

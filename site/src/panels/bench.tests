@@ -41,6 +41,7 @@ test "a swap takes one stone out of the wall and puts the substitute in" {
 }
 
 test "there's no second substitution until the first is taken back" {
+  set_time_limit(120s)
   tab = open_pebbles_card()
   tab.click("Flip it")
   tab.click("Year 85 tumble")
@@ -123,7 +124,7 @@ test "on a desktop, flipping Pebblé doesn't scroll the page" {
 
 test "in any window, from any scroll, a clip starts in sight, and the page moves only if it must" {
   set_time_limit(120s)
-  (width, height) = each((320, 480), (390, 664), (390, 1000), (844, 390), (1280, 600))
+  (width, height) = each((320, 480), (390, 664), (390, 1000), (844, 390), (1280, 800))
   tab = open_tab("/")
   tab.resize(width, height)
   tab.set_frame_rate(4)

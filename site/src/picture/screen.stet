@@ -143,7 +143,9 @@ view Drawings(side: Int, scene: Scene, wall: Stack, picked_piece: Int?) {
   live shows_trail = studio.trail.size > 1
   live shows_weights = studio.shows_pen and not @shows_trail
 
-  if @shows_trail { <Trail solids={studio.trail.filter_map(stone => scene.find(stone))}/> }
+  if @shows_trail {
+    <Trail solids={studio.trail.filter_map(stone => scene.find(stone))}/>
+  }
   if @shows_weights {
     outs = wall.pieces.map(piece => @feed.tally_at(piece.part.stone, studio.tick).moved() / 1000)
     <Pen

@@ -1,0 +1,31 @@
+// How far to scroll the page for a substitution's clip. Everything is in pixels from its top.
+
+pub data Span { top: Int, bottom: Int }
+
+spec fn Span.is_in_sight(self, scroll: Int, height: Int) -> Bool {
+  scroll <= @top and @bottom <= scroll + height
+}
+
+// The nearest scroll to `from` that has both pictures in a window of this height, or the viewer's
+// if only one fits.
+pub fn scroll_for(built: Span, yours: Span, from: Int, height: Int) -> Int {
+  claim every scroll: Int {
+    if yours.is_in_sight(scroll, height) { yours.is_in_sight(result, height) }
+  }
+
+  claim every scroll: Int {
+    if yours.is_in_sight(scroll, height) and built.is_in_sight(scroll, height) {
+      built.is_in_sight(result, height) and (result - from).abs() <= (scroll - from).abs()
+    }
+  }
+
+  both = Span { top: min(built.top, yours.top), bottom: max(built.bottom, yours.bottom) }
+  shown = if both.bottom - both.top <= height { both } else { yours }
+  min(shown.top, max(from, shown.bottom - height))
+}
+
+test "the page moves no further than it must, and favours the viewer's picture in a short window" {
+  (built, yours) = (Span { top: 100, bottom: 360 }, Span { top: 440, bottom: 700 })
+  expect [0, 60, 500].map(from => scroll_for(built, yours, from, 664)) == [36, 60, 100]
+  expect [0, 300, 500].map(from => scroll_for(built, yours, from, 480)) == [220, 300, 440]
+}
