@@ -129,3 +129,33 @@ test "during a substitution, even five blame buttons cover no mark, on a phone o
     expect_buttons_clear_of_pictures(tab, 3 + 5)
   }
 }
+
+// The caption is whole and inside the picture, and so is the button, with neither over the other.
+fn expect_caption_clear_of_button(tab: BrowserTab) {
+  (caption, picture) = (css("#screen-1 .caption"), tab.bounding_box(css("#screen-1 .screen")))
+  (words, button) = (tab.bounding_box(caption), tab.bounding_box("Take it back"))
+  expect not words.overlaps(button) and not tab.overflows_horizontally(caption)
+  expect not tab.overflows_horizontally("Take it back")
+  for box in [words, button] {
+    expect picture.x <= box.x and box.x + box.width <= picture.x + picture.width
+    expect picture.y <= box.y and box.y + box.height <= picture.y + picture.height
+  }
+}
+
+test "with Gordon Shingle on for Eric Cantilever, a tap anywhere along the button takes it back" {
+  set_time_limit(180s)
+  (tab, width) = (open_tab("/"), each(320, 360, 390, 700))
+  tab.resize(width, 900)
+  tab.set_frame_rate(4)
+  tab.type("Match", "The Semi-Final")
+  for part in [0.04, 0.5, 0.96] {
+    bring_on(tab, 0, named("Eric Cantilever", :semi_final), "Swap for Gordon Shingle")
+    expect tab.texts(css("#screen-1 .caption")) == ["Gordon Shingle on for Eric Cantilever"]
+    expect_caption_clear_of_button(tab)
+
+    button = tab.bounding_box("Take it back")
+    tab.finger_down("Take it back", button.width * part, button.height / 2.0)
+    tab.finger_up()
+    expect tab.texts(css(".caption")) == ["Morag Tweedie", "Derek Haigh"]
+  }
+}
