@@ -1,6 +1,7 @@
 import test_tabs { BrowserTab, css, open_tab, wait }
-import ../game/fixture { Fixture }
+import ../game/fixture { Fixture, Waller }
 import ../game/rounds { Round }
+import ../game/substitution { Substitution, changes_for, refusal }
 import ../replay/footage { tumble_starts }
 import ../viewer { bring_on, named, pebble, pick, scrub }
 import ./paths
@@ -157,5 +158,30 @@ test "with Gordon Shingle on for Eric Cantilever, a tap anywhere along the butto
     tab.finger_down("Take it back", button.width * part, button.height / 2.0)
     tab.finger_up()
     expect tab.texts(css(".caption")) == ["Morag Tweedie", "Derek Haigh"]
+  }
+}
+
+test "at any width from 320 up, even a match's longest caption is whole, and clear of the button" {
+  set_time_limit(120s)
+  (tab, round) = (open_tab("/"), each(Round.all))
+  game = Fixture(round.seed)
+  offers = Waller.all.flat_map(waller => game.future_of(waller).turns.flat_map(turn => {
+    stone = turn.move.stone
+    changes_for(game.heap, stone).map(change => Substitution { waller, stone, change })
+  }))
+
+  by_length = offers.sorted_by(offer => -offer.summary(game.heap).char_count())
+  longest =
+    by_length.first_where(offer => refusal(game, offer) is none) else panic("some are allowed")
+  :swap(spare) = longest.change else panic("two names are longer than one")
+  tab.set_frame_rate(4)
+  tab.type("Match", round.title)
+  bring_on(tab, Int(longest.waller), longest.stone, "Swap for {game.heap.stones[spare].name}")
+  expect tab.texts(css("#screen-1 .caption")) == [longest.summary(game.heap)]
+
+  // The pictures are at their narrowest at 320, and again at 641, where they go side by side.
+  for width in [320, 412, 641, 861, 1280] {
+    tab.resize(width, 900)
+    expect_caption_clear_of_button(tab)
   }
 }
