@@ -12,7 +12,7 @@ Two wallers get identical heaps of fieldstone and one afternoon. Then come a hun
 - **Check the belly cam** in the winters. It shows one slice, which is marked by a pink line on the wall, so it can read less than Belly in the statistics, which is the worst anywhere. It sits under the picture, so it covers no stone.
 - **Watch a tumble** in slow motion. John calls the wall going as it starts, and gives the toll once the stones have landed. The score and the statistics count them from the first frame.
 - **Follow the blame** once a section has tumbled. The tape winds back to the moment when the culprit was laid.
-- **Make your substitution** from a card: flip the stone, wedge it or swap it. The two screens then show both futures, starting with a clip of it. The page scrolls just enough to have both pictures in the window, or yours if only one fits. You can take it back and try another, but never have two. A reload or a change of match drops it, without asking.
+- **Make your substitution** from a card: flip the stone, wedge it or swap it. The two screens then show both futures, starting with a clip of it. The page scrolls just enough to have both pictures in the window, or yours if only one fits. You can take it back and try another, but never have two. A long caption wraps beside that button, and never covers it. A reload or a change of match drops it, without asking.
 - **Open "Your doing"** for what the substitution changed, whether it would have won the real match, and your earlier tries.
 
 There are five matches. None is scripted: their seeds were picked from thousands because they made good stories.
@@ -176,6 +176,7 @@ The proofs are about the simulation: the walls, their winters, and the *scene*, 
 - **Where that stops:** The proofs would hold if every substitution were refused.
 - **Only tested:**
   - Which substitutions are refused, and why: every wedge and swap in all five matches, and Derek's flips in the final.
+  - Each match's longest caption is whole, and clear of "Take it back", at five widths from 320 pixels up.
   - The bench makes the one that was clicked, and never a second. A flipped stone is upside down, and a wedge takes weight.
   - Both screens show the same sheep, even in a bolt, the same shot and the same slice in the belly cam. A replay with no change comes out the same.
 - **Checked at run time:** A substitute is one of those on the bench that fit the gap.

@@ -55,7 +55,10 @@ pub view Screen(side: Int) {
 
   <section id="screen-{side}">
     <div class="screen">
-      <h2 class="caption">{caption(side)}</h2>
+      <div class="top-line">
+        <h2 class="caption">{caption(side)}</h2>
+        if studio.topic is none and studio.rematch is not none and side == 1 { <TakeItBack/> }
+      </div>
       <svg
         class="picture"
         class.penned={studio.shows_pen and not @wall.pieces.is_empty()}
@@ -71,10 +74,7 @@ pub view Screen(side: Int) {
         <Bleats stances={@stances}/>
       </svg>
       if side == 0 and studio.shows_pen and studio.topic is none and studio.frame > 0 {
-        <p class="corner hint">"Yellow lines show the weight. Pick a stone for its card."</p>
-      }
-      if studio.topic is none and studio.rematch is not none and side == 1 {
-        <div class="corner"><TakeItBack/></div>
+        <p class="hint">"Yellow lines show the weight. Pick a stone for its card."</p>
       }
     </div>
     <div class="touchline">
