@@ -54,7 +54,7 @@ pub view Screen(side: Int) {
   }
 
   <section id="screen-{side}">
-    <div class="screen">
+    <div class="screen" id="picture-{side}">
       <div class="top-line">
         <h2 class="caption">{caption(side)}</h2>
         if studio.topic is none and studio.rematch is not none and side == 1 { <TakeItBack/> }
