@@ -54,7 +54,7 @@ In the real match, only the ewes at the wall that tumbles bolt. The two futures 
 
 ## How the wall works
 
-A stone is lowered until it's caught on both sides of its centre of gravity. One that has weight on top, and a slope or daylight under an end, rocks whenever frost heaves the ground or a sheep leans, and walks itself and its neighbours outward. A slope of 20 in 100 makes it rock as much as 10 mm of daylight does, and past 45 mm more daylight is no worse. When its middle is past the footings it falls, with everything that bears on it. Each micron of that walk is booked to the stone that caused it, and the inquiry accuses the stone with the largest share.
+A stone is lowered until it's caught on both sides of its centre of gravity. One that has weight on top, and a slope or daylight under an end, rocks whenever frost heaves the ground or a sheep leans, and walks itself and its neighbours outward. A slope of 20 in 100 makes it rock as much as 10 mm of daylight does, and past 45 mm more daylight is no worse. When its middle is past the footings it falls, with everything that bears on it. A stone goes with its wedge, so it falls if the wedge does, whatever weight that takes. Each micron of that walk is booked to the stone that caused it, and the inquiry accuses the stone with the largest share.
 
 It's a toy model, and not engineering. Stones tip by shearing, friction always holds, and the rate of creep is invented. It has three more limits:
 
@@ -184,7 +184,23 @@ The proofs are about the simulation: the walls, their winters, and the *scene*, 
 ### A substitution is played in sight
 
 - **Proved,** given where the pictures are: the scroll that's worked out has both wholly in the window if they fit, and otherwise yours if that does. Of the scrolls that show both, it's the nearest to the one that the page had.
-- **Only tested:** Measuring the pictures and scrolling the page, in windows of six sizes.
+- **Only tested:** Measuring the pictures and scrolling the page, in windows of six sizes. A phone's panning within a page that's too wide for it was only tried by hand, in emulation.
+
+## Known limits
+
+REVIEWS.md has the steps for each, apart from the last two.
+
+- After a few substitutions, an inquiry says to keep your eye on a stone that's out of the shot.
+- On a narrow phone, a long blame button can run off the page, and five of them push the timeline down.
+- On a desktop, the blame buttons can cover rubble in the real match.
+- "Pen" and "Difference" look the same on as off.
+- A close shot of a tumble can leave out a bolting ewe's head, or her "Baa!".
+- While the list of matches has the focus, Help's keys do nothing, and the arrows change the match.
+- On a phone, a swipe that starts on the timeline moves the replay as well as the page.
+- A click within 19 pixels of the playhead doesn't move it, though a drag does.
+- The team sheet's search doesn't find all that it shows, such as "Not rated" or "10.0", and "Course 2" finds other courses too.
+- At 320 pixels wide, the Help button is partly off the page.
+- On a phone, a caption that wraps can cover the tops of some copes.
 
 ## The code
 
