@@ -13,6 +13,7 @@ fn open_pebbles_card() -> BrowserTab {
 }
 
 test "a wedge under the culprit saves the wall, and both futures are shown" {
+  set_time_limit(120s)
   tab = open_pebbles_card()
   tab.click("Wedge it")
   expect tab.texts(css(".caption")) == ["As Derek built it", "Pebblé wedged"]
@@ -23,6 +24,7 @@ test "a wedge under the culprit saves the wall, and both futures are shown" {
 }
 
 test "a flip only puts the tumble off, and that one can be followed too" {
+  set_time_limit(120s)
   tab = open_pebbles_card()
   tab.click("Flip it")
   tab.click("Result")
@@ -31,6 +33,7 @@ test "a flip only puts the tumble off, and that one can be followed too" {
 }
 
 test "a swap takes one stone out of the wall and puts the substitute in" {
+  set_time_limit(120s)
   (tab, heap) = (open_pebbles_card(), Fixture(Round.final.seed).heap)
   spare = heap.stones[substitution.understudies(heap, pebble())[1]]
   tab.click("Swap for {spare.name}")

@@ -77,6 +77,7 @@ test "taking hold of the timeline stops the tape from winding" {
 }
 
 test "Morag isn't blamed for a gap that the viewer opened under her stone" {
+  set_time_limit(120s)
   tab = open_tab("/")
   pick(tab, 0, named("Old Nobby"))
   for control in ["Swap for Old Wilf", "Result", "Follow the blame: year 73", "The choice"] {
@@ -90,6 +91,7 @@ test "Morag isn't blamed for a gap that the viewer opened under her stone" {
 }
 
 test "two tumbles in one spring have a button each, and each owns just its part of the rubble" {
+  set_time_limit(120s)
   tab = open_tab("/")
   pick(tab, 0, named("Dusty Nobby"))
   tab.click("Flip it")

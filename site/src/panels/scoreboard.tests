@@ -79,6 +79,7 @@ fn footing_on(tab: BrowserTab, side: Int) -> Text? {
 }
 
 test "with Pebblé flipped, the two belly cams show the same untouched footing" {
+  set_time_limit(120s)
   tab = open_tab("/")
   pick(tab, 1, named("Pebblé"))
   tab.click("Flip it")

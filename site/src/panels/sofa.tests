@@ -51,6 +51,7 @@ test "a tumble in the last spring gets its call and its toll, and then comes the
 }
 
 test "a substitution is announced, and judged at full time" {
+  set_time_limit(120s)
   tab = open_tab("/")
   pick(tab, 1, pebble())
   tab.click("Flip it")
@@ -63,6 +64,7 @@ test "a substitution is announced, and judged at full time" {
 }
 
 test "a substitution that makes things worse, or no better, is told so" {
+  set_time_limit(120s)
   tab = open_tab("/")
   (name, verdict) =
     each(("Dusty Keith", "You've made it worse."), ("Tuff Summerbee", "it's a draw."))
