@@ -5,8 +5,8 @@ import ../game/fixture { Fixture }
 import ../game/rounds { Round }
 import ../replay/footage { Footage, tumble_ends, tumble_starts }
 import ../replay/reel { Reel, rush_starts }
-import ../replay/ticks
-import ../viewer { as_built, named, pebble, pick, scrub }
+import ../replay/ticks { Season, first_winter }
+import ../viewer { as_built, bring_on, clock_text, named, pebble, pick, scrub }
 import ../wall/samples { brick, stack_of }
 
 test "a stroke passes through its contact, and moves forward with its stones" {
@@ -24,6 +24,81 @@ test "the pen marks every contact, and its weights add up to the wall's" with te
   drawn_kg = labels.sum(label => label.cut(' ').0.to_int() else panic("it's a number"))
   rounding = drawn_kg * 1000 - wall.pieces.sum(piece => piece.outline.grams())
   expect rounding.abs() <= 500 * labels.size
+}
+
+// The pen's weights on one screen, in kilograms from left to right.
+fn weights_on(tab: BrowserTab, side: Int) -> List<Int> {
+  tab.texts(css("#screen-{side} .pen text"))
+    .map(label => label.strip_suffix(" kg")?.to_int() else panic("it's a weight"))
+}
+
+// "Carrying", on the card that's open.
+fn carrying(tab: BrowserTab) -> Text { tab.texts(css(".player dd"))[2] }
+
+// The same, on a card that's opened for the purpose and put away again.
+fn carried_by(tab: BrowserTab, side: Int, name: Str) -> Text {
+  pick(tab, side, named(name))
+  reading = carrying(tab)
+  tab.press("escape")
+  reading
+}
+
+// The pen has a dot and a line for each of this wall's contacts, and no others.
+fn expect_drawn(tab: BrowserTab, side: Int, wall: Stack) {
+  (pen, outs) = ("#screen-{side} .pen", List.filled(wall.pieces.size, 0))
+  wanted = loads.all_loads(wall).map(load => {
+    (x, y) = contact_point(wall, outs, load)
+    "{pen} [d='{stroke(wall, outs, load)}'] + circle[cx='{x}'][cy='{y}']"
+  })
+
+  expect tab.count(css(wanted.join(", "))) == wanted.size == tab.count(css("{pen} circle"))
+}
+
+test "the final's walls read the same from tools down to the first frame of year 1" with test_tabs {
+  set_time_limit(120s)
+  (tab, feeds) = (open_tab("/"), as_built(Fixture(Round.final.seed)))
+  for (tick, time) in [
+    (clock.tools_down, "6:00 pm"),
+    (first_winter - 1, "6:00 pm"),
+    (first_winter, "Year 1"),
+  ] {
+    scrub(tab, tick)
+    expect clock_text(tab) == time
+    expect carried_by(tab, 1, "Uncle Alf") == "335 kg"
+    expect weights_on(tab, 0) == [296, 155, 465, 501, 522, 229, 677, 394, 284]
+    expect weights_on(tab, 1) == [558, 297, 442, 550, 373, 713, 406, 200]
+    for side, feed in feeds { expect_drawn(tab, side, feed.wall_at(first_winter)) }
+  }
+}
+
+test "at tea, Derek's wall carries just the 33 stones that he has laid" with test_tabs {
+  tab = open_tab("/")
+  scrub(tab, clock.tea + 600)
+  expect tab.count(css("#screen-1 .in-wall:not(.wedge)")) == 33
+  expect weights_on(tab, 1) == [189, 112, 138, 183, 150, 297, 207, 118]
+  expect carried_by(tab, 1, "Uncle Alf") == "97 kg"
+}
+
+test "with Pebblé wedged, each future has its own weights at tools down" with test_tabs {
+  set_time_limit(120s)
+  tab = open_tab("/")
+  bring_on(tab, 1, pebble(), "Wedge it")
+  tab.click("Tools down")
+  expect weights_on(tab, 0) == [558, 297, 442, 550, 373, 713, 406, 200]
+  expect weights_on(tab, 1) == [558, 297, 443, 565, 375, 698, 406, 200]
+  expect carried_by(tab, 0, "Pebblé") == "233 kg" and carried_by(tab, 1, "Pebblé") == "205 kg"
+}
+
+test "a frost or a tumble settles the wall afresh, and takes weight off Uncle Alf" with test_tabs {
+  (tab, reel) = (open_tab("/"), Reel([60]))
+  for (tick, reading) in [
+    (reel.ticks[reel.frame_of(first_winter) + 1], "153 kg"),
+    (Season.grazing.middle(1), "335 kg"),
+    (Season.grazing.middle(61), "77 kg"),
+  ] {
+    scrub(tab, tick)
+    expect carried_by(tab, 1, "Uncle Alf") == reading
+  }
 }
 
 test "the pen is lifted during play, or if it's switched off" with test_tabs {
@@ -128,10 +203,11 @@ test "Alan Shearzone's name is clear of his weight" with test_tabs {
   tab = open_tab("/")
   tab.click("Tools down")
   pick(tab, 1, named("Alan Shearzone"))
+  expect carrying(tab) == "496 kg"
   for width in [1280, 390] {
     tab.resize(width, 800)
     expect tab.texts(css(".ring text")) == ["Alan Shearzone"]
-    expect tab.texts(css(".pen text")) == ["568 kg"]
+    expect tab.texts(css(".pen text")) == ["550 kg"]
     expect_weights_clear(tab, 1)
   }
 }
@@ -144,8 +220,8 @@ test "the weights at the right end of the Quarter-Final's walls are all there, a
   tab.click("Tools down")
   for width in [1280, 390] {
     tab.resize(width, 800)
-    expect tab.texts(css("#screen-0 .pen text"))[10..] == ["173 kg", "97 kg", "248 kg"]
-    expect tab.texts(css("#screen-1 .pen text"))[9..] == ["179 kg", "100 kg", "175 kg"]
+    expect weights_on(tab, 0)[10..] == [154, 86, 176]
+    expect weights_on(tab, 1)[0] == 420 and weights_on(tab, 1)[9..] == [170, 95, 174]
     for side in 0..2 { expect_weights_clear(tab, side) }
   }
 }
