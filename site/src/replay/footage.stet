@@ -59,7 +59,26 @@ pub fn Footage.tally_at(self, stone: Int, tick: Int) -> Tally {
 }
 
 // The stones that are standing in the wall, and how they bear on one another.
-pub fn Footage.wall_at(self, tick: Int) -> Stack { @heaved(@unheaved_wall_at(tick), tick) }
+pub fn Footage.wall_at(self, tick: Int) -> Stack {
+  // Until a frost lifts the ground, each stone bears on the points that it starts the winters with.
+  claim if tick <= tumble_starts(1) and @ground_at(tick) == @future.built().ground {
+    @is_as_laid(result.pieces, tick)
+  }
+
+  @heaved(@unheaved_wall_at(tick), tick)
+}
+
+// Whether these are the built wall's own pieces, contacts and all, up to the first that's still to
+// be laid.
+spec fn Footage.is_as_laid(self, pieces: [Piece], tick: Int) -> Bool {
+  (built, laid) = (@future.built().pieces, building.stones_laid(@future, tick))
+  if not is_afternoon(tick) { return pieces == built }
+
+  pieces.size <= built.size
+    and pieces == built[..pieces.size]
+    and (every piece in pieces { laid.has(piece.part.stone) })
+    and (pieces.size == built.size or not laid.has(built[pieces.size].part.stone))
+}
 
 // This has the same stones, and is quicker for code that only counts them.
 pub fn Footage.unheaved_wall_at(self, tick: Int) -> Stack {

@@ -1,7 +1,9 @@
+import ../afternoon/clock
 import ../game/fixture { Fixture, Waller }
 import ../game/rounds { Round }
 import ../game/substitution { Substitution, substitute }
 import ../viewer { named, rematches }
+import ../wall/loads { Load, all_loads }
 import ./referee { foul_at }
 
 fn footage_of(round: Round, waller: Waller) -> Footage {
@@ -20,6 +22,34 @@ test "the wall that's shown is always a stack, and no frost tips a stone on end"
     expect shows_its_wall(footage, tick)
     expect footage.wall_at(tick).pieces
       .all(piece => piece.part.is_wedge or piece.outline.slope().abs() < 60)
+  }
+}
+
+// The moments at which each job ends, and those from tools down to the first frame of year 1.
+fn before_the_frost(footage: Footage) -> List<Int> {
+  jobs = footage.future.turns.flat_map(
+    turn => List.filled_by(turn.jobs().size, done => turn.after_jobs(done + 1))
+  )
+  [0] + jobs + [clock.tools_down, ticks.first_winter - 1, ticks.first_winter]
+}
+
+test "before the frost, every stone keeps its contacts, and only a new stone changes the weights" {
+  set_time_limit(120s)
+  (game, waller) = (Fixture(each(Round.all).seed), each(Waller.all))
+  for footage in rematches(game, waller) + [Footage(game.heap, game.future_of(waller))] {
+    finished = footage.wall_at(ticks.first_winter).pieces
+    var before = List<Load>()
+    for tick in before_the_frost(footage) {
+      wall = footage.wall_at(tick)
+      seen = footage.scene_at(tick).solids.count(solid => solid.whereabouts == :wall)
+      expect wall.pieces == finished[..seen]
+
+      // The loads are listed from the top down, so those of any new stone come first.
+      now = all_loads(wall)
+      expect now.size > before.size or now == before
+      for i, load in now.last_items(before.size) { expect load.grams >= before[i].grams }
+      before = now
+    }
   }
 }
 
