@@ -83,11 +83,9 @@ spec fn Footage.is_as_laid(self, pieces: [Piece], tick: Int) -> Bool {
 // This has the same stones, and is quicker for code that only counts them.
 pub fn Footage.unheaved_wall_at(self, tick: Int) -> Stack {
   if is_afternoon(tick) {
-    laid = building.stones_laid(@future, tick)
-    return restack(
-      @future.built().pieces.filter(piece => laid.has(piece.part.stone)),
-      level_ground(),
-    )
+    (built, laid) = (@future.built(), building.stones_laid(@future, tick))
+    next = built.pieces.find_where(piece => not laid.has(piece.part.stone))
+    return built.up_to(next else built.pieces.size)
   }
 
   year = year_of(tick)

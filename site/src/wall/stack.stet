@@ -113,7 +113,21 @@ fn cover(edit skyline: [Int], edit uppermost: [Int?], outline: Outline, index: I
   }
 }
 
-// The same pieces in the same order and columns, as they settle on other ground.
+// The stack as it was when it had just its first `count` pieces.
+pub fn Stack.up_to(self, count: Int) -> Stack {
+  require 0 <= count <= @pieces.size
+  claim result.ground == @ground and result.pieces == @pieces[..count]
+
+  var skyline = @ground, uppermost: List<Int?> = List.filled(@ground.size, none)
+  for index in 0..count {
+    cover(edit skyline, edit uppermost, @pieces[index].outline, index)
+  }
+
+  Stack { ground: @ground, pieces: @pieces[..count].list(), skyline, uppermost }
+}
+
+// The same pieces in the same order and columns, as they settle on other ground. A piece can touch
+// in more than two columns, so even one that doesn't move may be given other contacts.
 pub fn restack(pieces: [Piece], take ground: List<Int>) -> Stack {
   proved require every height in ground { height >= 0 }
   claim result.ground == old ground and are_same_pieces(result.pieces, pieces)

@@ -23,3 +23,9 @@ test "ground that rises takes the stack up with it" {
   lifted = restack(wall.pieces, List.filled(field_columns, 7))
   expect lifted.pieces.map(piece => piece.outline.low_at(3)) == [7, 107]
 }
+
+test "a stack's first pieces are the stack that it once was" {
+  bricks = [brick(0, 20, 32), brick(15, 21, 50), brick(30, 20, 40), brick(10, 30, 60)]
+  count = each(0..=bricks.size)
+  expect stack_of(bricks).up_to(count) == stack_of(bricks[..count])
+}
