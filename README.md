@@ -56,9 +56,12 @@ In the real match, only the ewes at the wall that tumbles bolt. The two futures 
 
 A stone is lowered until it's caught on both sides of its centre of gravity. One that has weight on top, and a slope or daylight under an end, rocks whenever frost heaves the ground or a sheep leans, and walks itself and its neighbours outward. A slope of 20 in 100 makes it rock as much as 10 mm of daylight does, and past 45 mm more daylight is no worse. When its middle is past the footings it falls, with everything that bears on it. A stone goes with its wedge, so it falls if the wedge does, whatever weight that takes. Each micron of that walk is booked to the stone that caused it, and the inquiry accuses the stone with the largest share.
 
-It's a toy model, and not engineering. Stones tip by shearing, friction always holds, and the rate of creep is invented. It has three more limits:
+All afternoon, a stone in the wall bears on the two points that it has in the first frame of year 1. The pen's dots, lines and weights, and "Carrying" on each card, follow from those points and the stones laid so far. So weight changes only when something is added, and a finished wall reads the same until the first frost lifts the ground. That goes for both futures of a substitution too.
+
+It's a toy model, and not engineering. Stones tip by shearing, friction always holds, and the rate of creep is invented. It has four more limits:
 
 - **Weight is shared as if it bore on a stone's middle,** wherever it really lands. In each wall, 3 to 16 stones carry their load outside their two contacts, where a real one would tip on to a third.
+- **A frost or a tumble settles the whole wall afresh.** Even a millimetre of heave can shift a lot of weight, far from where the ground moved. In the Cup Final, Derek's Uncle Alf carries 335 kg in the first frame of year 1, and 153 in the second, when no ground has risen by more than 2 mm. It's 335 again as the ewes graze that year, and 77 as they graze in year 61, after the tumble.
 - **The fall is choreographed.** Stones slide out level until they're clear of the wall, and then hop over one another, up to 360 mm above where they stood. Paused, they can look as if they're hanging.
 - **A substitution is judged on level ground,** where no stone may slope by more than 45 in 100. After a few, a hard frost tips one as far as 82, and the thaw puts it back.
 
@@ -68,7 +71,7 @@ A substitution changes one turn, and every other stone goes back in its own colu
 
 The inquiry names, and winds back to, the winter in which the accused moved the first faller furthest, by frost and sheep together, up to and including the tumble's year. A tie goes to the earliest, and the figures are that winter's.
 
-If the accused's slope does more than its daylight to make it rock in that winter, the inquiry puts the rocking down to the slope, which it gives as so many in 100, with no sign. Otherwise it speaks only of daylight. "Who moved it?" has that winter's figure, and "The choice" has the figure as laid. If a substitution changed that under a stone that the waller chose, it gives the waller's figure and the viewer's. A stone that the viewer flipped, wedged or brought on is the viewer's choice, and has just the one.
+If the accused's slope does more than its daylight to make it rock in that winter, the inquiry puts the rocking down to the slope, which it gives as so many in 100, with no sign. Otherwise, even in a tie, it speaks only of daylight. "Who moved it?" has that winter's figure, and "The choice" has the figure as laid. If a substitution changed that under a stone that the waller chose, it gives the waller's figure and the viewer's. A stone that the viewer flipped, wedged or brought on is the viewer's choice, and has just the one.
 
 ## The rules that it keeps
 
@@ -100,6 +103,14 @@ The proofs are about the simulation: the walls, their winters, and the *scene*, 
   - No stone creeps out past what it bears on, so each is supported from front to back too.
   - A separate check of the outlines finds nothing overlapping or hanging, in every frame of every tumble as built, and in a sample of other moments and of substitutions.
 - **Enforced at run time:** No standing stone is shown more than 260 mm out, which keeps it clear of falling ones. In these matches none gets much past 200.
+
+### Until the first frost, a stone keeps its two points of contact
+
+- **Proved,** for any moment before the first spring at which the ground is as it was built on: the wall that's worked out for that moment is the one that the winters start with, up to the first stone that's still to be laid. Each of its stones and wedges is in the same place, and bears on the same two points.
+- **Only tested:**
+  - The ground is as it was built on, from kick-off to the first frame of year 1, and the stones that count as laid are those in the picture.
+  - Weight changes only when something is added, and no contact's gets less. That and the line above are tried after every job, in each wall and a sample of substitutions.
+  - The pen and the cards show that wall, at tea and from "Tools down" to the first frame of year 1 in the final, and at "Tools down" in both futures of one substitution.
 
 ### A moment looks the same from any direction
 
