@@ -158,3 +158,32 @@ test "there's no comparison without a substitution, or for a stone that its own 
     expect other_future(tab).is_empty() != is_laid
   }
 }
+
+test "Captain Clive, whom only Derek lays, has no figures for Morag, and no substitution" {
+  set_time_limit(120s)
+  tab = open_tab("/")
+  tab.click("Result")
+  tab.click("Team sheet")
+  tab.type("Find a stone", "Captain Clive")
+  expect row_of(tab, "Captain Clive", "Morag")[2..] == ["Unused", "0", "Not rated"]
+  expect row_of(tab, "Captain Clive", "Derek")[2..] == ["Course 5", "62", "8.2"]
+
+  tab.click("Captain Clive, Morag")
+  expect tab.texts(css(".story")) == ["Hasn't had a look-in."] and tab.count(css(".option")) == 0
+  expect tab.texts(css(".bench p")) == ["Morag never lays this stone. Pick one that's in the wall."]
+}
+
+test "a substitute is unused as built, and has a place, figures and a story in the viewer's future" {
+  set_time_limit(120s)
+  tab = open_tab("/")
+  bring_on(tab, 1, pebble(), "Swap for Lucky Ron")
+  tab.click("Result")
+  tab.click("Team sheet")
+  tab.type("Find a stone", "Lucky Ron")
+  expect row_of(tab, "Lucky Ron", "As built")[2] == "Unused"
+  expect row_of(tab, "Lucky Ron", "Your sub")[2..] == ["Course 4", "575", "3.4"]
+
+  tab.click("Lucky Ron, Your sub")
+  expect tab.texts(css(".story"))
+    == ["Came off the bench at 2:59 pm, in the rush for tea. Watch it being laid"]
+}

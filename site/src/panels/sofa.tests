@@ -94,3 +94,33 @@ test "the substitution is still the talking point when its clip ends" {
   expect becomes_true(10s, () => tab.is_visible("Play"))
   expect call(tab).starts_with("The board's gone up!")
 }
+
+test "at full time, the final bears out no pet theory, and the Semi-Final bears out Alan's" {
+  set_time_limit(120s)
+  tab = open_tab("/")
+  tab.click("Result")
+  expect tab.texts(css(".evidence")) == [
+    "Not borne out. Stones under 250 mm long have caused 14 mm of creep apiece, and the others 59 mm.",
+    "Not borne out. Ironstones have caused 39 mm of creep apiece, and the others 40 mm.",
+    "Not borne out. Sheep have set off 18% of all the creep, and frost 82%.",
+  ]
+
+  tab.type("Match", "The Semi-Final")
+  tab.click("Result")
+  expect tab.texts(css(".alan .evidence"))
+    == ["Holding up. Ironstones have caused 96 mm of creep apiece, and the others 25 mm."]
+}
+
+test "John ends each of the other four matches with its winner and both walls' stone-years" {
+  set_time_limit(120s)
+  (round, result) = each(
+    (Round.semi_final, "Morag's wall wins, by 0 stone-years lost to 825."),
+    (Round.quarter_final, "Morag's wall wins, by 400 stone-years lost to 621."),
+    (Round.derby, "Morag's wall wins, by 0 stone-years lost to 390."),
+    (Round.upset, "Derek's wall wins, by 0 stone-years lost to 301."),
+  )
+  tab = open_tab("/")
+  tab.type("Match", round.title)
+  tab.click("Result")
+  expect call(tab) == "It's all over! {result}"
+}
