@@ -6,6 +6,7 @@ import ./game/rounds { Round }
 import ./game/substitution { Change, Substitution, changes_for, substitute }
 import ./replay/footage { Footage }
 import ./replay/reel { Reel }
+import ./replay/scene { Whereabouts }
 
 // The reel has slow motion for each tumble on the screens, and the final's one tumble is in
 // year 60.
@@ -23,8 +24,15 @@ pub fn named(name: Str, round: Round = :final) -> Int {
 // The stone that loses the final.
 pub fn pebble() -> Int { named("Pebblé") }
 
+// A stone and any wedge under it both wear its shirt number, which counts from 1, and ids from 0.
+pub fn parts_selector(stone: Int) -> Text { ".boulder[data-stone='{stone + 1}']" }
+
+pub fn stone_selector(stone: Int) -> Text { "{parts_selector(stone)}:not(.wedge)" }
+pub fn wedge_selector(stone: Int) -> Text { "{parts_selector(stone)}.wedge" }
+
+// The page numbers its screens, so `side` is 0 for the left one and 1 for the right.
 pub fn pick(tab: BrowserTab, side: Int, stone: Int) {
-  tab.click(css("#screen-{side} .boulder[data-stone='{stone + 1}']:not(.wedge)"))
+  tab.click(css("#screen-{side} {stone_selector(stone)}"))
 }
 
 // Makes a substitution from the card of a stone that's in the picture.
@@ -54,6 +62,15 @@ pub fn rematches(game: Fixture, waller: Waller) -> List<Footage> {
   feeds
 }
 
+// The waller's own wall, and each of those rematches.
+pub fn sampled_walls(game: Fixture, waller: Waller) -> List<Footage> {
+  rematches(game, waller) + [own_wall(game, waller)]
+}
+
+pub fn own_wall(game: Fixture, waller: Waller) -> Footage {
+  Footage(game.heap, game.future_of(waller))
+}
+
 pub fn as_built(game: Fixture) -> List<Footage> {
   [Footage(game.heap, game.home), Footage(game.heap, game.away)]
 }
@@ -62,5 +79,11 @@ pub fn as_built(game: Fixture) -> List<Footage> {
 pub fn futures(round: Round, waller: Waller, name: Str, change: Change) -> List<Footage> {
   (game, offer) = (Fixture(round.seed), Substitution { waller, stone: named(name, round), change })
   future = substitute(game, offer) catch _ { panic("it's allowed") }
-  [Footage(game.heap, game.future_of(waller)), Footage(game.heap, Frozen.of(future))]
+  [own_wall(game, waller), Footage(game.heap, Frozen.of(future))]
+}
+
+// How many stones a spectator would count in any of these places. Wedges don't count.
+pub fn stones_seen(feed: Footage, tick: Int, places: [Whereabouts]) -> Int {
+  feed.scene_at(tick).solids
+    .count(solid => places.has(solid.whereabouts) and not solid.part.is_wedge)
 }

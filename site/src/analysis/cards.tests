@@ -2,7 +2,7 @@ import ../game/fixture { Fixture, Waller }
 import ../game/rounds { Round }
 import ../game/substitution { Substitution, substitute, understudies }
 import ../replay/ticks { full_time }
-import ../viewer { named, pebble }
+import ../viewer { futures, named, pebble }
 import ./figures { figures_at }
 
 test "a stone that has just been put back has had its look-in" {
@@ -21,9 +21,7 @@ test "a stone isn't wedged home before the first blow, or laid at a time that's 
 }
 
 test "a stone that's taken off says who came on for it" {
-  game = Fixture(Round.final.seed)
-  offer = Substitution { waller: :derek, stone: pebble(), change: :swap(named("Lucky Ron")) }
-  feed = Footage(game.heap, Frozen.of(substitute(game, offer)))
+  feed = futures(:final, :derek, "Pebblé", :swap(named("Lucky Ron")))[1]
   expect card_at(feed, pebble(), full_time).story
     == "Tried and rejected once. Taken off for Lucky Ron."
 }

@@ -1,14 +1,13 @@
 import ../game/fixture { Fixture, Waller }
 import ../game/rounds { Round }
-import ../game/substitution { Change, Substitution, substitute }
-import ../replay/scene { Whereabouts }
-import ../viewer { as_built, named, rematches }
+import ../game/substitution { Change }
+import ../viewer { as_built, futures, named, own_wall, rematches, stones_seen }
 
 const faint_praise = "Better, but there's still stone on the grass. You could try another."
 const scolding = "You've made it worse. Take it back, before anybody sees."
 
 fn script_of(game: Fixture) -> List<Exchange> {
-  feeds = [Footage(game.heap, game.home), Footage(game.heap, game.away)]
+  feeds = as_built(game)
   script(feeds, feeds, none, Reel(tumble_years(feeds)))
 }
 
@@ -18,12 +17,8 @@ fn said_at(exchanges: [Exchange], tick: Int) -> Text {
 
 // What's said of the two futures at full time. John goes on to the real match, which is left out.
 fn verdict_on(waller: Waller, name: Str, change: Change, round: Round = :final) -> Text {
-  (game, offer) = (Fixture(round.seed), Substitution { waller, stone: named(name, round), change })
-  future = substitute(game, offer) catch _ { panic("it's allowed") }
-  feeds = [Footage(game.heap, game.future_of(waller)), Footage(game.heap, Frozen.of(future))]
-  built = as_built(game)
-  said =
-    said_at(script(built, feeds, offer.summary(game.heap), Reel(tumble_years(feeds))), full_time)
+  (built, feeds) = (as_built(Fixture(round.seed)), futures(round, waller, name, change))
+  said = said_at(script(built, feeds, "a change", Reel(tumble_years(feeds))), full_time)
   real = " {judge(built, feeds[1]).announcement()}"
   expect said.contains(real)
   said.replace(real, "")
@@ -111,7 +106,7 @@ fn years_missed(feed: Footage) -> Int {
 test "whatever the substitution, the wall that stood longer gets the win and the praise" {
   set_time_limit(120s)
   (game, waller) = (Fixture(each(Round.all).seed), each(Waller.all))
-  (built, original) = (as_built(game), Footage(game.heap, game.future_of(waller)))
+  (built, original) = (as_built(game), own_wall(game, waller))
   for feed in rematches(game, waller) {
     feeds = [original, feed]
     said = said_at(script(built, feeds, "a change", Reel(tumble_years(feeds))), full_time)
@@ -127,8 +122,8 @@ test "whatever the substitution, the wall that stood longer gets the win and the
 
 test "the counts at tea, at tools down and at each tumble are the walls' own" {
   game = Fixture(each(Round.all).seed)
-  (exchanges, futures) = (script_of(game), [game.home, game.away])
-  by_tea = futures.map(future => future.turns.filter(turn => turn.ends <= clock.tea))
+  (exchanges, both) = (script_of(game), [game.home, game.away])
+  by_tea = both.map(future => future.turns.filter(turn => turn.ends <= clock.tea))
   rejected = by_tea.map(turns => turns.flat_map(turn => turn.rejected).size)
   for turns in by_tea {
     expect said_at(exchanges, clock.tea + 60)
@@ -138,7 +133,7 @@ test "the counts at tea, at tools down and at each tumble are the walls' own" {
   expect said_at(exchanges, clock.tools_down).contains(
     "Morag's wall has {game.home.turns.size} stones. Derek's wall has {game.away.turns.size}."
   )
-  for future in futures {
+  for future in both {
     for year in 1..=100 {
       lost = future.century.tumbles
         .filter(tumble => tumble.year == year)
@@ -154,11 +149,6 @@ test "the counts at tea, at tools down and at each tumble are the walls' own" {
   }
 }
 
-fn stones_seen(feed: Footage, tick: Int, whereabouts: Whereabouts) -> Int {
-  feed.scene_at(tick).solids
-    .count(solid => solid.whereabouts == whereabouts and not solid.part.is_wedge)
-}
-
 // Compares John's words with both pictures, before, during and after each tumble.
 fn expect_calls_in_step(built: [Footage], feeds: [Footage], substitution: Str?, titles: [Str]) {
   exchanges = script(built, feeds, substitution, Reel(tumble_years(feeds)))
@@ -166,16 +156,16 @@ fn expect_calls_in_step(built: [Footage], feeds: [Footage], substitution: Str?, 
     (starts, ends) = (tumble_starts(year), tumble_ends(year))
     for tick in [starts, starts + 1, starts + 100, ends - 1, ends, ends + 60] {
       call = exchanges.last_where(said => said.tick <= tick)?.call else panic("he starts at once")
-      is_in_air = feeds.any(feed => stones_seen(feed, tick, :air) > 0)
+      is_in_air = feeds.any(feed => stones_seen(feed, tick, [:air]) > 0)
       if is_in_air {
         expect not call.contains("on the pitch") and not call.contains("lost")
       }
 
       for side, feed in feeds {
-        expect call.contains("{titles[side]} is going!") == (stones_seen(feed, tick, :air) > 0)
+        expect call.contains("{titles[side]} is going!") == (stones_seen(feed, tick, [:air]) > 0)
         if tick == starts { continue }
 
-        landed = stones_seen(feed, tick, :grass) - stones_seen(feed, starts, :grass)
+        landed = stones_seen(feed, tick, [:grass]) - stones_seen(feed, starts, [:grass])
         expect call.contains("{titles[side]} has lost") == (landed > 0)
         expect call.contains("{titles[side]} has lost {landed.with_noun("stone")}!") == (landed > 0)
       }
@@ -186,7 +176,7 @@ fn expect_calls_in_step(built: [Footage], feeds: [Footage], substitution: Str?, 
 test "a wall is called going while its stones are in the air, and the toll is those that have landed" {
   set_time_limit(120s)
   game = Fixture(each(Round.all).seed)
-  built = [Footage(game.heap, game.home), Footage(game.heap, game.away)]
+  built = as_built(game)
   expect_calls_in_step(built, built, none, ["Morag's wall", "Derek's wall"])
   for original in built {
     waller = original.future.waller

@@ -3,7 +3,7 @@ import ../game/rounds { Round }
 import ../game/substitution { Change }
 import ../replay/footage { tumble_ends, tumble_starts }
 import ../replay/ticks { Season, first_winter, full_time }
-import ../viewer { futures, named, pebble, rematches }
+import ../viewer { futures, named, own_wall, pebble, rematches, sampled_walls }
 import ./figures { figures_at }
 import ./highlights { tumble_years }
 
@@ -89,7 +89,7 @@ fn years_missing(feed: Footage, tick: Int) -> List<Int> {
 test "round every tumble, the rows are what a spectator has seen, and add up to the statistics" {
   set_time_limit(120s)
   (game, waller) = (Fixture(each(Round.all).seed), each(Waller.all))
-  built = Footage(game.heap, game.future_of(waller))
+  built = own_wall(game, waller)
   for mine in rematches(game, waller) {
     moments = tumble_years([built, mine]).flat_map(
       year => [
@@ -115,7 +115,7 @@ test "round every tumble, the rows are what a spectator has seen, and add up to 
 test "no stone is laid twice or falls twice, which the proof of the total takes as given" {
   set_time_limit(120s)
   (game, waller) = (Fixture(each(Round.all).seed), each(Waller.all))
-  for future in rematches(game, waller).map(feed => feed.future) + [game.future_of(waller)] {
+  for future in sampled_walls(game, waller).map(feed => feed.future) {
     laid = future.turns.map(turn => turn.move.stone)
     fallen = future.century.tumbles.flat_map(tumble => tumble.falls.map(fall => fall.stone))
     expect Set.of(laid).size == laid.size and Set.of(fallen).size == fallen.size

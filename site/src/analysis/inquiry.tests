@@ -4,7 +4,7 @@ import ../game/rounds { Round }
 import ../game/substitution { Substitution, substitute }
 import ../replay/reel { Reel }
 import ../replay/referee { foul_at }
-import ../viewer { rematches }
+import ../viewer { as_built, futures, named, own_wall, rematches, sampled_walls, stones_seen }
 import ../wall/stack { Piece, Stack, restack }
 import ./commentary
 import ./highlights { tumble_years }
@@ -19,13 +19,11 @@ test "the waller isn't blamed for the viewer's own choice" {
 
 // Checks what the page would show of each tumble that follows a substitution.
 fn check_rematch(game: Fixture, feed: Footage) {
-  original = Footage(game.heap, game.future_of(feed.future.waller))
-  script = commentary.script(
-    viewer.as_built(game),
-    [original, feed],
-    "a change",
-    Reel(tumble_years([original, feed])),
-  )
+  original = own_wall(game, feed.future.waller)
+  script = commentary.script(as_built(game), [original, feed], "a change", Reel(tumble_years([
+    original,
+    feed,
+  ])))
   expect script[0].tick == 0
   for tumble in feed.future.century.tumbles {
     shown = exhibits(game, feed, tumble)
@@ -47,8 +45,8 @@ test "after any substitution, each tumble can be shown, and followed backward in
 
 test "a waller answers for just the daylight that they left, and the viewer for any difference" {
   (game, waller) = (Fixture(each(Round.all).seed), each(Waller.all))
-  original = Footage(game.heap, game.future_of(waller))
-  for feed in rematches(game, waller) + [original] {
+  original = own_wall(game, waller)
+  for feed in sampled_walls(game, waller) {
     for tumble in feed.future.century.tumbles {
       (stone, finding) = (culprit(tumble), exhibits(game, feed, tumble)[3].finding)
       if feed.future.turn_of(stone) != original.future.turn_of(stone) {
@@ -66,11 +64,10 @@ test "a waller answers for just the daylight that they left, and the viewer for 
 
 test "the damage is the tumble's own, and the count on the grass is the picture's" {
   (game, waller) = (Fixture(each(Round.all).seed), each(Waller.all))
-  for feed in rematches(game, waller) + [Footage(game.heap, game.future_of(waller))] {
+  for feed in sampled_walls(game, waller) {
     for tumble in feed.future.century.tumbles {
       damage = exhibits(game, feed, tumble)[0]
-      seen = feed.scene_at(damage.tick).solids
-        .count(solid => solid.whereabouts == :grass and not solid.part.is_wedge)
+      seen = stones_seen(feed, damage.tick, [:grass])
       expect damage.finding.starts_with("That's {tumble.falls.size} stone")
       expect damage.finding.contains(" {seen.with_noun("stone", "stones")} on the grass")
         or damage.finding.contains(" {seen} on the grass")
@@ -81,7 +78,7 @@ test "the damage is the tumble's own, and the count on the grass is the picture'
 // Each real tumble's year, the winter that its inquiry names, and what it says of that winter.
 fn winters_named(round: Round) -> List<Text> {
   game = Fixture(round.seed)
-  viewer.as_built(game).flat_map(feed => feed.future.century.tumbles.map(tumble => {
+  as_built(game).flat_map(feed => feed.future.century.tumbles.map(tumble => {
     rocking = exhibits(game, feed, tumble)[2]
     figures = rocking.finding.cut_text("This was the worst year of it, ").1 else panic("it says so")
     "Year {tumble.year}, {rocking.when}: {figures}"
@@ -105,7 +102,7 @@ test "each real inquiry names the winter in which the accused moved the first fa
 
 // What the inquiry into one year's tumble says from "Who moved it?" on, after a swap.
 fn verdict(round: Round, waller: Waller, off: Str, on: Str, year: Int) -> List<Text> {
-  feed = viewer.futures(round, waller, off, :swap(viewer.named(on, round)))[1]
+  feed = futures(round, waller, off, :swap(named(on, round)))[1]
   tumble = feed.future.century.tumbles.first_where(fell => fell.year == year) else panic("it fell")
   shown = exhibits(Fixture(round.seed), feed, tumble)
   [shown[2].when, shown[2].finding.cut_text("worst year of it, ").1 else "", shown[3].finding]
@@ -180,7 +177,7 @@ fn framed(feed: Footage, stone: Int) -> Tumble {
 test "whichever stone is accused, the reason is the one that rocked it, and is laid at the right door" {
   (game, waller) = (Fixture(each(Round.all).seed), each(Waller.all))
   var for_slope = 0, for_daylight = 0
-  for feed in rematches(game, waller) + [Footage(game.heap, game.future_of(waller))] {
+  for feed in sampled_walls(game, waller) {
     // The substitution, and the stones that are laid soon enough after it to be unsettled.
     turns = feed.future.turns
     from = turns.find_where(turn => turn.is_substitution) else 0

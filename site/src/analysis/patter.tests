@@ -1,13 +1,10 @@
 import ../game/fixture { Fixture }
 import ../game/rounds { Round }
-import ../replay/footage { Footage }
 import ../replay/ticks { year_of }
+import ../viewer { as_built }
 
 fn subjects_of(game: Fixture) -> List<Subject> {
-  [game.home, game.away].map(future => Subject {
-    feed: Footage(game.heap, future),
-    title: "The wall",
-  })
+  as_built(game).map(feed => Subject { feed, title: "The wall" })
 }
 
 fn calls_of(subjects: [Subject], phrase: Str) -> List<Exchange> {

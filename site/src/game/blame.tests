@@ -1,5 +1,5 @@
 import ../afternoon/clock
-import ../viewer { rematches }
+import ../viewer { sampled_walls }
 import ../winters/creep { nudges }
 import ./fixture { Fixture, Waller }
 import ./rounds { Round }
@@ -62,8 +62,7 @@ test "a stone's share is all that its rocking did to the first faller, winter by
 
 test "the culprit's harm, winter by winter, adds up to its share of the blame" {
   (game, waller) = (Fixture(each(Round.all).seed), each(Waller.all))
-  futures = rematches(game, waller).map(feed => feed.future) + [game.future_of(waller)]
-  for future in futures {
+  for future in sampled_walls(game, waller).map(feed => feed.future) {
     for tumble in future.century.tumbles {
       harm = List.filled_by(tumble.year, i => harm_in(future.century, tumble, i + 1))
       expect harm.sum() == tumble.shares[0].microns

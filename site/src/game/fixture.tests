@@ -1,4 +1,4 @@
-import ../viewer { rematches }
+import ../viewer { sampled_walls }
 import ../winters/century { tipping_mm }
 import ../winters/tumbles { has_fallen }
 import ./rounds { Round }
@@ -46,6 +46,5 @@ test "however a wall bellies, no stone's middle is out past a stone that it bear
 
 test "nor is one in the matches that are shown, as built or after a substitution" {
   (game, waller) = (Fixture(each(Round.all).seed), each(Waller.all))
-  expect_no_overhang(game.future_of(waller).century)
-  for feed in rematches(game, waller) { expect_no_overhang(feed.future.century) }
+  for feed in sampled_walls(game, waller) { expect_no_overhang(feed.future.century) }
 }

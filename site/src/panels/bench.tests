@@ -1,7 +1,7 @@
 import test_tabs { BrowserTab, css, open_tab, wait }
 import ../game/fixture { Fixture }
 import ../game/rounds { Round }
-import ../viewer { clock_text, named, pebble, pick }
+import ../viewer { clock_text, named, parts_selector, pebble, pick, stone_selector }
 
 with test_tabs
 
@@ -39,7 +39,7 @@ test "a swap takes one stone out of the wall and puts the substitute in" {
   tab.click("Swap for {spare.name}")
   tab.click("Tools down")
   for (stone, counts) in [(pebble(), [1, 0]), (spare.id, [0, 1])] {
-    expect [0, 1].map(side => tab.count(css("#screen-{side} [data-stone='{stone + 1}']"))) == counts
+    expect [0, 1].map(side => tab.count(css("#screen-{side} {parts_selector(stone)}"))) == counts
   }
 }
 
@@ -133,7 +133,7 @@ test "in any window, from any scroll, a clip starts in sight, and the page moves
   tab.set_frame_rate(4)
   for (side, scroll) in [(1, 0.0), (0, 30.0), (1, 30.0), (0, 300.0), (1, 700.0)] {
     // These events don't scroll to their targets, as a click would.
-    tab.fire_event(css("#screen-{side} [data-stone='{pebble() + 1}']:not(.wedge)"), "click")
+    tab.fire_event(css("#screen-{side} {stone_selector(pebble())}"), "click")
     tab.scroll_by(css("h1"), 0.0, scroll)
     before = tab.bounding_box(css("main")).y
     tab.fire_event(css(".option:enabled", showing: "Flip it"), "click")

@@ -1,7 +1,8 @@
 import test_tabs { BrowserTab, css, open_tab, wait }
+import ../picture/boxes { is_between_sides }
 import ../replay/footage { tumble_starts }
 import ../replay/ticks { Season }
-import ../viewer { bring_on, clock_text, named, pebble, pick, rows_in, scrub }
+import ../viewer { bring_on, clock_text, named, pebble, pick, rows_in, scrub, wedge_selector }
 
 with test_tabs
 
@@ -68,7 +69,7 @@ fn open_two_tries() -> BrowserTab {
 test "a try that's played takes the place of the one in force, at the same moment" {
   set_time_limit(120s)
   tab = open_two_tries()
-  wedge = css("#screen-1 .wedge[data-stone='{pebble() + 1}']")
+  wedge = css("#screen-1 {wedge_selector(pebble())}")
   scrub(tab, Season.frost.middle(90))
   expect total(tab) == "+589" and tab.count(wedge) == 1
 
@@ -142,7 +143,7 @@ test "in a window of any width, every column of the report and of the list is in
     expect not tab.overflows_horizontally(css("html"))
     for panel in ["#report", "#tries"] {
       (frame, cells) = (tab.bounding_box(css(panel)), tab.bounding_boxes(css("{panel} td")))
-      expect cells.size >= 5 and cells.all(cell => cell.x + cell.width <= frame.x + frame.width)
+      expect cells.size >= 5 and cells.all(cell => is_between_sides(cell, frame))
     }
   }
 }

@@ -5,9 +5,9 @@ import ../afternoon/clock
 import ../analysis/highlights { tumble_years }
 import ../game/fixture { Fixture }
 import ../game/rounds { Round }
-import ../replay/footage { Footage, tumble_starts }
+import ../replay/footage { tumble_starts }
 import ../replay/ticks { Season }
-import ../viewer { pebble, pick, scrub }
+import ../viewer { as_built, bring_on, pebble, scrub }
 
 with test_tabs
 
@@ -96,12 +96,6 @@ fn step_back_to(tab: BrowserTab, still: Still) {
   tab.click("Step back")
 }
 
-fn substitute_pebble(tab: BrowserTab, option: Str) {
-  tab.click("Tools down")
-  pick(tab, 1, pebble())
-  tab.click(option)
-}
-
 test "both screens look the same played up to, stepped back to, or jumped to from another match" {
   set_time_limit(180s)
   (round, tick) = each(
@@ -113,7 +107,7 @@ test "both screens look the same played up to, stepped back to, or jumped to fro
   )
   (tab, game) = (tune_in(), Fixture(round.seed))
   tab.type("Match", round.title)
-  scrub(tab, tick, tumble_years([Footage(game.heap, game.home), Footage(game.heap, game.away)]))
+  scrub(tab, tick, tumble_years(as_built(game)))
   play_a_second(tab)
   played = still_of(tab)
 
@@ -131,7 +125,7 @@ test "both screens look the same played up to, stepped back to, or jumped to fro
 test "so does the split screen, whatever substitution was tried before" {
   set_time_limit(180s)
   tab = tune_in()
-  substitute_pebble(tab, "Flip it")
+  bring_on(tab, 1, pebble(), "Flip it")
   scrub(tab, each(clock.tea - 130, tumble_starts(85) + 70), [60, 85])
   play_a_second(tab)
   played = still_of(tab)
@@ -141,7 +135,7 @@ test "so does the split screen, whatever substitution was tried before" {
 
   for option in ["Wedge it", "Flip it"] {
     tab.click("Take it back")
-    substitute_pebble(tab, option)
+    bring_on(tab, 1, pebble(), option)
     jump(tab, played.frame)
   }
 
@@ -151,12 +145,12 @@ test "so does the split screen, whatever substitution was tried before" {
 test "a try that's played again looks just as it did when it was first made" {
   set_time_limit(180s)
   (tab, tick) = (tune_in(), Season.frost.middle(90))
-  substitute_pebble(tab, "Flip it")
+  bring_on(tab, 1, pebble(), "Flip it")
   scrub(tab, tick, [60, 85])
   first = still_of(tab)
 
   tab.click("Take it back")
-  substitute_pebble(tab, "Wedge it")
+  bring_on(tab, 1, pebble(), "Wedge it")
   scrub(tab, tick)
   for control in ["Your doing", "Play it: Pebblé flipped, in Derek's wall", "The numbers"] {
     tab.click(control)
@@ -173,7 +167,7 @@ test "a substitution that's taken back leaves the same moment, and no trace of i
   scrub(tab, tick)
   untouched = still_of(tab)
 
-  substitute_pebble(tab, "Flip it")
+  bring_on(tab, 1, pebble(), "Flip it")
   scrub(tab, tick, [60, 85])
   tab.click("Take it back")
   expect_to_see(tab, untouched)

@@ -1,12 +1,12 @@
-import test_tabs { BoundingBox, BrowserTab, css, open_tab }
+import test_tabs { BrowserTab, css, open_tab }
 import ../analysis/highlights { tumble_years }
 import ../game/fixture { Fixture }
 import ../game/rounds { Round }
-import ../game/substitution { Substitution, substitute }
 import ../replay/footage { Footage, tumble_ends }
 import ../replay/ticks { Season, first_winter, full_time }
-import ../viewer { named, pebble, pick, scrub }
+import ../viewer { as_built, futures, named, pebble, pick, scrub }
 import ../wall/outline { column_mm }
+import ./boxes { are_apart, is_inside }
 
 with test_tabs
 
@@ -66,17 +66,15 @@ fn expect_true_mark(tab: BrowserTab, side: Int, feed: Footage, tick: Int) {
 test "the mark is where the cam cuts, and is in the shot, as the cam moves from tumble to tumble" {
   set_time_limit(120s)
   (round, flipped) = each<(Round, Text?)>((:quarter_final, none), (:derby, "Gentle Wilf"))
-  (tab, game) = (open_tab("/"), Fixture(round.seed))
-  var futures = [game.home, game.away]
+  tab = open_tab("/")
+  var feeds = as_built(Fixture(round.seed))
   tab.type("Match", round.title)
   if flipped is some(name) {
-    offer = Substitution { waller: :derek, stone: named(name, round), change: :flip }
-    futures = [game.away, Frozen.of(substitute(game, offer))]
-    pick(tab, 1, offer.stone)
+    feeds = futures(round, :derek, name, :flip)
+    pick(tab, 1, named(name, round))
     tab.click("Flip it")
   }
 
-  feeds = futures.map(future => Footage(game.heap, future))
   years = tumble_years(feeds)
   for year in years {
     for tick in [tumble_ends(year) - 100, Season.spring.ends(year)] {
@@ -84,20 +82,6 @@ test "the mark is where the cam cuts, and is in the shot, as the cam moves from 
       for side, feed in feeds { expect_true_mark(tab, side, feed, tick) }
     }
   }
-}
-
-fn are_apart(box: BoundingBox, other: BoundingBox) -> Bool {
-  box.x + box.width <= other.x
-    or other.x + other.width <= box.x
-    or box.y + box.height <= other.y
-    or other.y + other.height <= box.y
-}
-
-fn is_inside(box: BoundingBox, frame: BoundingBox) -> Bool {
-  frame.x <= box.x
-    and box.x + box.width <= frame.x + frame.width
-    and frame.y <= box.y
-    and box.y + box.height <= frame.y + frame.height
 }
 
 test "on a phone or a desktop, the cam covers none of Morag's rubble, and can still be read" {

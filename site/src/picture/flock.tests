@@ -4,6 +4,7 @@ import ../replay/footage { tumble_ends, tumble_starts }
 import ../replay/ticks { Season, full_time }
 import ../viewer { bring_on, pebble, scrub }
 import ../winters/weather { forecast }
+import ./boxes { is_between_sides }
 
 with test_tabs
 
@@ -84,7 +85,7 @@ test "twenty frames in, each word is in the picture, over a head, and the right 
   expect words.size == 2
   for index, word in words {
     head = heads[index]
-    expect picture.x <= word.x and word.x + word.width <= picture.x + picture.width
+    expect is_between_sides(word, picture)
     expect word.x < head.x + head.width / 2.0 < word.x + word.width
     expect head.y - word.height < word.y + word.height <= head.y
   }

@@ -1,7 +1,7 @@
 import test_tabs { BrowserTab, css, open_tab, wait }
 import ../replay/footage { tumble_starts }
 import ../replay/ticks { full_time }
-import ../viewer { bring_on, futures, named, pebble, scrub }
+import ../viewer { bring_on, futures, named, parts_selector, pebble, scrub, stone_selector }
 
 with test_tabs
 
@@ -13,7 +13,7 @@ fn marked(tab: BrowserTab, kind: Str = ".mark") -> List<Int> {
 test "with Pebblé flipped, the same 19 stones are marked in the wall, in the air and on the grass" {
   set_time_limit(120s)
   (tab, built) = (open_tab("/"), futures(:final, :derek, "Pebblé", :flip)[0])
-  fallers = built.future.century.tumbles[0].falls.map(fall => "[data-stone='{fall.stone + 1}']")
+  fallers = built.future.century.tumbles[0].falls.map(fall => stone_selector(fall.stone))
   bring_on(tab, 1, pebble(), "Flip it")
   moments: List<(Int, Text, List<Int>)> = [
     (tumble_starts(60), ".boulder", [0, 0]),
@@ -26,7 +26,7 @@ test "with Pebblé flipped, the same 19 stones are marked in the wall, in the ai
   for (tick, whereabouts, counts) in moments + moments.reversed() {
     scrub(tab, tick, [60, 85])
     expect marked(tab) == if tick > tumble_starts(60) { [19, 19] } else { [0, 0] }
-    expect marked(tab, ":is({fallers.join(", ")}):not(.wedge) .gain") == marked(tab)
+    expect marked(tab, ":is({fallers.join(", ")}) .gain") == marked(tab)
     expect marked(tab, "{whereabouts} .mark") == counts
   }
 }
@@ -74,7 +74,7 @@ test "each screen marks its own stone in a swapped place, and a marked stone can
   scrub(tab, tumble_starts(60) + 1)
 
   // Measuring moves the test to Chromium, where a click goes to whatever is under the pointer.
-  sign = css("#screen-{side} [data-stone='{named(name) + 1}'] .sign")
+  sign = css("#screen-{side} {parts_selector(named(name))} .sign")
   expect tab.bounding_box(sign).width > 10.0
   tab.click(sign)
   expect tab.texts(css("#desk h3")).first() == name

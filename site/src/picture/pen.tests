@@ -3,11 +3,14 @@ import ../afternoon/clock
 import ../analysis/highlights { tumble_years }
 import ../game/fixture { Fixture }
 import ../game/rounds { Round }
-import ../replay/footage { Footage, tumble_ends, tumble_starts }
+import ../replay/footage { tumble_ends, tumble_starts }
 import ../replay/reel { Reel, rush_starts }
 import ../replay/ticks { Season, first_winter }
-import ../viewer { as_built, bring_on, clock_text, named, pebble, pick, scrub }
+import ../viewer {
+  as_built, bring_on, clock_text, named, pebble, pick, scrub, stone_selector, wedge_selector,
+}
 import ../wall/samples { brick, stack_of }
+import ../wall/stack { Part }
 
 test "a stroke passes through its contact, and moves forward with its stones" {
   wall = stack_of([brick(0, 21, 100), brick(5, 11, 60)])
@@ -157,14 +160,14 @@ fn hides_pen(tab: BrowserTab, side: Int, boulder: Str) -> Bool {
 test "halfway through the final's tumble, Pebblé hides the pen's lines as he falls" with test_tabs {
   tab = open_tab("/")
   scrub(tab, tumble_starts(60) + 100)
-  expect hides_pen(tab, 1, ".in-air[data-stone='{pebble() + 1}']:not(.wedge)")
+  expect hides_pen(tab, 1, "{stone_selector(pebble())}.in-air")
 }
 
 test "on either screen, the pen is hidden by every stone that's in the air or in hand, and no other"
     with test_tabs {
   set_time_limit(120s)
   (tab, game, side) = (open_tab("/"), Fixture(Round.quarter_final.seed), each(0, 1))
-  feeds = [Footage(game.heap, game.home), Footage(game.heap, game.away)]
+  feeds = as_built(game)
   (feed, years) = (feeds[side], tumble_years(feeds))
   (turn, year) = (feed.future.turns[50], feed.future.century.tumbles[0].year)
   carrying = (turn.starts + turn.after_jobs(1)) / 2
@@ -180,8 +183,12 @@ test "on either screen, the pen is hidden by every stone that's in the air or in
     moving = feed.scene_at(tick).solids.filter(solid => solid.whereabouts is :air | :hands)
     expect moving.is_empty() != is_any_moving
     for solid in moving {
-      kind = if solid.part.is_wedge { ".wedge" } else { ":not(.wedge)" }
-      expect hides_pen(tab, side, "[data-stone='{solid.part.stone + 1}']{kind}")
+      Part { stone, is_wedge } = solid.part
+      expect hides_pen(
+        tab,
+        side,
+        if is_wedge { wedge_selector(stone) } else { stone_selector(stone) },
+      )
     }
 
     expect tab.count(css("#screen-{side} mask [fill='black']")) == moving.size
@@ -263,7 +270,7 @@ test "in any match, no weight is written over, whether the stone that's picked i
     }
 
     for _, stone in by_height {
-      tab.fire_event(css("#screen-{side} .boulder[data-stone='{stone + 1}']:not(.wedge)"), "click")
+      tab.fire_event(css("#screen-{side} {stone_selector(stone)}"), "click")
       expect tab.texts(css(".ring text")) == [feeds[side].name_of(stone)]
       expect_weights_clear(tab, side)
     }

@@ -3,7 +3,8 @@ import ../game/fixture { Fixture, Waller }
 import ../game/rounds { Round }
 import ../game/substitution { Substitution, changes_for, refusal }
 import ../replay/footage { tumble_starts }
-import ../viewer { bring_on, named, pebble, pick, scrub }
+import ../viewer { bring_on, named, parts_selector, pebble, pick, scrub, stone_selector }
+import ./boxes { is_inside }
 import ./paths
 import ../afternoon/moves
 
@@ -11,7 +12,7 @@ with test_tabs
 
 // The page's words, the camera's shot, and how the culprit is drawn.
 fn appearance(tab: BrowserTab, stone: Int) -> List<Text?> {
-  drawn = "#screen-1 [data-stone='{stone + 1}']"
+  drawn = "#screen-1 {parts_selector(stone)}"
   [
     tab.screen(),
     tab.attribute(css("#screen-1 .picture"), "viewBox"),
@@ -54,7 +55,7 @@ test "stones are drawn where the frost has them, and as far out as they've crept
     piece = frozen.pieces[index]
     if piece.part.is_wedge { continue }
 
-    drawn = "#screen-1 [data-stone='{piece.part.stone + 1}']:not(.wedge)"
+    drawn = "#screen-1 {stone_selector(piece.part.stone)}"
     (before, after) = (century.tallies[39][piece.part.stone], century.tallies[40][piece.part.stone])
     out = ((before.by_frost + after.by_frost) / 2 + before.by_sheep) / 1000
     expect tab.attribute(css("{drawn} .face"), "d") == paths.face(piece.outline)
@@ -63,9 +64,7 @@ test "stones are drawn where the frost has them, and as far out as they've crept
 }
 
 fn expect_ring_in_view(tab: BrowserTab) {
-  (ring, frame) = (tab.bounding_box(css(".ring path")), tab.bounding_box(css(".screen")))
-  expect frame.x <= ring.x and ring.x + ring.width <= frame.x + frame.width
-  expect frame.y <= ring.y and ring.y + ring.height <= frame.y + frame.height
+  expect is_inside(tab.bounding_box(css(".ring path")), tab.bounding_box(css(".screen")))
 }
 
 test "on a tablet, a stone at the end of the wall can be seen beside its card" {
@@ -137,10 +136,7 @@ fn expect_caption_clear_of_button(tab: BrowserTab) {
   (words, button) = (tab.bounding_box(caption), tab.bounding_box("Take it back"))
   expect not words.overlaps(button) and not tab.overflows_horizontally(caption)
   expect not tab.overflows_horizontally("Take it back")
-  for box in [words, button] {
-    expect picture.x <= box.x and box.x + box.width <= picture.x + picture.width
-    expect picture.y <= box.y and box.y + box.height <= picture.y + picture.height
-  }
+  expect is_inside(words, picture) and is_inside(button, picture)
 }
 
 test "with Gordon Shingle on for Eric Cantilever, a tap anywhere along the button takes it back" {

@@ -1,15 +1,11 @@
 import ../afternoon/clock
 import ../game/fixture { Fixture, Waller }
 import ../game/rounds { Round }
-import ../game/substitution { Substitution, substitute }
-import ../viewer { named, rematches }
+import ../viewer { futures, named, own_wall, sampled_walls }
 import ../wall/loads { Load, all_loads }
 import ./referee { foul_at }
 
-fn footage_of(round: Round, waller: Waller) -> Footage {
-  game = Fixture(round.seed)
-  Footage(game.heap, game.future_of(waller))
-}
+fn footage_of(round: Round, waller: Waller) -> Footage { own_wall(Fixture(round.seed), waller) }
 
 fn shows_its_wall(footage: Footage, tick: Int) -> Bool {
   shown = footage.scene_at(tick).solids.filter(solid => solid.whereabouts == :wall)
@@ -36,7 +32,7 @@ fn before_the_frost(footage: Footage) -> List<Int> {
 test "before the frost, every stone keeps its contacts, and only a new stone changes the weights" {
   set_time_limit(120s)
   (game, waller) = (Fixture(each(Round.all).seed), each(Waller.all))
-  for footage in rematches(game, waller) + [Footage(game.heap, game.future_of(waller))] {
+  for footage in sampled_walls(game, waller) {
     finished = footage.wall_at(ticks.first_winter).pieces
     var before = List<Load>()
     for tick in before_the_frost(footage) {
@@ -91,20 +87,13 @@ test "nor does one as the Semi-Final's lands" {
 }
 
 test "nor does one in mid-air, when Lucky Ron comes on for Grumpy Alf" {
-  game = Fixture(Round.final.seed)
-  offer = Substitution {
-    waller: :derek,
-    stone: named("Grumpy Alf"),
-    change: :swap(named("Lucky Ron")),
-  }
-
-  expect worst_jump(Footage(game.heap, Frozen.of(substitute(game, offer))), 60) < 50
+  expect worst_jump(futures(:final, :derek, "Grumpy Alf", :swap(named("Lucky Ron")))[1], 60) < 50
 }
 
 test "nor does one in any tumble, as built or after a substitution" {
   set_time_limit(120s)
   (game, waller) = (Fixture(each(Round.all).seed), each(Waller.all))
-  for footage in rematches(game, waller) + [Footage(game.heap, game.future_of(waller))] {
+  for footage in sampled_walls(game, waller) {
     for tumble in footage.future.century.tumbles { expect worst_jump(footage, tumble.year) < 50 }
   }
 }
