@@ -152,6 +152,7 @@ test "the counts at tea, at tools down and at each tumble are the walls' own" {
 // Compares John's words with both pictures, before, during and after each tumble.
 fn expect_calls_in_step(built: [Footage], feeds: [Footage], substitution: Str?, titles: [Str]) {
   exchanges = script(built, feeds, substitution, Reel(tumble_years(feeds)))
+  expect exchanges[0].tick == 0
   for year in tumble_years(feeds) {
     (starts, ends) = (tumble_starts(year), tumble_ends(year))
     for tick in [starts, starts + 1, starts + 100, ends - 1, ends, ends + 60] {

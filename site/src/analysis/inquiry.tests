@@ -2,12 +2,8 @@ import ../afternoon/clock
 import ../game/fixture { Fixture, Waller }
 import ../game/rounds { Round }
 import ../game/substitution { Substitution, substitute }
-import ../replay/reel { Reel }
-import ../replay/referee { foul_at }
 import ../viewer { as_built, futures, named, own_wall, rematches, sampled_walls, stones_seen }
 import ../wall/stack { Piece, Stack, restack }
-import ./commentary
-import ./highlights { tumble_years }
 
 test "the waller isn't blamed for the viewer's own choice" {
   game = Fixture(Round.final.seed)
@@ -17,30 +13,15 @@ test "the waller isn't blamed for the viewer's own choice" {
   expect finding.starts_with("This one's yours") and not finding.contains("isn't turned")
 }
 
-// Checks what the page would show of each tumble that follows a substitution.
-fn check_rematch(game: Fixture, feed: Footage) {
-  original = own_wall(game, feed.future.waller)
-  script = commentary.script(as_built(game), [original, feed], "a change", Reel(tumble_years([
-    original,
-    feed,
-  ])))
-  expect script[0].tick == 0
-  for tumble in feed.future.century.tumbles {
-    shown = exhibits(game, feed, tumble)
-    expect shown.is_sorted_by(exhibit => -exhibit.tick)
-    expect shown.all(exhibit => feed.scene_at(exhibit.tick).find(exhibit.trail[0]) is not none)
-    for tick in tumble_starts(tumble.year)..=tumble_ends(tumble.year) by 20 {
-      standing = feed.scene_at(tick).solids.filter(solid => solid.whereabouts == :wall)
-      expect standing.map(solid => solid.outline)
-        == feed.wall_at(tick).pieces.map(piece => piece.outline)
-      expect foul_at(feed, tick) is none
+test "after any substitution, each tumble can be followed backward in time, from stone to stone" {
+  game = Fixture(each(Round.all).seed)
+  for feed in rematches(game, each(Waller.all)) {
+    for tumble in feed.future.century.tumbles {
+      shown = exhibits(game, feed, tumble)
+      expect shown.is_sorted_by(exhibit => -exhibit.tick)
+      expect shown.all(exhibit => feed.scene_at(exhibit.tick).find(exhibit.trail[0]) is not none)
     }
   }
-}
-
-test "after any substitution, each tumble can be shown, and followed backward in time" {
-  game = Fixture(each(Round.all).seed)
-  for feed in rematches(game, each(Waller.all)) { check_rematch(game, feed) }
 }
 
 test "a waller answers for just the daylight that they left, and the viewer for any difference" {

@@ -44,7 +44,7 @@ test "however a wall bellies, no stone's middle is out past a stone that it bear
   expect_no_overhang(Fixture(each(0..30)).away.century)
 }
 
-test "nor is one in the matches that are shown, as built or after a substitution" {
+test "in the five matches, as built or after a substitution, no stone creeps past what it bears on" {
   (game, waller) = (Fixture(each(Round.all).seed), each(Waller.all))
   for feed in sampled_walls(game, waller) { expect_no_overhang(feed.future.century) }
 }

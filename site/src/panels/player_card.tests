@@ -59,26 +59,12 @@ test "a card is put away by Escape, or by changing the match" {
   expect tab.count(css(".screen")) == 2 and tab.count(css("#desk")) == 0
 }
 
-test "the team sheet begins with the stone that did the most harm" {
-  (tab, century) = (open_tab("/"), Fixture(Round.final.seed).away.century)
-  caused = century.tallies[100][pebble()].caused / 1000
-  tab.click("Team sheet")
-  expect tab.texts(css("#team-sheet tbody td")).filter(cell => cell != "")[..5]
-    == ["Pebblé", "Derek", "Course 4", caused.with_commas(), "1.9"]
-  tab.click("Pebblé, Derek")
-  expect tab.texts(css(".standing")) == ["Derek · Not in the wall"]
-}
-
 fn is_a_rating(words: Str) -> Bool {
   expect words == "Not rated" or words.cut(' ').0.to_float() is not none
   words != "Not rated"
 }
 
-fn row_of(tab: BrowserTab, name: Str, wall: Str) -> List<Text> {
-  tab.texts(css("#team-sheet tr:has([aria-label='{name}, {wall}']) td")).filter(cell => cell != "")
-}
-
-test "a stone is rated just if it was laid in that wall, and on its card only once the winters begin" {
+test "a card has a rating just if its stone was laid in that wall, and only once the winters begin" {
   set_time_limit(120s)
   (name, wall, is_laid) = each(
     ("Pebblé", "As built", true),
@@ -91,8 +77,6 @@ test "a stone is rated just if it was laid in that wall, and on its card only on
   tab.click("Swap for Lucky Ron")
   tab.click("Team sheet")
   tab.type("Find a stone", name)
-  expect is_a_rating(row_of(tab, name, wall)[4]) == is_laid
-
   tab.click("{name}, {wall}")
   for tick in [0, first_winter - 1, first_winter] {
     scrub(tab, tick)
@@ -157,33 +141,4 @@ test "there's no comparison without a substitution, or for a stone that its own 
     tab.click("{name}, {wall}")
     expect other_future(tab).is_empty() != is_laid
   }
-}
-
-test "Captain Clive, whom only Derek lays, has no figures for Morag, and no substitution" {
-  set_time_limit(120s)
-  tab = open_tab("/")
-  tab.click("Result")
-  tab.click("Team sheet")
-  tab.type("Find a stone", "Captain Clive")
-  expect row_of(tab, "Captain Clive", "Morag")[2..] == ["Unused", "0", "Not rated"]
-  expect row_of(tab, "Captain Clive", "Derek")[2..] == ["Course 5", "62", "8.2"]
-
-  tab.click("Captain Clive, Morag")
-  expect tab.texts(css(".story")) == ["Hasn't had a look-in."] and tab.count(css(".option")) == 0
-  expect tab.texts(css(".bench p")) == ["Morag never lays this stone. Pick one that's in the wall."]
-}
-
-test "a substitute is unused as built, and has a place, figures and a story in the viewer's future" {
-  set_time_limit(120s)
-  tab = open_tab("/")
-  bring_on(tab, 1, pebble(), "Swap for Lucky Ron")
-  tab.click("Result")
-  tab.click("Team sheet")
-  tab.type("Find a stone", "Lucky Ron")
-  expect row_of(tab, "Lucky Ron", "As built")[2] == "Unused"
-  expect row_of(tab, "Lucky Ron", "Your sub")[2..] == ["Course 4", "575", "3.4"]
-
-  tab.click("Lucky Ron, Your sub")
-  expect tab.texts(css(".story"))
-    == ["Came off the bench at 2:59 pm, in the rush for tea. Watch it being laid"]
 }

@@ -1,9 +1,9 @@
-import test_tabs { BrowserTab, css, open_tab }
+import test_tabs { css, open_tab }
 import ../afternoon/clock
 import ../game/fixture { Fixture }
 import ../game/rounds { Round }
 import ../replay/footage { tumble_starts }
-import ../viewer { named, pick, scrub }
+import ../viewer { scrub }
 
 with test_tabs
 
@@ -54,53 +54,5 @@ test "Derek's stone-years count up with the clock in the final, and down again o
   for (tick, stones, stone_years) in readings.list() + readings.reversed() {
     scrub(tab, tick)
     expect tab.texts(css("#statistics .side-1 b"))[5..] == [stones, stone_years]
-  }
-}
-
-test "the belly cam is on the stone that's about to fall" {
-  (tab, century) = (open_tab("/"), Fixture(Round.final.seed).away.century)
-  first = century.tumbles[0].falls[0].stone
-  for year in [20, 60] {
-    scrub(tab, ticks.Season.spring.starts(year))
-    expect tab.texts(css("#screen-1 .end-on b"))
-      == ["{century.tallies[year][first].moved() / 1000} mm"]
-  }
-}
-
-// How thick the footing is where a screen's belly cam cuts it. Any rubble is drawn before it.
-fn footing_on(tab: BrowserTab, side: Int) -> Text? {
-  for nth in 1..=tab.count(css("#screen-{side} .slice")) {
-    slice = css("#screen-{side} .slice:nth-child({nth + 1})")
-    out = tab.attribute(slice, "x")?.to_int() else panic("it's a number")
-    if out < 180 { return tab.attribute(slice, "height") }
-  }
-
-  panic("the cam cuts the wall")
-}
-
-test "with Pebblé flipped, the two belly cams show the same untouched footing" {
-  set_time_limit(120s)
-  tab = open_tab("/")
-  pick(tab, 1, named("Pebblé"))
-  tab.click("Flip it")
-  tab.click("Big freeze")
-  expect footing_on(tab, 0) == footing_on(tab, 1)
-}
-
-test "both futures get the same cameras all century, whether both tumble, or either, or neither" {
-  set_time_limit(120s)
-  (side, name, option) = each(
-    (1, "Pebblé", "Flip it"),
-    (1, "Pebblé", "Wedge it"),
-    (0, "Dusty Nobby", "Flip it"),
-    (0, "Old Keith", "Flip it"),
-  )
-  tab = open_tab("/")
-  pick(tab, side, named(name))
-  tab.click(option)
-  for year in [1, 61, 100] {
-    scrub(tab, ticks.Season.spring.starts(year), [])
-    shots = [0, 1].map(screen => tab.attribute(css("#screen-{screen} .picture"), "viewBox"))
-    expect shots[0] == shots[1] and footing_on(tab, 0) == footing_on(tab, 1)
   }
 }

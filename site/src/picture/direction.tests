@@ -122,7 +122,7 @@ test "both screens look the same played up to, stepped back to, or jumped to fro
   expect_to_see(tab, played)
 }
 
-test "so does the split screen, whatever substitution was tried before" {
+test "the split screen looks the same played up to, stepped back to, or jumped to after another try" {
   set_time_limit(180s)
   tab = tune_in()
   bring_on(tab, 1, pebble(), "Flip it")

@@ -2,13 +2,43 @@ import test_tabs { BrowserTab, css, open_tab }
 import ../analysis/highlights { tumble_years }
 import ../game/fixture { Fixture }
 import ../game/rounds { Round }
-import ../replay/footage { Footage, tumble_ends }
+import ../replay/footage { Footage, tumble_ends, tumble_starts }
 import ../replay/ticks { Season, first_winter, full_time }
 import ../viewer { as_built, futures, named, pebble, pick, scrub }
 import ../wall/outline { column_mm }
 import ./boxes { are_apart, is_inside }
 
 with test_tabs
+
+test "the belly cam is on the stone that's about to fall" {
+  (tab, century) = (open_tab("/"), Fixture(Round.final.seed).away.century)
+  first = century.tumbles[0].falls[0].stone
+  for year in [20, 60] {
+    scrub(tab, tumble_starts(year))
+    expect tab.texts(css("#screen-1 .end-on b"))
+      == ["{century.tallies[year][first].moved() / 1000} mm"]
+  }
+}
+
+// How thick the footing is where a screen's belly cam cuts it. Any rubble is drawn before it.
+pub fn footing_on(tab: BrowserTab, side: Int) -> Text? {
+  for nth in 1..=tab.count(css("#screen-{side} .slice")) {
+    slice = css("#screen-{side} .slice:nth-child({nth + 1})")
+    out = tab.attribute(slice, "x")?.to_int() else panic("it's a number")
+    if out < 180 { return tab.attribute(slice, "height") }
+  }
+
+  panic("the cam cuts the wall")
+}
+
+test "with Pebblé flipped, the two belly cams show the same untouched footing" {
+  set_time_limit(120s)
+  tab = open_tab("/")
+  pick(tab, 1, named("Pebblé"))
+  tab.click("Flip it")
+  tab.click("Big freeze")
+  expect footing_on(tab, 0) == footing_on(tab, 1)
+}
 
 test "with Pebblé flipped, the cam reads less than Belly, and its caption points to where it cuts" {
   set_time_limit(120s)

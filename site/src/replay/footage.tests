@@ -1,7 +1,7 @@
 import ../afternoon/clock
 import ../game/fixture { Fixture, Waller }
 import ../game/rounds { Round }
-import ../viewer { futures, named, own_wall, sampled_walls }
+import ../viewer { futures, named, own_wall, rematches, sampled_walls }
 import ../wall/loads { Load, all_loads }
 import ./referee { foul_at }
 
@@ -82,15 +82,15 @@ test "no stone in the final's tumble jumps from one frame to the next" {
   expect worst_jump(footage_of(:final, :derek), 60) < 50
 }
 
-test "nor does one as the Semi-Final's lands" {
+test "no stone jumps as the Semi-Final's first tumble lands" {
   expect worst_jump(footage_of(:semi_final, :derek), 60) < 50
 }
 
-test "nor does one in mid-air, when Lucky Ron comes on for Grumpy Alf" {
+test "no stone jumps in mid-air when Lucky Ron comes on for Grumpy Alf" {
   expect worst_jump(futures(:final, :derek, "Grumpy Alf", :swap(named("Lucky Ron")))[1], 60) < 50
 }
 
-test "nor does one in any tumble, as built or after a substitution" {
+test "no stone jumps in any tumble, as built or after a substitution" {
   set_time_limit(120s)
   (game, waller) = (Fixture(each(Round.all).seed), each(Waller.all))
   for footage in sampled_walls(game, waller) {
@@ -109,7 +109,18 @@ test "in no frame of any tumble does a stone overlap, hang or go under the turf"
   }
 }
 
-test "nor does one as the heap is picked over, or as the frost heaves" {
+test "after a substitution, a tumble disturbs no stone that stays, and none overlaps or hangs" {
+  set_time_limit(120s)
+  for footage in rematches(Fixture(each(Round.all).seed), each(Waller.all)) {
+    for tumble in footage.future.century.tumbles {
+      for tick in tumble_starts(tumble.year)..=tumble_ends(tumble.year) by 20 {
+        expect shows_its_wall(footage, tick) and foul_at(footage, tick) is none
+      }
+    }
+  }
+}
+
+test "no stone overlaps, hangs or goes under the turf as the heap is picked over, or in a frost" {
   set_time_limit(120s)
   footage = footage_of(each(Round.all), each(Waller.all))
   for tick in 0..ticks.first_winter by 53 { expect foul_at(footage, tick) is none }
