@@ -24,25 +24,6 @@ test "after any substitution, each tumble can be followed backward in time, from
   }
 }
 
-test "a waller answers for just the daylight that they left, and the viewer for any difference" {
-  (game, waller) = (Fixture(each(Round.all).seed), each(Waller.all))
-  original = own_wall(game, waller)
-  for feed in sampled_walls(game, waller) {
-    for tumble in feed.future.century.tumbles {
-      (stone, finding) = (culprit(tumble), exhibits(game, feed, tumble)[3].finding)
-      if feed.future.turn_of(stone) != original.future.turn_of(stone) {
-        expect not finding.contains(waller.first_name)
-        continue
-      }
-
-      left = card_at(original, stone, clock.tools_down).daylight_mm else panic("it was laid")
-      now = card_at(feed, stone, clock.tools_down).daylight_mm else panic("it was laid")
-      expect finding.contains(" {left} mm of daylight")
-      expect finding.contains("Your substitution has made it {now} mm") == (now != left)
-    }
-  }
-}
-
 test "the damage is the tumble's own, and the count on the grass is the picture's" {
   (game, waller) = (Fixture(each(Round.all).seed), each(Waller.all))
   for feed in sampled_walls(game, waller) {
@@ -110,8 +91,9 @@ fn piece_in(wall: Stack, stone: Int) -> Piece {
   wall.pieces[wall.index_of(stone) else panic("it's standing")]
 }
 
-// Checks the last two findings against the wall, and returns whether they blame the slope.
-fn check_reason(game: Fixture, feed: Footage, tumble: Tumble) -> Bool {
+// Checks the last two findings against the wall and the cards, and returns whether they blame the
+// slope.
+fn check_reason(game: Fixture, original: Footage, feed: Footage, tumble: Tumble) -> Bool {
   (stone, future) = (culprit(tumble), feed.future)
   [_, _, rocking, choice] = exhibits(game, feed, tumble) else panic("there are four")
   year = rocking.when.strip_prefix("Winter ")?.to_int() else panic("it names one")
@@ -119,10 +101,9 @@ fn check_reason(game: Fixture, feed: Footage, tumble: Tumble) -> Bool {
   (mm, slope) = (piece_in(frozen, stone).daylight.total(), piece_in(frozen, stone).outline.slope())
 
   // The waller answers for the wall as built, unless this stone is the substitution.
-  original = game.future_of(future.waller)
-  is_yours = future.turn_of(stone) != original.turn_of(stone)
+  is_yours = future.turn_of(stone) != original.future.turn_of(stone)
   now = piece_in(future.built().value, stone)
-  left = piece_in((if is_yours { future } else { original }).built().value, stone)
+  left = piece_in((if is_yours { feed } else { original }).future.built().value, stone)
   expect choice.finding.contains(future.waller.first_name) != is_yours
 
   if slope * slope / 4 <= min(mm, 45) * min(mm, 45) {
@@ -131,6 +112,9 @@ fn check_reason(game: Fixture, feed: Footage, tumble: Tumble) -> Bool {
     expect choice.finding.contains(" {left.daylight.total()} mm of daylight")
     expect choice.finding.ends_with("Your substitution has made it {now.daylight.total()} mm.")
       == (now.daylight.total() != left.daylight.total())
+    expect card_at(feed, stone, clock.tools_down).daylight_mm == now.daylight.total()
+    expect is_yours
+      or card_at(original, stone, clock.tools_down).daylight_mm == left.daylight.total()
     return false
   }
 
@@ -157,6 +141,7 @@ fn framed(feed: Footage, stone: Int) -> Tumble {
 // Few real tumbles come down to slope, so this also accuses stones that were never to blame.
 test "whichever stone is accused, the reason is the one that rocked it, and is laid at the right door" {
   (game, waller) = (Fixture(each(Round.all).seed), each(Waller.all))
+  original = own_wall(game, waller)
   var for_slope = 0, for_daylight = 0
   for feed in sampled_walls(game, waller) {
     // The substitution, and the stones that are laid soon enough after it to be unsettled.
@@ -164,7 +149,7 @@ test "whichever stone is accused, the reason is the one that rocked it, and is l
     from = turns.find_where(turn => turn.is_substitution) else 0
     accused = turns[from..].first_items(16).map(turn => framed(feed, turn.move.stone))
     for tumble in feed.future.century.tumbles + accused {
-      if check_reason(game, feed, tumble) { for_slope += 1 } else { for_daylight += 1 }
+      if check_reason(game, original, feed, tumble) { for_slope += 1 } else { for_daylight += 1 }
     }
   }
 

@@ -7,20 +7,39 @@ import ../game/fixture { Fixture }
 import ../game/rounds { Round }
 import ../replay/footage { tumble_starts }
 import ../replay/ticks { Season }
-import ../viewer { as_built, bring_on, pebble, scrub }
+import ../viewer { as_built, bring_on, pebble, scrub, stone_selector }
 
 with test_tabs
 
 // `paint` has a selector for each part of the two pictures, which matches only while that part is
 // painted as it was. It would still match if the part gained a class, so `marked` counts those that
 // come and go.
-data Still { frame: Int, words: Text, shapes: List<BoundingBox>, paint: List<Text>, marked: Int }
+data Still {
+  frame: Int,
+  words: Text,
+  shapes: List<BoundingBox>,
+  outlines: List<Text?>,
+  paint: List<Text>,
+  marked: Int,
+}
 
 const comings_and_goings = ".leaning, .penned, .pen[mask], mask g, .mark.gain"
 
 // A mask has no box to measure, so its holes count as paint.
 fn shapes_on(tab: BrowserTab) -> List<BoundingBox> {
   tab.bounding_boxes(css("#screens svg :not(mask, mask *), .timeline svg *"))
+}
+
+// A box would miss a change within it, so the shot, the wall's heart and one stone are read in
+// full.
+fn outlines_on(tab: BrowserTab) -> List<Text?> {
+  drawn = "#screen-1 {stone_selector(pebble())}"
+  [
+    tab.attribute(css("#screen-1 .picture"), "viewBox"),
+    tab.attribute(css("#screen-1 .heart"), "d"),
+    tab.attribute(css(drawn), "transform"),
+    tab.attribute(css("{drawn} .face"), "d"),
+  ]
 }
 
 fn paint_on(tab: BrowserTab, side: Int) -> List<Text> {
@@ -57,6 +76,7 @@ fn still_of(tab: BrowserTab) -> Still {
     frame: tab.value("Timeline").to_int() else panic("it's a slider"),
     words: tab.screen(),
     shapes: shapes_on(tab),
+    outlines: outlines_on(tab),
     paint: paint_on(tab, 0) + paint_on(tab, 1),
     marked: tab.count(css(comings_and_goings)),
   }
@@ -65,6 +85,7 @@ fn still_of(tab: BrowserTab) -> Still {
 fn expect_to_see(tab: BrowserTab, still: Still) {
   expect tab.screen() == still.words
   expect shapes_on(tab) == still.shapes
+  expect outlines_on(tab) == still.outlines
   expect tab.count(css(still.paint.join(", "))) == still.paint.size
   expect tab.count(css(comings_and_goings)) == still.marked
 }
@@ -96,10 +117,12 @@ fn step_back_to(tab: BrowserTab, still: Still) {
   tab.click("Step back")
 }
 
-test "both screens look the same played up to, stepped back to, or jumped to from another match" {
+test "both screens look the same played up to, stepped back to, or jumped to from any match" {
   set_time_limit(180s)
   (round, tick) = each(
     (Round.final, clock.tea - 85),
+    (Round.final, Season.frost.starts(39) + 120),
+    (Round.final, tumble_starts(60) + 70),
     (Round.semi_final, Season.frost.starts(39) + 120),
     (Round.quarter_final, Season.frost.starts(82) + 400),
     (Round.derby, tumble_starts(86) + 70),
@@ -112,6 +135,10 @@ test "both screens look the same played up to, stepped back to, or jumped to fro
   played = still_of(tab)
 
   step_back_to(tab, played)
+  expect_to_see(tab, played)
+
+  jump(tab, 0)
+  jump(tab, played.frame)
   expect_to_see(tab, played)
 
   for chosen in [Round.all[(Int(round) + 1) % Round.all.size], round] {

@@ -1,51 +1,13 @@
-import test_tabs { BrowserTab, css, open_tab, wait }
+import test_tabs { BrowserTab, css, open_tab }
 import ../game/fixture { Fixture, Waller }
 import ../game/rounds { Round }
 import ../game/substitution { Substitution, changes_for, refusal }
-import ../replay/footage { tumble_starts }
-import ../viewer { bring_on, named, parts_selector, pebble, pick, scrub, stone_selector }
+import ../viewer { bring_on, named, pick, scrub, stone_selector }
 import ./boxes { is_inside }
 import ./paths
 import ../afternoon/moves
 
 with test_tabs
-
-// The page's words, the camera's shot, and how the culprit is drawn.
-fn appearance(tab: BrowserTab, stone: Int) -> List<Text?> {
-  drawn = "#screen-1 {parts_selector(stone)}"
-  [
-    tab.screen(),
-    tab.attribute(css("#screen-1 .picture"), "viewBox"),
-    tab.attribute(css("#screen-1 .heart"), "d"),
-    tab.attribute(css(drawn), "transform"),
-    tab.attribute(css("{drawn} .face"), "d"),
-    tab.texts(css(".pen text")).join(" "),
-  ]
-}
-
-test "a moment looks the same whether it's played up to, jumped to or stepped back to" {
-  set_time_limit(120s)
-  (tab, stone) = (open_tab("/"), pebble())
-  tab.set_frame_rate(5)
-
-  // A second after each of these the stone is moving, so that a nearby frame would look different.
-  scrub(tab, each(clock.tea - 85, Season.frost.starts(39) + 120, tumble_starts(60) + 70))
-  tab.click("Play")
-  wait(1s)
-  tab.click("Pause")
-  played = appearance(tab, stone)
-  frame = tab.value("Timeline").to_int() else panic("it's a slider")
-
-  tab.click("Result")
-  tab.type("Timeline", "{frame + 4}")
-  expect appearance(tab, stone)[1..] != played[1..]
-  tab.click("Step back")
-  expect appearance(tab, stone) == played
-
-  scrub(tab, 0)
-  tab.type("Timeline", "{frame}")
-  expect appearance(tab, stone) == played
-}
 
 test "stones are drawn where the frost has them, and as far out as they've crept" {
   (tab, century) = (open_tab("/"), Fixture(Round.final.seed).away.century)
