@@ -1,7 +1,7 @@
 // What a waller does with a stone, and when.
 import ../wall/outline { Outline }
 import ../wall/stack { Part, Piece, Stack, level_ground }
-import ../wall/wedges { wedge_regardless }
+import ../wall/wedges { Seating }
 import ./stones { Stone }
 
 // The wall fills the columns between two gateposts.
@@ -57,7 +57,7 @@ pub fn Move.play(self, stones: [Stone], edit wall: Stack) {
 
   outline = @outline(stones)
   if @is_wedged {
-    wall.lay(Part { stone: @stone, is_wedge: true }, wedge_regardless(wall.skyline, outline))
+    wall.lay(Part { stone: @stone, is_wedge: true }, Seating(wall.skyline, outline).wedge_regardless())
   }
 
   wall.lay(Part { stone: @stone }, outline)

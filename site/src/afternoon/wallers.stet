@@ -2,7 +2,7 @@
 import ../wall/outline { Outline }
 import ../wall/resting { daylight_under, rest_on }
 import ../wall/stack { Stack, level_ground }
-import ../wall/wedges { wedge_for }
+import ../wall/wedges { Seating }
 import ./heap { Heap }
 import ./moves { Move, Turn, courses, wall_end, wall_start }
 import ./stones { Kind, Stone }
@@ -127,9 +127,8 @@ fn fault(move: Move, heap: Heap, wall: Stack) -> Int {
 }
 
 fn needs_wedge(move: Move, heap: Heap, wall: Stack, temper: Temper) -> Bool {
-  outline = move.outline(heap.stones)
-  daylight = daylight_under(wall.skyline, rest_on(wall.skyline, outline).outline)
-  daylight.total() > temper.wedges_over and wedge_for(wall.skyline, outline) is not none
+  seating = Seating(wall.skyline, move.outline(heap.stones))
+  seating.daylight.total() > temper.wedges_over and seating.usual_wedge() is not none
 }
 
 // With the kettle on, a middling stone will do. It isn't tried, turned or wedged.

@@ -2,8 +2,7 @@
 // laid before, and the new wall goes through the same winters.
 import ../afternoon/heap { Heap }
 import ../afternoon/moves { Move, Turn, wall_from }
-import ../wall/resting { daylight_under, rest_on }
-import ../wall/wedges { sits_tight, takes_a_wedge }
+import ../wall/wedges { Seating }
 import ./fixture { Fixture, Future, Waller, play_out }
 
 const steepest_percent = 45
@@ -119,18 +118,16 @@ fn swapped(heap: Heap, earlier: [Turn], move: Move, stone: Int) -> Move {
     is_flipped,
   })
 
-  best = ways.min_by(
-    way => daylight_under(floor, rest_on(floor, way.outline(heap.stones)).outline).total()
-  )
+  best = ways.min_by(way => Seating(floor, way.outline(heap.stones)).daylight.total())
   best else panic("there are two ways up")
 }
 
 // Why no wedge would go under a turn's stone, if none would.
 fn why_no_room(heap: Heap, turns: [Turn], index: Int) -> Refusal? {
   floor = wall_from(heap.stones, turns[..index]).skyline
-  stone = turns[index].move.outline(heap.stones)
-  if takes_a_wedge(floor, stone) { return none }
-  if sits_tight(floor, stone) { :too_tight } else { :lost_in_gap }
+  seating = Seating(floor, turns[index].move.outline(heap.stones))
+  if seating.takes_a_wedge() { return none }
+  if seating.is_tight() { :too_tight } else { :lost_in_gap }
 }
 
 fn sits_together(heap: Heap, turns: [Turn]) -> Bool {
