@@ -2,16 +2,16 @@
 import ./afternoon/moves { Turn }
 import ./analysis/difference { Row, rows_at, total_gain }
 import ./analysis/figures { figures_at }
-import ./analysis/highlights { tumble_years }
 import ./analysis/inquiry { Exhibit, exhibits }
 import ./analysis/real_match { judge }
 import ./analysis/tries { Tries, Try }
 import ./game/fixture { Fixture, Future }
 import ./game/rounds { Round }
 import ./game/substitution { Substitution, substitute }
-import ./replay/footage { Footage }
+import ./replay/easing { ease, mix }
+import ./replay/footage { Footage, tumble_years }
 import ./replay/reel { Reel, frames_a_second }
-import ./replay/ticks { ease, full_time, mix }
+import ./replay/ticks { full_time }
 
 pub table Speed | label: Str | factor: F64 {
   slow          | "¼×"       | 0.25

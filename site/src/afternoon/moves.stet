@@ -57,7 +57,10 @@ pub fn Move.play(self, stones: [Stone], edit wall: Stack) {
 
   outline = @outline(stones)
   if @is_wedged {
-    wall.lay(Part { stone: @stone, is_wedge: true }, Seating(wall.skyline, outline).wedge_regardless())
+    wall.lay(
+      Part { stone: @stone, is_wedge: true },
+      Seating(wall.skyline, outline).wedge_regardless(),
+    )
   }
 
   wall.lay(Part { stone: @stone }, outline)

@@ -4,10 +4,10 @@ import ../afternoon/moves { Turn, courses }
 import ../replay/building { jobs_done, left_to_drive, picked_up, work_at }
 import ../replay/footage { Footage }
 import ../replay/ticks { first_winter, is_afternoon }
+import ../units { kilograms }
 import ../wall/loads { all_loads, grams_through }
 import ../wall/stack { Part }
-import ./difference { year_of_fall }
-import ./figures { kilograms }
+import ../winters/tumbles { year_of_fall }
 
 // A stone that isn't in the wall has no load or daylight to speak of.
 pub data Card {

@@ -1,14 +1,14 @@
 // The commentary is written out in full before the match is shown, so a moment always has the same
 // words. Its big moments are here, and the patter between them is in patter.stet.
 import ../afternoon/clock
-import ../replay/footage { Footage, tumble_ends, tumble_starts }
+import ../replay/footage { Footage, tumble_ends, tumble_starts, tumble_years }
 import ../replay/reel { Reel, frames_a_second, rush_starts }
 import ../replay/ticks { first_winter, full_time }
-import ./figures { Figures, deciding_figures, figures_at, standing_figures, winner }
-import ./highlights { tumble_years }
+import ./figures { Figures, figures_at, winner }
 import ./patter
 import ./pundits { Pundit }
 import ./real_match { judge }
+import ./wording { deciding_figures, standing_figures }
 
 // John makes the call, and a pundit replies.
 pub data Exchange { tick: Int, call: Text, pundit: Pundit, reply: Text }

@@ -3,7 +3,7 @@
 import ../afternoon/moves { Turn }
 import ../replay/footage { Footage }
 import ../replay/ticks { year_of }
-import ../winters/tumbles { Tumble, has_fallen }
+import ../winters/tumbles { Tumble, has_fallen, year_of_fall }
 import ./figures { toll_of }
 
 pub table Fate | label: Str | is_gain: Bool {
@@ -62,16 +62,6 @@ fn occupants(feed: Footage, tick: Int) -> List<Occupant> {
     stone: turn.move.stone,
     fell: year_of_fall(tumbles, turn.move.stone),
   })
-}
-
-pub fn year_of_fall(tumbles: [Tumble], stone: Int) -> Int? {
-  claim if result is some(year) {
-    any tumble in tumbles { tumble.year == year and has_fallen(tumble.falls, stone) }
-  } else {
-    every tumble in tumbles { not has_fallen(tumble.falls, stone) }
-  }
-
-  tumbles.first_where(tumble => has_fallen(tumble.falls, stone))?.year
 }
 
 fn compare(built: [Occupant], mine: [Occupant], year: Int) -> List<Row> {

@@ -1,11 +1,10 @@
 import ../game/fixture { Fixture, Waller }
 import ../game/rounds { Round }
 import ../game/substitution { Change }
-import ../replay/footage { tumble_ends, tumble_starts }
+import ../replay/footage { tumble_ends, tumble_starts, tumble_years }
 import ../replay/ticks { Season, first_winter, full_time }
 import ../viewer { futures, named, own_wall, pebble, rematches, sampled_walls }
 import ./figures { figures_at }
-import ./highlights { tumble_years }
 
 // The rows in their order, with each run of like ones counted, and then the total.
 fn digest(feeds: [Footage], tick: Int) -> Text {

@@ -2,6 +2,7 @@
 import ../replay/building { jobs_done }
 import ../replay/footage { Footage }
 import ../replay/ticks { Season, full_time, year_of }
+import ../units { kilograms }
 import ../winters/tumbles { Tumble }
 
 pub data Figures {
@@ -37,8 +38,6 @@ pub spec fn toll_of(tumbles: [Tumble], year: Int) -> Int {
   tumbles.sum(tumble => tumble.falls.size * (year - tumble.year + 1))
 }
 
-pub fn kilograms(grams: Int) -> Int { (grams + 500) / 1000 }
-
 pub fn Figures.percent_standing(self) -> Int {
   if @lost == 0 { 100 } else { @standing * 100 / (@standing + @lost) }
 }
@@ -73,24 +72,6 @@ pub spec fn beats(wall: Figures, other: Figures) -> Bool {
   wall.belly_mm < other.belly_mm
 }
 
-// The first figures on which two walls differ, of those that decide a match. `wall`'s comes first.
-pub fn deciding_figures(wall: Figures, other: Figures) -> Text {
-  if wall.stone_years != other.stone_years {
-    return "by {wall.stone_years.with_noun("stone-year")} lost to {other.stone_years.with_commas()}"
-  }
-
-  if wall.percent_standing() != other.percent_standing() { return standing_figures(wall, other) }
-  if wall.belly_mm != other.belly_mm {
-    return "on belly difference, {wall.belly_mm} mm to {other.belly_mm}"
-  }
-
-  "level on {wall.stone_years.with_noun("stone-year")} lost, {wall.percent_standing()}% standing and {wall.belly_mm} mm of belly"
-}
-
-pub fn standing_figures(wall: Figures, other: Figures) -> Text {
-  "with {wall.percent_standing()}% standing to {other.percent_standing()}%"
-}
-
 // The furthest that any standing stone is out in each spring, just before any can fall.
 pub fn bellies(feed: Footage) -> List<Int> {
   List.filled_by(feed.future.century.weather.size, index => {
@@ -99,31 +80,4 @@ pub fn bellies(feed: Footage) -> List<Int> {
       pieces.map(piece => feed.tally_at(piece.part.stone, Season.spring.starts(index + 1)).moved())
     (moved.max() else 0) / 1000
   })
-}
-
-// The column in which any of these walls is next to give way, or else did last, or else bulges
-// most.
-pub fn trouble_column(feeds: [Footage], tick: Int) -> Int {
-  var breaches = List<(Int, Int)>()
-  for feed in feeds {
-    for tumble in feed.future.century.tumbles {
-      turn = feed.future.turn_of(tumble.falls[0].stone) else panic("a stone that falls was laid")
-      breaches.push((Season.spring.ends(tumble.year), turn.move.outline(feed.heap.stones).middle()))
-    }
-  }
-
-  breaches.sort_by(((ends, _)) => ends)
-  next = breaches.find_where(((ends, _)) => tick < ends) else (breaches.size - 1)
-  if breaches.get(next) is some((_, column)) { return column }
-
-  var bulges = List<(Int, Int)>()
-  for feed in feeds {
-    for piece in feed.future.built().pieces {
-      if piece.part.is_wedge { continue }
-      bulges.push((feed.tally_at(piece.part.stone, full_time).moved(), piece.outline.middle()))
-    }
-  }
-
-  (_, column) = bulges.max() else panic("a wall has stones")
-  column
 }

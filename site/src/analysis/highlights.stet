@@ -1,21 +1,10 @@
 // The moments that are worth jumping to.
 import ../afternoon/clock
-import ../replay/footage { Footage }
+import ../replay/footage { Footage, tumble_years }
 import ../replay/reel { rush_starts }
 import ../replay/ticks { Season, full_time }
 
 pub data Highlight { key label: Text, tick: Int, is_tumble: Bool = false }
-
-pub fn tumble_years(feeds: [Footage]) -> List<Int> {
-  var years = List<Int>()
-  for feed in feeds {
-    for tumble in feed.future.century.tumbles {
-      if not years.has(tumble.year) { years.push(tumble.year) }
-    }
-  }
-
-  years.sorted()
-}
 
 pub fn highlights(feeds: [Footage]) -> List<Highlight> {
   hardest = feeds[0].future.century.weather.find_max_by(winter => winter.frost.severity) else 0

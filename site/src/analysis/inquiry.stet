@@ -5,12 +5,13 @@ import ../game/blame { culprit, percent_share }
 import ../game/fixture { Fixture }
 import ../replay/footage { Footage, tumble_ends, tumble_starts }
 import ../replay/ticks { Season }
+import ../units { kilograms }
 import ../wall/stack { Piece, Stack }
 import ../winters/century { tipping_mm }
 import ../winters/creep { Flaw, main_flaw }
 import ../winters/tumbles { Tumble }
 import ./cards { card_at, laid_at }
-import ./figures { figures_at, kilograms }
+import ./figures { figures_at }
 
 // The pen draws arrows from each stone in `trail` to the next, and rings the last.
 pub data Exhibit { tick: Int, when: Text, heading: Text, finding: Text, trail: List<Int> }

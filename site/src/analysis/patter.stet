@@ -1,10 +1,11 @@
 // Things that might be said between the big moments. Each is about something that really happens.
 import ../afternoon/moves { Turn }
 import ../replay/ticks { Season }
+import ../units { kilograms }
 import ../winters/century { tipping_mm }
 import ../winters/weather { ewe_names }
 import ./commentary { Exchange, Subject }
-import ./figures { bellies, kilograms }
+import ./figures { bellies }
 import ./pundits { Pundit, evidence }
 
 const on_rejecting: List<Text> = [

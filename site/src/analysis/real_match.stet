@@ -2,7 +2,8 @@
 import ../game/fixture { Waller }
 import ../replay/footage { Footage }
 import ../replay/ticks { full_time }
-import ./figures { Figures, beats, deciding_figures, figures_at, winner }
+import ./figures { Figures, beats, figures_at, winner }
+import ./wording { deciding_figures }
 
 pub type Outcome = won | drawn | lost
 

@@ -1,9 +1,9 @@
 // A stone's player card. Its figures follow the timeline.
 import ../analysis/cards { card_at }
 import ../analysis/difference { counterpart }
-import ../analysis/figures { kilograms }
 import ../picture/masonry { Portrait }
 import ../studio { Pick }
+import ../units { kilograms }
 import ../wall/outline { column_mm }
 
 pub view PlayerCard(pick: Pick) {

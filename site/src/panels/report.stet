@@ -3,6 +3,7 @@ import fields
 import extra/data_table { Query }
 import ../analysis/difference { Fate, Occupant, Row, total_gain }
 import ../analysis/real_match { judge }
+import ../analysis/wording { signed }
 import ../replay/ticks
 import ../studio { Pick }
 
@@ -31,13 +32,6 @@ fn line_of(row: Row) -> Line {
 fn fall_of(occupant: Occupant) -> Text {
   if occupant.fell is some(year) { "Fell in year {year}" } else { "Standing" }
 }
-
-pub fn signed(gain: Int) -> Text {
-  sign = if gain > 0 { "+" } else if gain < 0 { "−" } else { "" }
-  "{sign}{gain.abs().with_commas()}"
-}
-
-expect [1234, 0, -9].map(signed) == ["+1,234", "0", "−9"]
 
 pub view Report() {
   <section class="panel" id="report">

@@ -1,6 +1,6 @@
 // Every stone in both walls, with how it had done by full time.
 import fields
-import extra/data_table { DataTable }
+import extra/data_table
 import ../analysis/cards { position, rating_at }
 import ../replay/footage { Footage }
 import ../replay/ticks { full_time }

@@ -2,8 +2,8 @@
 import fields
 import extra/data_table { Query }
 import ../analysis/tries { Try }
+import ../analysis/wording { signed }
 import ../studio
-import ./report { signed }
 
 // A try, as it's written in the list. `rank` is its position there.
 pub data Line { rank: Int, waller: Text, change: Text, gain: Text, winner: Text }

@@ -1,9 +1,10 @@
-// The director's camera. A shot depends only on the moment and on the stone that's under
-// discussion.
+// Where the director's camera and the belly cam point. A shot depends only on the moment and on the
+// stone that's under discussion.
 import ../afternoon/clock
+import ../replay/easing { ease, mix }
 import ../replay/footage { Footage, tumble_ends, tumble_starts }
 import ../replay/reel { rush_starts }
-import ../replay/ticks { ease, mix }
+import ../replay/ticks { Season, full_time }
 import ./paths { screen_x }
 
 const field_width = 4000
@@ -55,6 +56,33 @@ pub fn directed(feeds: [Footage], tick: Int) -> Shot {
   }
 
   shot
+}
+
+// Where the belly cam cuts. That's the column in which any of these walls is next to give way, or
+// else did last, or else bulges most.
+pub fn trouble_column(feeds: [Footage], tick: Int) -> Int {
+  var breaches = List<(Int, Int)>()
+  for feed in feeds {
+    for tumble in feed.future.century.tumbles {
+      turn = feed.future.turn_of(tumble.falls[0].stone) else panic("a stone that falls was laid")
+      breaches.push((Season.spring.ends(tumble.year), turn.move.outline(feed.heap.stones).middle()))
+    }
+  }
+
+  breaches.sort_by(((ends, _)) => ends)
+  next = breaches.find_where(((ends, _)) => tick < ends) else (breaches.size - 1)
+  if breaches.get(next) is some((_, column)) { return column }
+
+  var bulges = List<(Int, Int)>()
+  for feed in feeds {
+    for piece in feed.future.built().pieces {
+      if piece.part.is_wedge { continue }
+      bulges.push((feed.tally_at(piece.part.stone, full_time).moved(), piece.outline.middle()))
+    }
+  }
+
+  (_, column) = bulges.max() else panic("a wall has stones")
+  column
 }
 
 // This is 1 between two ticks, and fades to 0 over `fade` ticks on each side.

@@ -2,10 +2,9 @@
 // by other ways. They run in Chromium, which can say where every shape is drawn.
 import test_tabs { BoundingBox, BrowserTab, css, open_tab, wait }
 import ../afternoon/clock
-import ../analysis/highlights { tumble_years }
 import ../game/fixture { Fixture }
 import ../game/rounds { Round }
-import ../replay/footage { tumble_starts }
+import ../replay/footage { tumble_starts, tumble_years }
 import ../replay/ticks { Season }
 import ../viewer { as_built, bring_on, pebble, scrub, stone_selector }
 

@@ -1,4 +1,4 @@
-// The goal-line camera, which looks along the wall and shows one slice through it to scale.
+// The belly cam, which looks along the wall and shows one slice through it to scale.
 import ../replay/scene { Solid }
 import ../wall/outline { depth_mm }
 import ./paths { screen_x }

@@ -1,8 +1,7 @@
 import test_tabs { BrowserTab, css, open_tab }
-import ../analysis/highlights { tumble_years }
 import ../game/fixture { Fixture }
 import ../game/rounds { Round }
-import ../replay/footage { Footage, tumble_ends, tumble_starts }
+import ../replay/footage { Footage, tumble_ends, tumble_starts, tumble_years }
 import ../replay/ticks { Season, first_winter, full_time }
 import ../viewer { as_built, futures, named, pebble, pick, scrub }
 import ../wall/outline { column_mm }

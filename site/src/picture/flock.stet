@@ -1,6 +1,6 @@
 // Drawings of the ewes.
+import ../replay/easing { mix }
 import ../replay/ewes { Stance }
-import ../replay/ticks { mix }
 import ./paths { screen_y }
 
 pub view Flock(stances: List<Stance?>) {

@@ -1,7 +1,7 @@
 // Drawings of stones.
 import ../afternoon/stones { Rock, Stone }
+import ../replay/easing { ramp }
 import ../replay/scene { Solid }
-import ../replay/ticks { ramp }
 import ../wall/outline { Outline, depth_mm }
 import ../wall/stack { Stack }
 import ../winters/century { tipping_mm }

@@ -1,7 +1,7 @@
 // The commentator's pen. Each stroke runs from a stone's centre of gravity, through one of its
 // contact points, to the stone beneath, and is thicker for a greater weight.
-import ../analysis/figures { kilograms }
 import ../replay/scene { Solid }
+import ../units { kilograms }
 import ../wall/loads { Load }
 import ../wall/stack { Stack }
 import ./labels { clear_of_weights, spread, weight_rows }

@@ -1,9 +1,8 @@
 import test_tabs { BoundingBox, BrowserTab, css, open_tab }
 import ../afternoon/clock
-import ../analysis/highlights { tumble_years }
 import ../game/fixture { Fixture }
 import ../game/rounds { Round }
-import ../replay/footage { tumble_ends, tumble_starts }
+import ../replay/footage { tumble_ends, tumble_starts, tumble_years }
 import ../replay/reel { Reel, rush_starts }
 import ../replay/ticks { Season, first_winter }
 import ../viewer {

@@ -2,15 +2,14 @@
 import icons { Icon }
 import ../afternoon/clock
 import ../analysis/difference { marks }
-import ../analysis/figures { trouble_column }
-import ../analysis/highlights { tumble_years }
 import ../analysis/inquiry { titles }
 import ../panels/bench { TakeItBack }
 import ../replay/building
+import ../replay/easing { ramp }
 import ../replay/ewes { Stance, stance_at }
-import ../replay/footage { Footage }
+import ../replay/footage { Footage, tumble_years }
 import ../replay/scene { Scene, Solid }
-import ../replay/ticks { Season, is_afternoon, ramp, year_of }
+import ../replay/ticks { Season, is_afternoon, year_of }
 import ../studio { Inquiry, Pick }
 import ../wall/loads { all_loads, loads_through }
 import ../wall/stack { Stack }
@@ -44,7 +43,7 @@ pub view Screen(side: Int) {
   live slice: Int? = if is_afternoon(studio.tick) or @picked_piece is not none {
     none
   } else {
-    trouble_column(@filmed, studio.tick)
+    camera.trouble_column(@filmed, studio.tick)
   }
 
   live shot = match (@picked_piece, @slice) {

@@ -1,7 +1,7 @@
 // A waller, who bends and reaches to wherever their hands have to be.
 import ../game/fixture { Waller }
 import ../replay/building { Pose }
-import ../replay/ticks { mix, ramp }
+import ../replay/easing { mix, ramp }
 import ./paths { screen_x, screen_y }
 
 // The figure faces right, with its hands above the origin. Its feet stay in front of the wall.

@@ -5,8 +5,8 @@ import ../afternoon/moves { Job, Turn }
 import ../game/fixture { Future }
 import ../wall/outline { depth_mm }
 import ../wall/stack { Part }
+import ./easing { ease, mix, ramp }
 import ./scene { Scene, Solid, are_apart }
-import ./ticks { ease, mix, ramp }
 
 pub data Spot { column: Int, height: Int, out: Int }
 

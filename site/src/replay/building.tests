@@ -1,6 +1,7 @@
 import ../game/fixture { Fixture }
 import ../game/rounds { Round }
 import ../game/substitution { Substitution, substitute, understudies }
+import ./ticks
 
 // The final, with the brisk waller's thirtieth stone swapped for one from the bench.
 fn swapped(game: Fixture) -> Future {

@@ -2,8 +2,9 @@
 import ../wall/outline { column_mm }
 import ../wall/stack { field_columns }
 import ../winters/weather { Winter }
+import ./easing { ease, mix }
 import ./footage { tumble_ends, tumble_starts }
-import ./ticks { Season, ease, mix, year_of }
+import ./ticks { Season, year_of }
 
 const field_mm = field_columns * column_mm
 

@@ -7,11 +7,12 @@ import ../winters/century { Tally }
 import ../winters/tumbles { Tumble }
 import ../winters/weather { Winter }
 import ./building
+import ./easing { mix, ramp }
 import ./rubble {
   Landing, clear_of_wall_mm, first_row_mm, is_in_flight, ticks_to_fall, worst_belly_mm,
 }
 import ./scene { Scene, Solid }
-import ./ticks { Season, is_afternoon, mix, ramp, year_of }
+import ./ticks { Season, is_afternoon, year_of }
 
 pub type Footage {
   pub readonly heap: Frozen<Heap>,
@@ -26,6 +27,18 @@ pub fn Footage.new(heap: Frozen<Heap>, future: Frozen<Future>) -> Footage {
 
 pub fn tumble_starts(year: Int) -> Int { Season.spring.starts(year) }
 pub fn tumble_ends(year: Int) -> Int { tumble_starts(year) + ticks_to_fall }
+
+// The years in which any of these walls tumbles, in order and once each.
+pub fn tumble_years(feeds: [Footage]) -> List<Int> {
+  var years = List<Int>()
+  for feed in feeds {
+    for tumble in feed.future.century.tumbles {
+      if not years.has(tumble.year) { years.push(tumble.year) }
+    }
+  }
+
+  years.sorted()
+}
 
 // The tumbles that have begun by this tick.
 pub fn Footage.tumbles_by(self, tick: Int) -> List<Tumble> {

@@ -1,11 +1,11 @@
 // Where fallen stones come to rest, and how they get there.
 import ../wall/outline { Outline, depth_mm }
 import ../wall/resting { rest_on }
-import ../wall/stack { Part, Piece, Stack, field_columns, level_ground }
+import ../wall/stack { Part, Stack, field_columns, level_ground }
 import ../winters/century { Century }
 import ../winters/tumbles { has_fallen }
+import ./easing { ease, mix, ramp }
 import ./scene { Scene, Solid, is_clear_of }
-import ./ticks { ease, mix, ramp }
 
 // No stone is shown further out than this while it's in the wall. The furthest that any gets in
 // these matches, just before it falls, is about 200 mm.

@@ -2,6 +2,7 @@
 // follow.
 import ../afternoon/clock
 import ../winters/weather { winters }
+import ./easing { ramp }
 
 pub const first_winter = clock.tools_down + 240
 const ticks_a_year = 1200
@@ -48,21 +49,6 @@ pub fn label(tick: Int) -> Text {
   } else {
     "Year {year_of(tick)}"
   }
-}
-
-// This is 0 up to `from`, and rises steadily to 1 at `to`.
-pub fn ramp(value: F64, from: F64, to: F64) -> F64 {
-  ((value - from) / (to - from)).clamp(0.0, 1.0)
-}
-
-// A ramp that starts and stops gently.
-pub fn ease(value: F64, from: F64, to: F64) -> F64 {
-  part = ramp(value, from, to)
-  part * part * (3.0 - 2.0 * part)
-}
-
-pub fn mix(from: Int, to: Int, part: F64) -> Int {
-  from + (F64(to - from) * part).round().to_int_clamped()
 }
 
 expect [0, clock.tea, first_winter - 1, first_winter, Season.spring.ends(59), full_time].map(label)

@@ -132,6 +132,16 @@ pub fn has_fallen(falls: [Fall], stone: Int) -> Bool {
   falls.any(fall => fall.stone == stone)
 }
 
+pub fn year_of_fall(tumbles: [Tumble], stone: Int) -> Int? {
+  claim if result is some(year) {
+    any tumble in tumbles { tumble.year == year and has_fallen(tumble.falls, stone) }
+  } else {
+    every tumble in tumbles { not has_fallen(tumble.falls, stone) }
+  }
+
+  tumbles.first_where(tumble => has_fallen(tumble.falls, stone))?.year
+}
+
 // Each share is just what its stone owes, and together they come to all that's owed.
 pub spec fn are_shares_of(owed: [Size], shares: [Share]) -> Bool {
   shares.sum(share => share.microns) == owed.sum(microns => Int(microns))

@@ -1,0 +1,4 @@
+// The simulation counts in grams and microns, and the viewer is told kilograms and millimetres.
+
+// This rounds to the nearest.
+pub fn kilograms(grams: Int) -> Int { (grams + 500) / 1000 }
