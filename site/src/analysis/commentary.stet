@@ -4,10 +4,11 @@ import ../afternoon/clock
 import ../replay/footage { Footage, tumble_ends, tumble_starts, tumble_years }
 import ../replay/reel { Reel, frames_a_second, rush_starts }
 import ../replay/ticks { first_winter, full_time }
-import ./figures { Figures, figures_at, winner }
+import ./figures { Figures, figures_at }
 import ./patter
 import ./pundits { Pundit }
 import ./real_match { judge }
+import ./winning { outcome_for }
 import ./wording { deciding_figures, standing_figures }
 
 // John makes the call, and a pundit replies.
@@ -37,7 +38,7 @@ pub fn script(
   })
 
   var kept = afternoon(subjects) + tumble_years(feeds).flat_map(year => tumble(subjects, year))
-  var last = final_whistle(subjects, winner(feeds), substitution is not none)
+  var last = final_whistle(subjects, substitution is not none)
   if substitution is not none { last.call += " {judge(built, feeds[1]).announcement()}" }
   kept.push(last)
   if substitution is some(summary) {
@@ -134,12 +135,16 @@ fn change(feeds: [Footage], summary: Str) -> Exchange {
   }
 }
 
-fn final_whistle(subjects: [Subject], won: Int?, is_rematch: Bool) -> Exchange {
-  side = won else return Exchange {
-    tick: full_time,
-    call: "A hundred years, and it's a draw.",
-    pundit: :alan,
-    reply: "Not a millimetre in it.",
+fn final_whistle(subjects: [Subject], is_rematch: Bool) -> Exchange {
+  side = match outcome_for(subjects[0].feed, subjects[1].feed) {
+    :won => 0
+    :lost => 1
+    :drawn => return Exchange {
+      tick: full_time,
+      call: "A hundred years, and it's a draw.",
+      pundit: :alan,
+      reply: "Not a millimetre in it.",
+    }
   }
 
   (best, other) =

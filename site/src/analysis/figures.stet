@@ -1,7 +1,7 @@
 // A wall's statistics, counted from the footage at the moment that's on the screen.
 import ../replay/building { jobs_done }
 import ../replay/footage { Footage }
-import ../replay/ticks { Season, full_time, year_of }
+import ../replay/ticks { Season, year_of }
 import ../units { kilograms }
 import ../winters/tumbles { Tumble }
 
@@ -40,36 +40,6 @@ pub spec fn toll_of(tumbles: [Tumble], year: Int) -> Int {
 
 pub fn Figures.percent_standing(self) -> Int {
   if @lost == 0 { 100 } else { @standing * 100 / (@standing + @lost) }
-}
-
-// The side whose wall has lost fewer stone-years at full time. Failing that it's the one with more
-// of itself standing, and then the one with the smaller belly.
-pub fn winner(feeds: [Footage]) -> Int? {
-  spec left = figures_at(feeds[0], full_time)
-  spec right = figures_at(feeds[1], full_time)
-  claim (result == 0) == beats(left, right) and (result == 1) == beats(right, left)
-  claim result is none or result == 0 or result == 1
-
-  // A wall that has lost more stone-years never wins, or even draws.
-  claim if left.stone_years > right.stone_years { result == 1 }
-  claim if right.stone_years > left.stone_years { result == 0 }
-
-  marks = feeds.map(feed => {
-    last = figures_at(feed, full_time)
-    (-last.stone_years, last.percent_standing(), -last.belly_mm)
-  })
-
-  if marks[0] == marks[1] { return none }
-  if marks[0] > marks[1] { 0 } else { 1 }
-}
-
-pub spec fn beats(wall: Figures, other: Figures) -> Bool {
-  if wall.stone_years != other.stone_years { return wall.stone_years < other.stone_years }
-  if wall.percent_standing() != other.percent_standing() {
-    return wall.percent_standing() > other.percent_standing()
-  }
-
-  wall.belly_mm < other.belly_mm
 }
 
 // The furthest that any standing stone is out in each spring, just before any can fall.

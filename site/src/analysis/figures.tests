@@ -2,28 +2,8 @@ import ../game/fixture { Fixture, Waller }
 import ../game/rounds { Round }
 import ../replay/footage { tumble_starts }
 import ../replay/scene { Whereabouts }
-import ../viewer { as_built, futures, named, sampled_walls, stones_seen }
-
-test "if nothing falls the smaller belly wins, and identical walls draw" {
-  [slim, stout] = as_built(Fixture(0)) else panic("there are two")
-  last = [slim, stout].map(feed => figures_at(feed, full_time))
-  expect last.all(counted => counted.lost == 0) and last[0].belly_mm < last[1].belly_mm
-  expect winner([slim, stout]) == 0 and winner([stout, slim]) == 1
-  expect winner([slim, slim]) is none
-}
-
-test "as built, each match has its stone-years and its winner" {
-  (round, stone_years, won) = each(
-    (Round.final, [0, 779], 0),
-    (Round.semi_final, [0, 825], 0),
-    (Round.quarter_final, [400, 621], 0),
-    (Round.derby, [0, 390], 0),
-    (Round.upset, [301, 0], 1),
-  )
-  feeds = as_built(Fixture(round.seed))
-  expect feeds.map(feed => figures_at(feed, full_time).stone_years) == stone_years
-  expect winner(feeds) == won
-}
+import ../replay/ticks { full_time }
+import ../viewer { futures, named, sampled_walls, stones_seen }
 
 test "in the Semi-Final, a substitute's stone-years come from the tumbles that follow" {
   (spare, name, tumbles, stone_years) = each<(Str, Str, List<(Int, Int)>, Int)>(

@@ -2,10 +2,9 @@
 import ../game/fixture { Waller }
 import ../replay/footage { Footage }
 import ../replay/ticks { full_time }
-import ./figures { Figures, beats, figures_at, winner }
+import ./figures { Figures, figures_at }
+import ./winning { Outcome, outcome_for }
 import ./wording { deciding_figures }
-
-pub type Outcome = won | drawn | lost
 
 // Both outcomes are the waller's: `outcome` with the viewer's wall, and `real` as it was built.
 pub data Verdict {
@@ -50,15 +49,6 @@ pub fn judge(built: [Footage], mine: Footage) -> Verdict {
     outcome: outcome_for(mine, rival),
     real: outcome_for(own, rival),
   }
-}
-
-spec fn Outcome.is_for(self, wall: Figures, rival: Figures) -> Bool {
-  (self == :won) == beats(wall, rival) and (self == :lost) == beats(rival, wall)
-}
-
-fn outcome_for(wall: Footage, rival: Footage) -> Outcome {
-  side = winner([wall, rival]) else return :drawn
-  if side == 0 { :won } else { :lost }
 }
 
 pub fn Verdict.overturns(self) -> Bool { @outcome != @real }
