@@ -13,18 +13,32 @@ import ../winters/tumbles { Tumble }
 import ./cards { card_at, laid_at }
 import ./figures { figures_at }
 
+// The stones that are lined up under a finding: the chain of falls, or those most to blame.
+pub type LineUp = fallers(List<Int>) | suspects(List<Suspect>)
+
+pub data Suspect { key stone: Int, percent: Int }
+
+const suspects_shown = 5
+
 // The pen draws arrows from each stone in `trail` to the next, and rings the last.
-pub data Exhibit { tick: Int, when: Text, heading: Text, finding: Text, trail: List<Int> }
+pub data Exhibit {
+  tick: Int,
+  when: Text,
+  heading: Text,
+  finding: Text,
+  trail: List<Int>,
+  line_up: LineUp,
+}
 
 pub fn exhibits(game: Fixture, feed: Footage, tumble: Tumble) -> List<Exhibit> {
   trail = blame.trail(feed.future.century, tumble)
   winter = blame.worst_winter(feed.future.century, tumble)
   rocker = piece_of(feed.wall_at(Season.frost.middle(winter)), culprit(tumble))
   [
-    the_damage(feed, tumble, trail.fallers[0]),
+    the_damage(feed, tumble, trail.fallers),
     the_chain(feed, tumble, trail.fallers),
     the_rocking(feed, tumble, trail.draggers, winter, rocker),
-    the_choice(game, feed, culprit(tumble), main_flaw(rocker)),
+    the_choice(game, feed, tumble, main_flaw(rocker)),
   ]
 }
 
@@ -39,7 +53,8 @@ pub fn titles(years: [Int]) -> List<Text> {
 
 expect titles([48, 51, 51]) == ["year 48", "year 51 (1 of 2)", "year 51 (2 of 2)"]
 
-fn the_damage(feed: Footage, tumble: Tumble, last: Int) -> Exhibit {
+fn the_damage(feed: Footage, tumble: Tumble, fallers: [Int]) -> Exhibit {
+  last = fallers[0]
   kg = kilograms(tumble.falls.sum(fall => feed.heap.stones[fall.stone].shape.grams()))
   (tick, stones) = (tumble_ends(tumble.year), tumble.falls.size.with_noun("stone", "stones"))
   lost = figures_at(feed, tick).lost
@@ -55,6 +70,7 @@ fn the_damage(feed: Footage, tumble: Tumble, last: Int) -> Exhibit {
     heading: "The damage",
     finding: "That's {toll}. Keep your eye on {feed.name_of(last)}, and we'll wind it back.",
     trail: [last],
+    line_up: :fallers(fallers),
   }
 }
 
@@ -74,6 +90,7 @@ fn the_chain(feed: Footage, tumble: Tumble, fallers: [Int]) -> Exhibit {
     finding: "{chain}{feed.name_of(first)} has crept out {feed.tally_at(first, tick).moved() / 1000} mm,"
       + " and at {tipping_mm} a stone's middle is past the footings.",
     trail: fallers,
+    line_up: :fallers(fallers),
   }
 }
 
@@ -102,10 +119,12 @@ fn the_rocking(
     finding: "{percent_share(tumble, stone)}% of {feed.name_of(first)}'s creep came from {whose}."
       + " This was the worst year of it, with {kg} kg on top and {reason}.",
     trail: [first] + draggers.list(),
+    line_up: suspects(tumble),
   }
 }
 
-fn the_choice(game: Fixture, feed: Footage, stone: Int, flaw: Flaw) -> Exhibit {
+fn the_choice(game: Fixture, feed: Footage, tumble: Tumble, flaw: Flaw) -> Exhibit {
+  stone = culprit(tumble)
   turn = feed.future.turn_of(stone) else panic("the culprit was laid")
   (waller, name) = (feed.future.waller.first_name, feed.name_of(stone))
   choice = if turn.is_substitution {
@@ -129,7 +148,16 @@ fn the_choice(game: Fixture, feed: Footage, stone: Int, flaw: Flaw) -> Exhibit {
     heading: "The choice",
     finding: "{choice} {outcome(flaw, left, now)}",
     trail: [stone],
+    line_up: suspects(tumble),
   }
+}
+
+fn suspects(tumble: Tumble) -> LineUp {
+  worst = tumble.shares.first_items(suspects_shown)
+  :suspects(worst.map(share => Suspect {
+    stone: share.stone,
+    percent: percent_share(tumble, share.stone),
+  }))
 }
 
 // What a choice left under a stone, and what a substitution has made of that.

@@ -1,15 +1,13 @@
 import ../afternoon/clock
 import ../game/fixture { Fixture, Waller }
 import ../game/rounds { Round }
-import ../game/substitution { Substitution, substitute }
 import ../viewer { as_built, futures, named, own_wall, rematches, sampled_walls, stones_seen }
 import ../wall/stack { Piece, Stack, restack }
 
 test "the waller isn't blamed for the viewer's own choice" {
   game = Fixture(Round.final.seed)
-  stone = culprit(game.away.century.tumbles[0])
-  future = substitute(game, Substitution { waller: :derek, stone, change: :flip })
-  finding = the_choice(game, Footage(game.heap, Frozen.of(future)), stone, :daylight).finding
+  flipped = futures(:final, :derek, "Pebblé", :flip)[1]
+  finding = the_choice(game, flipped, game.away.century.tumbles[0], :daylight).finding
   expect finding.starts_with("This one's yours") and not finding.contains("isn't turned")
 }
 

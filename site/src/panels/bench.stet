@@ -1,11 +1,10 @@
 // The substitutions that can be made for one stone.
 import icons { Icon }
-import page
 import ../afternoon/moves { Turn }
 import ../game/substitution { Change, Substitution, changes_for, refusal }
 import ../picture/masonry { Portrait }
 import ../studio { Pick }
-import ./scrolling { Span, scroll_for }
+import ./scrolling { bring_pictures_into_sight, scrolled }
 
 pub view Bench(pick: Pick) {
   live future = studio.feeds[pick.side].future
@@ -65,21 +64,7 @@ action substitute_in_sight(offer: Substitution) {
   from = scrolled()
   studio.make_substitution(offer)
   await next_draw()
-  (some(built), some(yours)) = (picture_span(0), picture_span(1)) else return
-  scroll = scroll_for(built, yours, from.round().to_int_clamped(), Window.size().1)
-  Window.scroll("html", 0, scroll)
-
-  // A phone also pans within a page that's zoomed in or too wide for it, which no scroll undoes.
-  if scroll <= built.top { Window.scroll_into_view("picture-0") }
-  Window.scroll_into_view("picture-1")
-}
-
-fn scrolled() -> F64 { -(page.rect("html")?.y else panic("there's a page")) }
-
-fn picture_span(side: Int) -> Span? {
-  picture = try page.rect("#picture-{side}")
-  top = scrolled() + picture.y
-  Span { top: top.floor().to_int_clamped(), bottom: (top + picture.height).ceil().to_int_clamped() }
+  bring_pictures_into_sight(from)
 }
 
 fn label(change: Change) -> Text {

@@ -1,12 +1,13 @@
 // The inquiry's panel, which steps back through its exhibits.
 import icons { Icon }
-import ../game/blame { culprit, percent_share }
+import ../game/blame { culprit }
 import ../picture/masonry { Portrait }
 import ../studio { Inquiry, Pick }
 
 pub view Review(inquiry: Inquiry) {
   live feed = studio.feeds[inquiry.side]
-  live tumble = @feed.future.century.tumbles[inquiry.tumble]
+  live accused = culprit(@feed.future.century.tumbles[inquiry.tumble])
+  live shown = studio.evidence[inquiry.step]
   live is_last = inquiry.step + 1 == studio.evidence.size
 
   <ol class="exhibits">
@@ -24,38 +25,37 @@ pub view Review(inquiry: Inquiry) {
       </li>
     }
   </ol>
-  <p class="finding" role="status">{studio.evidence[inquiry.step].finding}</p>
+  <p class="finding" role="status">{@shown.finding}</p>
   <button
     class="primary onward"
     on.click={
       if @is_last {
-        studio.show_card(Pick { side: inquiry.side, stone: culprit(@tumble) })
+        studio.show_card(Pick { side: inquiry.side, stone: @accused })
       } else {
         studio.inquire(Inquiry { ..inquiry, step: inquiry.step + 1 })
       }
     }
   >
     if @is_last {
-      "Deal with {@feed.name_of(culprit(@tumble))}"
+      "Deal with {@feed.name_of(@accused)}"
     } else {
       <Icon name={icons.rewind}/>
       "Wind it back"
     }
   </button>
-  if inquiry.step < 2 {
-    <ul class="line-up" aria-label="The chain of falls">
-      for stone in blame.trail(@feed.future.century, @tumble).fallers { <Suspect stone={stone}/> }
+  match @shown.line_up {
+    :fallers(stones) => <ul class="line-up" aria-label="The chain of falls">
+      for stone in stones { <Mugshot stone={stone}/> }
     </ul>
-  } else {
-    <ul class="line-up suspects" aria-label="Shares of the blame">
-      for share in @tumble.shares.first_items(5) key share.stone {
-        <Suspect stone={share.stone} percent={percent_share(@tumble, share.stone)}/>
+    :suspects(suspects) => <ul class="line-up suspects" aria-label="Shares of the blame">
+      for suspect in suspects {
+        <Mugshot stone={suspect.stone} percent={suspect.percent}/>
       }
     </ul>
   }
 }
 
-view Suspect(stone: Int, percent: Int? = none) {
+view Mugshot(stone: Int, percent: Int? = none) {
   live player = studio.game.heap.stones[stone]
 
   <li>

@@ -1,6 +1,25 @@
-// How far to scroll the page for a substitution's clip. Everything is in pixels from its top.
+// Scrolling the page for a substitution's clip. Everything is in pixels from its top.
+import page
 
-pub data Span { top: Int, bottom: Int }
+data Span { top: Int, bottom: Int }
+
+pub fn scrolled() -> F64 { -(page.rect("html")?.y else panic("there's a page")) }
+
+pub fn bring_pictures_into_sight(from: F64) {
+  (some(built), some(yours)) = (picture_span(0), picture_span(1)) else return
+  scroll = scroll_for(built, yours, from.round().to_int_clamped(), Window.size().1)
+  Window.scroll("html", 0, scroll)
+
+  // A phone also pans within a page that's zoomed in or too wide for it, which no scroll undoes.
+  if scroll <= built.top { Window.scroll_into_view("picture-0") }
+  Window.scroll_into_view("picture-1")
+}
+
+fn picture_span(side: Int) -> Span? {
+  picture = try page.rect("#picture-{side}")
+  top = scrolled() + picture.y
+  Span { top: top.floor().to_int_clamped(), bottom: (top + picture.height).ceil().to_int_clamped() }
+}
 
 spec fn Span.is_in_sight(self, scroll: Int, height: Int) -> Bool {
   scroll <= @top and @bottom <= scroll + height
@@ -8,7 +27,7 @@ spec fn Span.is_in_sight(self, scroll: Int, height: Int) -> Bool {
 
 // The nearest scroll to `from` that has both pictures in a window of this height, or the viewer's
 // if only one fits.
-pub fn scroll_for(built: Span, yours: Span, from: Int, height: Int) -> Int {
+fn scroll_for(built: Span, yours: Span, from: Int, height: Int) -> Int {
   claim every scroll: Int {
     if yours.is_in_sight(scroll, height) { yours.is_in_sight(result, height) }
   }
