@@ -2,3 +2,6 @@
 
 // This rounds to the nearest.
 pub fn kilograms(grams: Int) -> Int { (grams + 500) / 1000 }
+
+// This rounds down, so nothing is said to have crept further than it has.
+pub fn millimetres(microns: Int) -> Int { microns / 1000 }

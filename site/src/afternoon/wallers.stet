@@ -8,7 +8,9 @@ import ./moves { Move, Turn, courses, wall_end, wall_start }
 import ./stones { Kind, Stone }
 
 const course_mm = 148
-const steepest_percent = 25
+
+// A waller won't lay a stone that slopes by more than this many in 100.
+const steepest_laid_percent = 25
 
 // A waller tries up to `patience` stones, stops at one whose fault is within `standard`, and wedges
 // a stone with more than `wedges_over` millimetres of daylight.
@@ -73,7 +75,7 @@ fn by_eye(in_reach: [Stone], wall: Stack, gap: Gap) -> List<Stone> {
 }
 
 fn sits(outline: Outline, wall: Stack) -> Bool {
-  rest_on(wall.skyline, outline).outline.slope().abs() <= steepest_percent
+  rest_on(wall.skyline, outline).outline.slope().abs() <= steepest_laid_percent
 }
 
 // How far the stone's top would be from the string line for its course.

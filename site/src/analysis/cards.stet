@@ -36,8 +36,8 @@ pub fn card_at(feed: Footage, stone: Int, tick: Int) -> Card {
       i => kilograms(grams_through(all_loads(wall), i) - wall.pieces[i].outline.grams())
     ),
     daylight_mm: index.map(i => wall.pieces[i].daylight.total()),
-    moved_mm: tally.moved() / 1000,
-    caused_mm: tally.caused / 1000,
+    moved_mm: tally.moved_mm(),
+    caused_mm: tally.caused_mm(),
     rating: rating_at(feed, stone, tick),
   }
 }
@@ -48,7 +48,7 @@ pub fn rating_at(feed: Footage, stone: Int, tick: Int) -> F64? {
   claim (result is not none) == (is_laid and tick >= first_winter)
 
   if is_afternoon(tick) or feed.future.turn_of(stone) is none { return none }
-  rating(feed.tally_at(stone, tick).caused / 1000)
+  rating(feed.tally_at(stone, tick).caused_mm())
 }
 
 // A stone starts on ten, and is down to five once its rocking has caused 300 mm of movement.

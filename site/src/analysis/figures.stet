@@ -1,8 +1,9 @@
 // A wall's statistics, counted from the footage at the moment that's on the screen.
 import ../replay/building { jobs_done }
-import ../replay/footage { Footage }
-import ../replay/ticks { Season, year_of }
+import ../replay/footage { Footage, tumble_starts }
+import ../replay/ticks { year_of }
 import ../units { kilograms }
+import ../wall/stack { Piece }
 import ../winters/tumbles { Tumble }
 
 pub data Figures {
@@ -26,8 +27,7 @@ pub fn figures_at(feed: Footage, tick: Int) -> Figures {
     rejected: jobs_done(feed.future, tick).count(job => job is :reject(_)),
     wedges: wall.pieces.size - wall.stone_count(),
     standing_kg: kilograms(wall.pieces.sum(piece => piece.outline.grams())),
-    belly_mm: wall.pieces.map(piece => feed.tally_at(piece.part.stone, tick).moved() / 1000).max()
-      else 0,
+    belly_mm: belly_of(feed, wall.pieces, tick),
   }
 }
 
@@ -45,9 +45,10 @@ pub fn Figures.percent_standing(self) -> Int {
 // The furthest that any standing stone is out in each spring, just before any can fall.
 pub fn bellies(feed: Footage) -> List<Int> {
   List.filled_by(feed.future.century.weather.size, index => {
-    pieces = feed.future.century.walls[index].pieces
-    moved =
-      pieces.map(piece => feed.tally_at(piece.part.stone, Season.spring.starts(index + 1)).moved())
-    (moved.max() else 0) / 1000
+    belly_of(feed, feed.future.century.walls[index].pieces, tumble_starts(index + 1))
   })
+}
+
+fn belly_of(feed: Footage, standing: [Piece], tick: Int) -> Int {
+  standing.map(piece => feed.tally_at(piece.part.stone, tick).moved_mm()).max() else 0
 }

@@ -2,7 +2,7 @@ import ../game/fixture { Fixture, Waller }
 import ../game/rounds { Round }
 import ../replay/footage { tumble_starts }
 import ../replay/scene { Whereabouts }
-import ../replay/ticks { full_time }
+import ../replay/ticks { Season, full_time }
 import ../viewer { futures, named, sampled_walls, stones_seen }
 
 test "in the Semi-Final, a substitute's stone-years come from the tumbles that follow" {

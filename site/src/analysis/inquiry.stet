@@ -87,7 +87,7 @@ fn the_chain(feed: Footage, tumble: Tumble, fallers: [Int]) -> Exhibit {
     tick,
     when: "Just before",
     heading: "Who went first?",
-    finding: "{chain}{feed.name_of(first)} has crept out {feed.tally_at(first, tick).moved() / 1000} mm,"
+    finding: "{chain}{feed.name_of(first)} has crept out {feed.tally_at(first, tick).moved_mm()} mm,"
       + " and at {tipping_mm} a stone's middle is past the footings.",
     trail: fallers,
     line_up: :fallers(fallers),

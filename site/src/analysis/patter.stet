@@ -1,5 +1,6 @@
 // Things that might be said between the big moments. Each is about something that really happens.
 import ../afternoon/moves { Turn }
+import ../replay/footage { tumble_starts }
 import ../replay/ticks { Season }
 import ../units { kilograms }
 import ../winters/century { tipping_mm }
@@ -76,7 +77,7 @@ fn about_belly(subject: Subject) -> List<Exchange> {
   stages.filter_map(((mm, reply)) => {
     index = try sizes.find_where(size => size >= mm)
     some(Exchange {
-      tick: Season.spring.starts(index + 1),
+      tick: tumble_starts(index + 1),
       call: "{subject.title} has a belly on it now, of {sizes[index]} mm.",
       pundit: :alan,
       reply,

@@ -1,6 +1,7 @@
 // The people in the studio. Their opinions are their own, but their numbers come from the walls.
 import ../afternoon/stones { Stone }
 import ../replay/footage { Footage }
+import ../units { millimetres }
 import ../winters/century { Tally }
 
 pub table Pundit | full_name: Str   | theory: Str {
@@ -45,5 +46,5 @@ fn compare(records: [(Stone, Tally)], accused: Str, is_accused: fn(Stone) -> Boo
 }
 
 fn average_mm(records: [(Stone, Tally)]) -> Int {
-  records.sum(record => record.1.caused) / max(1, records.size) / 1000
+  millimetres(records.sum(record => record.1.caused) / max(1, records.size))
 }

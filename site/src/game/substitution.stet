@@ -5,7 +5,8 @@ import ../afternoon/moves { Move, Turn, wall_from }
 import ../wall/wedges { Seating }
 import ./fixture { Fixture, Future, Waller, play_out }
 
-const steepest_percent = 45
+// A substitution is refused if it leaves any stone sloping by more than this many in 100.
+const steepest_allowed_percent = 45
 
 pub type Change = flip | wedge | swap(stone: Int)
 pub data Substitution { waller: Waller, stone: Int, change: Change }
@@ -132,7 +133,7 @@ fn why_no_room(heap: Heap, turns: [Turn], index: Int) -> Refusal? {
 
 fn sits_together(heap: Heap, turns: [Turn]) -> Bool {
   wall_from(heap.stones, turns).pieces
-    .all(piece => piece.part.is_wedge or piece.outline.slope().abs() <= steepest_percent)
+    .all(piece => piece.part.is_wedge or piece.outline.slope().abs() <= steepest_allowed_percent)
 }
 
 // The three stones on the bench that would best fill this one's gap.

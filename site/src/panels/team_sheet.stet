@@ -25,7 +25,7 @@ fn players(feed: Footage, side: Int, wall: Str) -> List<Player> {
     name: stone.name,
     wall,
     position: feed.future.turn_of(stone.id).map(position) else "Unused",
-    caused: feed.tally_at(stone.id, full_time).caused / 1000,
+    caused: feed.tally_at(stone.id, full_time).caused_mm(),
     rating: rating_at(feed, stone.id, full_time),
   })
 }

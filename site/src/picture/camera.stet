@@ -5,14 +5,13 @@ import ../replay/easing { ease, mix }
 import ../replay/footage { Footage, tumble_ends, tumble_starts }
 import ../replay/reel { rush_starts }
 import ../replay/ticks { Season, full_time }
+import ../wall/stack { field_mm }
 import ./paths { screen_x }
-
-const field_width = 4000
 
 // `x` is the middle of the shot, and `bottom` is its lower edge.
 pub data Shot { x: Int, bottom: Int, width: Int }
 
-const wide = Shot { x: field_width / 2, bottom: 950, width: field_width }
+const wide = Shot { x: field_mm / 2, bottom: 950, width: field_mm }
 
 fn Shot.toward(self, other: Shot, part: F64) -> Shot {
   Shot {
@@ -24,7 +23,7 @@ fn Shot.toward(self, other: Shot, part: F64) -> Shot {
 
 pub fn Shot.view_box(self) -> Text {
   height = @width * 7 / 10
-  "{(@x - @width / 2).clamp(0, field_width - @width)} {@bottom - height} {@width} {height}"
+  "{(@x - @width / 2).clamp(0, field_mm - @width)} {@bottom - height} {@width} {height}"
 }
 
 // Pans just far enough to have a mark in this column in the picture.

@@ -3,10 +3,13 @@
 import ../replay/scene { Solid }
 import ../units { kilograms }
 import ../wall/loads { Load }
-import ../wall/stack { Stack }
+import ../wall/stack { Stack, field_mm }
 import ./labels { clear_of_weights, spread, weight_rows }
 import ./masonry { Silhouette }
 import ./paths { screen_x, screen_y }
+
+// A stone's name is centred at least this far inside the field, so that all of it shows.
+const name_margin_mm = 350
 
 // `outs` says how far each of the wall's pieces has crept forward, and `moving` has the stones that
 // are passing in front of it.
@@ -18,8 +21,15 @@ pub view Pen(side: Int, wall: Stack, outs: List<Int>, loads: List<Load>, moving:
   // The pen goes over the sheep, and they can be in front of a moving stone. So no order of drawing
   // would put that stone over the pen, and it's cut out instead. A mask softens the lines a little,
   // so it's off when nothing's moving.
-  <mask id="pen-mask-{side}" maskUnits="userSpaceOnUse" x="0" y="-1900" width="4000" height="2900">
-    <rect fill="white" y="-1900" width="4000" height="2900"/>
+  <mask
+    id="pen-mask-{side}"
+    maskUnits="userSpaceOnUse"
+    x="0"
+    y="-1900"
+    width={field_mm}
+    height="2900"
+  >
+    <rect fill="white" y="-1900" width={field_mm} height="2900"/>
     for solid in moving key (solid.part.stone, solid.part.is_wedge) { <Silhouette solid={solid}/> }
   </mask>
   <g class="pen" mask={if moving.is_empty() { none } else { "url(#pen-mask-{side})" }}>
@@ -75,7 +85,7 @@ fn footings(wall: Stack, loads: [Load]) -> List<(Int, Int)> {
 // The ring that's drawn round the stone under discussion.
 pub view Ring(solid: Solid, name: Str, shows_weights: Bool) {
   live middle = solid.outline.middle()
-  live x = screen_x(@middle).clamp(350, 3650)
+  live x = screen_x(@middle).clamp(name_margin_mm, field_mm - name_margin_mm)
   live under = screen_y(solid.outline.low_at(@middle), solid.out) + 85
   live over = screen_y(solid.outline.high_at(@middle), solid.out) - 35
 

@@ -8,6 +8,7 @@ import ../replay/building
 import ../replay/easing { ramp }
 import ../replay/ewes { Stance, stance_at }
 import ../replay/footage { Footage, tumble_years }
+import ../replay/rubble { clear_of_wall_mm }
 import ../replay/scene { Scene, Solid }
 import ../replay/ticks { Season, is_afternoon, year_of }
 import ../studio { Inquiry, Pick }
@@ -20,7 +21,13 @@ import ./flock { Bleats, Flock }
 import ./masonry { Boulder, WallCore }
 import ./pen { Pen, Ring, Trail }
 import ./scenery { Fells, Pitch }
-import ./waller { Figure }
+import ./waller { Figure, feet_out }
+
+// A stone that's less far out than this is drawn as a part of the wall.
+const within_wall_mm = 300
+
+// A stone that's this far out is drawn in front of the ewes, just before it's clear of the wall.
+const flock_out_mm = 600
 
 pub view Screen(side: Int) {
   live feed = studio.feeds[side]
@@ -111,9 +118,13 @@ view Cast(side: Int, scene: Scene, stances: List<Stance?>) {
 
   // Stones that are still within the wall's thickness keep the order in which they were laid, and
   // so do those that are toppling out of it together.
-  live solids =
-    scene.solids.sorted_by(solid => if solid.out < 300 { 0 } else { max(solid.out, 620) })
-  live figures_out = max(300, @pose?.hands.out else 600)
+  live solids = scene.solids.sorted_by(solid => if solid.out < within_wall_mm {
+    0
+  } else {
+    max(solid.out, clear_of_wall_mm)
+  })
+
+  live figures_out = @pose.map(feet_out) else flock_out_mm
 
   <Boulders side={side} solids={@solids.filter(solid => solid.out < @figures_out)}/>
   if @pose is some(pose) { <Figure waller={@feed.future.waller} pose={pose}/> }
@@ -146,7 +157,7 @@ view Drawings(side: Int, scene: Scene, wall: Stack, picked_piece: Int?) {
     <Trail solids={studio.trail.filter_map(stone => scene.find(stone))}/>
   }
   if @shows_weights {
-    outs = wall.pieces.map(piece => @feed.tally_at(piece.part.stone, studio.tick).moved() / 1000)
+    outs = wall.pieces.map(piece => @feed.tally_at(piece.part.stone, studio.tick).moved_mm())
     <Pen
       side={side}
       wall={wall}

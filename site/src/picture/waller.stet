@@ -4,9 +4,14 @@ import ../replay/building { Pose }
 import ../replay/easing { mix, ramp }
 import ./paths { screen_x, screen_y }
 
-// The figure faces right, with its hands above the origin. Its feet stay in front of the wall.
+// A waller's feet stay this far in front of the wall, even while their hands are over it.
+const closest_feet_mm = 300
+
+pub fn feet_out(pose: Pose) -> Int { max(closest_feet_mm, pose.hands.out) }
+
+// The figure faces right, with its hands above the origin.
 pub view Figure(waller: Waller, pose: Pose) {
-  live feet = screen_y(0, max(300, pose.hands.out))
+  live feet = screen_y(0, feet_out(pose))
   live hands = screen_y(pose.hands.height, pose.hands.out) - @feet
   live stoop = ramp(F64(pose.hands.height), 950.0, 150.0)
   live hip = (mix(-290, -560, @stoop), mix(-760, -520, @stoop))

@@ -1,12 +1,10 @@
 // Where the ewes are at each moment. They wander as the weather has it, and bolt from a tumble.
 import ../wall/outline { column_mm }
-import ../wall/stack { field_columns }
+import ../wall/stack { field_columns, field_mm }
 import ../winters/weather { Winter }
 import ./easing { ease, mix }
 import ./footage { tumble_ends, tumble_starts }
 import ./ticks { Season, year_of }
-
-const field_mm = field_columns * column_mm
 
 // A ewe who's this far past the edge of the field can't be seen, whichever way she's facing.
 const out_of_sight_mm = 460

@@ -136,7 +136,7 @@ fn Footage.winter_scene(self, tick: Int) -> Scene {
         and leaves_room(solid, wall.pieces[..done], is_in_flight(fallen))
     }
 
-    out = min(@tally_at(piece.part.stone, tick).moved() / 1000, worst_belly_mm)
+    out = min(@tally_at(piece.part.stone, tick).moved_mm(), worst_belly_mm)
     standing = Solid { part: piece.part, outline: piece.outline, out, whereabouts: :wall }
     match falling.first_where(found => found.part == piece.part) {
       none => scene.add(standing)

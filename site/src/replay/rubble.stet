@@ -95,7 +95,7 @@ pub fn landings(century: Century) -> List<Landing> {
     centre = fallers.sum(piece => piece.outline.middle()) / fallers.size
     var air = List.filled(flight_steps + 1, lying_by(rubble.landed, year))
     for piece in fallers {
-      out = century.tallies[year][piece.part.stone].moved() / 1000
+      out = century.tallies[year][piece.part.stone].moved_mm()
       from = Solid { part: piece.part, outline: piece.outline, out, whereabouts: :wall }
       rubble.land(from, centre, year, edit air)
     }

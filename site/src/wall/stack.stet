@@ -1,9 +1,10 @@
 // Stones that have been laid one after another on the ground. Walls, heaps and rubble are all
 // stacks, and `lay` is the only way to put a stone in one.
-import ./outline { Outline }
+import ./outline { Outline, column_mm }
 import ./resting { Daylight, daylight_under, is_at_rest_on, rest_on }
 
 pub const field_columns = 400
+pub const field_mm = field_columns * column_mm
 
 // A point at which a piece bears on the piece with the index `on`, or on the ground if that's none.
 pub data Contact { column: Int, on: Int? }

@@ -1,5 +1,6 @@
 // What a hundred winters do to a wall. Its stones creep outward, and once one's middle is out past
 // the footings, it falls, and so does everything that bears on it.
+import ../units { millimetres }
 import ../wall/outline { depth_mm }
 import ../wall/stack { Part, Stack }
 import ./creep { Nudge, nudges }
@@ -13,6 +14,8 @@ pub const tipping_mm = depth_mm / 2
 pub data Tally { by_frost: Int = 0, by_sheep: Int = 0, caused: Int = 0 }
 
 pub fn Tally.moved(self) -> Int { @by_frost + @by_sheep }
+pub fn Tally.moved_mm(self) -> Int { millimetres(@moved()) }
+pub fn Tally.caused_mm(self) -> Int { millimetres(@caused) }
 
 // The walls and the tallies are as they stand after each number of winters, from none to all of
 // them. A year's tallies are in order of the stones' ids.
