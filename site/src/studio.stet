@@ -3,7 +3,7 @@ import ./afternoon/moves { Turn }
 import ./analysis/difference { Row, rows_at, total_gain }
 import ./analysis/figures { figures_at }
 import ./analysis/inquiry { Exhibit, exhibits }
-import ./analysis/real_match { judge }
+import ./analysis/real_match { RealMatch, judge }
 import ./analysis/tries { Tries, Try }
 import ./game/fixture { Fixture, Future }
 import ./game/rounds { Round }
@@ -52,9 +52,7 @@ var clip_ends: Int? = none
 var held_tick: Int? = none
 
 pub live game = Fixture(@round.seed)
-
-// The real match.
-pub live built: List<Footage> = [Footage(@game.heap, @game.home), Footage(@game.heap, @game.away)]
+pub live real = RealMatch(@game)
 
 // What the left screen and the right screen show.
 pub live feeds: List<Footage> = match @rematch {
@@ -62,7 +60,7 @@ pub live feeds: List<Footage> = match @rematch {
     Footage(@game.heap, @game.future_of(made.future.waller)),
     Footage(@game.heap, made.future),
   ]
-  none => @built
+  none => [@real.home, @real.away]
 }
 
 pub live film = Reel(tumble_years(@feeds))
@@ -172,7 +170,7 @@ pub fn make_substitution(offer: Substitution) {
 
   put_in_force(offer)
   gain = total_gain(rows_at(@feeds[0], @feeds[1], full_time))
-  attempt = Try { offer, gain, winner: judge(@built, @feeds[1]).winner() }
+  attempt = Try { offer, gain, winner: judge(@real, @feeds[1]).winner() }
   @tries_by_round.get_or_insert(@round, Tries()).add(attempt)
   show_turn(@game.future_of(offer.waller).turn_of(offer.stone) else panic("it was laid"))
 }

@@ -71,7 +71,7 @@ pub fn own_wall(game: Fixture, waller: Waller) -> Footage {
   Footage(game.heap, game.future_of(waller))
 }
 
-pub fn as_built(game: Fixture) -> List<Footage> {
+pub fn real_walls(game: Fixture) -> List<Footage> {
   [Footage(game.heap, game.home), Footage(game.heap, game.away)]
 }
 

@@ -7,7 +7,7 @@ import ../replay/ticks { first_winter, full_time }
 import ./figures { Figures, figures_at }
 import ./patter
 import ./pundits { Pundit }
-import ./real_match { judge }
+import ./real_match { RealMatch, judge }
 import ./winning { outcome_for }
 import ./wording { deciding_figures, standing_figures }
 
@@ -19,14 +19,8 @@ pub data Subject { feed: Footage, title: Text }
 
 const frames_to_read = 5 * frames_a_second
 
-// `substitution` is the summary of the viewer's change, if the feeds are its two futures. `built`
-// has the two wallers' own walls.
-pub fn script(
-  built: [Footage],
-  feeds: [Footage],
-  substitution: Str?,
-  reel: Reel,
-) -> List<Exchange> {
+// `substitution` is the summary of the viewer's change, if the feeds are its two futures.
+pub fn script(real: RealMatch, feeds: [Footage], substitution: Str?, reel: Reel) -> List<Exchange> {
   subjects = List.filled_by(2, side => {
     title = if substitution is not none and side == 1 {
       "Your wall"
@@ -39,7 +33,7 @@ pub fn script(
 
   var kept = afternoon(subjects) + tumble_years(feeds).flat_map(year => tumble(subjects, year))
   var last = final_whistle(subjects, substitution is not none)
-  if substitution is not none { last.call += " {judge(built, feeds[1]).announcement()}" }
+  if substitution is not none { last.call += " {judge(real, feeds[1]).announcement()}" }
   kept.push(last)
   if substitution is some(summary) {
     // The kettle is old news by now, and mustn't talk over the substitution.

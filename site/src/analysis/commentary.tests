@@ -1,14 +1,14 @@
 import ../game/fixture { Fixture, Waller }
 import ../game/rounds { Round }
 import ../game/substitution { Change }
-import ../viewer { as_built, futures, named, own_wall, rematches, stones_seen }
+import ../viewer { futures, named, own_wall, real_walls, rematches, stones_seen }
 
 const faint_praise = "Better, but there's still stone on the grass. You could try another."
 const scolding = "You've made it worse. Take it back, before anybody sees."
 
 fn script_of(game: Fixture) -> List<Exchange> {
-  feeds = as_built(game)
-  script(feeds, feeds, none, Reel(tumble_years(feeds)))
+  feeds = real_walls(game)
+  script(RealMatch(game), feeds, none, Reel(tumble_years(feeds)))
 }
 
 fn said_at(exchanges: [Exchange], tick: Int) -> Text {
@@ -17,11 +17,11 @@ fn said_at(exchanges: [Exchange], tick: Int) -> Text {
 
 // What's said of the two futures at full time. John goes on to the real match, which is left out.
 fn verdict_on(waller: Waller, name: Str, change: Change, round: Round = :final) -> Text {
-  (built, feeds) = (as_built(Fixture(round.seed)), futures(round, waller, name, change))
-  said = said_at(script(built, feeds, "a change", Reel(tumble_years(feeds))), full_time)
-  real = " {judge(built, feeds[1]).announcement()}"
-  expect said.contains(real)
-  said.replace(real, "")
+  (real, feeds) = (RealMatch(Fixture(round.seed)), futures(round, waller, name, change))
+  said = said_at(script(real, feeds, "a change", Reel(tumble_years(feeds))), full_time)
+  verdict = " {judge(real, feeds[1]).announcement()}"
+  expect said.contains(verdict)
+  said.replace(verdict, "")
 }
 
 test "a substitution that makes no difference is a draw" {
@@ -106,10 +106,10 @@ fn years_missed(feed: Footage) -> Int {
 test "whatever the substitution, the wall that stood longer gets the win and the praise" {
   set_time_limit(120s)
   (game, waller) = (Fixture(each(Round.all).seed), each(Waller.all))
-  (built, original) = (as_built(game), own_wall(game, waller))
+  (real, original) = (RealMatch(game), own_wall(game, waller))
   for feed in rematches(game, waller) {
     feeds = [original, feed]
-    said = said_at(script(built, feeds, "a change", Reel(tumble_years(feeds))), full_time)
+    said = said_at(script(real, feeds, "a change", Reel(tumble_years(feeds))), full_time)
     (before, after) = (years_missed(original), years_missed(feed))
     if before == after { continue }
 
@@ -150,8 +150,8 @@ test "the counts at tea, at tools down and at each tumble are the walls' own" {
 }
 
 // Compares John's words with both pictures, before, during and after each tumble.
-fn expect_calls_in_step(built: [Footage], feeds: [Footage], substitution: Str?, titles: [Str]) {
-  exchanges = script(built, feeds, substitution, Reel(tumble_years(feeds)))
+fn expect_calls_in_step(real: RealMatch, feeds: [Footage], substitution: Str?, titles: [Str]) {
+  exchanges = script(real, feeds, substitution, Reel(tumble_years(feeds)))
   expect exchanges[0].tick == 0
   for year in tumble_years(feeds) {
     (starts, ends) = (tumble_starts(year), tumble_ends(year))
@@ -177,12 +177,12 @@ fn expect_calls_in_step(built: [Footage], feeds: [Footage], substitution: Str?, 
 test "a wall is called going while its stones are in the air, and the toll is those that have landed" {
   set_time_limit(120s)
   game = Fixture(each(Round.all).seed)
-  built = as_built(game)
-  expect_calls_in_step(built, built, none, ["Morag's wall", "Derek's wall"])
-  for original in built {
+  (real, walls) = (RealMatch(game), real_walls(game))
+  expect_calls_in_step(real, walls, none, ["Morag's wall", "Derek's wall"])
+  for original in walls {
     waller = original.future.waller
     for feed in rematches(game, waller) {
-      expect_calls_in_step(built, [original, feed], "a change", [
+      expect_calls_in_step(real, [original, feed], "a change", [
         "{waller.first_name}'s wall",
         "Your wall",
       ])

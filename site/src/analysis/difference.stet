@@ -16,28 +16,28 @@ pub table Fate | label: Str | is_gain: Bool {
 // The stone that has a place in one future, and the year in which it fell, if it has yet.
 pub data Occupant { stone: Int, fell: Int? }
 
-pub data Row { place: Int, built: Occupant, mine: Occupant, fate: Fate, gain: Int }
+pub data Row { place: Int, original: Occupant, yours: Occupant, fate: Fate, gain: Int }
 
 // A row for each place whose fate has differed by this tick, with the largest gain first.
-pub fn rows_at(built: Footage, mine: Footage, tick: Int) -> List<Row> {
-  claim is_report_on(occupants(built, tick), occupants(mine, tick), year_of(tick), result)
+pub fn rows_at(original: Footage, yours: Footage, tick: Int) -> List<Row> {
+  claim is_report_on(occupants(original, tick), occupants(yours, tick), year_of(tick), result)
 
   // The rows account for the whole of the difference in the match statistics, which `figures_at`
   // shows to be these tolls.
-  claim if fall_once(built.tumbles_by(tick), built.future.turns)
-      and fall_once(mine.tumbles_by(tick), mine.future.turns) {
+  claim if fall_once(original.tumbles_by(tick), original.future.turns)
+      and fall_once(yours.tumbles_by(tick), yours.future.turns) {
     result.sum(row => row.gain)
-      == toll_of(built.tumbles_by(tick), year_of(tick))
-        - toll_of(mine.tumbles_by(tick), year_of(tick))
+      == toll_of(original.tumbles_by(tick), year_of(tick))
+        - toll_of(yours.tumbles_by(tick), year_of(tick))
   }
 
-  (was, now) = (occupants(built, tick), occupants(mine, tick))
+  (was, now) = (occupants(original, tick), occupants(yours, tick))
 
   // In each future, the places' costs come to the tumbles' toll.
-  proof occupants_add_up(was, built.tumbles_by(tick), built.future.turns, year_of(tick))
-  proof occupants_add_up(now, mine.tumbles_by(tick), mine.future.turns, year_of(tick))
-  proof costs_add_up(built.tumbles_by(tick), built.future.turns, year_of(tick))
-  proof costs_add_up(mine.tumbles_by(tick), mine.future.turns, year_of(tick))
+  proof occupants_add_up(was, original.tumbles_by(tick), original.future.turns, year_of(tick))
+  proof occupants_add_up(now, yours.tumbles_by(tick), yours.future.turns, year_of(tick))
+  proof costs_add_up(original.tumbles_by(tick), original.future.turns, year_of(tick))
+  proof costs_add_up(yours.tumbles_by(tick), yours.future.turns, year_of(tick))
   compare(was, now, year_of(tick))
 }
 
@@ -45,7 +45,10 @@ pub fn total_gain(rows: [Row]) -> Int { rows.sum(row => row.gain) }
 
 // The stones to mark on one screen, and whether each is a gain.
 pub fn marks(rows: [Row], side: Int) -> Map<Int, Bool> {
-  Map.of(rows, row => (if side == 0 { row.built.stone } else { row.mine.stone }, row.fate.is_gain))
+  Map.of(
+    rows,
+    row => (if side == 0 { row.original.stone } else { row.yours.stone }, row.fate.is_gain),
+  )
 }
 
 // The stone that has this one's place in the other future, unless it's never laid in its own.
@@ -64,26 +67,26 @@ fn occupants(feed: Footage, tick: Int) -> List<Occupant> {
   })
 }
 
-fn compare(built: [Occupant], mine: [Occupant], year: Int) -> List<Row> {
-  require built.size == mine.size
-  claim is_report_on(built, mine, year, result)
-  claim result.sum(row => row.gain) == cost_of_all(built, year) - cost_of_all(mine, year)
+fn compare(original: [Occupant], yours: [Occupant], year: Int) -> List<Row> {
+  require original.size == yours.size
+  claim is_report_on(original, yours, year, result)
+  claim result.sum(row => row.gain) == cost_of_all(original, year) - cost_of_all(yours, year)
 
   var rows = List<Row>()
-  for place, was in built {
+  for place, was in original {
     invariant every i, row in rows {
-      row.is_true_of(built, mine, year)
+      row.is_true_of(original, yours, year)
         and row.place < place
         and every earlier in 0..i { rows[earlier].place < row.place }
     }
 
     invariant every done in 0..place {
-      built[done].fell == mine[done].fell or any row in rows { row.place == done }
+      original[done].fell == yours[done].fell or any row in rows { row.place == done }
     }
 
-    now = mine[place]
+    now = yours[place]
     fate = fate_of(was.fell, now.fell) else continue
-    rows.push(Row { place, built: was, mine: now, fate, gain: was.cost(year) - now.cost(year) })
+    rows.push(Row { place, original: was, yours: now, fate, gain: was.cost(year) - now.cost(year) })
   }
 
   rows.sort_by(row => (-row.gain, row.place))
@@ -91,10 +94,10 @@ fn compare(built: [Occupant], mine: [Occupant], year: Int) -> List<Row> {
 }
 
 // Whether there's a true row for each place whose fall differs, and for no other, in order.
-spec fn is_report_on(built: [Occupant], mine: [Occupant], year: Int, rows: [Row]) -> Bool {
-  (every row in rows { row.is_true_of(built, mine, year) })
-    and (every place, was in built {
-      was.fell == mine.get(place)?.fell or any row in rows { row.place == place }
+spec fn is_report_on(original: [Occupant], yours: [Occupant], year: Int, rows: [Row]) -> Bool {
+  (every row in rows { row.is_true_of(original, yours, year) })
+    and (every place, was in original {
+      was.fell == yours.get(place)?.fell or any row in rows { row.place == place }
     })
     and every later, row in rows {
       every earlier in 0..later {
@@ -104,21 +107,23 @@ spec fn is_report_on(built: [Occupant], mine: [Occupant], year: Int, rows: [Row]
     }
 }
 
-spec fn Row.is_true_of(self, built: [Occupant], mine: [Occupant], year: Int) -> Bool {
-  built.get(@place) == @built and mine.get(@place) == @mine and match (@built.fell, @mine.fell) {
-    (some(was), none) => @fate == :saved and @gain == year - was + 1
-    (none, some(now)) => @fate == :lost and @gain == now - year - 1
-    (some(was), some(now)) => @gain == now - was
-      and ((now > was and @fate == :delayed) or (now < was and @fate == :hastened))
-    (none, none) => false
-  }
+spec fn Row.is_true_of(self, original: [Occupant], yours: [Occupant], year: Int) -> Bool {
+  original.get(@place) == @original
+    and yours.get(@place) == @yours
+    and match (@original.fell, @yours.fell) {
+      (some(was), none) => @fate == :saved and @gain == year - was + 1
+      (none, some(now)) => @fate == :lost and @gain == now - year - 1
+      (some(was), some(now)) => @gain == now - was
+        and ((now > was and @fate == :delayed) or (now < was and @fate == :hastened))
+      (none, none) => false
+    }
 }
 
-fn fate_of(fell_as_built: Int?, fell_in_mine: Int?) -> Fate? {
-  if fell_as_built == fell_in_mine { return none }
-  built = fell_as_built else return :lost
-  mine = fell_in_mine else return :saved
-  if mine > built { :delayed } else { :hastened }
+fn fate_of(fell_in_original: Int?, fell_in_yours: Int?) -> Fate? {
+  if fell_in_original == fell_in_yours { return none }
+  original = fell_in_original else return :lost
+  yours = fell_in_yours else return :saved
+  if yours > original { :delayed } else { :hastened }
 }
 
 // The stone-years that a place has cost by this year.

@@ -14,7 +14,7 @@ fn digest(feeds: [Footage], tick: Int) -> Text {
   runs.map((like, count) => "{count} {like}, ").join("") + "{total_gain(rows)} in all"
 }
 
-fn years_of(row: Row) -> (Int?, Int?) { (row.built.fell, row.mine.fell) }
+fn years_of(row: Row) -> (Int?, Int?) { (row.original.fell, row.yours.fell) }
 
 test "Pebblé flipped saves 19 from the first frame of their fall, and 6 of them only until year 85" {
   feeds = futures(:final, :derek, "Pebblé", :flip)
@@ -25,7 +25,7 @@ test "Pebblé flipped saves 19 from the first frame of their fall, and 6 of them
   expect digest(feeds, tumble_starts(85) + 1) == "13 Saved at 26, 6 Delayed at 25, 488 in all"
   expect digest(feeds, full_time) == "13 Saved at 41, 6 Delayed at 25, 683 in all"
 
-  names = rows_at(feeds[0], feeds[1], full_time).map(row => feeds[1].name_of(row.mine.stone))
+  names = rows_at(feeds[0], feeds[1], full_time).map(row => feeds[1].name_of(row.yours.stone))
   expect names[..2] == ["Pebblé", "Old Keith"] and names.last() == "Scree Adams"
 }
 
@@ -34,7 +34,7 @@ test "a substitute shares a place with the stone that it replaced" {
   rows = rows_at(feeds[0], feeds[1], full_time)
   expect digest(feeds, full_time) == "19 Delayed at 31, 589 in all"
   expect rows.all(row => years_of(row) == (some(60), some(91)))
-  expect rows[0].built.stone == pebble() and rows[0].mine.stone == named("Gentle Des")
+  expect rows[0].original.stone == pebble() and rows[0].yours.stone == named("Gentle Des")
 }
 
 test "Lucky Ron saves the same 19 places as a wedge under Pebblé" {
@@ -69,8 +69,8 @@ test "Paul Shoals delays 21 stones in the Semi-Final, and loses Uncle Keith" {
   feeds = futures(:semi_final, :derek, "Old Alf", :swap(named("Paul Shoals", :semi_final)))
   rows = rows_at(feeds[0], feeds[1], full_time)
   expect rows.size == 22 and rows[..21].all(row => row.fate == :delayed)
-  expect feeds[1].name_of(rows[21].mine.stone) == "Uncle Keith"
-  expect (rows[21].fate, rows[21].mine.fell, rows[21].gain) == (Fate.lost, some(94), -7)
+  expect feeds[1].name_of(rows[21].yours.stone) == "Uncle Keith"
+  expect (rows[21].fate, rows[21].yours.fell, rows[21].gain) == (Fate.lost, some(94), -7)
   expect total_gain(rows) == 333
 }
 
@@ -88,9 +88,9 @@ fn years_missing(feed: Footage, tick: Int) -> List<Int> {
 test "round every tumble, the rows are what a spectator has seen, and add up to the statistics" {
   set_time_limit(120s)
   (game, waller) = (Fixture(each(Round.all).seed), each(Waller.all))
-  built = own_wall(game, waller)
-  for mine in rematches(game, waller) {
-    moments = tumble_years([built, mine]).flat_map(
+  original = own_wall(game, waller)
+  for yours in rematches(game, waller) {
+    moments = tumble_years([original, yours]).flat_map(
       year => [
         tumble_starts(year),
         tumble_starts(year) + 1,
@@ -100,13 +100,13 @@ test "round every tumble, the rows are what a spectator has seen, and add up to 
     )
     for tick in moments + [first_winter, full_time] {
       (rows, was, now) =
-        (rows_at(built, mine, tick), years_missing(built, tick), years_missing(mine, tick))
+        (rows_at(original, yours, tick), years_missing(original, tick), years_missing(yours, tick))
       seen = List.filled_by(was.size, place => (place, was[place] - now[place]))
       expect rows.map(row => (row.place, row.gain))
         == seen.filter(((_, gain)) => gain != 0).sorted_by(((_, gain)) => -gain)
       expect rows.all(row => row.fate.is_gain == (row.gain > 0))
       expect total_gain(rows)
-        == figures_at(built, tick).stone_years - figures_at(mine, tick).stone_years
+        == figures_at(original, tick).stone_years - figures_at(yours, tick).stone_years
     }
   }
 }

@@ -139,8 +139,8 @@ fn the_choice(game: Fixture, feed: Footage, tumble: Tumble, flaw: Flaw) -> Exhib
 
   // A substitution lower down can change how this stone sits, which isn't the waller's doing.
   original = if turn.is_substitution { feed.future } else { game.future_of(feed.future.waller) }
-  left = flaw.amount(piece_of(original.built().value, stone))
-  now = flaw.amount(piece_of(feed.future.built().value, stone))
+  left = flaw.amount(piece_of(original.finished_wall().value, stone))
+  now = flaw.amount(piece_of(feed.future.finished_wall().value, stone))
 
   Exhibit {
     tick: turn.ends,

@@ -1,7 +1,7 @@
 import ../afternoon/clock
 import ../game/fixture { Fixture, Waller }
 import ../game/rounds { Round }
-import ../viewer { as_built, futures, named, own_wall, rematches, sampled_walls, stones_seen }
+import ../viewer { futures, named, own_wall, real_walls, rematches, sampled_walls, stones_seen }
 import ../wall/stack { Piece, Stack, restack }
 
 test "the waller isn't blamed for the viewer's own choice" {
@@ -38,7 +38,7 @@ test "the damage is the tumble's own, and the count on the grass is the picture'
 // Each real tumble's year, the winter that its inquiry names, and what it says of that winter.
 fn winters_named(round: Round) -> List<Text> {
   game = Fixture(round.seed)
-  as_built(game).flat_map(feed => feed.future.century.tumbles.map(tumble => {
+  real_walls(game).flat_map(feed => feed.future.century.tumbles.map(tumble => {
     rocking = exhibits(game, feed, tumble)[2]
     figures = rocking.finding.cut_text("This was the worst year of it, ").1 else panic("it says so")
     "Year {tumble.year}, {rocking.when}: {figures}"
@@ -100,8 +100,8 @@ fn check_reason(game: Fixture, original: Footage, feed: Footage, tumble: Tumble)
 
   // The waller answers for the wall as built, unless this stone is the substitution.
   is_yours = future.turn_of(stone) != original.future.turn_of(stone)
-  now = piece_in(future.built().value, stone)
-  left = piece_in((if is_yours { feed } else { original }).future.built().value, stone)
+  now = piece_in(future.finished_wall().value, stone)
+  left = piece_in((if is_yours { feed } else { original }).future.finished_wall().value, stone)
   expect choice.finding.contains(future.waller.first_name) != is_yours
 
   if slope * slope / 4 <= min(mm, 45) * min(mm, 45) {
@@ -133,7 +133,7 @@ fn check_reason(game: Fixture, original: Footage, feed: Footage, tumble: Tumble)
 // A tumble in the third winter that's all this stone's doing.
 fn framed(feed: Footage, stone: Int) -> Tumble {
   owed = List.filled_by(feed.heap.stones.size, other => Size(if other == stone { 1 } else { 0 }))
-  Tumble(3, feed.future.built().value, stone, owed)
+  Tumble(3, feed.future.finished_wall().value, stone, owed)
 }
 
 // Few real tumbles come down to slope, so this also accuses stones that were never to blame.

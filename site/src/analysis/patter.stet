@@ -48,7 +48,7 @@ fn about_turn(subject: Subject, turn: Turn) -> Exchange {
       "{waller} offers up {subject.feed.name_of(snubbed)}… no! It's going to be {stone.name}.",
       on_rejecting,
     )
-  } else if subject.feed.future.built().has_wedge_under(stone.id) {
+  } else if subject.feed.future.finished_wall().has_wedge_under(stone.id) {
     ("{stone.name} is rocking, and {waller} reaches for a wedge.", on_wedging)
   } else if turn.move.is_flipped {
     ("{waller} turns {stone.name} over, and slots it home.", on_laying)

@@ -1,10 +1,10 @@
 import ../game/fixture { Fixture }
 import ../game/rounds { Round }
 import ../replay/ticks { year_of }
-import ../viewer { as_built }
+import ../viewer { real_walls }
 
 fn subjects_of(game: Fixture) -> List<Subject> {
-  as_built(game).map(feed => Subject { feed, title: "The wall" })
+  real_walls(game).map(feed => Subject { feed, title: "The wall" })
 }
 
 fn calls_of(subjects: [Subject], phrase: Str) -> List<Exchange> {

@@ -1,29 +1,35 @@
-// How the real match would have gone, had a waller's wall been the viewer's.
-import ../game/fixture { Waller }
+// The match between the two wallers, and how it would have gone had one's wall been the viewer's.
+import ../game/fixture { Fixture, Waller }
 import ../replay/footage { Footage }
 import ../replay/ticks { full_time }
 import ./figures { Figures, figures_at }
 import ./winning { Outcome, outcome_for }
 import ./wording { deciding_figures }
 
+// The two wallers' own walls.
+pub data RealMatch { home: Footage, away: Footage }
+
+pub fn RealMatch.new(game: Fixture) -> RealMatch {
+  RealMatch { home: Footage(game.heap, game.home), away: Footage(game.heap, game.away) }
+}
+
 // Both outcomes are the waller's: `outcome` with the viewer's wall, and `real` as it was built.
 pub data Verdict {
   waller: Waller,
   rival: Waller,
-  mine: Figures,
+  yours: Figures,
   theirs: Figures,
   outcome: Outcome,
   real: Outcome,
 }
 
-// `built` has the two wallers' own walls.
-pub fn judge(built: [Footage], mine: Footage) -> Verdict {
-  require built.size == 2 and built[0].future.waller != built[1].future.waller
-  claim result.waller == mine.future.waller and result.mine == figures_at(mine, full_time)
-  claim result.outcome.is_for(result.mine, result.theirs)
+pub fn judge(real: RealMatch, yours: Footage) -> Verdict {
+  require real.home.future.waller != real.away.future.waller
+  claim result.waller == yours.future.waller and result.yours == figures_at(yours, full_time)
+  claim result.outcome.is_for(result.yours, result.theirs)
 
   // The rival is the other waller, and never the wall that was substituted.
-  claim every wall in built {
+  claim every wall in [real.home, real.away] {
     if wall.future.waller == result.waller {
       result.real.is_for(figures_at(wall, full_time), result.theirs)
     } else {
@@ -32,21 +38,21 @@ pub fn judge(built: [Footage], mine: Footage) -> Verdict {
   }
 
   // Nobody is told that they'd have won, or drawn, with more stone-years lost.
-  claim if result.mine.stone_years > result.theirs.stone_years { result.outcome == :lost }
+  claim if result.yours.stone_years > result.theirs.stone_years { result.outcome == :lost }
 
-  waller = mine.future.waller
-  (own, rival) = if built[0].future.waller == waller {
-    (built[0], built[1])
+  waller = yours.future.waller
+  (own, rival) = if real.home.future.waller == waller {
+    (real.home, real.away)
   } else {
-    (built[1], built[0])
+    (real.away, real.home)
   }
 
   Verdict {
     waller,
     rival: rival.future.waller,
-    mine: figures_at(mine, full_time),
+    yours: figures_at(yours, full_time),
     theirs: figures_at(rival, full_time),
-    outcome: outcome_for(mine, rival),
+    outcome: outcome_for(yours, rival),
     real: outcome_for(own, rival),
   }
 }
@@ -74,5 +80,5 @@ pub fn Verdict.announcement(self) -> Text {
     :lost => "lost to"
   }
 
-  "With your wall, {@waller.first_name} would {still}have {met} {@rival.first_name}, {deciding_figures(@mine, @theirs)}. {upshot}"
+  "With your wall, {@waller.first_name} would {still}have {met} {@rival.first_name}, {deciding_figures(@yours, @theirs)}. {upshot}"
 }

@@ -1,14 +1,14 @@
 import ../game/fixture { Fixture }
 import ../game/rounds { Round }
 import ../game/substitution { Change }
-import ../viewer { as_built, futures, named }
+import ../viewer { futures, named }
 
 const overturned = "That overturns the real result!"
 const stands = "The real result stands."
 
 fn verdict_on(round: Round, waller: Waller, name: Str, change: Change) -> Text {
   said =
-    judge(as_built(Fixture(round.seed)), futures(round, waller, name, change)[1]).announcement()
+    judge(RealMatch(Fixture(round.seed)), futures(round, waller, name, change)[1]).announcement()
   said.strip_prefix("With your wall, ") else panic("it says whose wall it is")
 }
 
@@ -43,7 +43,7 @@ test "in the Semi-Final, beating the wall as built isn't enough to beat Morag" {
 test "a draw overturns a defeat" {
   game = Fixture(Round.final.seed)
   twin = fixture.play_out(game.heap, game.weather, :derek, game.home.turns)
-  expect judge(as_built(game), Footage(game.heap, Frozen.of(twin))).announcement()
+  expect judge(RealMatch(game), Footage(game.heap, Frozen.of(twin))).announcement()
     == "With your wall, Derek would have drawn with Morag,"
       + " level on 0 stone-years lost, 100% standing and 108 mm of belly. {overturned}"
 }

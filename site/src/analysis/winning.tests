@@ -1,9 +1,9 @@
 import ../game/fixture { Fixture }
 import ../game/rounds { Round }
-import ../viewer { as_built }
+import ../viewer { real_walls }
 
 test "if nothing falls the smaller belly wins, and identical walls draw" {
-  [slim, stout] = as_built(Fixture(0)) else panic("there are two")
+  [slim, stout] = real_walls(Fixture(0)) else panic("there are two")
   last = [slim, stout].map(feed => figures_at(feed, full_time))
   expect last.all(counted => counted.lost == 0) and last[0].belly_mm < last[1].belly_mm
   expect outcome_for(slim, stout) == :won and outcome_for(stout, slim) == :lost
@@ -18,7 +18,7 @@ test "as built, each match has its stone-years and its winner" {
     (Round.derby, [0, 390], Outcome.won),
     (Round.upset, [301, 0], Outcome.lost),
   )
-  feeds = as_built(Fixture(round.seed))
+  feeds = real_walls(Fixture(round.seed))
   expect feeds.map(feed => figures_at(feed, full_time).stone_years) == stone_years
   expect outcome_for(feeds[0], feeds[1]) == for_morag
 }

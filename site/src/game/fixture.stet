@@ -55,7 +55,7 @@ pub fn Fixture.future_of(self, waller: Waller) -> Frozen<Future> {
 }
 
 // The wall as it stood when the tools went down.
-pub fn Future.built(self) -> Frozen<Stack> { @century.walls[0] }
+pub fn Future.finished_wall(self) -> Frozen<Stack> { @century.walls[0] }
 
 pub fn Future.turn_of(self, stone: Int) -> Turn? {
   @turns.first_where(turn => turn.move.stone == stone)

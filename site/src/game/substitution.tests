@@ -10,13 +10,13 @@ fn on_culprit(game: Fixture, change: Change) -> Substitution {
 test "a substitution leaves the weather, the other moves and the wall beneath it as they were" {
   game = Fixture(Round.final.seed)
   stone = on_culprit(game, :flip).stone
-  index = game.away.built().index_of(stone) else panic("the culprit was laid")
+  index = game.away.finished_wall().index_of(stone) else panic("the culprit was laid")
   for change in changes_for(game.heap, stone) {
     future = substitute(game, on_culprit(game, change))
     expect future.century.weather == game.away.century.weather
     expect future.turns.count(turn => not game.away.turns.has(turn)) == 1
-    expect future.built().pieces[..index] == game.away.built().pieces[..index]
-    expect future.built().pieces[index] != game.away.built().pieces[index]
+    expect future.finished_wall().pieces[..index] == game.away.finished_wall().pieces[..index]
+    expect future.finished_wall().pieces[index] != game.away.finished_wall().pieces[index]
   }
 }
 
@@ -34,7 +34,7 @@ test "each wall's first tumble can be put off by mending the stone that was accu
 
 test "a substitution that can't be made is refused, with the reason" {
   game = Fixture(Round.final.seed)
-  wall = game.away.built()
+  wall = game.away.finished_wall()
   wedge = wall.pieces.first_where(piece => piece.part.is_wedge) else panic("there are wedges")
   tight = wall.pieces.first_where(piece => piece.daylight.total() < 3) else panic("some sit tight")
   reasons = [wedge.part.stone, tight.part.stone, game.heap.bench[0]].map(
@@ -53,7 +53,8 @@ test "Grumpy Clive keeps his wedge when Lucky Ron comes on for Pebblé" {
   game = Fixture(Round.final.seed)
   clive = named("Grumpy Clive")
   future = substitute(game, on_culprit(game, :swap(named("Lucky Ron"))))
-  expect game.away.built().has_wedge_under(clive) and future.built().has_wedge_under(clive)
+  expect game.away.finished_wall().has_wedge_under(clive)
+    and future.finished_wall().has_wedge_under(clive)
 }
 
 fn steepest(wall: Stack) -> Int {
@@ -88,9 +89,9 @@ test "each substitution that's allowed changes its stone, keeps all the wedges a
     for change in changes_for(game.heap, stone) {
       turns = amended_turns(game, Substitution { waller, stone, change }) catch _ { continue }
       wall = wall_from(game.heap.stones, turns)
-      expect wall != original.built().value and steepest(wall) <= 45
+      expect wall != original.finished_wall().value and steepest(wall) <= 45
       for i, turn in turns {
-        had_wedge = original.built().has_wedge_under(original.turns[i].move.stone)
+        had_wedge = original.finished_wall().has_wedge_under(original.turns[i].move.stone)
         expect wall.has_wedge_under(turn.move.stone)
           == (had_wedge or (i == index and change == :wedge))
         expect wall.has_wedge_under(turn.move.stone) == turn.jobs().has(:wedge)
@@ -136,13 +137,13 @@ test "a wedge is refused just when there's one already, or no room at either end
   for turn in future.turns {
     offer = Substitution { waller, stone: turn.move.stone, change: :wedge }
     expect (refusal(game, offer) is none)
-      == (not turn.move.is_wedged and has_room_for_wedge(future.built().value, offer.stone))
+      == (not turn.move.is_wedged and has_room_for_wedge(future.finished_wall().value, offer.stone))
   }
 }
 
 test "a wedge that has no room is refused for the reason that the stone's daylight bears out" {
   (game, waller) = (Fixture(each(Round.all).seed), each(Waller.all))
-  wall = game.future_of(waller).built()
+  wall = game.future_of(waller).finished_wall()
   for piece in wall.pieces {
     stone = piece.part.stone
     if wall.has_wedge_under(stone) { continue }

@@ -139,9 +139,9 @@ test "in any window, from any scroll, a clip starts in sight, and the page moves
     tab.fire_event(css(".option:enabled", showing: "Flip it"), "click")
     moved = tab.bounding_box(css("main")).y - before
 
-    [built, yours] = tab.bounding_boxes(css(".screen")) else panic("there are two")
+    [original, yours] = tab.bounding_boxes(css(".screen")) else panic("there are two")
     bottom = yours.y + yours.height
-    top = if bottom - built.y <= F64(height) { built.y } else { yours.y }
+    top = if bottom - original.y <= F64(height) { original.y } else { yours.y }
     expect 0.0 <= top and bottom <= F64(height)
     if 0.0 <= top - moved and bottom - moved <= F64(height) { expect moved == 0.0 }
     tab.click("Take it back")

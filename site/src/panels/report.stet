@@ -8,23 +8,23 @@ import ../replay/ticks
 import ../studio { Pick }
 
 // A row, as it's written in the report.
-pub data Line { stone: Int, name: Text, fate: Text, built: Text, mine: Text, gain: Text }
+pub data Line { stone: Int, name: Text, fate: Text, original: Text, yours: Text, gain: Text }
 
 pub Line is fields.Fields
 
 fn line_of(row: Row) -> Line {
   stones = studio.game.heap.stones
-  name = stones[row.mine.stone].name
+  name = stones[row.yours.stone].name
   Line {
-    stone: row.mine.stone,
-    name: if row.mine.stone == row.built.stone {
+    stone: row.yours.stone,
+    name: if row.yours.stone == row.original.stone {
       name
     } else {
-      "{name}, on for {stones[row.built.stone].name}"
+      "{name}, on for {stones[row.original.stone].name}"
     },
     fate: row.fate.label,
-    built: fall_of(row.built),
-    mine: fall_of(row.mine),
+    original: fall_of(row.original),
+    yours: fall_of(row.yours),
     gain: signed(row.gain),
   }
 }
@@ -38,7 +38,7 @@ pub view Report() {
     if studio.rematch is some(made) {
       <h2>"{made.summary} · {ticks.label(studio.tick)}"</h2>
       if studio.tick == ticks.full_time {
-        verdict = judge(studio.built, studio.feeds[1])
+        verdict = judge(studio.real, studio.feeds[1])
         <p class="verdict" class.overturned={verdict.overturns()}>{verdict.announcement()}</p>
       }
       <dl class="totals">
@@ -67,8 +67,8 @@ view Places() {
   live columns = [
     data_table.column("name", "Stone", sortable: false, cell_class: "wrap"),
     data_table.column("fate", "Fate", sortable: false),
-    data_table.column("built", studio.names[0], sortable: false, cell_class: "wrap"),
-    data_table.column("mine", studio.names[1], sortable: false, cell_class: "wrap"),
+    data_table.column("original", studio.names[0], sortable: false, cell_class: "wrap"),
+    data_table.column("yours", studio.names[1], sortable: false, cell_class: "wrap"),
     data_table.column("gain", "Gain", sortable: false, numeric: true),
   ]
 

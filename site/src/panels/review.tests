@@ -44,7 +44,9 @@ test "the blame for year sixty leads back to one stone just before tea" {
 
   tab.click("Wind it back")
   wait(2s)
-  laid = game.away.built().pieces[game.away.built().index_of(pebble()) else panic("he was laid")]
+  laid = game.away.finished_wall().pieces[
+    game.away.finished_wall().index_of(pebble()) else panic("he was laid")
+  ]
   expect clock_text(tab) == "3:00 pm" and tab.texts(css(".ring text")) == ["Pebblé"]
   expect tab.has_text(css(".finding"), "The kettle's on, and Derek grabs Pebblé.")
   expect tab.has_text(css(".finding"), "That leaves {laid.daylight.total()} mm of daylight")

@@ -5,7 +5,7 @@ import ../replay/ticks { Season, years_done }
 import ../studio
 
 pub view Commentary() {
-  live exchanges = script(studio.built, studio.feeds, studio.rematch?.summary, studio.film)
+  live exchanges = script(studio.real, studio.feeds, studio.rematch?.summary, studio.film)
 
   exchange = @exchanges.last_where(spoken => spoken.tick <= studio.tick) else return
 

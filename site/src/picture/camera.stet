@@ -74,7 +74,7 @@ pub fn trouble_column(feeds: [Footage], tick: Int) -> Int {
 
   var bulges = List<(Int, Int)>()
   for feed in feeds {
-    for piece in feed.future.built().pieces {
+    for piece in feed.future.finished_wall().pieces {
       if piece.part.is_wedge { continue }
       bulges.push((feed.tally_at(piece.part.stone, full_time).moved(), piece.outline.middle()))
     }

@@ -6,7 +6,7 @@ import ../game/fixture { Fixture }
 import ../game/rounds { Round }
 import ../replay/footage { tumble_starts, tumble_years }
 import ../replay/ticks { Season }
-import ../viewer { as_built, bring_on, pebble, scrub, stone_selector }
+import ../viewer { bring_on, pebble, real_walls, scrub, stone_selector }
 
 with test_tabs
 
@@ -129,7 +129,7 @@ test "both screens look the same played up to, stepped back to, or jumped to fro
   )
   (tab, game) = (tune_in(), Fixture(round.seed))
   tab.type("Match", round.title)
-  scrub(tab, tick, tumble_years(as_built(game)))
+  scrub(tab, tick, tumble_years(real_walls(game)))
   play_a_second(tab)
   played = still_of(tab)
 

@@ -3,7 +3,7 @@ import ../game/fixture { Fixture }
 import ../game/rounds { Round }
 import ../replay/footage { Footage, tumble_ends, tumble_starts, tumble_years }
 import ../replay/ticks { Season, first_winter, full_time }
-import ../viewer { as_built, futures, named, pebble, pick, scrub }
+import ../viewer { futures, named, pebble, pick, real_walls, scrub }
 import ../wall/outline { column_mm }
 import ./boxes { are_apart, is_inside }
 
@@ -96,7 +96,7 @@ test "the mark is where the cam cuts, and is in the shot, as the cam moves from 
   set_time_limit(120s)
   (round, flipped) = each<(Round, Text?)>((:quarter_final, none), (:derby, "Gentle Wilf"))
   tab = open_tab("/")
-  var feeds = as_built(Fixture(round.seed))
+  var feeds = real_walls(Fixture(round.seed))
   tab.type("Match", round.title)
   if flipped is some(name) {
     feeds = futures(round, :derek, name, :flip)

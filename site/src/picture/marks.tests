@@ -12,8 +12,8 @@ fn marked(tab: BrowserTab, kind: Str = ".mark") -> List<Int> {
 
 test "with Pebblé flipped, the same 19 stones are marked in the wall, in the air and on the grass" {
   set_time_limit(120s)
-  (tab, built) = (open_tab("/"), futures(:final, :derek, "Pebblé", :flip)[0])
-  fallers = built.future.century.tumbles[0].falls.map(fall => stone_selector(fall.stone))
+  (tab, original) = (open_tab("/"), futures(:final, :derek, "Pebblé", :flip)[0])
+  fallers = original.future.century.tumbles[0].falls.map(fall => stone_selector(fall.stone))
   bring_on(tab, 1, pebble(), "Flip it")
   moments: List<(Int, Text, List<Int>)> = [
     (tumble_starts(60), ".boulder", [0, 0]),

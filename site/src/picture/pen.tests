@@ -6,7 +6,7 @@ import ../replay/footage { tumble_ends, tumble_starts, tumble_years }
 import ../replay/reel { Reel, rush_starts }
 import ../replay/ticks { Season, first_winter }
 import ../viewer {
-  as_built, bring_on, clock_text, named, pebble, pick, scrub, stone_selector, wedge_selector,
+  bring_on, clock_text, named, pebble, pick, real_walls, scrub, stone_selector, wedge_selector,
 }
 import ../wall/samples { brick, stack_of }
 import ../wall/stack { Part }
@@ -58,7 +58,7 @@ fn expect_drawn(tab: BrowserTab, side: Int, wall: Stack) {
 
 test "the final's walls read the same from tools down to the first frame of year 1" with test_tabs {
   set_time_limit(120s)
-  (tab, feeds) = (open_tab("/"), as_built(Fixture(Round.final.seed)))
+  (tab, feeds) = (open_tab("/"), real_walls(Fixture(Round.final.seed)))
   for (tick, time) in [
     (clock.tools_down, "6:00 pm"),
     (first_winter - 1, "6:00 pm"),
@@ -166,7 +166,7 @@ test "on either screen, the pen is hidden by every stone that's in the air or in
     with test_tabs {
   set_time_limit(120s)
   (tab, game, side) = (open_tab("/"), Fixture(Round.quarter_final.seed), each(0, 1))
-  feeds = as_built(game)
+  feeds = real_walls(game)
   (feed, years) = (feeds[side], tumble_years(feeds))
   (turn, year) = (feed.future.turns[50], feed.future.century.tumbles[0].year)
   carrying = (turn.starts + turn.after_jobs(1)) / 2
@@ -258,7 +258,7 @@ test "in any match, no weight is written over, whether the stone that's picked i
   }
 
   // A name is most at risk near the foot of the wall, so this tries stones at every height there.
-  feeds = as_built(Fixture(round.seed))
+  feeds = real_walls(Fixture(round.seed))
   side = feeds.find_where(feed => not feed.future.century.tumbles.is_empty()) else panic("one fell")
   for (moment, tick) in [("Before tea", rush_starts), ("Result", ticks.full_time)] {
     tab.click(moment)
@@ -278,7 +278,7 @@ test "in any match, no weight is written over, whether the stone that's picked i
 
 test "a weight that gives way is still joined to its own stone" with test_tabs {
   tab = open_tab("/")
-  wall = as_built(Fixture(Round.quarter_final.seed))[1].wall_at(clock.tools_down)
+  wall = real_walls(Fixture(Round.quarter_final.seed))[1].wall_at(clock.tools_down)
   tab.type("Match", "The Quarter-Final")
   tab.click("Tools down")
   var moved = 0

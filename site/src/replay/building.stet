@@ -89,7 +89,7 @@ pub fn scene_at(heap: Heap, future: Future, tick: Int) -> Scene {
   claim every solid in result.solids { is_in_its_place(solid, heap, future) }
 
   (work, laid, gone) = (work_at(future, tick), stones_laid(future, tick), sent_off(future, tick))
-  wall = future.built()
+  wall = future.finished_wall()
   var scene = Scene()
   for done, piece in wall.pieces {
     invariant every solid in scene.solids {
@@ -125,7 +125,7 @@ pub fn scene_at(heap: Heap, future: Future, tick: Int) -> Scene {
 // Whether a stone is in the waller's hands, or else just where the wall or the heap has it.
 pub spec fn is_in_its_place(solid: Solid, heap: Heap, future: Future) -> Bool {
   match solid.whereabouts {
-    :wall => solid.is_one_of(future.built().pieces)
+    :wall => solid.is_one_of(future.finished_wall().pieces)
     :heap => any row in heap.rows { solid.is_one_of(row.pieces) }
     else => solid.whereabouts == :hands
   }
@@ -188,7 +188,7 @@ fn waiting(heap: Heap, stone: Int) -> Solid {
 }
 
 fn in_wall(future: Future, part: Part) -> Solid? {
-  piece = try future.built().pieces.first_where(each_piece => each_piece.part == part)
+  piece = try future.finished_wall().pieces.first_where(each_piece => each_piece.part == part)
   Solid { part, outline: piece.outline, out: 0, whereabouts: :wall }
 }
 

@@ -74,31 +74,31 @@ pub fn Footage.tally_at(self, stone: Int, tick: Int) -> Tally {
 // The stones that are standing in the wall, and how they bear on one another.
 pub fn Footage.wall_at(self, tick: Int) -> Stack {
   // Until a frost lifts the ground, each stone bears on the points that it starts the winters with.
-  claim if tick <= tumble_starts(1) and @ground_at(tick) == @future.built().ground {
+  claim if tick <= tumble_starts(1) and @ground_at(tick) == @future.finished_wall().ground {
     @is_as_laid(result.pieces, tick)
   }
 
   @heaved(@unheaved_wall_at(tick), tick)
 }
 
-// Whether these are the built wall's own pieces, contacts and all, up to the first that's still to
-// be laid.
+// Whether these are the finished wall's own pieces, contacts and all, up to the first that's still
+// to be laid.
 spec fn Footage.is_as_laid(self, pieces: [Piece], tick: Int) -> Bool {
-  (built, laid) = (@future.built().pieces, building.stones_laid(@future, tick))
-  if not is_afternoon(tick) { return pieces == built }
+  (finished, laid) = (@future.finished_wall().pieces, building.stones_laid(@future, tick))
+  if not is_afternoon(tick) { return pieces == finished }
 
-  pieces.size <= built.size
-    and pieces == built[..pieces.size]
+  pieces.size <= finished.size
+    and pieces == finished[..pieces.size]
     and (every piece in pieces { laid.has(piece.part.stone) })
-    and (pieces.size == built.size or not laid.has(built[pieces.size].part.stone))
+    and (pieces.size == finished.size or not laid.has(finished[pieces.size].part.stone))
 }
 
 // This has the same stones, and is quicker for code that only counts them.
 pub fn Footage.unheaved_wall_at(self, tick: Int) -> Stack {
   if is_afternoon(tick) {
-    (built, laid) = (@future.built(), building.stones_laid(@future, tick))
-    next = built.pieces.find_where(piece => not laid.has(piece.part.stone))
-    return built.up_to(next else built.pieces.size)
+    (finished, laid) = (@future.finished_wall(), building.stones_laid(@future, tick))
+    next = finished.pieces.find_where(piece => not laid.has(piece.part.stone))
+    return finished.up_to(next else finished.pieces.size)
   }
 
   year = year_of(tick)

@@ -54,7 +54,7 @@ test "a tumble loses no stone, disturbs none that stays, and ends with the rest 
   for tumble in footage.future.century.tumbles {
     for tick in tumble_starts(tumble.year)..=tumble_ends(tumble.year) {
       expect shows_its_wall(footage, tick)
-      expect footage.scene_at(tick).solids.size == footage.future.built().pieces.size
+      expect footage.scene_at(tick).solids.size == footage.future.finished_wall().pieces.size
     }
 
     down =
