@@ -3,6 +3,7 @@
 import icons { Icon }
 import widgets/shortcuts
 import widgets/tabs
+import ./coverage { Side }
 import ./game/rounds { Round }
 import ./panels/desk { Desk }
 import ./panels/keys { Help }
@@ -27,11 +28,11 @@ view Page() {
     <RockPaints/>
     <Masthead/>
     <div class="pair" id="screens">
-      for side in 0..2 {
+      for side in Side.all {
         if studio.picked is some(pick) and pick.side != side {
           <div class="analysis"><Desk/></div>
         } else {
-          <div class="side-{side}"><Screen side={side}/></div>
+          <div class="side-{side.number}"><Screen side={side}/></div>
         }
       }
       if studio.frame == 0 and not studio.is_playing and studio.topic is none { <Welcome/> }

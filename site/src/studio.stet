@@ -1,15 +1,17 @@
-// What the viewer has chosen. Everything on the screens is worked out from these few vars.
+// What the viewer has chosen. These vars are all that the panels and the screens share, and
+// everything that they show is worked out from them.
 import ./afternoon/moves { Turn }
 import ./analysis/difference { Row, rows_at, total_gain }
-import ./analysis/figures { figures_at }
+import ./analysis/figures { Figures, figures_at }
 import ./analysis/inquiry { Exhibit, exhibits }
 import ./analysis/real_match { RealMatch, judge }
 import ./analysis/tries { Tries, Try }
-import ./game/fixture { Fixture, Future }
+import ./coverage { Coverage, Rematch, Side }
+import ./game/fixture { Fixture }
 import ./game/rounds { Round }
-import ./game/substitution { Substitution, substitute }
+import ./game/substitution { Substitution }
 import ./replay/easing { ease, mix }
-import ./replay/footage { Footage, tumble_years }
+import ./replay/footage { tumble_years }
 import ./replay/reel { Reel, frames_a_second }
 import ./replay/ticks { full_time }
 
@@ -20,29 +22,26 @@ pub table Speed | label: Str | factor: F64 {
 }
 
 // A stone on one of the two screens.
-pub data Pick { side: Int, stone: Int }
+pub data Pick { side: Side, stone: Int }
 
 // An exhibit in the inquiry into one of a screen's tumbles.
-pub data Inquiry { side: Int, tumble: Int, step: Int = 0 }
+pub data Inquiry { side: Side, tumble: Int, step: Int = 0 }
 
 // What the analysis desk is showing.
 pub type Topic = card(Pick) | inquiry(Inquiry)
 
-// The future that the viewer's substitution leads to.
-pub data Rematch { offer: Substitution, summary: Text, future: Frozen<Future> }
-
 const winding_ms = 1200.0
 
+// The match, and what the viewer has done to it.
 pub var round = Round.final
+pub var rematch: Rematch? = none
+var tries_by_round = Map<Round, Tries>()
+
+// Where the tape is, and how it's moving.
 pub var frame = 0
 pub var is_playing = false
 pub var speed = Speed.normal
-pub var wants_pen = true
-pub var wants_marks = true
 var is_dragging = false
-pub var topic: Topic? = none
-pub var rematch: Rematch? = none
-var tries_by_round = Map<Round, Tries>()
 
 // A clip stops at this tick, where ordinary play would go on to full time.
 var clip_ends: Int? = none
@@ -51,33 +50,24 @@ var clip_ends: Int? = none
 // the tape moves.
 var held_tick: Int? = none
 
+// What's shown over the pictures, or in place of one.
+pub var wants_pen = true
+pub var wants_marks = true
+pub var topic: Topic? = none
+
 pub live game = Fixture(@round.seed)
-pub live real = RealMatch(@game)
-
-// What the left screen and the right screen show.
-pub live feeds: List<Footage> = match @rematch {
-  some(made) => [
-    Footage(@game.heap, @game.future_of(made.future.waller)),
-    Footage(@game.heap, made.future),
-  ]
-  none => [@real.home, @real.away]
-}
-
-pub live film = Reel(tumble_years(@feeds))
+live real = RealMatch(@game)
+pub live coverage = Coverage(@real, @rematch)
+pub live film = Reel(tumble_years(@coverage.feeds()))
 pub live tick = @held_tick else @film.ticks[min(@frame, @film.last_frame())]
 
-pub live names: List<Text> = if @rematch is none {
-  @feeds.map(feed => "{feed.future.waller.first_name}")
+pub live counts: Map<Side, Figures> =
+  Map.of(@coverage.channels(), channel => (channel.side, figures_at(channel.feed, @tick)))
+
+pub live differences: List<Row> = if @rematch is some(made) {
+  rows_at(made.original, made.yours, @tick)
 } else {
-  ["As built", "Your sub"]
-}
-
-pub live counts = @feeds.map(feed => figures_at(feed, @tick))
-
-pub live differences: List<Row> = if @rematch is none {
   []
-} else {
-  rows_at(@feeds[0], @feeds[1], @tick)
 }
 
 pub live tried: List<Try> = @tries_by_round.get(@round)?.ranked() else []
@@ -85,14 +75,15 @@ pub live tried: List<Try> = @tries_by_round.get(@round)?.ranked() else []
 pub live shows_pen = @wants_pen and not @is_playing and not @is_dragging
 
 // This leaves out the step, so that the winters are gone through just once for each inquiry.
-live inquired: (Int, Int)? = if @topic is some(:inquiry(open)) {
+live inquired: (Side, Int)? = if @topic is some(:inquiry(open)) {
   some((open.side, open.tumble))
 } else {
   none
 }
 
 pub live evidence: List<Exhibit> = if @inquired is some((side, tumble)) {
-  exhibits(@game, @feeds[side], @feeds[side].future.century.tumbles[tumble])
+  feed = @coverage.on(side).feed
+  exhibits(@game, feed, feed.future.century.tumbles[tumble])
 } else {
   []
 }
@@ -168,25 +159,26 @@ action wind_to(target: Int) {
 pub fn make_substitution(offer: Substitution) {
   if @rematch is not none { return }
 
-  put_in_force(offer)
-  gain = total_gain(rows_at(@feeds[0], @feeds[1], full_time))
-  attempt = Try { offer, gain, winner: judge(@real, @feeds[1]).winner() }
+  made = put_in_force(offer)
+  gain = total_gain(rows_at(made.original, made.yours, full_time))
+  attempt = Try { offer, gain, winner: judge(@real, made.yours).winner() }
   @tries_by_round.get_or_insert(@round, Tries()).add(attempt)
-  show_turn(@game.future_of(offer.waller).turn_of(offer.stone) else panic("it was laid"))
+  show_turn(made.original.future.turn_of(offer.stone) else panic("it was laid"))
 }
 
 pub fn play_try(offer: Substitution) {
   moment = @tick
-  put_in_force(offer)
+  _ = put_in_force(offer)
   scrub_to(@film.frame_of(moment))
   @held_tick = moment
 }
 
-fn put_in_force(offer: Substitution) {
-  future = substitute(@game, offer) catch _ { panic("the bench disables what would be refused") }
+fn put_in_force(offer: Substitution) -> Rematch {
+  made = Rematch(@game, @real, offer) catch _ { panic("the bench disables what would be refused") }
   clear_desk()
   if @rematch is none { @wants_marks = true }
-  @rematch = Rematch { offer, summary: offer.summary(@game.heap), future: Frozen.of(future) }
+  @rematch = made
+  made
 }
 
 // The reel's slow motion changes with the tumbles, so the same moment may now be another frame.

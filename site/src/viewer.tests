@@ -1,9 +1,11 @@
 // Steps and samples that the tests share.
 import test_tabs { BrowserTab, css }
 import ./afternoon/heap { tip_out }
+import ./analysis/real_match { RealMatch }
+import ./coverage { Rematch }
 import ./game/fixture { Fixture, Waller }
 import ./game/rounds { Round }
-import ./game/substitution { Change, Substitution, changes_for, substitute }
+import ./game/substitution { Change, Substitution, changes_for }
 import ./replay/footage { Footage }
 import ./replay/reel { Reel }
 import ./replay/scene { Whereabouts }
@@ -49,22 +51,21 @@ pub fn rows_in(tab: BrowserTab, panel: Str, columns: Int) -> List<Text> {
 }
 
 // Where some of the substitutions on offer lead, of each kind and from the footings to the copes.
-pub fn rematches(game: Fixture, waller: Waller) -> List<Footage> {
-  var feeds = List<Footage>()
-  turns = game.future_of(waller).turns
+pub fn rematches(game: Fixture, waller: Waller) -> List<Rematch> {
+  var sample = List<Rematch>()
+  (real, turns) = (RealMatch(game), game.future_of(waller).turns)
   for index in 0..turns.size by 11 {
     stone = turns[index].move.stone
     change = changes_for(game.heap, stone).get(index % 5) else continue
-    future = substitute(game, Substitution { waller, stone, change }) catch _ { continue }
-    feeds.push(Footage(game.heap, Frozen.of(future)))
+    sample.push(Rematch(game, real, Substitution { waller, stone, change }) catch _ { continue })
   }
 
-  feeds
+  sample
 }
 
 // The waller's own wall, and each of those rematches.
 pub fn sampled_walls(game: Fixture, waller: Waller) -> List<Footage> {
-  rematches(game, waller) + [own_wall(game, waller)]
+  rematches(game, waller).map(made => made.yours) + [own_wall(game, waller)]
 }
 
 pub fn own_wall(game: Fixture, waller: Waller) -> Footage {
@@ -76,10 +77,9 @@ pub fn real_walls(game: Fixture) -> List<Footage> {
 }
 
 // A wall as it was built, and after one substitution.
-pub fn futures(round: Round, waller: Waller, name: Str, change: Change) -> List<Footage> {
+pub fn futures(round: Round, waller: Waller, name: Str, change: Change) -> Rematch {
   (game, offer) = (Fixture(round.seed), Substitution { waller, stone: named(name, round), change })
-  future = substitute(game, offer) catch _ { panic("it's allowed") }
-  [own_wall(game, waller), Footage(game.heap, Frozen.of(future))]
+  Rematch(game, RealMatch(game), offer) catch _ { panic("it's allowed") }
 }
 
 // How many stones a spectator would count in any of these places. Wedges don't count.

@@ -21,7 +21,7 @@ test "a stone isn't wedged home before the first blow, or laid at a time that's 
 }
 
 test "a stone that's taken off says who came on for it" {
-  feed = futures(:final, :derek, "Pebblé", :swap(named("Lucky Ron")))[1]
+  feed = futures(:final, :derek, "Pebblé", :swap(named("Lucky Ron"))).yours
   expect card_at(feed, pebble(), full_time).story
     == "Tried and rejected once. Taken off for Lucky Ron."
 }

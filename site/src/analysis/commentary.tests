@@ -1,14 +1,15 @@
 import ../game/fixture { Fixture, Waller }
 import ../game/rounds { Round }
 import ../game/substitution { Change }
-import ../viewer { futures, named, own_wall, real_walls, rematches, stones_seen }
+import ../replay/footage { Footage }
+import ../viewer { futures, named, own_wall, rematches, stones_seen }
+import ./real_match { RealMatch }
 
 const faint_praise = "Better, but there's still stone on the grass. You could try another."
 const scolding = "You've made it worse. Take it back, before anybody sees."
 
-fn script_of(game: Fixture) -> List<Exchange> {
-  feeds = real_walls(game)
-  script(RealMatch(game), feeds, none, Reel(tumble_years(feeds)))
+fn script_of(coverage: Coverage) -> List<Exchange> {
+  script(coverage, Reel(tumble_years(coverage.feeds())))
 }
 
 fn said_at(exchanges: [Exchange], tick: Int) -> Text {
@@ -17,9 +18,9 @@ fn said_at(exchanges: [Exchange], tick: Int) -> Text {
 
 // What's said of the two futures at full time. John goes on to the real match, which is left out.
 fn verdict_on(waller: Waller, name: Str, change: Change, round: Round = :final) -> Text {
-  (real, feeds) = (RealMatch(Fixture(round.seed)), futures(round, waller, name, change))
-  said = said_at(script(real, feeds, "a change", Reel(tumble_years(feeds))), full_time)
-  verdict = " {judge(real, feeds[1]).announcement()}"
+  (real, made) = (RealMatch(Fixture(round.seed)), futures(round, waller, name, change))
+  said = said_at(script_of(Coverage(real, made)), full_time)
+  verdict = " {judge(real, made.yours).announcement()}"
   expect said.contains(verdict)
   said.replace(verdict, "")
 }
@@ -107,10 +108,9 @@ test "whatever the substitution, the wall that stood longer gets the win and the
   set_time_limit(120s)
   (game, waller) = (Fixture(each(Round.all).seed), each(Waller.all))
   (real, original) = (RealMatch(game), own_wall(game, waller))
-  for feed in rematches(game, waller) {
-    feeds = [original, feed]
-    said = said_at(script(real, feeds, "a change", Reel(tumble_years(feeds))), full_time)
-    (before, after) = (years_missed(original), years_missed(feed))
+  for made in rematches(game, waller) {
+    said = said_at(script_of(Coverage(real, made)), full_time)
+    (before, after) = (years_missed(original), years_missed(made.yours))
     if before == after { continue }
 
     expect said.contains("Your wall wins") == (after < before)
@@ -122,7 +122,7 @@ test "whatever the substitution, the wall that stood longer gets the win and the
 
 test "the counts at tea, at tools down and at each tumble are the walls' own" {
   game = Fixture(each(Round.all).seed)
-  (exchanges, both) = (script_of(game), [game.home, game.away])
+  (exchanges, both) = (script_of(Coverage(RealMatch(game), none)), [game.home, game.away])
   by_tea = both.map(future => future.turns.filter(turn => turn.ends <= clock.tea))
   rejected = by_tea.map(turns => turns.flat_map(turn => turn.rejected).size)
   for turns in by_tea {
@@ -150,8 +150,8 @@ test "the counts at tea, at tools down and at each tumble are the walls' own" {
 }
 
 // Compares John's words with both pictures, before, during and after each tumble.
-fn expect_calls_in_step(real: RealMatch, feeds: [Footage], substitution: Str?, titles: [Str]) {
-  exchanges = script(real, feeds, substitution, Reel(tumble_years(feeds)))
+fn expect_calls_in_step(coverage: Coverage, titles: [Str]) {
+  (exchanges, feeds) = (script_of(coverage), coverage.feeds())
   expect exchanges[0].tick == 0
   for year in tumble_years(feeds) {
     (starts, ends) = (tumble_starts(year), tumble_ends(year))
@@ -177,15 +177,11 @@ fn expect_calls_in_step(real: RealMatch, feeds: [Footage], substitution: Str?, t
 test "a wall is called going while its stones are in the air, and the toll is those that have landed" {
   set_time_limit(120s)
   game = Fixture(each(Round.all).seed)
-  (real, walls) = (RealMatch(game), real_walls(game))
-  expect_calls_in_step(real, walls, none, ["Morag's wall", "Derek's wall"])
-  for original in walls {
-    waller = original.future.waller
-    for feed in rematches(game, waller) {
-      expect_calls_in_step(real, [original, feed], "a change", [
-        "{waller.first_name}'s wall",
-        "Your wall",
-      ])
+  real = RealMatch(game)
+  expect_calls_in_step(Coverage(real, none), ["Morag's wall", "Derek's wall"])
+  for waller in Waller.all {
+    for made in rematches(game, waller) {
+      expect_calls_in_step(Coverage(real, made), ["{waller.first_name}'s wall", "Your wall"])
     }
   }
 }

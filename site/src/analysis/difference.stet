@@ -1,6 +1,7 @@
 // What a substitution has changed so far. The two futures have the same turns in the same order, so
 // a place in the wall is the number of the turn that filled it.
 import ../afternoon/moves { Turn }
+import ../coverage { Role }
 import ../replay/footage { Footage }
 import ../replay/ticks { year_of }
 import ../winters/tumbles { Tumble, has_fallen, year_of_fall }
@@ -44,10 +45,10 @@ pub fn rows_at(original: Footage, yours: Footage, tick: Int) -> List<Row> {
 pub fn total_gain(rows: [Row]) -> Int { rows.sum(row => row.gain) }
 
 // The stones to mark on one screen, and whether each is a gain.
-pub fn marks(rows: [Row], side: Int) -> Map<Int, Bool> {
+pub fn marks(rows: [Row], role: Role) -> Map<Int, Bool> {
   Map.of(
     rows,
-    row => (if side == 0 { row.original.stone } else { row.yours.stone }, row.fate.is_gain),
+    row => (if role == :yours { row.yours.stone } else { row.original.stone }, row.fate.is_gain),
   )
 }
 

@@ -10,7 +10,7 @@ test "in the Semi-Final, a substitute's stone-years come from the tumbles that f
     ("Lucky Trevor", "Old Clive", [(83, 12), (96, 9)], 261),
     ("Paul Shoals", "Old Alf", [(68, 12), (81, 2), (94, 8)], 492),
   )
-  feed = futures(:semi_final, :derek, name, :swap(named(spare, :semi_final)))[1]
+  feed = futures(:semi_final, :derek, name, :swap(named(spare, :semi_final))).yours
   expect feed.future.century.tumbles.map(tumble => (tumble.year, Int(tumble.falls.size))) == tumbles
   expect figures_at(feed, full_time).stone_years == stone_years
 }

@@ -6,14 +6,14 @@ import ../wall/stack { Piece, Stack, restack }
 
 test "the waller isn't blamed for the viewer's own choice" {
   game = Fixture(Round.final.seed)
-  flipped = futures(:final, :derek, "Pebblé", :flip)[1]
+  flipped = futures(:final, :derek, "Pebblé", :flip).yours
   finding = the_choice(game, flipped, game.away.century.tumbles[0], :daylight).finding
   expect finding.starts_with("This one's yours") and not finding.contains("isn't turned")
 }
 
 test "after any substitution, each tumble can be followed backward in time, from stone to stone" {
   game = Fixture(each(Round.all).seed)
-  for feed in rematches(game, each(Waller.all)) {
+  for feed in rematches(game, each(Waller.all)).map(made => made.yours) {
     for tumble in feed.future.century.tumbles {
       shown = exhibits(game, feed, tumble)
       expect shown.is_sorted_by(exhibit => -exhibit.tick)
@@ -62,7 +62,7 @@ test "each real inquiry names the winter in which the accused moved the first fa
 
 // What the inquiry into one year's tumble says from "Who moved it?" on, after a swap.
 fn verdict(round: Round, waller: Waller, off: Str, on: Str, year: Int) -> List<Text> {
-  feed = futures(round, waller, off, :swap(named(on, round)))[1]
+  feed = futures(round, waller, off, :swap(named(on, round))).yours
   tumble = feed.future.century.tumbles.first_where(fell => fell.year == year) else panic("it fell")
   shown = exhibits(Fixture(round.seed), feed, tumble)
   [shown[2].when, shown[2].finding.cut_text("worst year of it, ").1 else "", shown[3].finding]

@@ -1,11 +1,12 @@
 // Things that might be said between the big moments. Each is about something that really happens.
 import ../afternoon/moves { Turn }
+import ../coverage { Channel }
 import ../replay/footage { tumble_starts }
 import ../replay/ticks { Season }
 import ../units { kilograms }
 import ../winters/century { tipping_mm }
 import ../winters/weather { ewe_names }
-import ./commentary { Exchange, Subject }
+import ./commentary { Exchange }
 import ./figures { bellies }
 import ./pundits { Pundit, evidence }
 
@@ -31,24 +32,24 @@ const on_laying: List<Text> = [
 ]
 
 // The remarks that most deserve the air time come first.
-pub fn remarks(subjects: [Subject]) -> List<Exchange> {
+pub fn remarks(channels: [Channel]) -> List<Exchange> {
   turns =
-    subjects.flat_map(subject => subject.feed.future.turns.map(turn => about_turn(subject, turn)))
-  subjects.flat_map(about_belly)
-    + about_frosts(subjects)
-    + about_sheep(subjects)
+    channels.flat_map(channel => channel.feed.future.turns.map(turn => about_turn(channel, turn)))
+  channels.flat_map(about_belly)
+    + about_frosts(channels)
+    + about_sheep(channels)
     + turns.sorted_by(remark => remark.tick)
 }
 
-fn about_turn(subject: Subject, turn: Turn) -> Exchange {
+fn about_turn(channel: Channel, turn: Turn) -> Exchange {
   (waller, stone) =
-    (subject.feed.future.waller.first_name, subject.feed.heap.stones[turn.move.stone])
+    (channel.feed.future.waller.first_name, channel.feed.heap.stones[turn.move.stone])
   (call, replies) = if turn.rejected.first() is some(snubbed) {
     (
-      "{waller} offers up {subject.feed.name_of(snubbed)}… no! It's going to be {stone.name}.",
+      "{waller} offers up {channel.feed.name_of(snubbed)}… no! It's going to be {stone.name}.",
       on_rejecting,
     )
-  } else if subject.feed.future.finished_wall().has_wedge_under(stone.id) {
+  } else if channel.feed.future.finished_wall().has_wedge_under(stone.id) {
     ("{stone.name} is rocking, and {waller} reaches for a wedge.", on_wedging)
   } else if turn.move.is_flipped {
     ("{waller} turns {stone.name} over, and slots it home.", on_laying)
@@ -66,8 +67,8 @@ fn about_turn(subject: Subject, turn: Turn) -> Exchange {
   Exchange { tick: turn.starts, call, pundit: :gabby, reply: replies[stone.id % replies.size] }
 }
 
-fn about_belly(subject: Subject) -> List<Exchange> {
-  sizes = bellies(subject.feed)
+fn about_belly(channel: Channel) -> List<Exchange> {
+  sizes = bellies(channel.feed)
   stages = [
     (155, "They go at {tipping_mm}. It's squeaky wall time."),
     (110, "It's lost its shape, John. There's no discipline in midfield."),
@@ -78,38 +79,38 @@ fn about_belly(subject: Subject) -> List<Exchange> {
     index = try sizes.find_where(size => size >= mm)
     some(Exchange {
       tick: tumble_starts(index + 1),
-      call: "{subject.title} has a belly on it now, of {sizes[index]} mm.",
+      call: "{channel.title} has a belly on it now, of {sizes[index]} mm.",
       pundit: :alan,
       reply,
     })
   })
 }
 
-fn about_frosts(subjects: [Subject]) -> List<Exchange> {
+fn about_frosts(channels: [Channel]) -> List<Exchange> {
   var found = List<Exchange>()
-  for index, winter in subjects[0].feed.future.century.weather {
+  for index, winter in channels[0].feed.future.century.weather {
     if winter.frost.severity < 7 { continue }
     call = "A bitter frost! It's lifting the ground by {winter.frost.heave_mm()} mm."
-    found.push(theorising(subjects, Season.frost.starts(index + 1), call, :alan))
+    found.push(theorising(channels, Season.frost.starts(index + 1), call, :alan))
   }
 
   found
 }
 
-fn about_sheep(subjects: [Subject]) -> List<Exchange> {
+fn about_sheep(channels: [Channel]) -> List<Exchange> {
   var found = List<Exchange>()
-  for index, winter in subjects[0].feed.future.century.weather {
+  for index, winter in channels[0].feed.future.century.weather {
     ewe = winter.ewes.find_where(each_ewe => each_ewe.lean_kg > 0) else continue
     call =
       "{ewe_names[ewe]} leans in with {winter.ewes[ewe].lean_kg} kg. No attempt to play the grass."
-    found.push(theorising(subjects, Season.grazing.starts(index + 1), call, :gabby))
+    found.push(theorising(channels, Season.grazing.starts(index + 1), call, :gabby))
   }
 
   found
 }
 
-fn theorising(subjects: [Subject], tick: Int, call: Str, pundit: Pundit) -> Exchange {
-  reply = match evidence(pundit, subjects.map(subject => subject.feed), tick) {
+fn theorising(channels: [Channel], tick: Int, call: Str, pundit: Pundit) -> Exchange {
+  reply = match evidence(pundit, channels.map(channel => channel.feed), tick) {
     some(found) if found.holds => "{found.summary} What did I tell you?"
     some(found) => "{found.summary} Well, you can prove anything with facts."
     none => "{pundit.theory}"

@@ -1,34 +1,33 @@
+import ../coverage { Coverage }
 import ../game/fixture { Fixture }
 import ../game/rounds { Round }
 import ../replay/ticks { year_of }
-import ../viewer { real_walls }
+import ./real_match { RealMatch }
 
-fn subjects_of(game: Fixture) -> List<Subject> {
-  real_walls(game).map(feed => Subject { feed, title: "The wall" })
-}
+fn channels_of(game: Fixture) -> List<Channel> { Coverage(RealMatch(game), none).channels() }
 
-fn calls_of(subjects: [Subject], phrase: Str) -> List<Exchange> {
-  found = remarks(subjects).filter(remark => remark.call.contains(phrase))
+fn calls_of(channels: [Channel], phrase: Str) -> List<Exchange> {
+  found = remarks(channels).filter(remark => remark.call.contains(phrase))
   expect not found.is_empty()
   found
 }
 
 test "a bitter frost is called by how far it lifts the ground" {
-  subjects = subjects_of(Fixture(each(Round.all).seed))
+  channels = channels_of(Fixture(each(Round.all).seed))
   var bitter = List<(Int, Text)>()
   for year in 1..=100 {
-    mm = subjects[1].feed.ground_at(Season.frost.middle(year)).max() else 0
+    mm = channels[1].feed.ground_at(Season.frost.middle(year)).max() else 0
     if mm > 20 {
       bitter.push((year, "A bitter frost! It's lifting the ground by {mm} mm."))
     }
   }
 
-  expect calls_of(subjects, "frost").map(remark => (year_of(remark.tick), remark.call)) == bitter
+  expect calls_of(channels, "frost").map(remark => (year_of(remark.tick), remark.call)) == bitter
 }
 
 test "a leaning ewe is called by her own name, with the weight that she leans with that year" {
   game = Fixture(each(Round.all).seed)
-  for remark in calls_of(subjects_of(game), "leans in") {
+  for remark in calls_of(channels_of(game), "leans in") {
     (name, index) = if remark.call.starts_with("Barbara") { ("Barbara", 0) } else { ("Ewenice", 1) }
     winter = game.weather[year_of(remark.tick) - 1]
     felt_kg = winter.lean_at(winter.ewes[index].column)
@@ -37,22 +36,24 @@ test "a leaning ewe is called by her own name, with the weight that she leans wi
 }
 
 test "a belly is called at the size that's on the screen" {
-  subject = subjects_of(Fixture(each(Round.all).seed))[each(0, 1)]
-  calls = remarks([subject]).filter(remark => remark.call.contains("belly"))
+  channel = channels_of(Fixture(each(Round.all).seed))[each(0, 1)]
+  calls = remarks([channel]).filter(remark => remark.call.contains("belly"))
   expect calls.is_empty()
-    == subject.feed.future.century.tallies[100].all(tally => tally.moved() < 70_000)
+    == channel.feed.future.century.tallies[100].all(tally => tally.moved() < 70_000)
   for remark in calls {
-    standing = subject.feed.scene_at(remark.tick).solids.filter(solid => solid.whereabouts == :wall)
+    standing = channel.feed.scene_at(remark.tick).solids.filter(solid => solid.whereabouts == :wall)
     mm = standing.map(solid => solid.out).max() else 0
-    expect mm >= 70 and remark.call == "The wall has a belly on it now, of {mm} mm."
+    expect mm >= 70
+      and remark.call
+        == "{channel.feed.future.waller.first_name}'s wall has a belly on it now, of {mm} mm."
   }
 }
 
 test "a turn is called by what the waller does in it" {
-  subject = subjects_of(Fixture(Round.final.seed))[each(0, 1)]
-  (stones, future) = (subject.feed.heap.stones, subject.feed.future)
+  channel = channels_of(Fixture(Round.final.seed))[each(0, 1)]
+  (stones, future) = (channel.feed.heap.stones, channel.feed.future)
   for turn in future.turns {
-    (call, stone) = (about_turn(subject, turn).call, stones[turn.move.stone])
+    (call, stone) = (about_turn(channel, turn).call, stones[turn.move.stone])
     kg = (F64(stone.shape.grams()) / 1000.0).round().to_int_clamped()
     expect call.contains(future.waller.first_name)
     expect call.contains(
@@ -70,9 +71,9 @@ test "a turn is called by what the waller does in it" {
 }
 
 test "a pundit crows only when the walls bear the theory out at that moment" {
-  subjects = subjects_of(Fixture(each(Round.all).seed))
-  for remark in calls_of(subjects, "frost") + calls_of(subjects, "leans in") {
-    found = evidence(remark.pundit, subjects.map(subject => subject.feed), remark.tick)
+  channels = channels_of(Fixture(each(Round.all).seed))
+  for remark in calls_of(channels, "frost") + calls_of(channels, "leans in") {
+    found = evidence(remark.pundit, channels.map(channel => channel.feed), remark.tick)
     expect remark.reply.starts_with(found?.summary else "{remark.pundit.theory}")
     expect remark.reply.ends_with("What did I tell you?") == (found?.holds else false)
   }

@@ -13,6 +13,10 @@ pub fn RealMatch.new(game: Fixture) -> RealMatch {
   RealMatch { home: Footage(game.heap, game.home), away: Footage(game.heap, game.away) }
 }
 
+pub fn RealMatch.wall_of(self, waller: Waller) -> Footage {
+  if waller == @home.future.waller { @home } else { @away }
+}
+
 // Both outcomes are the waller's: `outcome` with the viewer's wall, and `real` as it was built.
 pub data Verdict {
   waller: Waller,

@@ -8,7 +8,7 @@ const stands = "The real result stands."
 
 fn verdict_on(round: Round, waller: Waller, name: Str, change: Change) -> Text {
   said =
-    judge(RealMatch(Fixture(round.seed)), futures(round, waller, name, change)[1]).announcement()
+    judge(RealMatch(Fixture(round.seed)), futures(round, waller, name, change).yours).announcement()
   said.strip_prefix("With your wall, ") else panic("it says whose wall it is")
 }
 

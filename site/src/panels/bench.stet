@@ -7,7 +7,7 @@ import ../studio { Pick }
 import ./scrolling { bring_pictures_into_sight, scrolled }
 
 pub view Bench(pick: Pick) {
-  live future = studio.feeds[pick.side].future
+  live future = studio.coverage.on(pick.side).feed.future
 
   <div class="bench">
     <h2>"Your one substitution"</h2>

@@ -1,18 +1,20 @@
 // A stone's player card. Its figures follow the timeline.
 import ../analysis/cards { card_at }
 import ../analysis/difference { counterpart }
+import ../coverage { Channel }
 import ../picture/masonry { Portrait }
 import ../studio { Pick }
 import ../units { kilograms }
 import ../wall/outline { column_mm }
 
 pub view PlayerCard(pick: Pick) {
-  live feed = studio.feeds[pick.side]
+  live channel = studio.coverage.on(pick.side)
+  live feed = @channel.feed
   live stone = @feed.heap.stones[pick.stone]
   live turn = @feed.future.turn_of(pick.stone)
   live card = card_at(@feed, pick.stone, studio.tick)
 
-  <div class="player side-{pick.side}">
+  <div class="player side-{pick.side.number}">
     <div class="sticker">
       <span class="shirt">"No. {@stone.number()}"</span>
       <span class="rating">
@@ -34,7 +36,7 @@ pub view PlayerCard(pick: Pick) {
     </div>
     <div>
       <h3>{@stone.name}</h3>
-      <p class="standing">"{studio.names[pick.side]} · {@card.status}"</p>
+      <p class="standing">"{@channel.name} · {@card.status}"</p>
       <p class="story">
         "{@card.story} "
         if @turn is some(turn) {
@@ -51,21 +53,21 @@ pub view PlayerCard(pick: Pick) {
       </dl>
     </div>
   </div>
-  if studio.rematch is not none
-      and counterpart(@feed, studio.feeds[1 - pick.side], pick.stone) is some(stone) {
-    <OtherFuture side={1 - pick.side} stone={stone} is_another={stone != pick.stone}/>
+  if studio.coverage.other_future(pick.side) is some(other)
+      and counterpart(@feed, other.feed, pick.stone) is some(stone) {
+    <OtherFuture channel={other} stone={stone} is_another={stone != pick.stone}/>
   }
 }
 
 // The stone that has the card's place in the other future.
-view OtherFuture(side: Int, stone: Int, is_another: Bool) {
-  live card = card_at(studio.feeds[side], stone, studio.tick)
-  live name = if is_another { "{studio.feeds[side].name_of(stone)} · " } else { "" }
+view OtherFuture(channel: Channel, stone: Int, is_another: Bool) {
+  live card = card_at(channel.feed, stone, studio.tick)
+  live name = if is_another { "{channel.feed.name_of(stone)} · " } else { "" }
 
-  <section class="other side-{side}" aria-label="The same place in the other future">
+  <section class="other side-{channel.side.number}" aria-label="The same place in the other future">
     <p>
       <small>"In the other future"</small>
-      <b>"{studio.names[side]} · {@name}{@card.status}"</b>
+      <b>"{channel.name} · {@name}{@card.status}"</b>
     </p>
     <dl>
       <div><dt>"Rating"</dt><dd>{@card.rating?.to_fixed(1) else "Not rated"}</dd></div>

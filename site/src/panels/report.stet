@@ -4,6 +4,7 @@ import extra/data_table { Query }
 import ../analysis/difference { Fate, Occupant, Row, total_gain }
 import ../analysis/real_match { judge }
 import ../analysis/wording { signed }
+import ../coverage { original_side, your_side }
 import ../replay/ticks
 import ../studio { Pick }
 
@@ -38,7 +39,7 @@ pub view Report() {
     if studio.rematch is some(made) {
       <h2>"{made.summary} · {ticks.label(studio.tick)}"</h2>
       if studio.tick == ticks.full_time {
-        verdict = judge(studio.real, studio.feeds[1])
+        verdict = judge(studio.coverage.real, made.yours)
         <p class="verdict" class.overturned={verdict.overturns()}>{verdict.announcement()}</p>
       }
       <dl class="totals">
@@ -67,8 +68,18 @@ view Places() {
   live columns = [
     data_table.column("name", "Stone", sortable: false, cell_class: "wrap"),
     data_table.column("fate", "Fate", sortable: false),
-    data_table.column("original", studio.names[0], sortable: false, cell_class: "wrap"),
-    data_table.column("yours", studio.names[1], sortable: false, cell_class: "wrap"),
+    data_table.column(
+      "original",
+      studio.coverage.on(original_side).name,
+      sortable: false,
+      cell_class: "wrap",
+    ),
+    data_table.column(
+      "yours",
+      studio.coverage.on(your_side).name,
+      sortable: false,
+      cell_class: "wrap",
+    ),
     data_table.column("gain", "Gain", sortable: false, numeric: true),
   ]
 
@@ -88,7 +99,7 @@ view Places() {
         <button
           class="link row-link"
           on.click={
-            studio.show_card(Pick { side: 1, stone: line.stone })
+            studio.show_card(Pick { side: your_side, stone: line.stone })
             Window.scroll_into_view("screens")
           }
         >

@@ -5,7 +5,7 @@ import ../picture/masonry { Portrait }
 import ../studio { Inquiry, Pick }
 
 pub view Review(inquiry: Inquiry) {
-  live feed = studio.feeds[inquiry.side]
+  live feed = studio.coverage.on(inquiry.side).feed
   live accused = culprit(@feed.future.century.tumbles[inquiry.tumble])
   live shown = studio.evidence[inquiry.step]
   live is_last = inquiry.step + 1 == studio.evidence.size

@@ -8,8 +8,8 @@ pub view ScoreBug() {
 
   <div class="bug" role="group" aria-label="Score">
     for side, counted in studio.counts key side {
-      <span class="team side-{side}">
-        <span class="name">{studio.names[side]}</span>
+      <span class="team side-{side.number}">
+        <span class="name">{studio.coverage.on(side).name}</span>
         <b class="score">
           if @is_building { "{counted.standing}" } else { "{counted.percent_standing()}%" }
         </b>
@@ -51,14 +51,15 @@ pub view MatchStatistics() {
     <h2>"Match statistics"</h2>
     <dl>
       for statistic in Statistic.all {
-        values = studio.counts.map(counted => statistic.read_from(counted))
+        total = studio.counts.values().sum(counted => statistic.read_from(counted))
         <div>
           <dt>{statistic.label}</dt>
-          for side, amount in values key side {
-            <dd class="side-{side}">
-              <span class="sr-only">"{studio.names[side]}: "</span>
+          for side, counted in studio.counts key side {
+            amount = statistic.read_from(counted)
+            <dd class="side-{side.number}">
+              <span class="sr-only">"{studio.coverage.on(side).name}: "</span>
               <b>"{amount.with_commas()}{statistic.unit}"</b>
-              <i style.width="{amount * 100 / max(1, values.sum())}%"></i>
+              <i style.width="{amount * 100 / max(1, total)}%"></i>
             </dd>
           }
         </div>

@@ -1,22 +1,23 @@
 // Scrolling the page for a substitution's clip. Everything is in pixels from its top.
 import page
+import ../coverage { Side, original_side, your_side }
 
 data Span { top: Int, bottom: Int }
 
 pub fn scrolled() -> F64 { -(page.rect("html")?.y else panic("there's a page")) }
 
 pub fn bring_pictures_into_sight(from: F64) {
-  (some(original), some(yours)) = (picture_span(0), picture_span(1)) else return
+  (some(original), some(yours)) = (picture_span(original_side), picture_span(your_side)) else return
   scroll = scroll_for(original, yours, from.round().to_int_clamped(), Window.size().1)
   Window.scroll("html", 0, scroll)
 
   // A phone also pans within a page that's zoomed in or too wide for it, which no scroll undoes.
-  if scroll <= original.top { Window.scroll_into_view("picture-0") }
-  Window.scroll_into_view("picture-1")
+  if scroll <= original.top { Window.scroll_into_view("picture-{original_side.number}") }
+  Window.scroll_into_view("picture-{your_side.number}")
 }
 
-fn picture_span(side: Int) -> Span? {
-  picture = try page.rect("#picture-{side}")
+fn picture_span(side: Side) -> Span? {
+  picture = try page.rect("#picture-{side.number}")
   top = scrolled() + picture.y
   Span { top: top.floor().to_int_clamped(), bottom: (top + picture.height).ceil().to_int_clamped() }
 }

@@ -5,7 +5,7 @@ import ../replay/ticks { Season, years_done }
 import ../studio
 
 pub view Commentary() {
-  live exchanges = script(studio.real, studio.feeds, studio.rematch?.summary, studio.film)
+  live exchanges = script(studio.coverage, studio.film)
 
   exchange = @exchanges.last_where(spoken => spoken.tick <= studio.tick) else return
 
@@ -23,7 +23,7 @@ pub view PetTheories() {
     for pundit in Pundit.all {
       <Quote pundit={pundit} words="“{pundit.theory}”">
         <small class="evidence">
-          if evidence(pundit, studio.feeds, Season.spring.ends(@years)) is some(found) {
+          if evidence(pundit, studio.coverage.feeds(), Season.spring.ends(@years)) is some(found) {
             <b class.holds={found.holds}>
               if found.holds { "Holding up. " } else { "Not borne out. " }
             </b>

@@ -2,12 +2,12 @@
 import fields
 import extra/data_table
 import ../analysis/cards { position, rating_at }
-import ../replay/footage { Footage }
+import ../coverage { Channel, Side }
 import ../replay/ticks { full_time }
 import ../studio { Pick }
 
 pub data Player {
-  side: Int,
+  side: Side,
   stone: Int,
   name: Text,
   wall: Text,
@@ -18,12 +18,13 @@ pub data Player {
 
 pub Player is fields.Fields
 
-fn players(feed: Footage, side: Int, wall: Str) -> List<Player> {
+fn players(channel: Channel) -> List<Player> {
+  feed = channel.feed
   feed.heap.stones.map(stone => Player {
-    side,
+    side: channel.side,
     stone: stone.id,
     name: stone.name,
-    wall,
+    wall: channel.name,
     position: feed.future.turn_of(stone.id).map(position) else "Unused",
     caused: feed.tally_at(stone.id, full_time).caused_mm(),
     rating: rating_at(feed, stone.id, full_time),
@@ -31,7 +32,7 @@ fn players(feed: Footage, side: Int, wall: Str) -> List<Player> {
 }
 
 pub view TeamSheet() {
-  live rows = [0, 1].flat_map(side => players(studio.feeds[side], side, studio.names[side]))
+  live rows = studio.coverage.channels().flat_map(players)
   live columns = [
     data_table.column("name", "Stone"),
     data_table.column("wall", "Wall"),
@@ -41,7 +42,7 @@ pub view TeamSheet() {
   ]
   live table = data_table.table(
     @rows,
-    player => "{player.side}-{player.stone}",
+    player => "{player.side.number}-{player.stone}",
     @columns,
     default_sort: "-caused",
     is_paged: false,

@@ -27,9 +27,9 @@ pub view Timeline() {
         width={x_of(clock.after_tea) - x_of(clock.tea)}
         height="64"
       />
-      for side, feed in studio.feeds key side {
-        <g class="side-{side}" transform="translate(0 {(side + 1) * lane_height})">
-          <WallLane feed={feed}/>
+      for lane, channel in studio.coverage.channels() {
+        <g class="side-{channel.side.number}" transform="translate(0 {(lane + 1) * lane_height})">
+          <WallLane feed={channel.feed}/>
         </g>
       }
       <WeatherLane/>

@@ -51,7 +51,7 @@ pub view Transport() {
       }
     </div>
     <nav aria-label="Highlights">
-      for highlight in highlights(studio.feeds) {
+      for highlight in highlights(studio.coverage.feeds()) {
         <button
           class="ghost small"
           class.alarming={highlight.is_tumble}

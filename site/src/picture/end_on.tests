@@ -99,7 +99,8 @@ test "the mark is where the cam cuts, and is in the shot, as the cam moves from 
   var feeds = real_walls(Fixture(round.seed))
   tab.type("Match", round.title)
   if flipped is some(name) {
-    feeds = futures(round, :derek, name, :flip)
+    made = futures(round, :derek, name, :flip)
+    feeds = [made.original, made.yours]
     pick(tab, 1, named(name, round))
     tab.click("Flip it")
   }

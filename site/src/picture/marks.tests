@@ -12,7 +12,7 @@ fn marked(tab: BrowserTab, kind: Str = ".mark") -> List<Int> {
 
 test "with Pebblé flipped, the same 19 stones are marked in the wall, in the air and on the grass" {
   set_time_limit(120s)
-  (tab, original) = (open_tab("/"), futures(:final, :derek, "Pebblé", :flip)[0])
+  (tab, original) = (open_tab("/"), futures(:final, :derek, "Pebblé", :flip).original)
   fallers = original.future.century.tumbles[0].falls.map(fall => stone_selector(fall.stone))
   bring_on(tab, 1, pebble(), "Flip it")
   moments: List<(Int, Text, List<Int>)> = [

@@ -1,5 +1,6 @@
 // The commentator's pen. Each stroke runs from a stone's centre of gravity, through one of its
 // contact points, to the stone beneath, and is thicker for a greater weight.
+import ../coverage { Side }
 import ../replay/scene { Solid }
 import ../units { kilograms }
 import ../wall/loads { Load }
@@ -13,7 +14,7 @@ const name_margin_mm = 350
 
 // `outs` says how far each of the wall's pieces has crept forward, and `moving` has the stones that
 // are passing in front of it.
-pub view Pen(side: Int, wall: Stack, outs: List<Int>, loads: List<Load>, moving: List<Solid>) {
+pub view Pen(side: Side, wall: Stack, outs: List<Int>, loads: List<Load>, moving: List<Solid>) {
   live heaviest = F64(loads.map(load => load.grams).max() else 1)
   live weights = footings(wall, loads)
   live places = spread(@weights.map(((x, _)) => x))
@@ -22,7 +23,7 @@ pub view Pen(side: Int, wall: Stack, outs: List<Int>, loads: List<Load>, moving:
   // would put that stone over the pen, and it's cut out instead. A mask softens the lines a little,
   // so it's off when nothing's moving.
   <mask
-    id="pen-mask-{side}"
+    id="pen-mask-{side.number}"
     maskUnits="userSpaceOnUse"
     x="0"
     y="-1900"
@@ -32,7 +33,7 @@ pub view Pen(side: Int, wall: Stack, outs: List<Int>, loads: List<Load>, moving:
     <rect fill="white" y="-1900" width={field_mm} height="2900"/>
     for solid in moving key (solid.part.stone, solid.part.is_wedge) { <Silhouette solid={solid}/> }
   </mask>
-  <g class="pen" mask={if moving.is_empty() { none } else { "url(#pen-mask-{side})" }}>
+  <g class="pen" mask={if moving.is_empty() { none } else { "url(#pen-mask-{side.number})" }}>
     for i, load in loads key i {
       share = F64(load.grams) / @heaviest
       (x, y) = contact_point(wall, outs, load)

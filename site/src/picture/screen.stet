@@ -3,11 +3,12 @@ import icons { Icon }
 import ../afternoon/clock
 import ../analysis/difference { marks }
 import ../analysis/inquiry { titles }
+import ../coverage { Side }
 import ../panels/bench { TakeItBack }
 import ../replay/building
 import ../replay/easing { ramp }
 import ../replay/ewes { Stance, stance_at }
-import ../replay/footage { Footage, tumble_years }
+import ../replay/footage { tumble_years }
 import ../replay/rubble { clear_of_wall_mm }
 import ../replay/scene { Scene, Solid }
 import ../replay/ticks { Season, is_afternoon, year_of }
@@ -29,14 +30,12 @@ const within_wall_mm = 300
 // A stone that's this far out is drawn in front of the ewes, just before it's clear of the wall.
 const flock_out_mm = 600
 
-pub view Screen(side: Int) {
-  live feed = studio.feeds[side]
+pub view Screen(side: Side) {
+  live channel = studio.coverage.on(side)
+  live feed = @channel.feed
   live scene = @feed.scene_at(studio.tick)
   live wall = @feed.wall_at(studio.tick)
-
-  // The two futures of one wall share their cameras and their sheep, so that any difference is the
-  // viewer's doing.
-  live filmed: List<Footage> = if studio.rematch is none { [@feed] } else { studio.feeds }
+  live filmed = studio.coverage.filmed_on(side)
   live frights = tumble_years(@filmed)
   live stances = List.filled_by(
     ewe_names.size,
@@ -59,11 +58,11 @@ pub view Screen(side: Int) {
     (none, none) => camera.directed(@filmed, studio.tick)
   }
 
-  <section id="screen-{side}">
-    <div class="screen" id="picture-{side}">
+  <section id="screen-{side.number}">
+    <div class="screen" id="picture-{side.number}">
       <div class="top-line">
-        <h2 class="caption">{caption(side)}</h2>
-        if studio.topic is none and studio.rematch is not none and side == 1 { <TakeItBack/> }
+        <h2 class="caption">{@channel.caption}</h2>
+        if studio.topic is none and @channel.role == :yours { <TakeItBack/> }
       </div>
       <svg
         class="picture"
@@ -71,7 +70,7 @@ pub view Screen(side: Int) {
         viewBox={@shot.view_box()}
         preserveAspectRatio="xMidYMid slice"
         role="img"
-        aria-label="The wall: {caption(side)},  {ticks.label(studio.tick)}"
+        aria-label="The wall: {@channel.caption},  {ticks.label(studio.tick)}"
       >
         <Backdrop side={side} wall={@wall}/>
         <Cast side={side} scene={@scene} stances={@stances}/>
@@ -79,7 +78,7 @@ pub view Screen(side: Int) {
         <Drawings side={side} scene={@scene} wall={@wall} picked_piece={@picked_piece}/>
         <Bleats stances={@stances}/>
       </svg>
-      if side == 0 and studio.shows_pen and studio.topic is none and studio.frame > 0 {
+      if side == :left and studio.shows_pen and studio.topic is none and studio.frame > 0 {
         <p class="hint">"Yellow lines show the weight. Pick a stone for its card."</p>
       }
     </div>
@@ -90,14 +89,8 @@ pub view Screen(side: Int) {
   </section>
 }
 
-fn caption(side: Int) -> Text {
-  builder = studio.feeds[side].future.waller
-  made = studio.rematch else return "{builder.first_name} {builder.surname}"
-  if side == 0 { "As {builder.first_name} built it" } else { made.summary }
-}
-
-view Backdrop(side: Int, wall: Stack) {
-  live severity = F64(studio.feeds[side].winter_at(studio.tick)?.frost.severity else 0)
+view Backdrop(side: Side, wall: Stack) {
+  live severity = F64(studio.coverage.on(side).feed.winter_at(studio.tick)?.frost.severity else 0)
   live chill = Season.frost.strength(studio.tick) * @severity / 10.0
   live snow = ramp(@chill, 0.35, 0.9)
   live dusk = ramp(F64(studio.tick), F64(clock.after_tea), F64(clock.tools_down))
@@ -108,8 +101,8 @@ view Backdrop(side: Int, wall: Stack) {
 }
 
 // The stones, the waller and the sheep, from the back to the front.
-view Cast(side: Int, scene: Scene, stances: List<Stance?>) {
-  live feed = studio.feeds[side]
+view Cast(side: Side, scene: Scene, stances: List<Stance?>) {
+  live feed = studio.coverage.on(side).feed
   live pose = if is_afternoon(studio.tick) {
     some(building.pose_at(@feed.heap, @feed.future, studio.tick))
   } else {
@@ -132,9 +125,10 @@ view Cast(side: Int, scene: Scene, stances: List<Stance?>) {
   <Boulders side={side} solids={@solids.filter(solid => solid.out >= @figures_out)}/>
 }
 
-view Boulders(side: Int, solids: List<Solid>) {
+view Boulders(side: Side, solids: List<Solid>) {
   live year = year_of(studio.tick)
-  live marked = marks(if studio.wants_marks { studio.differences } else { [] }, side)
+  live marked =
+    marks(if studio.wants_marks { studio.differences } else { [] }, studio.coverage.on(side).role)
 
   for solid in solids key (solid.part.stone, solid.part.is_wedge) {
     <Boulder
@@ -148,8 +142,8 @@ view Boulders(side: Int, solids: List<Solid>) {
 }
 
 // What the commentator draws over the picture.
-view Drawings(side: Int, scene: Scene, wall: Stack, picked_piece: Int?) {
-  live feed = studio.feeds[side]
+view Drawings(side: Side, scene: Scene, wall: Stack, picked_piece: Int?) {
+  live feed = studio.coverage.on(side).feed
   live shows_trail = studio.trail.size > 1
   live shows_weights = studio.shows_pen and not @shows_trail
 
@@ -172,8 +166,8 @@ view Drawings(side: Int, scene: Scene, wall: Stack, picked_piece: Int?) {
 }
 
 // The buttons go under the picture on a phone, and whenever they could hide a mark.
-view Inquiries(side: Int) {
-  live years = studio.feeds[side].tumbles_by(studio.tick).map(tumble => tumble.year)
+view Inquiries(side: Side) {
+  live years = studio.coverage.on(side).feed.tumbles_by(studio.tick).map(tumble => tumble.year)
 
   <div class="inquiries" class.overlaid={studio.rematch is none}>
     for tumble, title in titles(@years) key tumble {

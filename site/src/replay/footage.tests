@@ -87,7 +87,7 @@ test "no stone jumps as the Semi-Final's first tumble lands" {
 }
 
 test "no stone jumps in mid-air when Lucky Ron comes on for Grumpy Alf" {
-  expect worst_jump(futures(:final, :derek, "Grumpy Alf", :swap(named("Lucky Ron")))[1], 60) < 50
+  expect worst_jump(futures(:final, :derek, "Grumpy Alf", :swap(named("Lucky Ron"))).yours, 60) < 50
 }
 
 test "no stone jumps in any tumble, as built or after a substitution" {
@@ -111,7 +111,8 @@ test "in no frame of any tumble does a stone overlap, hang or go under the turf"
 
 test "after a substitution, a tumble disturbs no stone that stays, and none overlaps or hangs" {
   set_time_limit(120s)
-  for footage in rematches(Fixture(each(Round.all).seed), each(Waller.all)) {
+  for footage in rematches(Fixture(each(Round.all).seed), each(Waller.all))
+      .map(made => made.yours) {
     for tumble in footage.future.century.tumbles {
       for tick in tumble_starts(tumble.year)..=tumble_ends(tumble.year) by 20 {
         expect shows_its_wall(footage, tick) and foul_at(footage, tick) is none
